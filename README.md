@@ -1,0 +1,3 @@
+# Focus stacks
+
+An HTTP store for microscope focus stacks. SPEC.md says what it's for.

@@ -1,0 +1,11 @@
+// How much may be stored. These bound the server's memory, and the time that one change can take.
+import error
+
+pub const projects_per_creator = 1_000
+
+// Fails with 409 if there's no room for one more.
+pub fn check_room(used: Int, limit: Int, take message: error.Sentence) {
+  claim succeeds == (used < limit)
+
+  if used >= limit { fail error.conflict(message, code: "over_quota") }
+}
