@@ -20,3 +20,6 @@
 5. A proposal keeps no more planes than it has to.
 6. What the service said that it saved is still there after a crash.
 7. Only a project's team can see it or change it.
+
+## Other rules
+- A project always has a curator, so the last one can't be removed or demoted.

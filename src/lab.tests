@@ -1,9 +1,25 @@
 // Helpers for the scenes, which run the real server on a simulated network, disk and clock.
-import server/scenarios { TestClient, anonymous, as_user }
+import json
+import server/scenarios { Reply, TestClient, anonymous, as_user }
 import ./main
 
 pub fn with_server(scene: fn()) { scenarios.run(main.main, scene) }
 
 pub fn sign_up(name: Str) -> TestClient {
   as_user(name).with_login(anonymous().post("/join", "name={name}&password={name}+password", :form))
+}
+
+// A project with its curator and one specialist. `path` is the project's address.
+pub data Lab { curator: TestClient, specialist: TestClient, path: Text }
+
+pub fn new_lab(name: Str = "ann") -> Lab {
+  (curator, specialist) = (sign_up(name), sign_up("{name}2"))
+  id = curator.post("/projects", json.object().put("name", "{name}'s well").finish()).text_at("id")
+  path = "/projects/{id}"
+  expect curator.put("{path}/team/{name}2", `{"role":"specialist"}`).status() == 200
+  Lab { curator, specialist, path }
+}
+
+pub fn is_refused(reply: Reply, status: Int, code: Str) -> Bool {
+  reply.status() == status and reply.text_at("error") == code
 }

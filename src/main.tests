@@ -2,13 +2,26 @@
 import server/access_test { Customer }
 import server/request_search
 import server/scenarios
-import ./lab { sign_up, with_server }
+import ./lab { Lab, new_lab, sign_up, with_server }
 
-fn set_up_customer(name: Str) -> Customer { Customer { people: [sign_up(name)] } }
+fn set_up_customer(name: Str) -> Customer {
+  Lab { curator, specialist, path } = new_lab(name)
+  spare = sign_up("{name}3")
+  expect curator.put("{path}/team/{name}3", `{"role":"curator"}`).status() == 200
+
+  Customer {
+    people: [curator, specialist],
+    leavers: [(spare, curator.new_request("DELETE", "{path}/team/{name}3", ""))],
+  }
+}
 
 test "each route keeps teams apart" with scenarios {
   set_time_limit(5m)
-  access_test.run(with_server, set_up_customer)
+
+  // A curator may add any member to their own team, including one who is on other teams.
+  access_test.run(with_server, set_up_customer, [
+    :shared_input("PUT /projects/:project/team/:name", "name"),
+  ])
 }
 
 // This fails if a generated request breaks a rule in `State.rules`, panics or gets a 500.

@@ -1,4 +1,7 @@
-// The stored data, and the rules that every change to it has to pass.
+// The stored data. rules.stet has the rules that every change to it has to pass.
+part rules
+
+import json
 import server/private_rows { Private }
 import server/saved_state { Tx }
 import server/store
@@ -15,22 +18,55 @@ pub ProjectIndexes is store.Indexes<Text, Private<Project>> {
   }
 }
 
+pub type Role = specialist | curator
+pub Role is json.Json
+
+// A place on a project's team.
+pub data Seat { name: Text, role: Role }
+
+pub data SeatIndexes { member: store.Index<Text>, curated: store.Index<Text> }
+
+pub SeatIndexes is store.Indexes<(Text, Text), Private<Seat>> {
+  fn add_keys(edit self, key: (Text, Text), stored: Private<Seat>) {
+    (project, member) = key
+    @member.add(member)
+    if stored.read_for_index(@curated).role is :curator { @curated.add(project) }
+  }
+}
+
 // Each `Private` row is owned by its project, whose id begins its key.
 pub type State {
   pub projects: store.Table<Text, Private<Project>, store.InMemory, ProjectIndexes> = store.Table(),
+
+  // By project and member.
+  pub team: store.Table<(Text, Text), Private<Seat>, store.InMemory, SeatIndexes> = store.Table(),
 }
 
 pub State is store.Tables
 
 pub const database = saved_state.Database<State>.new()
 
+pub fn State.has_curator(self, project: Str) -> Bool {
+  @team.count_by(it => it.curated, project) > 0
+}
+
 pub State is saved_state.Stored {
   keeps_members = true
 
   fn rules(before: State, after: State, edit tx: Tx) {
-    State { projects } = after  // A new table won't compile until it's listed here.
+    State { projects, team } = after  // A new table won't compile until it's listed here.
 
-    projects_stay = projects.all_changes(before.projects, (id, _, row) => row?.owner == some(id))
-    tx.guard_rule("a project owns its row, and is never deleted", projects_stay)
+    // Each project that the change touches is checked once, with a Reader for just its rows.
+    var touched = Set<Text>()
+    _ = projects.all_changes(before.projects, (project, _, _) => note(edit touched, project))
+    _ = team.all_changes(before.team, ((project, _), _, _) => note(edit touched, project))
+    for project in touched {
+      guard_project(before, after, private_rows.read_as(project), edit tx)
+    }
   }
+}
+
+fn note(edit touched: Set<Text>, project: Str) -> Bool {
+  touched.add(project)
+  true
 }

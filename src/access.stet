@@ -1,0 +1,36 @@
+// Who may do what. A handler can only look inside a project's rows through a Viewer.
+import error
+import server/http
+import server/private_rows { Private, Reader }
+import ./state { Project, Role, State }
+
+// Someone on a project's team. Any of them may read all of the project.
+pub check Viewer { reader: Reader, id: Text, role: Role }
+
+// Anyone else gets 404, as if the project didn't exist.
+pub fn viewer_for(state: State, caller: http.SignedIn<Text>, project: Str) -> Viewer {
+  claim if succeeds {
+    result.reader.owner == project and state.team.has((project, caller.id))
+  }
+
+  reader = private_rows.read_as(project)
+  seat = error.found(state.team.get((project, caller.id)))
+  role = error.found(seat.read(reader)).role
+  Viewer { reader, id: caller.id, role }
+}
+
+pub fn Viewer.open<T: Copy>(self, stored: Private<T>) -> T {
+  stored.read(@reader) else panic("a row's key begins with the project that owns it")
+}
+
+pub fn Viewer.project(self, state: State) -> Project {
+  @open(state.projects.get(@reader.owner) else panic("a team's project is never deleted"))
+}
+
+pub fn Viewer.check_curator(self) {
+  claim succeeds == (@role is :curator)
+
+  if @role is not :curator {
+    fail error.forbidden("Only a curator may do that.", code: "not_curator")
+  }
+}

@@ -1,0 +1,42 @@
+import tasks
+import server/scenarios
+import ./lab { Lab, is_refused, new_lab, sign_up, with_server }
+
+test "a project is hidden from all but its team" with scenarios {
+  with_server(() => {
+    Lab { curator, specialist, path } = new_lab()
+    expect sign_up("bo").get(path).status() == 404
+    expect specialist.get("{path}/team").int_at("items.size") == 2
+
+    expect curator.delete("{path}/team/ann2").status() == 204
+    expect specialist.get(path).status() == 404
+    expect specialist.get("/projects").int_at("items.size") == 0
+  })
+}
+
+test "only a curator changes the team, and one always remains" with scenarios {
+  with_server(() => {
+    Lab { curator, specialist, path } = new_lab()
+    expect is_refused(specialist.put("{path}/team/ann2", `{"role":"curator"}`), 403, "not_curator")
+    expect is_refused(specialist.delete("{path}/team/ann"), 403, "not_curator")
+    expect is_refused(curator.put("{path}/team/ann", `{"role":"specialist"}`), 409, "last_curator")
+    expect is_refused(curator.delete("{path}/team/ann"), 409, "last_curator")
+    expect curator.put("{path}/team/nobody", `{"role":"curator"}`).status() == 404
+  })
+}
+
+test "when two curators remove each other at once, one of them stays" with scenarios {
+  with_server(() => {
+    Lab { curator, specialist, path } = new_lab()
+    expect curator.put("{path}/team/ann2", `{"role":"curator"}`).status() == 200
+    statuses = simulate(
+      only: [],
+      () => tasks.all(
+        () => curator.delete("{path}/team/ann2").status(),
+        () => specialist.delete("{path}/team/ann").status(),
+      ),
+    )
+
+    expect statuses is (204, 404) | (404, 204)
+  })
+}
