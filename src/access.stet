@@ -2,7 +2,7 @@
 import error
 import server/http
 import server/private_rows { Private, Reader }
-import ./state { Project, Role, State }
+import ./state { Project, Role, Slide, State }
 
 // Someone on a project's team. Any of them may read all of the project.
 pub check Viewer { reader: Reader, id: Text, role: Role }
@@ -25,6 +25,10 @@ pub fn Viewer.open<T: Copy>(self, stored: Private<T>) -> T {
 
 pub fn Viewer.project(self, state: State) -> Project {
   @open(state.projects.get(@reader.owner) else panic("a team's project is never deleted"))
+}
+
+pub fn Viewer.slide(self, state: State, id: Str) -> Slide {
+  @open(error.found(state.slides.get((@reader.owner, id))))
 }
 
 pub fn Viewer.check_curator(self) {

@@ -20,6 +20,13 @@ pub fn new_lab(name: Str = "ann") -> Lab {
   Lab { curator, specialist, path }
 }
 
+// Adds a slide with one row of patches, which are sharp from a score of 50. Returns its address.
+pub fn Lab.add_slide(self, columns: Int) -> Text {
+  body = json.object().put("name", "{@curator.name}'s slide").put("columns", columns).put("rows", 1)
+  reply = @specialist.post("{@path}/slides", body.put("threshold", 50).finish())
+  "{@path}/slides/{reply.text_at("id")}"
+}
+
 pub fn is_refused(reply: Reply, status: Int, code: Str) -> Bool {
   reply.status() == status and reply.text_at("error") == code
 }

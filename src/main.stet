@@ -13,6 +13,7 @@ import server/saved_state
 import ./access
 import ./accounts
 import ./projects
+import ./slides
 import ./state { database }
 import ./team
 
@@ -23,6 +24,7 @@ fn add_routes(edit router: http.Router<Text>) {
   accounts.add_routes(edit router)
   projects.add_routes(edit router)
   team.add_routes(edit router)
+  slides.add_routes(edit router)
   router.health("/healthz", () => true)
 }
 

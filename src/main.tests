@@ -5,7 +5,10 @@ import server/scenarios
 import ./lab { Lab, new_lab, sign_up, with_server }
 
 fn set_up_customer(name: Str) -> Customer {
-  Lab { curator, specialist, path } = new_lab(name)
+  team = new_lab(name)
+  _ = team.add_slide(columns: 2)
+
+  Lab { curator, specialist, path } = team
   spare = sign_up("{name}3")
   expect curator.put("{path}/team/{name}3", `{"role":"curator"}`).status() == 200
 

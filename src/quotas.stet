@@ -3,6 +3,7 @@ import error
 
 pub const projects_per_creator = 1_000
 pub const team_size = 1_000
+pub const slides_per_project = 1_000
 
 // Fails with 409 if there's no room for one more.
 pub fn check_room(used: Int, limit: Int, take message: error.Sentence) {

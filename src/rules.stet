@@ -1,4 +1,4 @@
-// The rules on a change to one project. A change that breaks one isn't saved. Routes refuse such
+// The rules on a change. A change that breaks one isn't saved. Routes refuse such
 // requests themselves, so these only act on the day that a route has a bug.
 part of state
 
@@ -13,4 +13,9 @@ fn guard_project(before: State, after: State, reader: private_rows.Reader, edit 
 
   same_team = after.team.all_changes(before.team, ((owner, _), _, _) => owner != project)
   tx.guard_rule("only a curator can change the team", is_new or same_team or role == :curator)
+}
+
+// What was recorded stays as it is, since the choice of planes rests on it.
+fn guard_records(before: State, after: State, edit tx: Tx) {
+  tx.guard_rule("a slide never changes", after.slides.all_old_rows(before.slides, _ => false))
 }

@@ -34,12 +34,21 @@ pub SeatIndexes is store.Indexes<(Text, Text), Private<Seat>> {
   }
 }
 
+pub type GridSize = Int where 1 <= it <= 100
+
+// All of a slide's planes are scored on the same grid of patches. A patch is sharp in a plane if
+// its score there is at least `threshold`.
+pub data Slide { name: Name, columns: GridSize, rows: GridSize, threshold: u16 }
+
 // Each `Private` row is owned by its project, whose id begins its key.
 pub type State {
   pub projects: store.Table<Text, Private<Project>, store.InMemory, ProjectIndexes> = store.Table(),
 
   // By project and member.
   pub team: store.Table<(Text, Text), Private<Seat>, store.InMemory, SeatIndexes> = store.Table(),
+
+  // By project and id.
+  pub slides: store.Table<(Text, Text), Private<Slide>> = store.Table(),
 }
 
 pub State is store.Tables
@@ -54,15 +63,18 @@ pub State is saved_state.Stored {
   keeps_members = true
 
   fn rules(before: State, after: State, edit tx: Tx) {
-    State { projects, team } = after  // A new table won't compile until it's listed here.
+    State { projects, team, slides } = after  // A new table won't compile until it's listed here.
 
     // Each project that the change touches is checked once, with a Reader for just its rows.
     var touched = Set<Text>()
     _ = projects.all_changes(before.projects, (project, _, _) => note(edit touched, project))
     _ = team.all_changes(before.team, ((project, _), _, _) => note(edit touched, project))
+    _ = slides.all_changes(before.slides, ((project, _), _, _) => note(edit touched, project))
     for project in touched {
       guard_project(before, after, private_rows.read_as(project), edit tx)
     }
+
+    guard_records(before, after, edit tx)
   }
 }
 

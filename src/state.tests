@@ -11,6 +11,13 @@ fn sample() -> State {
   state.projects.put("p", Private("p", Project { name: "Well 7", created_by: "ann" }))
   state.seat("ann", :curator)
   state.seat("bo", :specialist)
+  state.slides.put(("p", "s"), Private("p", Slide {
+    name: "1",
+    columns: 1,
+    rows: 1,
+    threshold: 50,
+  }))
+
   state
 }
 
@@ -32,4 +39,9 @@ test "the rules on a team" {
     == "a project has a curator"
   expect broken(sample(), "ann", state => state.projects.remove("p"))
     == "a project is never deleted"
+}
+
+test "what was recorded never changes" {
+  expect broken(sample(), "ann", state => state.slides.remove(("p", "s")))
+    == "a slide never changes"
 }
