@@ -23,3 +23,4 @@
 
 ## Other rules
 - A project always has a curator, so the last one can't be removed or demoted.
+- A plane can't be replaced or withdrawn. Sending the same one again gets 200.

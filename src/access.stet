@@ -2,7 +2,7 @@
 import error
 import server/http
 import server/private_rows { Private, Reader }
-import ./state { Project, Role, Slide, State }
+import ./state { Image, Project, Role, Slide, State }
 
 // Someone on a project's team. Any of them may read all of the project.
 pub check Viewer { reader: Reader, id: Text, role: Role }
@@ -29,6 +29,10 @@ pub fn Viewer.project(self, state: State) -> Project {
 
 pub fn Viewer.slide(self, state: State, id: Str) -> Slide {
   @open(error.found(state.slides.get((@reader.owner, id))))
+}
+
+pub fn Viewer.image(self, state: State, slide: Str, depth: Int) -> Image {
+  @open(error.found(state.images.get((@reader.owner, slide, depth))))
 }
 
 pub fn Viewer.check_curator(self) {

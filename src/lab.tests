@@ -1,5 +1,6 @@
 // Helpers for the scenes, which run the real server on a simulated network, disk and clock.
 import json
+import multipart
 import server/scenarios { Reply, TestClient, anonymous, as_user }
 import ./main
 
@@ -25,6 +26,18 @@ pub fn Lab.add_slide(self, columns: Int) -> Text {
   body = json.object().put("name", "{@curator.name}'s slide").put("columns", columns).put("rows", 1)
   reply = @specialist.post("{@path}/slides", body.put("threshold", 50).finish())
   "{@path}/slides/{reply.text_at("id")}"
+}
+
+// Bytes that pass for a JPEG, and differ for each depth.
+pub fn picture(depth: Int) -> List<u8> { concat([[0xff, 0xd8, 0xff], "plane {depth}"]) }
+
+pub fn put_form(client: TestClient, path: Str, scores: Str, image: [u8]) -> Reply {
+  form = multipart.encode([:field("scores", scores), :file("image", "plane", "", image)])
+  client.with_header("content-type", form.content_type).call_with_bytes("PUT", path, form.body)
+}
+
+pub fn put_plane(client: TestClient, slide: Str, depth: Int, scores: List<Int>) -> Reply {
+  put_form(client, "{slide}/planes/{depth}", "[{json.encode(scores)}]", picture(depth))
 }
 
 pub fn is_refused(reply: Reply, status: Int, code: Str) -> Bool {

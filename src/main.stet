@@ -4,6 +4,7 @@
 import cores
 import settings
 import system
+import server/attachments
 import server/auth
 import server/config
 import server/http
@@ -12,7 +13,9 @@ import server/private_rows
 import server/saved_state
 import ./access
 import ./accounts
+import ./planes
 import ./projects
+import ./quotas
 import ./slides
 import ./state { database }
 import ./team
@@ -25,6 +28,7 @@ fn add_routes(edit router: http.Router<Text>) {
   projects.add_routes(edit router)
   team.add_routes(edit router)
   slides.add_routes(edit router)
+  planes.add_routes(edit router)
   router.health("/healthz", () => true)
 }
 
@@ -40,9 +44,11 @@ fn main() {
 
   http_config = http.Config { max_body: 65_536, logged_params: ["project"] }
 
+  files = attachments.Options { max_bytes_per_owner: quotas.image_bytes_per_project }
+
   // Check the settings first, since opening the data may upgrade it, and that can't be undone.
   http_config.validate(host)
-  with saved_state.Store = database.open() {
+  with saved_state.Store = database.open(saved_state.Options { files }) {
     cores.each(config.core_count(port), _ => {
       http.serve(
         host,

@@ -2,11 +2,15 @@
 import server/access_test { Customer }
 import server/request_search
 import server/scenarios
-import ./lab { Lab, new_lab, sign_up, with_server }
+import ./lab { Lab, new_lab, picture, put_form, sign_up, with_server }
 
 fn set_up_customer(name: Str) -> Customer {
   team = new_lab(name)
-  _ = team.add_slide(columns: 2)
+  slide = team.add_slide(columns: 2)
+  for depth, scores in ["[[90,10]]", "[[60,70]]"] {
+    image = concat([picture(depth), name])
+    expect put_form(team.specialist, "{slide}/planes/{depth}", scores, image).status() == 201
+  }
 
   Lab { curator, specialist, path } = team
   spare = sign_up("{name}3")

@@ -4,6 +4,10 @@ import error
 pub const projects_per_creator = 1_000
 pub const team_size = 1_000
 pub const slides_per_project = 1_000
+pub const planes_per_slide = 256
+pub const planes_per_project = 20_000
+pub const upload_bytes = 64 << 20
+pub const image_bytes_per_project = 256 << 30
 
 // Fails with 409 if there's no room for one more.
 pub fn check_room(used: Int, limit: Int, take message: error.Sentence) {

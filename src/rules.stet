@@ -18,4 +18,11 @@ fn guard_project(before: State, after: State, reader: private_rows.Reader, edit 
 // What was recorded stays as it is, since the choice of planes rests on it.
 fn guard_records(before: State, after: State, edit tx: Tx) {
   tx.guard_rule("a slide never changes", after.slides.all_old_rows(before.slides, _ => false))
+
+  planes_are_whole = after.scores.all_changes(
+    before.scores,
+    (key, earlier, _) => earlier is none and after.images.has(key),
+  )
+  tx.guard_rule("a plane's scores come with its image, and never change", planes_are_whole)
+  tx.guard_rule("an image never changes", after.images.all_old_rows(before.images, _ => false))
 }

@@ -2,9 +2,11 @@
 part rules
 
 import json
+import server/attachments
 import server/private_rows { Private }
 import server/saved_state { Tx }
 import server/store
+import ./image_format { ImageFormat }
 
 pub type Name = Text where 1 <= it.size <= 400 and not it.is_blank(), "needs 1 to 400 bytes of text"
 
@@ -40,6 +42,14 @@ pub type GridSize = Int where 1 <= it <= 100
 // its score there is at least `threshold`.
 pub data Slide { name: Name, columns: GridSize, rows: GridSize, threshold: u16 }
 
+// In nanometres, from any origin that the slide's planes share.
+pub type Depth = Int where -1_000_000_000 <= it <= 1_000_000_000
+
+// A project, a slide and a depth.
+pub type PlaneKey = (Text, Text, Int)
+
+pub data Image { file: attachments.File, format: ImageFormat }
+
 // Each `Private` row is owned by its project, whose id begins its key.
 pub type State {
   pub projects: store.Table<Text, Private<Project>, store.InMemory, ProjectIndexes> = store.Table(),
@@ -49,6 +59,10 @@ pub type State {
 
   // By project and id.
   pub slides: store.Table<(Text, Text), Private<Slide>> = store.Table(),
+
+  // Each plane's scores, row by row, and its image.
+  pub scores: store.Table<PlaneKey, Private<List<u16>>> = store.Table(),
+  pub images: store.Table<PlaneKey, Private<Image>> = store.Table(),
 }
 
 pub State is store.Tables
@@ -61,15 +75,19 @@ pub fn State.has_curator(self, project: Str) -> Bool {
 
 pub State is saved_state.Stored {
   keeps_members = true
+  keeps_files = true
 
   fn rules(before: State, after: State, edit tx: Tx) {
-    State { projects, team, slides } = after  // A new table won't compile until it's listed here.
+    // A new table won't compile until it's listed here.
+    State { projects, team, slides, scores, images } = after
 
     // Each project that the change touches is checked once, with a Reader for just its rows.
     var touched = Set<Text>()
     _ = projects.all_changes(before.projects, (project, _, _) => note(edit touched, project))
     _ = team.all_changes(before.team, ((project, _), _, _) => note(edit touched, project))
     _ = slides.all_changes(before.slides, ((project, _), _, _) => note(edit touched, project))
+    _ = scores.all_changes(before.scores, ((project, _, _), _, _) => note(edit touched, project))
+    _ = images.all_changes(before.images, ((project, _, _), _, _) => note(edit touched, project))
     for project in touched {
       guard_project(before, after, private_rows.read_as(project), edit tx)
     }

@@ -5,7 +5,13 @@ fn State.seat(edit self, member: Str, role: Role) {
   @team.put(("p", member), Private("p", Seat { name: member, role }))
 }
 
-// Project p, which Ann curates and Bo works on.
+fn State.add_plane(edit self, depth: Int, score: u16) {
+  image = Image { file: attachments.fake_file("{depth} {score}"), format: :png }
+  @scores.put(("p", "s", depth), Private<List<u16>>("p", [score]))
+  @images.put(("p", "s", depth), Private("p", image))
+}
+
+// Project p, which Ann curates and Bo works on. Of its slide's planes, only the first is sharp.
 fn sample() -> State {
   var state = State {}
   state.projects.put("p", Private("p", Project { name: "Well 7", created_by: "ann" }))
@@ -18,6 +24,7 @@ fn sample() -> State {
     threshold: 50,
   }))
 
+  for depth, score in [90, 10, 10] { state.add_plane(depth, u16(score)) }
   state
 }
 
@@ -44,4 +51,16 @@ test "the rules on a team" {
 test "what was recorded never changes" {
   expect broken(sample(), "ann", state => state.slides.remove(("p", "s")))
     == "a slide never changes"
+
+  whole = "a plane's scores come with its image, and never change"
+  expect broken(sample(), "ann", state => state.add_plane(3, 5)) == ""
+  expect broken(sample(), "ann", state => state.add_plane(0, 5)) == whole
+  expect broken(sample(), "ann", state => {
+    state.add_plane(3, 5)
+    state.images.remove(("p", "s", 3))
+  }) == whole
+
+  other = Private("p", Image { file: attachments.fake_file("other"), format: :png })
+  expect broken(sample(), "ann", state => state.images.put(("p", "s", 0), other))
+    == "an image never changes"
 }

@@ -1,0 +1,140 @@
+// The routes for a slide's focus planes. A plane is named by its depth in nanometres.
+import error
+import json { Json }
+import multipart
+import server/attachments
+import server/http { Request, Response, SignedIn }
+import server/private_rows { Private }
+import server/rules
+import server/verbs { Verbs }
+import ./access
+import ./image_format
+import ./quotas
+import ./state { database, Depth, Image, Slide, State }
+
+pub fn add_routes(edit router: http.Router<Text>) {
+  router.with(http.Options { max_body: quotas.upload_bytes, time_limit: 5m }, group => {
+    group.write("PUT /projects/:project/slides/:slide/planes/:depth", upload)
+  })
+
+  router.read("GET /projects/:project/slides/:slide/planes", list)
+  router.read("GET /projects/:project/slides/:slide/planes/:depth/scores", show_scores)
+  router.stream("GET /projects/:project/slides/:slide/planes/:depth/image", show_image)
+}
+
+data PlaneView is Json { depth: Int, bytes: Int, sha256: Text }
+data PlanesView is Json { items: List<PlaneView> }
+
+fn view(depth: Int, image: Image) -> PlaneView {
+  PlaneView { depth, bytes: image.file.blob.size, sha256: image.file.sha256 }
+}
+
+// Reads the scores, which are sent as a list of rows, into one list.
+fn scores_in(form: multipart.Form, slide: Slide) -> List<u16> {
+  text = error.check_field("scores", form.fields.get("scores"), "is needed, as a text field")
+  rows = error.check_field(
+    "scores",
+    json.try_decode<List<List<u16>>>(text),
+    "must be rows of whole numbers from 0 to 65535",
+  )
+  fits = rows.size == slide.rows and rows.all(row => row.size == slide.columns)
+  error.check(fits, "The scores don't match the slide's grid.", code: "wrong_grid")
+  rows.flat_map(row => row)
+}
+
+fn check_room_for_plane(state: State, project: Str, slide: Str) {
+  on_slide = state.scores.count_under((project, slide))
+  quotas.check_room(on_slide, quotas.planes_per_slide, "The slide has too many planes.")
+  in_project = state.scores.count_under(project)
+  quotas.check_room(in_project, quotas.planes_per_project, "The project has too many planes.")
+}
+
+// The image and its scores come in one request and are saved in one change, so that no plane can
+// count as sharp while it has no image.
+fn upload(
+  caller: SignedIn<Text>,
+  request: Request,
+  project: Str,
+  slide: Str,
+  depth: Depth,
+  sent: http.Later<multipart.Form>,
+) -> Response {
+  grid =
+    database.read(request, state => access.viewer_for(state, caller, project).slide(state, slide))
+  form = sent.read()
+  scores = scores_in(form, grid)
+  content = error.check_field("image", form.file("image"), "is needed, as a file").content
+  format = image_format.recognize(content)
+    else fail error.new(415, "The image has to be a PNG, a JPEG or a TIFF.", code: "bad_type")
+
+  by = rules.caller(caller)
+  attachments.create_many(
+    by,
+    project,
+    database.upload_folder(),
+    [content],
+    database,
+    (state, _, files) => {
+      viewer = access.viewer_for(state, caller, project)
+      key = (copy project, copy slide, Int(depth))
+      image = Image { file: files[0], format }
+
+      // A client whose reply was lost may send the same plane again.
+      if state.scores.get(key) is some(earlier) {
+        is_same = viewer.open(earlier) == scores
+          and viewer.image(state, slide, depth).file.sha256 == image.file.sha256
+        if not is_same {
+          fail error.conflict("The slide has another plane at that depth.", code: "depth_taken")
+        }
+
+        return http.json_of(200, view(depth, image))
+      }
+
+      check_room_for_plane(state, project, slide)
+      state.scores.insert(key, Private(project, scores))
+      state.images.insert(key, Private(project, image))
+      http.json_of(201, view(depth, image))
+    },
+  )
+}
+
+fn list(caller: SignedIn<Text>, request: Request, project: Str, slide: Str) -> PlanesView {
+  database.read(request, state => {
+    viewer = access.viewer_for(state, caller, project)
+    _ = viewer.slide(state, slide)
+    images = state.images.all().under((project, slide))
+    PlanesView { items: images.map(row => view(row.key().2, viewer.open(row.value()))) }
+  })
+}
+
+data ScoresView is Json { scores: List<List<u16>> }
+
+fn show_scores(
+  caller: SignedIn<Text>,
+  request: Request,
+  project: Str,
+  slide: Str,
+  depth: Depth,
+) -> ScoresView {
+  database.read(request, state => {
+    viewer = access.viewer_for(state, caller, project)
+    columns = viewer.slide(state, slide).columns
+    scores = viewer.open(error.found(state.scores.get((project, slide, depth))))
+    ScoresView { scores: scores.chunks(columns).map(row => copy row) }
+  })
+}
+
+fn show_image(
+  caller: SignedIn<Text>,
+  edit out: http.Stream,
+  request: Request,
+  project: Str,
+  slide: Str,
+  depth: Depth,
+) {
+  image = database.read(
+    request,
+    state => access.viewer_for(state, caller, project).image(state, slide, depth),
+  )
+  attachments.show(request, database.upload_folder(), image.file, image.format.media_type, edit out)
+}

@@ -1,0 +1,67 @@
+import tasks
+import server/scenarios
+import ./lab { is_refused, new_lab, picture, put_form, put_plane, with_server }
+
+test "planes are served as they were sent, in order of depth" with scenarios {
+  with_server(() => {
+    team = new_lab()
+    (ann, slide) = (team.curator, team.add_slide(columns: 2))
+    for depth in [1000, -500, 200] {
+      expect put_plane(ann, slide, depth, [7, 65_535]).status() == 201
+    }
+
+    listed = ann.get("{slide}/planes")
+    expect [0, 1, 2].map(i => listed.int_at("items.{i}.depth")) == [-500, 200, 1000]
+    expect ann.get("{slide}/planes/-500/scores").json_at("scores") == "[[7,65535]]"
+
+    image = ann.get("{slide}/planes/-500/image")
+    expect image.bytes() == picture(-500) and image.header("content-type") == "image/jpeg"
+    expect ann.get("{slide}/planes/0/image").status() == 404
+  })
+}
+
+test "a plane needs an image and a score for each patch" with scenarios {
+  with_server(() => {
+    team = new_lab()
+    (ann, path) = (team.curator, "{team.add_slide(columns: 2)}/planes/0")
+    for scores in ["[[1]]", "[[1],[2]]", "[[1,2],[3,4]]", "[]"] {
+      expect is_refused(put_form(ann, path, scores, picture(0)), 400, "wrong_grid")
+    }
+
+    for scores in ["[[1,-1]]", "[[1,65536]]", "[[1,0.5]]", "[1,2]", ""] {
+      expect put_form(ann, path, scores, picture(0)).status() == 400
+    }
+
+    expect is_refused(put_form(ann, path, "[[1,2]]", "<svg/>"), 415, "bad_type")
+    expect ann.get("{path}/scores").status() == 404
+  })
+}
+
+test "a plane may be sent again, but not replaced" with scenarios {
+  with_server(() => {
+    team = new_lab()
+    (ann, slide) = (team.curator, team.add_slide(columns: 1))
+    expect put_plane(ann, slide, 0, [1]).status() == 201
+    expect put_plane(ann, slide, 0, [1]).status() == 200
+    expect is_refused(put_plane(ann, slide, 0, [2]), 409, "depth_taken")
+    expect is_refused(put_form(ann, "{slide}/planes/0", "[[1]]", picture(9)), 409, "depth_taken")
+    expect ann.get("{slide}/planes/0/image").bytes() == picture(0)
+  })
+}
+
+test "whatever fails, an acknowledged plane is kept, and none is half saved" with scenarios {
+  set_time_limit(5m)
+  with_server(() => {
+    team = new_lab()
+    (ann, slide) = (team.curator, team.add_slide(columns: 1))
+    replies = simulate(() => tasks.map_index(2, depth => put_plane(ann, slide, depth, [60])))
+
+    for depth, reply in replies {
+      image = ann.get("{slide}/planes/{depth}/image")
+      expect image.status() == ann.get("{slide}/planes/{depth}/scores").status()
+      if reply.end is :status(201) or image.status() != 404 {
+        expect image.bytes() == picture(depth)
+      }
+    }
+  })
+}
