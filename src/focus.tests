@@ -1,0 +1,31 @@
+// A stack whose patches are sharp from a score of 50. Each list is one patch's scores, by depth.
+pub fn stack_of(curves: List<List<u16>>) -> Stack {
+  planes = List.filled_by(curves[0].size, at => Plane {
+    depth: at,
+    scores: curves.map(curve => curve[at]),
+  })
+
+  Stack { threshold: 50, planes }
+}
+
+fn clear_in(curve: List<u16>) -> (Int, Int, Int)? {
+  Clear { peak, span } = try stack_of([curve]).clear(0)
+  (span.first, peak, span.last)
+}
+
+expect clear_in([10, 50, 90, 60, 49]) == (1, 2, 3)
+expect clear_in([50]) == (0, 0, 0)
+expect clear_in([49, 49]) is none
+expect clear_in([]) is none
+
+test "of two sharp runs, the one with the sharpest plane counts, or else the first" {
+  expect clear_in([60, 60, 10, 70, 55]) == (3, 3, 4)
+  expect clear_in([70, 10, 70]) == (0, 0, 0)
+}
+
+test "the best plane has the most sharp features, and then the highest total" {
+  expect stack_of([[900, 50, 60], [0, 50, 55]]).best([0, 1]) == 2
+  expect stack_of([[10, 40, 20]]).best([0]) == 1
+  expect stack_of([[70, 70]]).best([0]) == 0
+  expect stack_of([[]]).best([0]) is none
+}
