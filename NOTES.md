@@ -24,3 +24,5 @@
 ## Other rules
 - A project always has a curator, so the last one can't be removed or demoted.
 - A plane can't be replaced or withdrawn. Sending the same one again gets 200.
+- Of planes that are equally good, the one with the lowest depth is a feature's peak or a specimen's
+  best.

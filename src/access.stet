@@ -2,7 +2,8 @@
 import error
 import server/http
 import server/private_rows { Private, Reader }
-import ./state { Image, Project, Role, Slide, State }
+import ./focus { Plane, Stack }
+import ./state { Image, Project, Role, Slide, Specimen, State }
 
 // Someone on a project's team. Any of them may read all of the project.
 pub check Viewer { reader: Reader, id: Text, role: Role }
@@ -35,10 +36,28 @@ pub fn Viewer.image(self, state: State, slide: Str, depth: Int) -> Image {
   @open(error.found(state.images.get((@reader.owner, slide, depth))))
 }
 
+pub fn Viewer.specimen(self, state: State, slide: Str, id: Str) -> Specimen {
+  @open(error.found(state.specimens.get((@reader.owner, slide, id))))
+}
+
+pub fn Viewer.stack(self, state: State, slide: Str) -> Stack {
+  rows = state.scores.all().under((@reader.owner, slide))
+  planes = rows.map(row => Plane { depth: row.key().2, scores: @open(row.value()) })
+  Stack { threshold: @slide(state, slide).threshold, planes }
+}
+
 pub fn Viewer.check_curator(self) {
   claim succeeds == (@role is :curator)
 
   if @role is not :curator {
     fail error.forbidden("Only a curator may do that.", code: "not_curator")
+  }
+}
+
+pub fn Viewer.check_may_withdraw(self, specimen: Specimen) {
+  claim succeeds == (@role is :curator or specimen.marked_by == @id)
+
+  if @role is not :curator and specimen.marked_by != @id {
+    fail error.forbidden("Only its author or a curator may withdraw a mark.", code: "not_yours")
   }
 }

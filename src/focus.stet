@@ -6,6 +6,8 @@ pub data Plane { depth: Int, scores: List<u16> }
 // The planes are in order of depth.
 pub data Stack { threshold: u16, planes: List<Plane> }
 
+pub fn Stack.depth(self, at: Size) -> Int { @planes[at].depth }
+
 // The planes from `first` through `last`.
 pub data Span { first: Size, last: Size } where first <= last
 

@@ -40,6 +40,25 @@ pub fn put_plane(client: TestClient, slide: Str, depth: Int, scores: List<Int>) 
   put_form(client, "{slide}/planes/{depth}", "[{json.encode(scores)}]", picture(depth))
 }
 
+// Adds a slide with planes at depths 0, 100, 200 and so on. Each list is one patch's scores.
+pub fn Lab.add_stack(self, curves: List<List<Int>>) -> Text {
+  slide = @add_slide(columns: curves.size)
+  for at in 0..curves[0].size {
+    expect put_plane(@specialist, slide, at * 100, curves.map(curve => curve[at])).status() == 201
+  }
+
+  slide
+}
+
+data Spot is json.Json { name: Text, column: Int, row: Int }
+
+// Marks a specimen that has a feature in each of these columns.
+pub fn mark(client: TestClient, slide: Str, columns: List<Int>) -> Reply {
+  features = columns.map(column => Spot { name: "spine", column, row: 0 })
+  body = json.object().put("taxon", "{client.name}'s fossil").put("features", features)
+  client.post("{slide}/specimens", body.finish())
+}
+
 pub fn is_refused(reply: Reply, status: Int, code: Str) -> Bool {
   reply.status() == status and reply.text_at("error") == code
 }

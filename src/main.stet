@@ -17,6 +17,7 @@ import ./planes
 import ./projects
 import ./quotas
 import ./slides
+import ./specimens
 import ./state { database }
 import ./team
 
@@ -29,6 +30,7 @@ fn add_routes(edit router: http.Router<Text>) {
   team.add_routes(edit router)
   slides.add_routes(edit router)
   planes.add_routes(edit router)
+  specimens.add_routes(edit router)
   router.health("/healthz", () => true)
 }
 

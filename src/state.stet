@@ -50,6 +50,21 @@ pub type PlaneKey = (Text, Text, Int)
 
 pub data Image { file: attachments.File, format: ImageFormat }
 
+pub type GridIndex = Int where 0 <= it < 100
+
+// A part of a specimen that has to stay sharp, and the patch that it lies in.
+pub data Feature is json.Json { name: Name, column: GridIndex, row: GridIndex }
+pub type Features = List<Feature> where 1 <= it.size <= 16
+
+pub data Specimen { taxon: Name, features: Features, marked_by: Text }
+
+// The position of the feature's score among a plane's scores.
+pub fn Slide.patch_of(self, feature: Feature) -> Size { feature.row * @columns + feature.column }
+
+pub fn Slide.patches_of(self, specimen: Specimen) -> List<Size> {
+  specimen.features.map(feature => @patch_of(feature))
+}
+
 // Each `Private` row is owned by its project, whose id begins its key.
 pub type State {
   pub projects: store.Table<Text, Private<Project>, store.InMemory, ProjectIndexes> = store.Table(),
@@ -63,6 +78,9 @@ pub type State {
   // Each plane's scores, row by row, and its image.
   pub scores: store.Table<PlaneKey, Private<List<u16>>> = store.Table(),
   pub images: store.Table<PlaneKey, Private<Image>> = store.Table(),
+
+  // By project, slide and id.
+  pub specimens: store.Table<(Text, Text, Text), Private<Specimen>> = store.Table(),
 }
 
 pub State is store.Tables
@@ -79,7 +97,7 @@ pub State is saved_state.Stored {
 
   fn rules(before: State, after: State, edit tx: Tx) {
     // A new table won't compile until it's listed here.
-    State { projects, team, slides, scores, images } = after
+    State { projects, team, slides, scores, images, specimens } = after
 
     // Each project that the change touches is checked once, with a Reader for just its rows.
     var touched = Set<Text>()
@@ -88,6 +106,10 @@ pub State is saved_state.Stored {
     _ = slides.all_changes(before.slides, ((project, _), _, _) => note(edit touched, project))
     _ = scores.all_changes(before.scores, ((project, _, _), _, _) => note(edit touched, project))
     _ = images.all_changes(before.images, ((project, _, _), _, _) => note(edit touched, project))
+    _ = specimens.all_changes(
+      before.specimens,
+      ((project, _, _), _, _) => note(edit touched, project),
+    )
     for project in touched {
       guard_project(before, after, private_rows.read_as(project), edit tx)
     }

@@ -11,6 +11,16 @@ fn State.add_plane(edit self, depth: Int, score: u16) {
   @images.put(("p", "s", depth), Private("p", image))
 }
 
+fn State.add_mark(edit self, id: Str, marked_by: Str) {
+  specimen = Specimen {
+    taxon: "a",
+    features: [Feature { name: "a", column: 0, row: 0 }],
+    marked_by,
+  }
+
+  @specimens.put(("p", "s", id), Private("p", specimen))
+}
+
 // Project p, which Ann curates and Bo works on. Of its slide's planes, only the first is sharp.
 fn sample() -> State {
   var state = State {}
@@ -63,4 +73,13 @@ test "what was recorded never changes" {
   other = Private("p", Image { file: attachments.fake_file("other"), format: :png })
   expect broken(sample(), "ann", state => state.images.put(("p", "s", 0), other))
     == "an image never changes"
+}
+
+test "only its author or a curator can withdraw a mark" {
+  var marked = sample()
+  for author in ["ann", "bo"] { marked.add_mark(author, author) }
+  expect broken(marked, "ann", state => state.specimens.remove(("p", "s", "bo"))) == ""
+  expect broken(marked, "bo", state => state.specimens.remove(("p", "s", "bo"))) == ""
+  expect broken(marked, "bo", state => state.specimens.remove(("p", "s", "ann")))
+    == "only its author or a curator can withdraw a mark"
 }

@@ -1,0 +1,149 @@
+// The routes for marking specimens, and for seeing where they're in focus.
+import error
+import json { Json }
+import server/attachments
+import server/http { Created, Reply, Request, Response, SignedIn }
+import server/private_rows { Private }
+import server/verbs { Verbs }
+import ./access
+import ./focus { Stack }
+import ./paging { Page, Wanted }
+import ./quotas
+import ./state { database, Feature, Features, Name, Slide, Specimen }
+
+pub fn add_routes(edit router: http.Router<Text>) {
+  router.write("POST /projects/:project/slides/:slide/specimens", create)
+  router.read("GET /projects/:project/slides/:slide/specimens", list)
+  router.read("GET /projects/:project/slides/:slide/specimens/:id", show)
+  router.write("DELETE /projects/:project/slides/:slide/specimens/:id", withdraw)
+  router.stream("GET /projects/:project/slides/:slide/specimens/:id/best", show_best)
+}
+
+data ClearView { from: Int, to: Int, peak: Int }
+data FeatureView { name: Text, column: Int, row: Int, clear: ClearView? }
+data SpecimenView { id: Text, taxon: Text, best_depth: Int?, features: List<FeatureView> }
+FeatureView is Json { writes_null = true }
+SpecimenView is Json { writes_null = true }
+
+fn feature_view(feature: Feature, slide: Slide, stack: Stack) -> FeatureView {
+  clear = stack.clear(slide.patch_of(feature)).map(found => ClearView {
+    from: stack.depth(found.span.first),
+    to: stack.depth(found.span.last),
+    peak: stack.depth(found.peak),
+  })
+
+  FeatureView { name: feature.name, column: feature.column, row: feature.row, clear }
+}
+
+fn view(id: Str, specimen: Specimen, slide: Slide, stack: Stack) -> SpecimenView {
+  SpecimenView {
+    id,
+    taxon: specimen.taxon,
+    best_depth: stack.best(slide.patches_of(specimen)).map(at => stack.depth(at)),
+    features: specimen.features.map(feature => feature_view(feature, slide, stack)),
+  }
+}
+
+data NewSpecimen is Json { taxon: Name, features: Features }
+
+fn create(
+  caller: SignedIn<Text>,
+  request: Request,
+  project: Str,
+  slide: Str,
+  new: NewSpecimen,
+) -> Response {
+  database.write(request, caller, (state, tx) => {
+    viewer = access.viewer_for(state, caller, project)
+    grid = viewer.slide(state, slide)
+    fits = new.features.all(feature => feature.column < grid.columns and feature.row < grid.rows)
+    error.check(fits, "A feature is outside the slide's grid.", code: "outside_grid")
+
+    on_slide = state.specimens.count_under((project, slide))
+    quotas.check_room(on_slide, quotas.specimens_per_slide, "The slide has too many specimens.")
+    in_project = state.specimens.count_under(project)
+    quotas.check_room(
+      in_project,
+      quotas.specimens_per_project,
+      "The project has too many specimens.",
+    )
+
+    id = tx.new_id()
+    specimen = Specimen { taxon: new.taxon, features: new.features, marked_by: tx.user_id }
+    state.specimens.insert((project, slide, id), Private(project, specimen))
+    Created(view(id, specimen, grid, viewer.stack(state, slide))).respond()
+  })
+}
+
+fn list(
+  caller: SignedIn<Text>,
+  request: Request,
+  project: Str,
+  slide: Str,
+  wanted: Wanted,
+) -> Page<SpecimenView> {
+  database.read(request, state => {
+    viewer = access.viewer_for(state, caller, project)
+    (grid, stack) = (viewer.slide(state, slide), viewer.stack(state, slide))
+    specimens = state.specimens.all().under((project, slide))
+    page = specimens.page(
+      wanted.from,
+      wanted.limit,
+      ((_, _, id), row) => view(id, viewer.open(row), grid, stack),
+    )
+    Page { items: page.items, next: page.next }
+  })
+}
+
+fn show(
+  caller: SignedIn<Text>,
+  request: Request,
+  project: Str,
+  slide: Str,
+  id: Str,
+) -> SpecimenView {
+  database.read(request, state => {
+    viewer = access.viewer_for(state, caller, project)
+    view(
+      id,
+      viewer.specimen(state, slide, id),
+      viewer.slide(state, slide),
+      viewer.stack(state, slide),
+    )
+  })
+}
+
+fn withdraw(
+  caller: SignedIn<Text>,
+  request: Request,
+  project: Str,
+  slide: Str,
+  id: Str,
+) -> Response {
+  database.write(request, caller, (state, _) => {
+    viewer = access.viewer_for(state, caller, project)
+    viewer.check_may_withdraw(viewer.specimen(state, slide, id))
+    state.specimens.remove((project, slide, id))
+    http.empty(204)
+  })
+}
+
+fn show_best(
+  caller: SignedIn<Text>,
+  edit out: http.Stream,
+  request: Request,
+  project: Str,
+  slide: Str,
+  id: Str,
+) {
+  image = database.read(request, state => {
+    viewer = access.viewer_for(state, caller, project)
+    patches = viewer.slide(state, slide).patches_of(viewer.specimen(state, slide, id))
+    stack = viewer.stack(state, slide)
+    best =
+      stack.best(patches) else fail error.new(404, "The slide has no planes.", code: "no_planes")
+    viewer.image(state, slide, stack.depth(best))
+  })
+
+  attachments.show(request, database.upload_folder(), image.file, image.format.media_type, edit out)
+}

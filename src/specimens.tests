@@ -1,0 +1,71 @@
+import server/scenarios
+import ./lab { is_refused, mark, new_lab, picture, put_plane, with_server }
+
+test "a specimen shows where each feature is clear, and its best plane" with scenarios {
+  with_server(() => {
+    team = new_lab()
+    slide = team.add_stack([[10, 60, 90, 70, 20], [0, 10, 40, 55, 80], [10, 20, 30, 20, 10]])
+    marked = mark(team.specialist, slide, [0, 1, 2])
+    expect marked.json_at("features.0.clear") == `{"from":100,"to":300,"peak":200}`
+    expect marked.json_at("features.1.clear") == `{"from":300,"to":400,"peak":400}`
+    expect marked.json_at("features.2.clear") == "null"
+    expect marked.int_at("best_depth") == 300
+
+    expect team.curator.get("{slide}/specimens").json_at("items.0") == marked.body
+    expect team.curator.get("{slide}/specimens/{marked.text_at("id")}/best").bytes() == picture(300)
+  })
+}
+
+test "a mark may come before its planes, and follows each upload" with scenarios {
+  with_server(() => {
+    team = new_lab()
+    (ann, slide) = (team.curator, team.add_slide(columns: 1))
+    specimen = "{slide}/specimens/{mark(ann, slide, [0]).text_at("id")}"
+    expect ann.get(specimen).json_at("best_depth") == "null"
+    expect is_refused(ann.get("{specimen}/best"), 404, "no_planes")
+
+    for (depth, score) in [(300, 80), (-100, 60)] { _ = put_plane(ann, slide, depth, [score]) }
+    expect ann.get(specimen).json_at("features.0.clear") == `{"from":-100,"to":300,"peak":300}`
+
+    _ = put_plane(ann, slide, 0, [10])
+    expect ann.get(specimen).json_at("features.0.clear") == `{"from":300,"to":300,"peak":300}`
+  })
+}
+
+test "a feature's column and row find its patch in a grid that isn't square" with scenarios {
+  with_server(() => {
+    team = new_lab()
+    ann = team.curator
+    made = ann.post("{team.path}/slides", `{"name":"a","columns":3,"rows":2,"threshold":50}`)
+    slide = "{team.path}/slides/{made.text_at("id")}"
+    _ = lab.put_form(ann, "{slide}/planes/1", "[[0,0,0],[0,99,0]]", picture(1))
+    _ = lab.put_form(ann, "{slide}/planes/2", "[[99,99,99],[99,0,99]]", picture(2))
+    marked =
+      ann.post("{slide}/specimens", `{"taxon":"a","features":[{"name":"a","column":1,"row":1}]}`)
+    expect marked.int_at("best_depth") == 1
+  })
+}
+
+test "a specimen needs features that lie in the grid" with scenarios {
+  with_server(() => {
+    team = new_lab()
+    (ann, slide) = (team.curator, team.add_slide(columns: 2))
+    below = `{"taxon":"a","features":[{"name":"a","column":0,"row":1}]}`
+    expect is_refused(ann.post("{slide}/specimens", below), 400, "outside_grid")
+    expect is_refused(mark(ann, slide, [0, 2]), 400, "outside_grid")
+    expect mark(ann, slide, [-1]).status() == 400
+    expect mark(ann, slide, []).status() == 400
+  })
+}
+
+test "a mark is withdrawn only by its author or a curator" with scenarios {
+  with_server(() => {
+    team = new_lab()
+    (ann, bo, slide) = (team.curator, team.specialist, team.add_slide(columns: 1))
+    paths =
+      [ann, bo, bo].map(author => "{slide}/specimens/{mark(author, slide, [0]).text_at("id")}")
+    expect is_refused(bo.delete(paths[0]), 403, "not_yours")
+    expect bo.delete(paths[1]).status() == 204 and ann.delete(paths[2]).status() == 204
+    expect paths.map(path => ann.get(path).status()) == [200, 404, 404]
+  })
+}
