@@ -1,0 +1,54 @@
+import ./focus { Plane }
+
+// Each list is one patch's scores, by depth, and 50 is sharp.
+fn keep(curves: List<List<u16>>, pinned: List<Size> = []) -> List<Size> {
+  planes(focus.stack_of(curves), List.filled_by(curves.size, patch => Size(patch)), pinned)
+}
+
+test "features share a plane, even where it's the sharpest for neither" {
+  expect keep([[90, 60, 10], [10, 60, 90]]) == [1]
+  expect keep([[90, 10, 10], [10, 10, 90]]) == [0, 2]
+}
+
+test "where there's a choice, the sharpest plane is kept" {
+  expect keep([[50, 90, 70, 50]]) == [1]
+  expect keep([[60, 70, 60, 0, 0], [0, 0, 45, 90, 60]]) == [1, 3]
+}
+
+test "a pinned plane is kept, and serves the features that are clear in it" {
+  expect keep([[50, 90, 70, 10]], pinned: [0]) == [0]
+  expect keep([[50, 90, 70, 10]], pinned: [3, 3]) == [1, 3]
+}
+
+test "a feature that's sharp nowhere needs no plane" {
+  expect keep([[10, 49]]) == []
+  expect keep([[]]) == []
+}
+
+test "another sharp run doesn't stand in for a feature's clear interval" {
+  expect keep([[90, 10, 60], [10, 10, 90]]) == [0, 2]
+}
+
+type Score = u16 where it <= 100
+
+// A search of every subset, which shares nothing with the code. A set of planes is a mask.
+test "no smaller set of planes would do" (curves: List<[Score; 6]>, pins: List<Int>) {
+  if curves.is_empty() { return }
+  pinned = pins.first_items(2).map(pin => Size(pin.floor_mod(6)))
+  serves = curves.map(curve => {
+    peak = curve.find(curve.max() else panic("it has six scores")) else panic("it has its maximum")
+    List.filled_by(6, at => curve[min(at, peak)..max(at, peak) + 1].all(score => score >= 50))
+  })
+
+  var enough = List<List<Size>>()
+  for mask in 0..64 {
+    subset = List.filled_by(6, at => Size(at)).filter(at => (mask >> at) & 1 == 1)
+    if pinned.all(at => subset.has(at))
+        and serves.all(row => not row.has(true) or subset.any(at => row[at])) {
+      enough.push(subset)
+    }
+  }
+
+  kept = keep(curves.map(curve => curve.map(score => u16(score))), pinned)
+  expect enough.has(kept) and enough.all(subset => subset.size >= kept.size)
+}
