@@ -8,6 +8,8 @@ pub data Stack { threshold: u16, planes: List<Plane> }
 
 pub fn Stack.depth(self, at: Size) -> Int { @planes[at].depth }
 
+pub fn Stack.shows(self, plane: Plane, patch: Size) -> Bool { plane.scores[patch] >= @threshold }
+
 // The planes from `first` through `last`.
 pub data Span { first: Size, last: Size } where first <= last
 
@@ -65,10 +67,7 @@ pub fn Stack.clear(self, patch: Size) -> Clear? {
 // How well a plane shows a specimen: first how many of its features are sharp, and then their total
 // score.
 fn Stack.quality(self, plane: Plane, patches: [Size]) -> (Int, Int) {
-  (
-    patches.count(patch => plane.scores[patch] >= @threshold),
-    patches.sum(patch => Int(plane.scores[patch])),
-  )
+  (patches.count(patch => @shows(plane, patch)), patches.sum(patch => Int(plane.scores[patch])))
 }
 
 pub spec fn Stack.sharp_count(self, at: Int, patches: [Size]) -> Int {

@@ -9,6 +9,7 @@ import ./access
 import ./focus { Stack }
 import ./paging { Page, Wanted }
 import ./quotas
+import ./sequence
 import ./state { database, Feature, Features, Name, Slide, Specimen }
 
 pub fn add_routes(edit router: http.Router<Text>) {
@@ -17,6 +18,7 @@ pub fn add_routes(edit router: http.Router<Text>) {
   router.read("GET /projects/:project/slides/:slide/specimens/:id", show)
   router.write("DELETE /projects/:project/slides/:slide/specimens/:id", withdraw)
   router.stream("GET /projects/:project/slides/:slide/specimens/:id/best", show_best)
+  router.read("GET /projects/:project/slides/:slide/specimens/:id/sequence", show_sequence)
 }
 
 data ClearView { from: Int, to: Int, peak: Int }
@@ -146,4 +148,35 @@ fn show_best(
   })
 
   attachments.show(request, database.upload_folder(), image.file, image.format.media_type, edit out)
+}
+
+type FrameCount = Int where 1 <= it <= 32
+data WantedSequence is http.Query { frames: FrameCount = 5 }
+
+// `sharp` has the positions, in the specimen's list, of the features that are sharp in this frame.
+data FrameView { depth: Int, image: Text, sharp: List<Int> }
+data SequenceView is Json { frames: List<FrameView> }
+
+fn show_sequence(
+  caller: SignedIn<Text>,
+  request: Request,
+  project: Str,
+  slide: Str,
+  id: Str,
+  wanted: WantedSequence,
+) -> SequenceView {
+  database.read(request, state => {
+    viewer = access.viewer_for(state, caller, project)
+    patches = viewer.slide(state, slide).patches_of(viewer.specimen(state, slide, id))
+    stack = viewer.stack(state, slide)
+    frames = sequence.frames(stack, patches, wanted.frames).map(at => FrameView {
+      depth: stack.depth(at),
+      image: "/projects/{project}/slides/{slide}/planes/{stack.depth(at)}/image",
+      sharp: List
+        .filled_by(patches.size, i => i)
+        .filter(i => stack.shows(stack.planes[at], patches[i])),
+    })
+
+    SequenceView { frames }
+  })
 }

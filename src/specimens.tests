@@ -16,6 +16,22 @@ test "a specimen shows where each feature is clear, and its best plane" with sce
   })
 }
 
+test "a sequence links to its frames, and says what's sharp in each" with scenarios {
+  with_server(() => {
+    team = new_lab()
+    (ann, slide) = (team.curator, team.add_stack([[60, 90, 70, 20, 0], [0, 10, 40, 55, 80]]))
+    path = "{slide}/specimens/{mark(ann, slide, [0, 1]).text_at("id")}/sequence"
+    expect ann.get(path).int_at("frames.size") == 5
+    expect ann.get("{path}?frames=0").status() == 400
+
+    short = ann.get("{path}?frames=2")
+    expect short.int_at("frames.size") == 2
+    expect short.json_at("frames.0.sharp") == "[0]" and short.json_at("frames.1.sharp") == "[1]"
+    expect [0, 1].map(i => ann.get(short.text_at("frames.{i}.image")).bytes())
+      == [picture(200), picture(400)]
+  })
+}
+
 test "a mark may come before its planes, and follows each upload" with scenarios {
   with_server(() => {
     team = new_lab()

@@ -1,0 +1,18 @@
+import ./focus { stack_of }
+
+test "frames spread out from the best plane, over the clear interval" {
+  stack = stack_of([[0, 50, 60, 70, 80, 90, 80, 70, 60, 50, 0]])
+  expect frames(stack, [0], 1) == [5]
+  expect frames(stack, [0], 3) == [1, 5, 9]
+  expect frames(stack, [0], 5) == [1, 3, 5, 7, 9]
+  expect frames(stack, [0], 16) == [1, 2, 3, 4, 5, 6, 7, 8, 9]
+}
+
+test "no feature is left out to keep a sequence short" {
+  expect frames(stack_of([[90, 0, 0], [0, 0, 80]]), [0, 1], 1) == [0, 2]
+}
+
+test "a specimen that's sharp nowhere has just its best plane" {
+  expect frames(stack_of([[10, 40, 20]]), [0], 5) == [1]
+  expect frames(stack_of([[]]), [0], 5) == []
+}
