@@ -26,3 +26,4 @@
 - A plane can't be replaced or withdrawn. Sending the same one again gets 200.
 - Of planes that are equally good, the one with the lowest depth is a feature's peak or a specimen's
   best.
+- A report can't be edited or withdrawn.

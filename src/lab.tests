@@ -59,6 +59,16 @@ pub fn mark(client: TestClient, slide: Str, columns: List<Int>) -> Reply {
   client.post("{slide}/specimens", body.finish())
 }
 
+data Cited is json.Json { slide: Text, depth: Int }
+
+// Files a report that cites these depths of the slide.
+pub fn cite(client: TestClient, slide: Str, depths: List<Int>) -> Reply {
+  (project, id) = slide.cut_text("/slides/")
+  cites = depths.map(depth => Cited { slide: id else panic("it's a slide's address"), depth })
+  body = json.object().put("title", "{client.name}'s report").put("cites", cites)
+  client.post("{project}/reports", body.finish())
+}
+
 pub fn is_refused(reply: Reply, status: Int, code: Str) -> Bool {
   reply.status() == status and reply.text_at("error") == code
 }

@@ -16,6 +16,7 @@ import ./accounts
 import ./planes
 import ./projects
 import ./quotas
+import ./reports
 import ./slides
 import ./specimens
 import ./state { database }
@@ -31,6 +32,7 @@ fn add_routes(edit router: http.Router<Text>) {
   slides.add_routes(edit router)
   planes.add_routes(edit router)
   specimens.add_routes(edit router)
+  reports.add_routes(edit router)
   router.health("/healthz", () => true)
 }
 

@@ -2,7 +2,7 @@
 import server/access_test { Customer }
 import server/request_search
 import server/scenarios
-import ./lab { Lab, mark, new_lab, picture, put_form, sign_up, with_server }
+import ./lab { Lab, cite, mark, new_lab, picture, put_form, sign_up, with_server }
 
 fn set_up_customer(name: Str) -> Customer {
   team = new_lab(name)
@@ -13,6 +13,7 @@ fn set_up_customer(name: Str) -> Customer {
   }
 
   expect mark(team.specialist, slide, [0]).status() == 201
+  expect cite(team.specialist, slide, [1]).status() == 201
 
   Lab { curator, specialist, path } = team
   spare = sign_up("{name}3")

@@ -10,7 +10,7 @@ import server/verbs { Verbs }
 import ./access
 import ./image_format
 import ./quotas
-import ./state { database, Depth, Image, Slide, State }
+import ./state { database, Depth, Image, PlaneKey, Slide, State }
 
 pub fn add_routes(edit router: http.Router<Text>) {
   router.with(http.Options { max_body: quotas.upload_bytes, time_limit: 5m }, group => {
@@ -22,11 +22,12 @@ pub fn add_routes(edit router: http.Router<Text>) {
   router.stream("GET /projects/:project/slides/:slide/planes/:depth/image", show_image)
 }
 
-data PlaneView is Json { depth: Int, bytes: Int, sha256: Text }
+data PlaneView is Json { depth: Int, bytes: Int, sha256: Text, cited: Bool }
 data PlanesView is Json { items: List<PlaneView> }
 
-fn view(depth: Int, image: Image) -> PlaneView {
-  PlaneView { depth, bytes: image.file.blob.size, sha256: image.file.sha256 }
+fn view(state: State, key: PlaneKey, image: Image) -> PlaneView {
+  file = image.file
+  PlaneView { depth: key.2, bytes: file.blob.size, sha256: file.sha256, cited: state.is_cited(key) }
 }
 
 // Reads the scores, which are sent as a list of rows, into one list.
@@ -87,13 +88,13 @@ fn upload(
           fail error.conflict("The slide has another plane at that depth.", code: "depth_taken")
         }
 
-        return http.json_of(200, view(depth, image))
+        return http.json_of(200, view(state, key, image))
       }
 
       check_room_for_plane(state, project, slide)
       state.scores.insert(key, Private(project, scores))
       state.images.insert(key, Private(project, image))
-      http.json_of(201, view(depth, image))
+      http.json_of(201, view(state, key, image))
     },
   )
 }
@@ -103,7 +104,7 @@ fn list(caller: SignedIn<Text>, request: Request, project: Str, slide: Str) -> P
     viewer = access.viewer_for(state, caller, project)
     _ = viewer.slide(state, slide)
     images = state.images.all().under((project, slide))
-    PlanesView { items: images.map(row => view(row.key().2, viewer.open(row.value()))) }
+    PlanesView { items: images.map(row => view(state, row.key(), viewer.open(row.value()))) }
   })
 }
 

@@ -20,11 +20,19 @@ fn guard_project(before: State, after: State, reader: private_rows.Reader, edit 
     row => row.owner != project or row.read(reader)?.marked_by == tx.user_id,
   )
   tx.guard_rule("only its author or a curator can withdraw a mark", own_marks or role == :curator)
+
+  cited_exist = after.reports.all_changes(before.reports, (_, _, row) => {
+    report = row?.read(reader) else return true
+    report.cites.all(cited => after.images.has((project, cited.slide, cited.depth)))
+  })
+
+  tx.guard_rule("a report cites only planes that are kept", cited_exist)
 }
 
 // What was recorded stays as it is, since the choice of planes rests on it.
 fn guard_records(before: State, after: State, edit tx: Tx) {
   tx.guard_rule("a slide never changes", after.slides.all_old_rows(before.slides, _ => false))
+  tx.guard_rule("a report never changes", after.reports.all_old_rows(before.reports, _ => false))
 
   planes_are_whole = after.scores.all_changes(
     before.scores,

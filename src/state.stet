@@ -65,6 +65,22 @@ pub fn Slide.patches_of(self, specimen: Specimen) -> List<Size> {
   specimen.features.map(feature => @patch_of(feature))
 }
 
+pub type SlideId = Text where it.size <= 64
+pub data Citation is json.Json { slide: SlideId, depth: Depth }
+pub type Citations = List<Citation> where 1 <= it.size <= 500
+
+pub data Report { title: Name, cites: Citations, filed_by: Text }
+
+pub data ReportIndexes { cited: store.Index<PlaneKey> }
+
+pub ReportIndexes is store.Indexes<(Text, Text), Private<Report>> {
+  fn add_keys(edit self, key: (Text, Text), stored: Private<Report>) {
+    for citation in stored.read_for_index(@cited).cites {
+      @cited.add((key.0, citation.slide, citation.depth))
+    }
+  }
+}
+
 // Each `Private` row is owned by its project, whose id begins its key.
 pub type State {
   pub projects: store.Table<Text, Private<Project>, store.InMemory, ProjectIndexes> = store.Table(),
@@ -81,6 +97,10 @@ pub type State {
 
   // By project, slide and id.
   pub specimens: store.Table<(Text, Text, Text), Private<Specimen>> = store.Table(),
+
+  // By project and id.
+  pub reports: store.Table<(Text, Text), Private<Report>, store.InMemory, ReportIndexes> =
+    store.Table(),
 }
 
 pub State is store.Tables
@@ -91,13 +111,17 @@ pub fn State.has_curator(self, project: Str) -> Bool {
   @team.count_by(it => it.curated, project) > 0
 }
 
+pub fn State.is_cited(self, plane: PlaneKey) -> Bool {
+  @reports.count_by(it => it.cited, plane) > 0
+}
+
 pub State is saved_state.Stored {
   keeps_members = true
   keeps_files = true
 
   fn rules(before: State, after: State, edit tx: Tx) {
     // A new table won't compile until it's listed here.
-    State { projects, team, slides, scores, images, specimens } = after
+    State { projects, team, slides, scores, images, specimens, reports } = after
 
     // Each project that the change touches is checked once, with a Reader for just its rows.
     var touched = Set<Text>()
@@ -110,6 +134,7 @@ pub State is saved_state.Stored {
       before.specimens,
       ((project, _, _), _, _) => note(edit touched, project),
     )
+    _ = reports.all_changes(before.reports, ((project, _), _, _) => note(edit touched, project))
     for project in touched {
       guard_project(before, after, private_rows.read_as(project), edit tx)
     }

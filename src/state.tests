@@ -21,6 +21,11 @@ fn State.add_mark(edit self, id: Str, marked_by: Str) {
   @specimens.put(("p", "s", id), Private("p", specimen))
 }
 
+fn State.add_report(edit self, depth: Depth) {
+  report = Report { title: "a", cites: [Citation { slide: "s", depth }], filed_by: "bo" }
+  @reports.put(("p", "r"), Private("p", report))
+}
+
 // Project p, which Ann curates and Bo works on. Of its slide's planes, only the first is sharp.
 fn sample() -> State {
   var state = State {}
@@ -82,4 +87,15 @@ test "only its author or a curator can withdraw a mark" {
   expect broken(marked, "bo", state => state.specimens.remove(("p", "s", "bo"))) == ""
   expect broken(marked, "bo", state => state.specimens.remove(("p", "s", "ann")))
     == "only its author or a curator can withdraw a mark"
+}
+
+test "a report cites planes that are there, and stays as it was filed" {
+  expect broken(sample(), "bo", state => state.add_report(1)) == ""
+  expect broken(sample(), "bo", state => state.add_report(7))
+    == "a report cites only planes that are kept"
+
+  var cited = sample()
+  cited.add_report(1)
+  expect broken(cited, "ann", state => state.add_report(2)) == "a report never changes"
+  expect broken(cited, "ann", state => state.reports.remove(("p", "r"))) == "a report never changes"
 }

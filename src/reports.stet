@@ -1,0 +1,60 @@
+// The routes for reports. A report is permanent, and so are the planes that it cites.
+import error
+import json { Json }
+import server/http { Created, Reply, Request, Response, SignedIn }
+import server/private_rows { Private }
+import server/verbs { Verbs }
+import ./access
+import ./paging { Page, Wanted }
+import ./quotas
+import ./state { Citation, Citations, database, Name, Report }
+
+pub fn add_routes(edit router: http.Router<Text>) {
+  router.write("POST /projects/:project/reports", create)
+  router.read("GET /projects/:project/reports", list)
+  router.read("GET /projects/:project/reports/:id", show)
+}
+
+data NewReport is Json { title: Name, cites: Citations }
+data ReportView is Json { id: Text, title: Text, cites: List<Citation> }
+
+fn view(id: Str, report: Report) -> ReportView {
+  ReportView { id, title: report.title, cites: report.cites }
+}
+
+fn create(caller: SignedIn<Text>, request: Request, project: Str, new: NewReport) -> Response {
+  database.write(request, caller, (state, tx) => {
+    _ = access.viewer_for(state, caller, project)
+    used = state.reports.count_under(project)
+    quotas.check_room(used, quotas.reports_per_project, "The project has too many reports.")
+    if not new.cites.all(cited => state.images.has((project, cited.slide, cited.depth))) {
+      fail error.conflict("The project has no image of a cited plane.", code: "no_such_plane")
+    }
+
+    id = tx.new_id()
+    report = Report { title: new.title, cites: new.cites, filed_by: tx.user_id }
+    state.reports.insert((project, id), Private(project, report))
+    Created(view(id, report)).respond()
+  })
+}
+
+fn list(
+  caller: SignedIn<Text>,
+  request: Request,
+  project: Str,
+  wanted: Wanted,
+) -> Page<ReportView> {
+  database.read(request, state => {
+    viewer = access.viewer_for(state, caller, project)
+    reports = state.reports.all().under(project)
+    page = reports.page(wanted.from, wanted.limit, ((_, id), row) => view(id, viewer.open(row)))
+    Page { items: page.items, next: page.next }
+  })
+}
+
+fn show(caller: SignedIn<Text>, request: Request, project: Str, id: Str) -> ReportView {
+  database.read(request, state => {
+    viewer = access.viewer_for(state, caller, project)
+    view(id, viewer.open(error.found(state.reports.get((project, id)))))
+  })
+}
