@@ -27,3 +27,5 @@
 - Of planes that are equally good, the one with the lowest depth is a feature's peak or a specimen's
   best.
 - A report can't be edited or withdrawn.
+- Every mark, withdrawal or report in a closed project gives the proposal a new number, even if it
+  keeps the same planes.

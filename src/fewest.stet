@@ -76,13 +76,16 @@ fn pierce(spans: [Span], merit: [Int]) -> List<Size> {
   picks
 }
 
+// A feature's patch, and the planes in which it's clear.
+data Need { patch: Size, span: Span }
+
 // For each plane, the total score of the features that are clear in it.
-fn merits(stack: Stack, patches: [Size]) -> List<Int> {
+fn merits(stack: Stack, needs: [Need]) -> List<Int> {
   claim result.size == stack.planes.size
 
   var merit = List.filled(stack.planes.size, 0)
-  for patch in patches {
-    span = (stack.clear(patch) else continue).span
+  for need in needs {
+    Need { patch, span } = need
     for at in span.first..=span.last { merit[at] += stack.planes[at].scores[patch] }
   }
 
@@ -113,7 +116,10 @@ pub fn planes(stack: Stack, patches: [Size], pinned: [Size]) -> List<Size> {
     }
   }
 
-  clear = patches.filter_map(patch => stack.clear(patch)?.span)
-  spans = clear + pinned.map(at => Span { first: at, last: at })
-  pierce(spans, merits(stack, patches))
+  // A feature that a pinned plane serves has no say in the choice of the others.
+  needs = patches
+    .filter_map(patch => Need { patch, span: (try stack.clear(patch)).span })
+    .filter(need => not pinned.any(at => need.span.has(at)))
+  spans = needs.map(need => need.span) + pinned.map(at => Span { first: at, last: at })
+  pierce(spans, merits(stack, needs))
 }

@@ -18,6 +18,7 @@ test "where there's a choice, the sharpest plane is kept" {
 test "a pinned plane is kept, and serves the features that are clear in it" {
   expect keep([[50, 90, 70, 10]], pinned: [0]) == [0]
   expect keep([[50, 90, 70, 10]], pinned: [3, 3]) == [1, 3]
+  expect keep([[90, 60, 10], [10, 60, 90]], pinned: [2]) == [0, 2]
 }
 
 test "a feature that's sharp nowhere needs no plane" {

@@ -69,6 +69,10 @@ pub fn cite(client: TestClient, slide: Str, depths: List<Int>) -> Reply {
   client.post("{project}/reports", body.finish())
 }
 
+pub fn Lab.close(self) -> Reply { @curator.post("{@path}/close", "") }
+
+pub fn Lab.proposal(self) -> Reply { @specialist.get("{@path}/proposal") }
+
 pub fn is_refused(reply: Reply, status: Int, code: Str) -> Bool {
   reply.status() == status and reply.text_at("error") == code
 }

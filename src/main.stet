@@ -15,6 +15,7 @@ import ./access
 import ./accounts
 import ./planes
 import ./projects
+import ./proposals
 import ./quotas
 import ./reports
 import ./slides
@@ -33,6 +34,7 @@ fn add_routes(edit router: http.Router<Text>) {
   planes.add_routes(edit router)
   specimens.add_routes(edit router)
   reports.add_routes(edit router)
+  proposals.add_routes(edit router)
   router.health("/healthz", () => true)
 }
 

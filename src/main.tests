@@ -14,6 +14,7 @@ fn set_up_customer(name: Str) -> Customer {
 
   expect mark(team.specialist, slide, [0]).status() == 201
   expect cite(team.specialist, slide, [1]).status() == 201
+  expect team.close().status() == 200
 
   Lab { curator, specialist, path } = team
   spare = sign_up("{name}3")

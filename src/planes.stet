@@ -91,6 +91,7 @@ fn upload(
         return http.json_of(200, view(state, key, image))
       }
 
+      viewer.project(state).check_stage([:open])
       check_room_for_plane(state, project, slide)
       state.scores.insert(key, Private(project, scores))
       state.images.insert(key, Private(project, image))

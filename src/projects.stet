@@ -6,7 +6,7 @@ import server/verbs { Verbs }
 import ./access
 import ./paging { Page, Wanted }
 import ./quotas
-import ./state { database, Name, Project, Seat }
+import ./state { database, Name, Project, Seat, Stage }
 
 pub fn add_routes(edit router: http.Router<Text>) {
   router.write("POST /projects", create)
@@ -15,9 +15,11 @@ pub fn add_routes(edit router: http.Router<Text>) {
 }
 
 data NewProject is Json { name: Name }
-data ProjectView is Json { id: Text, name: Text }
+data ProjectView is Json { id: Text, name: Text, stage: Stage }
 
-fn view(id: Str, project: Project) -> ProjectView { ProjectView { id, name: project.name } }
+fn view(id: Str, project: Project) -> ProjectView {
+  ProjectView { id, name: project.name, stage: project.stage }
+}
 
 fn create(caller: SignedIn<Text>, request: Request, new: NewProject) -> Response {
   database.write(request, caller, (state, tx) => {

@@ -6,11 +6,12 @@ import server/private_rows { Private }
 import server/verbs { Verbs }
 import ./access
 import ./paging { Page, Wanted }
+import ./plans
 import ./quotas
 import ./state { Citation, Citations, database, Name, Report }
 
 pub fn add_routes(edit router: http.Router<Text>) {
-  router.write("POST /projects/:project/reports", create)
+  router.with(plans.slow, group => group.write("POST /projects/:project/reports", create))
   router.read("GET /projects/:project/reports", list)
   router.read("GET /projects/:project/reports/:id", show)
 }
@@ -24,7 +25,7 @@ fn view(id: Str, report: Report) -> ReportView {
 
 fn create(caller: SignedIn<Text>, request: Request, project: Str, new: NewReport) -> Response {
   database.write(request, caller, (state, tx) => {
-    _ = access.viewer_for(state, caller, project)
+    viewer = access.viewer_for(state, caller, project)
     used = state.reports.count_under(project)
     quotas.check_room(used, quotas.reports_per_project, "The project has too many reports.")
     if not new.cites.all(cited => state.images.has((project, cited.slide, cited.depth))) {
@@ -34,6 +35,12 @@ fn create(caller: SignedIn<Text>, request: Request, project: Str, new: NewReport
     id = tx.new_id()
     report = Report { title: new.title, cites: new.cites, filed_by: tx.user_id }
     state.reports.insert((project, id), Private(project, report))
+    plans.recalculate(
+      edit state,
+      viewer,
+      project,
+      Set.of(new.cites.map(cited => Text(cited.slide))).keys(),
+    )
     Created(view(id, report)).respond()
   })
 }

@@ -1,5 +1,5 @@
-// The rules on a change. A change that breaks one isn't saved. Routes refuse such
-// requests themselves, so these only act on the day that a route has a bug.
+// The rules on a change. A change that breaks one isn't saved. Routes refuse such requests
+// themselves, so these only act on the day that a route has a bug.
 part of state
 
 fn guard_project(before: State, after: State, reader: private_rows.Reader, edit tx: Tx) {
@@ -27,6 +27,35 @@ fn guard_project(before: State, after: State, reader: private_rows.Reader, edit 
   })
 
   tx.guard_rule("a report cites only planes that are kept", cited_exist)
+
+  earlier = before.projects.get(project)?.read(reader) else return
+  later = after.projects.get(project)?.read(reader) else return
+  tx.guard_rule(
+    "only a curator can change the stage",
+    later.stage == earlier.stage or role == :curator,
+  )
+  guard_proposal(before, after, project, earlier, later, edit tx)
+}
+
+// A proposal's number stands for its plans, and for everything that they were worked out from.
+fn guard_proposal(
+  before: State,
+  after: State,
+  project: Str,
+  earlier: Project,
+  later: Project,
+  edit tx: Tx,
+) {
+  same_inputs = after.slides.all_changes(before.slides, (key, _, _) => key.0 != project)
+    and after.scores.all_changes(before.scores, (key, _, _) => key.0 != project)
+    and after.specimens.all_changes(before.specimens, (key, _, _) => key.0 != project)
+    and after.reports.all_changes(before.reports, (key, _, _) => key.0 != project)
+  same_plans = after.plans.all_changes(before.plans, (key, _, _) => key.0 != project)
+  is_same = earlier.stage is :closed and same_inputs and same_plans
+
+  is_current = later.stage is not :closed or is_same or later.proposal > earlier.proposal
+  tx.guard_rule("a change to a closed project makes a new proposal", is_current)
+  tx.guard_rule("a proposal's number never goes back", later.proposal >= earlier.proposal)
 }
 
 // What was recorded stays as it is, since the choice of planes rests on it.

@@ -8,6 +8,7 @@ import server/verbs { Verbs }
 import ./access
 import ./focus { Stack }
 import ./paging { Page, Wanted }
+import ./plans
 import ./quotas
 import ./sequence
 import ./state { database, Feature, Features, Name, Slide, Specimen }
@@ -73,6 +74,7 @@ fn create(
     id = tx.new_id()
     specimen = Specimen { taxon: new.taxon, features: new.features, marked_by: tx.user_id }
     state.specimens.insert((project, slide, id), Private(project, specimen))
+    plans.recalculate(edit state, viewer, project, [slide])
     Created(view(id, specimen, grid, viewer.stack(state, slide))).respond()
   })
 }
@@ -126,6 +128,7 @@ fn withdraw(
     viewer = access.viewer_for(state, caller, project)
     viewer.check_may_withdraw(viewer.specimen(state, slide, id))
     state.specimens.remove((project, slide, id))
+    plans.recalculate(edit state, viewer, project, [slide])
     http.empty(204)
   })
 }

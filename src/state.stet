@@ -1,6 +1,7 @@
 // The stored data. rules.stet has the rules that every change to it has to pass.
 part rules
 
+import error
 import json
 import server/attachments
 import server/private_rows { Private }
@@ -10,7 +11,22 @@ import ./image_format { ImageFormat }
 
 pub type Name = Text where 1 <= it.size <= 400 and not it.is_blank(), "needs 1 to 400 bytes of text"
 
-pub data Project { name: Name, created_by: Text }
+pub type Stage = open | closed
+pub Stage is json.Json
+
+// `proposal` is the number of the latest proposal. No number is used twice.
+pub data Project { name: Name, created_by: Text, stage: Stage = :open, proposal: Int = 0 }
+
+// Fails with 409 unless the project is at one of these stages.
+pub fn Project.check_stage(self, allowed: [Stage]) {
+  claim succeeds == allowed.has(@stage)
+
+  if allowed.has(@stage) { return }
+  fail match @stage {
+    :open => error.conflict("The project is still open.", code: "project_open")
+    :closed => error.conflict("The project is closed.", code: "project_closed")
+  }
+}
 
 pub data ProjectIndexes { creator: store.Index<Text> }
 
@@ -81,6 +97,10 @@ pub ReportIndexes is store.Indexes<(Text, Text), Private<Report>> {
   }
 }
 
+// One slide's part of a proposal: the depths to keep and to remove, how many features are marked,
+// and how many of those are sharp in no plane.
+pub data Plan { keep: List<Int>, remove: List<Int>, features: Int, never_sharp: Int }
+
 // Each `Private` row is owned by its project, whose id begins its key.
 pub type State {
   pub projects: store.Table<Text, Private<Project>, store.InMemory, ProjectIndexes> = store.Table(),
@@ -101,6 +121,9 @@ pub type State {
   // By project and id.
   pub reports: store.Table<(Text, Text), Private<Report>, store.InMemory, ReportIndexes> =
     store.Table(),
+
+  // By project and slide. An open project has none.
+  pub plans: store.Table<(Text, Text), Private<Plan>> = store.Table(),
 }
 
 pub State is store.Tables
@@ -121,7 +144,7 @@ pub State is saved_state.Stored {
 
   fn rules(before: State, after: State, edit tx: Tx) {
     // A new table won't compile until it's listed here.
-    State { projects, team, slides, scores, images, specimens, reports } = after
+    State { projects, team, slides, scores, images, specimens, reports, plans } = after
 
     // Each project that the change touches is checked once, with a Reader for just its rows.
     var touched = Set<Text>()
@@ -135,6 +158,7 @@ pub State is saved_state.Stored {
       ((project, _, _), _, _) => note(edit touched, project),
     )
     _ = reports.all_changes(before.reports, ((project, _), _, _) => note(edit touched, project))
+    _ = plans.all_changes(before.plans, ((project, _), _, _) => note(edit touched, project))
     for project in touched {
       guard_project(before, after, private_rows.read_as(project), edit tx)
     }

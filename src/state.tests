@@ -26,10 +26,19 @@ fn State.add_report(edit self, depth: Depth) {
   @reports.put(("p", "r"), Private("p", report))
 }
 
+fn State.set_stage(edit self, stage: Stage, proposal: Int) {
+  @projects.put("p", Private("p", Project { name: "Well 7", created_by: "ann", stage, proposal }))
+}
+
+fn State.plan_removal(edit self, remove: List<Int>) {
+  keep = [0, 1, 2].filter(depth => not remove.has(depth))
+  @plans.put(("p", "s"), Private("p", Plan { keep, remove, features: 0, never_sharp: 0 }))
+}
+
 // Project p, which Ann curates and Bo works on. Of its slide's planes, only the first is sharp.
 fn sample() -> State {
   var state = State {}
-  state.projects.put("p", Private("p", Project { name: "Well 7", created_by: "ann" }))
+  state.set_stage(:open, 0)
   state.seat("ann", :curator)
   state.seat("bo", :specialist)
   state.slides.put(("p", "s"), Private("p", Slide {
@@ -98,4 +107,21 @@ test "a report cites planes that are there, and stays as it was filed" {
   cited.add_report(1)
   expect broken(cited, "ann", state => state.add_report(2)) == "a report never changes"
   expect broken(cited, "ann", state => state.reports.remove(("p", "r"))) == "a report never changes"
+}
+
+test "the rules on a proposal" {
+  outdated = "a change to a closed project makes a new proposal"
+  expect broken(sample(), "ann", state => state.set_stage(:closed, 1)) == ""
+  expect broken(sample(), "bo", state => state.set_stage(:closed, 1))
+    == "only a curator can change the stage"
+  expect broken(sample(), "ann", state => state.set_stage(:closed, 0)) == outdated
+
+  var closed = sample()
+  closed.set_stage(:closed, 1)
+  expect broken(closed, "bo", state => state.add_mark("m", "bo")) == outdated
+  expect broken(closed, "bo", state => state.add_report(1)) == outdated
+  expect broken(closed, "bo", state => state.add_plane(3, 90)) == outdated
+  expect broken(closed, "bo", state => state.plan_removal([1])) == outdated
+  expect broken(closed, "ann", state => state.set_stage(:open, 0))
+    == "a proposal's number never goes back"
 }

@@ -1,0 +1,42 @@
+// Keeps a closed project's proposal up to date. A proposal is a number, and a plan for each slide.
+import server/http
+import server/private_rows { Private }
+import ./access { Viewer }
+import ./fewest
+import ./state { Plan, State }
+
+// For the routes that may recalculate the plans of a whole project.
+pub const slow = http.Options { cpu: 10s }
+
+fn plan_for(state: State, viewer: Viewer, project: Str, slide: Str) -> Plan {
+  (grid, stack) = (viewer.slide(state, slide), viewer.stack(state, slide))
+  var patches = List<Size>()
+  for row in state.specimens.all().under((project, slide)) {
+    patches.append(grid.patches_of(viewer.open(row.value())))
+  }
+
+  all_planes = List.filled_by(stack.planes.size, at => Size(at))
+  cited = all_planes.filter(at => state.is_cited((project, slide, stack.depth(at))))
+  kept = fewest.planes(stack, patches, pinned: cited)
+
+  Plan {
+    keep: kept.map(at => stack.depth(at)),
+    remove: all_planes.filter(at => not kept.has(at)).map(at => stack.depth(at)),
+    features: patches.size,
+    never_sharp: patches.count(patch => stack.clear(patch) is none),
+  }
+}
+
+// Call this in any change to these slides' marks or citations. If the project is closed, it makes
+// a new proposal, so that the one a curator may be reading can no longer be approved.
+pub fn recalculate(edit state: State, viewer: Viewer, project: Str, slides: [Text]) {
+  var row = viewer.project(state)
+  if row.stage is not :closed { return }
+
+  for slide in slides {
+    state.plans.put((project, slide), Private(project, plan_for(state, viewer, project, slide)))
+  }
+
+  row.proposal += 1
+  state.projects.put(project, Private(project, row))
+}
