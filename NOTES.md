@@ -29,3 +29,5 @@
 - A report can't be edited or withdrawn.
 - Every mark, withdrawal or report in a closed project gives the proposal a new number, even if it
   keeps the same planes.
+- After the removal, a feature's clear interval is still the one that was photographed, while best
+  planes and sequences come from what was kept. A removed plane's scores stay.

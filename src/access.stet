@@ -33,17 +33,28 @@ pub fn Viewer.slide(self, state: State, id: Str) -> Slide {
 }
 
 pub fn Viewer.image(self, state: State, slide: Str, depth: Int) -> Image {
-  @open(error.found(state.images.get((@reader.owner, slide, depth))))
+  key = (@reader.owner, slide, depth)
+  if state.images.get(key) is some(stored) { return @open(stored) }
+  if not state.scores.has(key) { fail error.not_found() }
+  fail error.new(410, "A curator approved removing this plane.", code: "removed")
 }
 
 pub fn Viewer.specimen(self, state: State, slide: Str, id: Str) -> Specimen {
   @open(error.found(state.specimens.get((@reader.owner, slide, id))))
 }
 
+// Every plane that was uploaded, including those whose images have been removed.
 pub fn Viewer.stack(self, state: State, slide: Str) -> Stack {
   rows = state.scores.all().under((@reader.owner, slide))
   planes = rows.map(row => Plane { depth: row.key().2, scores: @open(row.value()) })
   Stack { threshold: @slide(state, slide).threshold, planes }
+}
+
+// The planes that can still be shown.
+pub fn Viewer.kept_stack(self, state: State, slide: Str) -> Stack {
+  var stack = @stack(state, slide)
+  stack.planes.retain(plane => state.images.has((@reader.owner, slide, plane.depth)))
+  stack
 }
 
 pub fn Viewer.check_curator(self) {

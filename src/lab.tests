@@ -13,11 +13,12 @@ pub fn sign_up(name: Str) -> TestClient {
 // A project with its curator and one specialist. `path` is the project's address.
 pub data Lab { curator: TestClient, specialist: TestClient, path: Text }
 
-pub fn new_lab(name: Str = "ann") -> Lab {
-  (curator, specialist) = (sign_up(name), sign_up("{name}2"))
-  id = curator.post("/projects", json.object().put("name", "{name}'s well").finish()).text_at("id")
-  path = "/projects/{id}"
-  expect curator.put("{path}/team/{name}2", `{"role":"specialist"}`).status() == 200
+pub fn new_lab(name: Str = "ann") -> Lab { add_project(sign_up(name), sign_up("{name}2")) }
+
+pub fn add_project(take curator: TestClient, take specialist: TestClient) -> Lab {
+  created = curator.post("/projects", json.object().put("name", "{curator.name}'s well").finish())
+  path = "/projects/{created.text_at("id")}"
+  expect curator.put("{path}/team/{specialist.name}", `{"role":"specialist"}`).status() == 200
   Lab { curator, specialist, path }
 }
 
@@ -72,6 +73,16 @@ pub fn cite(client: TestClient, slide: Str, depths: List<Int>) -> Reply {
 pub fn Lab.close(self) -> Reply { @curator.post("{@path}/close", "") }
 
 pub fn Lab.proposal(self) -> Reply { @specialist.get("{@path}/proposal") }
+
+pub fn Lab.approve(self, number: Int) -> Reply {
+  @curator.post("{@path}/approve", json.object().put("proposal", number).finish())
+}
+
+// The depths whose images are listed.
+pub fn Lab.kept(self, slide: Str) -> List<Int> {
+  planes = @specialist.get("{slide}/planes")
+  List.filled_by(planes.int_at("items.size"), i => planes.int_at("items.{i}.depth"))
+}
 
 pub fn is_refused(reply: Reply, status: Int, code: Str) -> Bool {
   reply.status() == status and reply.text_at("error") == code

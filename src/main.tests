@@ -4,10 +4,10 @@ import server/request_search
 import server/scenarios
 import ./lab { Lab, cite, mark, new_lab, picture, put_form, sign_up, with_server }
 
-fn set_up_customer(name: Str) -> Customer {
-  team = new_lab(name)
+// Gives the project a slide with a mark, a cited plane and a spare one, and closes it.
+fn fill_and_close(team: Lab, name: Str) {
   slide = team.add_slide(columns: 2)
-  for depth, scores in ["[[90,10]]", "[[60,70]]"] {
+  for depth, scores in ["[[90,10]]", "[[60,70]]", "[[10,90]]"] {
     image = concat([picture(depth), name])
     expect put_form(team.specialist, "{slide}/planes/{depth}", scores, image).status() == 201
   }
@@ -15,6 +15,15 @@ fn set_up_customer(name: Str) -> Customer {
   expect mark(team.specialist, slide, [0]).status() == 201
   expect cite(team.specialist, slide, [1]).status() == 201
   expect team.close().status() == 200
+}
+
+// A team with one closed project and one that's archived.
+fn set_up_customer(name: Str) -> Customer {
+  team = new_lab(name)
+  fill_and_close(team, name)
+  earlier = lab.add_project(team.curator, team.specialist)
+  fill_and_close(earlier, name)
+  expect earlier.approve(1).status() == 200
 
   Lab { curator, specialist, path } = team
   spare = sign_up("{name}3")

@@ -81,7 +81,7 @@ fn upload(
       image = Image { file: files[0], format }
 
       // A client whose reply was lost may send the same plane again.
-      if state.scores.get(key) is some(earlier) {
+      if state.scores.get(key) is some(earlier) and state.images.has(key) {
         is_same = viewer.open(earlier) == scores
           and viewer.image(state, slide, depth).file.sha256 == image.file.sha256
         if not is_same {

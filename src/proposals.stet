@@ -1,4 +1,4 @@
-// The routes that close a project, and show which planes it would keep.
+// The routes that close a project, show which planes it would keep, and remove the rest.
 import error
 import json { Json }
 import server/http { Request, Response, SignedIn }
@@ -13,6 +13,7 @@ pub fn add_routes(edit router: http.Router<Text>) {
   router.with(plans.slow, group => {
     group.write("POST /projects/:project/close", close)
     group.write("POST /projects/:project/reopen", reopen)
+    group.write("POST /projects/:project/approve", approve)
   })
 }
 
@@ -87,5 +88,29 @@ fn reopen(caller: SignedIn<Text>, request: Request, project: Str) -> Response {
     move_stage(edit state, viewer, project, from: :closed, to: :open)
     _ = state.plans.remove_range(:under(project))
     http.empty(204)
+  })
+}
+
+data Approval is Json { proposal: Int }
+
+// The number is checked in the same change that removes the images, so no mark can come between.
+fn approve(caller: SignedIn<Text>, request: Request, project: Str, approval: Approval) -> Response {
+  database.write(request, caller, (state, tx) => {
+    viewer = access.viewer_for(state, caller, project)
+    move_stage(edit state, viewer, project, from: :closed, to: :archived)
+    if approval.proposal != viewer.project(state).proposal {
+      fail error.conflict(
+        "That isn't the latest proposal. Review it again.",
+        code: "stale_proposal",
+      )
+    }
+
+    approved = view(state, viewer, project)
+    for plan in approved.slides {
+      for depth in plan.remove { state.images.remove((project, plan.slide, depth)) }
+    }
+
+    tx.allow_when_full()  // This is how a full disk gets its room back.
+    http.json_of(200, approved)
   })
 }

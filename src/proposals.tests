@@ -1,5 +1,6 @@
-import server/scenarios
-import ./lab { cite, is_refused, mark, new_lab, put_plane, with_server }
+import tasks
+import server/scenarios { becomes_true, count_files_containing }
+import ./lab { cite, is_refused, mark, new_lab, picture, put_plane, with_server }
 
 // The first two patches are both sharp at 100, the third only at 300, and the last nowhere.
 const curves: List<List<Int>> = [[90, 60, 10, 0], [10, 60, 90, 0], [0, 0, 10, 80], [0, 0, 0, 0]]
@@ -64,5 +65,110 @@ test "a closed project takes no more planes or slides until it's reopened" with 
     expect ann.get(team.path).text_at("stage") == "open"
     expect put_plane(ann, slide, 100, [90]).status() == 201
     expect summary(team.close()) == "2 [100]"
+  })
+}
+
+test "approval removes the rest from the disk, and specimens are served from what's kept"
+    with scenarios {
+  with_server(() => {
+    team = new_lab()
+    (ann, slide) = (team.curator, team.add_stack(curves))
+    ids = [0, 1].map(column => mark(ann, slide, [column]).text_at("id"))
+    specimen = "{slide}/specimens/{ids[0]}"
+    _ = cite(ann, slide, [300])
+    expect ann.get(specimen).int_at("best_depth") == 0
+    expect is_refused(team.approve(0), 409, "project_open")
+
+    _ = team.close()
+    expect is_refused(
+      team.specialist.post("{team.path}/approve", `{"proposal":1}`),
+      403,
+      "not_curator",
+    )
+    expect count_files_containing("plane 200") == 1
+    expect team.approve(1).text_at("stage") == "archived"
+    expect team.kept(slide) == [100, 300]
+    expect is_refused(ann.get("{slide}/planes/200/image"), 410, "removed")
+    expect becomes_true(1m, () => count_files_containing("plane 200") == 0)
+
+    expect ann.get(specimen).int_at("best_depth") == 100
+    expect ann.get(specimen).json_at("features.0.clear") == `{"from":0,"to":100,"peak":0}`
+    expect ann.get("{specimen}/best").bytes() == picture(100)
+    expect ann.get("{specimen}/sequence").int_at("frames.size") == 1
+  })
+}
+
+test "a proposal that a mark has overtaken can't be approved" with scenarios {
+  with_server(() => {
+    team = new_lab()
+    slide = team.add_stack(curves)
+    _ = team.close()
+    _ = mark(team.specialist, slide, [2])
+    for number in [1, 3] {
+      expect is_refused(team.approve(number), 409, "stale_proposal")
+    }
+
+    expect team.kept(slide) == [0, 100, 200, 300]
+    expect team.approve(2).status() == 200 and team.kept(slide) == [300]
+  })
+}
+
+test "an archived project takes only reports, on the planes that it kept" with scenarios {
+  with_server(() => {
+    team = new_lab()
+    (ann, slide) = (team.curator, team.add_stack([[90, 10]]))
+    specimen = "{slide}/specimens/{mark(ann, slide, [0]).text_at("id")}"
+    _ = team.close()
+    approved = team.approve(1)
+
+    replies = [
+      mark(ann, slide, [0]),
+      ann.delete(specimen),
+      put_plane(ann, slide, 100, [10]),
+      ann.post("{team.path}/reopen", ""),
+      team.close(),
+      team.approve(1),
+    ]
+    expect replies.all(reply => is_refused(reply, 409, "project_archived"))
+    expect is_refused(cite(ann, slide, [100]), 409, "no_such_plane")
+    expect cite(ann, slide, [0]).status() == 201
+    expect team.proposal().body == approved.body
+  })
+}
+
+test "a mark or a report that races an approval either stops it or is refused" with scenarios {
+  set_time_limit(2m)
+  with_server(() => {
+    team = new_lab()
+    slide = team.add_stack([[90, 10]])
+    _ = team.close()
+    statuses = simulate(
+      only: [],
+      () => tasks.all(
+        () => mark(team.specialist, slide, [0]).status(),
+        () => team.approve(1).status(),
+        () => cite(team.specialist, slide, [100]).status(),
+      ),
+    )
+
+    expect (statuses, team.kept(slide).size) is ((201, 409, 201), 2) | ((409, 200, 409), 0)
+  })
+}
+
+test "whatever fails, an approval removes all that was proposed or nothing" with scenarios {
+  set_time_limit(5m)
+  with_server(() => {
+    team = new_lab()
+    slide = team.add_stack([[10, 90, 10]])
+    _ = mark(team.specialist, slide, [0])
+    _ = team.close()
+    reply = simulate(() => team.approve(1))
+
+    is_archived = team.proposal().text_at("stage") == "archived"
+    expect is_archived or reply.end is not :status(200)
+    expect team.kept(slide) == if is_archived { [100] } else { [0, 100, 200] }
+    for depth in team.kept(slide) {
+      expect team.curator.get("{slide}/planes/{depth}/image").bytes() == picture(depth)
+    }
   })
 }

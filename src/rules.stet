@@ -35,6 +35,11 @@ fn guard_project(before: State, after: State, reader: private_rows.Reader, edit 
     later.stage == earlier.stage or role == :curator,
   )
   guard_proposal(before, after, project, earlier, later, edit tx)
+
+  is_approval = earlier.stage is :closed and later.stage is :archived
+  stays_archived = (later.stage is :archived) == (earlier.stage is :archived) or is_approval
+  tx.guard_rule("only a closed project can be archived, and that's final", stays_archived)
+  guard_removals(before, after, reader, is_approval, edit tx)
 }
 
 // A proposal's number stands for its plans, and for everything that they were worked out from.
@@ -46,16 +51,64 @@ fn guard_proposal(
   later: Project,
   edit tx: Tx,
 ) {
-  same_inputs = after.slides.all_changes(before.slides, (key, _, _) => key.0 != project)
+  same_work = after.slides.all_changes(before.slides, (key, _, _) => key.0 != project)
     and after.scores.all_changes(before.scores, (key, _, _) => key.0 != project)
     and after.specimens.all_changes(before.specimens, (key, _, _) => key.0 != project)
-    and after.reports.all_changes(before.reports, (key, _, _) => key.0 != project)
-  same_plans = after.plans.all_changes(before.plans, (key, _, _) => key.0 != project)
-  is_same = earlier.stage is :closed and same_inputs and same_plans
+    and after.plans.all_changes(before.plans, (key, _, _) => key.0 != project)
+  tx.guard_rule("an archived project's work is fixed", later.stage is not :archived or same_work)
 
+  same_reports = after.reports.all_changes(before.reports, (key, _, _) => key.0 != project)
+  is_same = earlier.stage is :closed and same_work and same_reports
   is_current = later.stage is not :closed or is_same or later.proposal > earlier.proposal
   tx.guard_rule("a change to a closed project makes a new proposal", is_current)
   tx.guard_rule("a proposal's number never goes back", later.proposal >= earlier.proposal)
+}
+
+fn guard_removals(
+  before: State,
+  after: State,
+  reader: private_rows.Reader,
+  is_approval: Bool,
+  edit tx: Tx,
+) {
+  as_approved = after.images.all_changes(before.images, ((project, slide, depth), _, image) => {
+    if project != reader.owner or image is not none { return true }
+    is_approval
+      and before.plans.get((project, slide))?.read(reader) is some(plan)
+      and plan.remove.has(depth)
+  })
+
+  tx.guard_rule("an image is removed only as a curator approved", as_approved)
+  if not is_approval { return }
+
+  slides = after.slides.all().under(reader.owner)
+  stays_sharp = slides.keys().all(((_, slide)) => features_stay_sharp(after, reader, slide))
+  tx.guard_rule("a marked feature that was sharp stays sharp", stays_sharp)
+}
+
+// This goes by the stored scores alone, and shares no code with the proposal that it checks.
+fn features_stay_sharp(state: State, reader: private_rows.Reader, slide: Str) -> Bool {
+  project = reader.owner
+  grid = state.slides.get((project, slide))?.read(reader) else return false
+  var marked = Set<(Int, Int)>()
+  for row in state.specimens.all().under((project, slide)) {
+    specimen = row.value().read(reader) else return false
+    for feature in specimen.features { marked.add((feature.column, feature.row)) }
+  }
+
+  var was_sharp = List.filled(marked.size, false), is_sharp = List.filled(marked.size, false)
+  spots = marked.keys()
+  for plane in state.scores.all().under((project, slide)) {
+    scores = plane.value().read(reader) else return false
+    is_kept = state.images.has(plane.key())
+    for i, (column, row) in spots {
+      if scores[row * grid.columns + column] < grid.threshold { continue }
+      was_sharp[i] = true
+      if is_kept { is_sharp[i] = true }
+    }
+  }
+
+  is_sharp == was_sharp
 }
 
 // What was recorded stays as it is, since the choice of planes rests on it.
@@ -68,5 +121,16 @@ fn guard_records(before: State, after: State, edit tx: Tx) {
     (key, earlier, _) => earlier is none and after.images.has(key),
   )
   tx.guard_rule("a plane's scores come with its image, and never change", planes_are_whole)
-  tx.guard_rule("an image never changes", after.images.all_old_rows(before.images, _ => false))
+
+  none_replaced = after.images.all_changes(
+    before.images,
+    (key, _, image) => image is none or not before.scores.has(key),
+  )
+  tx.guard_rule("an image never changes", none_replaced)
+
+  cited_stay = after.images.all_changes(
+    before.images,
+    (key, _, image) => image is not none or not after.is_cited(key),
+  )
+  tx.guard_rule("a cited plane is never removed", cited_stay)
 }

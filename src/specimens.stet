@@ -5,13 +5,13 @@ import server/attachments
 import server/http { Created, Reply, Request, Response, SignedIn }
 import server/private_rows { Private }
 import server/verbs { Verbs }
-import ./access
+import ./access { Viewer }
 import ./focus { Stack }
 import ./paging { Page, Wanted }
 import ./plans
 import ./quotas
 import ./sequence
-import ./state { database, Feature, Features, Name, Slide, Specimen }
+import ./state { database, Feature, Features, Name, Slide, Specimen, State }
 
 pub fn add_routes(edit router: http.Router<Text>) {
   router.write("POST /projects/:project/slides/:slide/specimens", create)
@@ -28,22 +28,34 @@ data SpecimenView { id: Text, taxon: Text, best_depth: Int?, features: List<Feat
 FeatureView is Json { writes_null = true }
 SpecimenView is Json { writes_null = true }
 
-fn feature_view(feature: Feature, slide: Slide, stack: Stack) -> FeatureView {
-  clear = stack.clear(slide.patch_of(feature)).map(found => ClearView {
-    from: stack.depth(found.span.first),
-    to: stack.depth(found.span.last),
-    peak: stack.depth(found.peak),
+// A slide and its planes. A clear interval is a fact about all that were photographed, while the
+// best plane has to be one that was kept.
+data Loaded { slide: Slide, all: Stack, kept: Stack }
+
+fn load(state: State, viewer: Viewer, slide: Str) -> Loaded {
+  Loaded {
+    slide: viewer.slide(state, slide),
+    all: viewer.stack(state, slide),
+    kept: viewer.kept_stack(state, slide),
+  }
+}
+
+fn Loaded.feature_view(self, feature: Feature) -> FeatureView {
+  clear = @all.clear(@slide.patch_of(feature)).map(found => ClearView {
+    from: @all.depth(found.span.first),
+    to: @all.depth(found.span.last),
+    peak: @all.depth(found.peak),
   })
 
   FeatureView { name: feature.name, column: feature.column, row: feature.row, clear }
 }
 
-fn view(id: Str, specimen: Specimen, slide: Slide, stack: Stack) -> SpecimenView {
+fn Loaded.view(self, id: Str, specimen: Specimen) -> SpecimenView {
   SpecimenView {
     id,
     taxon: specimen.taxon,
-    best_depth: stack.best(slide.patches_of(specimen)).map(at => stack.depth(at)),
-    features: specimen.features.map(feature => feature_view(feature, slide, stack)),
+    best_depth: @kept.best(@slide.patches_of(specimen)).map(at => @kept.depth(at)),
+    features: specimen.features.map(feature => @feature_view(feature)),
   }
 }
 
@@ -58,6 +70,7 @@ fn create(
 ) -> Response {
   database.write(request, caller, (state, tx) => {
     viewer = access.viewer_for(state, caller, project)
+    viewer.project(state).check_stage([:open, :closed])
     grid = viewer.slide(state, slide)
     fits = new.features.all(feature => feature.column < grid.columns and feature.row < grid.rows)
     error.check(fits, "A feature is outside the slide's grid.", code: "outside_grid")
@@ -75,7 +88,7 @@ fn create(
     specimen = Specimen { taxon: new.taxon, features: new.features, marked_by: tx.user_id }
     state.specimens.insert((project, slide, id), Private(project, specimen))
     plans.recalculate(edit state, viewer, project, [slide])
-    Created(view(id, specimen, grid, viewer.stack(state, slide))).respond()
+    Created(load(state, viewer, slide).view(id, specimen)).respond()
   })
 }
 
@@ -88,12 +101,12 @@ fn list(
 ) -> Page<SpecimenView> {
   database.read(request, state => {
     viewer = access.viewer_for(state, caller, project)
-    (grid, stack) = (viewer.slide(state, slide), viewer.stack(state, slide))
+    loaded = load(state, viewer, slide)
     specimens = state.specimens.all().under((project, slide))
     page = specimens.page(
       wanted.from,
       wanted.limit,
-      ((_, _, id), row) => view(id, viewer.open(row), grid, stack),
+      ((_, _, id), row) => loaded.view(id, viewer.open(row)),
     )
     Page { items: page.items, next: page.next }
   })
@@ -108,12 +121,7 @@ fn show(
 ) -> SpecimenView {
   database.read(request, state => {
     viewer = access.viewer_for(state, caller, project)
-    view(
-      id,
-      viewer.specimen(state, slide, id),
-      viewer.slide(state, slide),
-      viewer.stack(state, slide),
-    )
+    load(state, viewer, slide).view(id, viewer.specimen(state, slide, id))
   })
 }
 
@@ -127,6 +135,7 @@ fn withdraw(
   database.write(request, caller, (state, _) => {
     viewer = access.viewer_for(state, caller, project)
     viewer.check_may_withdraw(viewer.specimen(state, slide, id))
+    viewer.project(state).check_stage([:open, :closed])
     state.specimens.remove((project, slide, id))
     plans.recalculate(edit state, viewer, project, [slide])
     http.empty(204)
@@ -144,7 +153,7 @@ fn show_best(
   image = database.read(request, state => {
     viewer = access.viewer_for(state, caller, project)
     patches = viewer.slide(state, slide).patches_of(viewer.specimen(state, slide, id))
-    stack = viewer.stack(state, slide)
+    stack = viewer.kept_stack(state, slide)
     best =
       stack.best(patches) else fail error.new(404, "The slide has no planes.", code: "no_planes")
     viewer.image(state, slide, stack.depth(best))
@@ -171,7 +180,7 @@ fn show_sequence(
   database.read(request, state => {
     viewer = access.viewer_for(state, caller, project)
     patches = viewer.slide(state, slide).patches_of(viewer.specimen(state, slide, id))
-    stack = viewer.stack(state, slide)
+    stack = viewer.kept_stack(state, slide)
     frames = sequence.frames(stack, patches, wanted.frames).map(at => FrameView {
       depth: stack.depth(at),
       image: "/projects/{project}/slides/{slide}/planes/{stack.depth(at)}/image",

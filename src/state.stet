@@ -11,7 +11,8 @@ import ./image_format { ImageFormat }
 
 pub type Name = Text where 1 <= it.size <= 400 and not it.is_blank(), "needs 1 to 400 bytes of text"
 
-pub type Stage = open | closed
+// A project is archived for good once a curator approves its proposal.
+pub type Stage = open | closed | archived
 pub Stage is json.Json
 
 // `proposal` is the number of the latest proposal. No number is used twice.
@@ -25,6 +26,7 @@ pub fn Project.check_stage(self, allowed: [Stage]) {
   fail match @stage {
     :open => error.conflict("The project is still open.", code: "project_open")
     :closed => error.conflict("The project is closed.", code: "project_closed")
+    :archived => error.conflict("The project is archived.", code: "project_archived")
   }
 }
 
@@ -111,7 +113,7 @@ pub type State {
   // By project and id.
   pub slides: store.Table<(Text, Text), Private<Slide>> = store.Table(),
 
-  // Each plane's scores, row by row, and its image.
+  // Each plane's scores, row by row, and its image. The scores stay when the image is removed.
   pub scores: store.Table<PlaneKey, Private<List<u16>>> = store.Table(),
   pub images: store.Table<PlaneKey, Private<Image>> = store.Table(),
 

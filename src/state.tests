@@ -125,3 +125,45 @@ test "the rules on a proposal" {
   expect broken(closed, "ann", state => state.set_stage(:open, 0))
     == "a proposal's number never goes back"
 }
+
+// The sample, closed with a mark, a report that cites depth 1, and a plan to remove these depths.
+fn proposing(remove: List<Int>) -> State {
+  var state = sample()
+  state.add_mark("m", "bo")
+  state.add_report(1)
+  state.set_stage(:closed, 1)
+  state.plan_removal(remove)
+  state
+}
+
+fn State.approve_removing(edit self, depth: Int) {
+  @set_stage(:archived, 1)
+  @images.remove(("p", "s", depth))
+}
+
+test "an image is removed only by a curator's approval of a plan that lists it" {
+  unapproved = "an image is removed only as a curator approved"
+  expect broken(proposing([2]), "ann", state => state.approve_removing(2)) == ""
+  expect broken(proposing([]), "ann", state => state.approve_removing(2)) == unapproved
+  expect broken(proposing([2]), "ann", state => state.images.remove(("p", "s", 2))) == unapproved
+  expect broken(proposing([2]), "bo", state => state.approve_removing(2))
+    == "only a curator can change the stage"
+}
+
+test "even an approved plan can't remove a cited plane, or a feature's last sharp one" {
+  expect broken(proposing([1]), "ann", state => state.approve_removing(1))
+    == "a cited plane is never removed"
+  expect broken(proposing([0]), "ann", state => state.approve_removing(0))
+    == "a marked feature that was sharp stays sharp"
+}
+
+test "an archived project stays as it was approved" {
+  final = "only a closed project can be archived, and that's final"
+  expect broken(sample(), "ann", state => state.set_stage(:archived, 0)) == final
+
+  var archived = proposing([2])
+  archived.approve_removing(2)
+  expect broken(archived, "ann", state => state.set_stage(:open, 1)) == final
+  expect broken(archived, "bo", state => state.add_mark("late", "bo"))
+    == "an archived project's work is fixed"
+}
