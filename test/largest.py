@@ -1,0 +1,129 @@
+#!/usr/bin/env python3
+"""Takes the largest slide and the largest upload through the built server, and kills it on the way.
+
+It needs PROGRAM and PORT, and an empty folder to run in. With --whole-project it fills a project's
+quotas instead of one slide's, which takes over a minute.
+"""
+import http.client
+import json
+import os
+import random
+import subprocess
+import sys
+import time
+from concurrent.futures import ThreadPoolExecutor
+
+SIDE, PLANES, SPECIMENS, FEATURES, THRESHOLD = 100, 256, 2000, 16, 30_000
+PNG = b"\x89PNG\r\n\x1a\n"
+token = ""
+
+
+def start():
+    server = subprocess.Popen(
+        [os.environ["PROGRAM"]], stdout=subprocess.PIPE, stderr=open("server.log", "a")
+    )
+    assert server.stdout.readline(), "the server didn't start"
+    return server
+
+
+def call(method, path, body=None, status=200, content_type="application/json"):
+    if isinstance(body, dict):
+        body = json.dumps(body)
+    headers = {"content-type": content_type}
+    if token:
+        headers["authorization"] = f"Bearer {token}"
+    connection = http.client.HTTPConnection("127.0.0.1", os.environ["PORT"], timeout=120)
+    connection.request(method, path, body, headers)
+    reply = connection.getresponse()
+    content = reply.read()
+    connection.close()
+    assert reply.status == status, (method, path, reply.status, content[:300])
+    return json.loads(content) if "json" in reply.getheader("content-type", "") else content
+
+
+def timed(name, *request):
+    began = time.monotonic()
+    reply = call(*request)
+    print(f"{name}: {time.monotonic() - began:.3f} s")
+    return reply
+
+
+def upload(slide, depth, scores, image, status=201):
+    body = b"".join([
+        b'--edge\r\ncontent-disposition: form-data; name="scores"\r\n\r\n', scores.encode(),
+        b'\r\n--edge\r\ncontent-disposition: form-data; name="image"; filename="a"\r\n\r\n', image,
+        b"\r\n--edge--\r\n",
+    ])
+    call("PUT", f"{slide}/planes/{depth}", body, status, "multipart/form-data; boundary=edge")
+
+
+# Each patch comes into focus at its own depth, and stays sharp for a few planes on either side.
+rng = random.Random(1)
+focus = [[(rng.randrange(PLANES), rng.randrange(2, 9)) for _ in range(SIDE)] for _ in range(SIDE)]
+
+
+def score(depth, peak, reach):
+    return max(0, THRESHOLD + 1000 * (reach - abs(depth - peak)))
+
+
+scores = [json.dumps([[score(d, *patch) for patch in row] for row in focus]) for d in range(PLANES)]
+spots = [[divmod(rng.randrange(SIDE * SIDE), SIDE) for _ in range(FEATURES)] for _ in range(SPECIMENS)]
+
+
+def specimen(number):
+    features = [{"name": "spine", "row": row, "column": column} for row, column in spots[number]]
+    return {"taxon": "Globigerina", "features": features}
+
+
+def add_slide(project, planes, specimens):
+    grid = {"name": "slide", "columns": SIDE, "rows": SIDE, "threshold": THRESHOLD}
+    slide = f"{project}/slides/{call('POST', f'{project}/slides', grid, 201)['id']}"
+    with ThreadPoolExecutor(8) as pool:
+        list(pool.map(lambda d: upload(slide, d, scores[d], PNG + bytes([d])), range(planes)))
+        list(pool.map(lambda n: call("POST", f"{slide}/specimens", specimen(n), 201), range(specimens)))
+    return slide
+
+
+server = start()
+try:
+    token = call("POST", "/join", {"name": "ann", "password": "a long password"})["token"]
+    project = "/projects/" + call("POST", "/projects", {"name": "Well 7"}, 201)["id"]
+
+    slide = add_slide(project, PLANES - 1, SPECIMENS - 1)
+    largest = PNG + rng.randbytes((64 << 20) - 100_000)
+    upload(slide, PLANES - 1, scores[-1], largest)
+    upload(slide, PLANES, scores[0], PNG, 409)
+    if "--whole-project" in sys.argv:
+        for number in range(77):
+            add_slide(project, PLANES, SPECIMENS if number < 24 else 0)
+
+    first = timed("close", "POST", f"{project}/close")
+    marked = timed("mark", "POST", f"{slide}/specimens", specimen(SPECIMENS - 1), 201)
+    call("POST", f"{slide}/specimens", specimen(0), 409)
+    cites = [{"slide": plan["slide"], "depth": PLANES - 1} for plan in first["slides"]]
+    timed("report", "POST", f"{project}/reports", {"title": "Zones", "cites": cites}, 201)
+    timed("list", "GET", f"{slide}/specimens?limit=200")
+    timed("sequence", "GET", f"{slide}/specimens/{marked['id']}/sequence?frames=32")
+
+    call("POST", f"{project}/approve", {"proposal": first["number"]}, 409)
+    proposal = timed("proposal", "GET", f"{project}/proposal")
+    timed("approve", "POST", f"{project}/approve", {"proposal": proposal["number"]})
+
+    server.kill()
+    server.wait()
+    server = start()
+
+    kept = [plane["depth"] for plane in call("GET", f"{slide}/planes")["items"]]
+    print(f"kept {len(kept)} of {PLANES} planes")
+    assert kept == proposal["slides"][0]["keep"] and len(kept) < PLANES / 3
+    for row, column in {spot for features in spots for spot in features}:
+        assert any(score(depth, *focus[row][column]) >= THRESHOLD for depth in kept)
+    for depth in kept[:-1]:
+        assert call("GET", f"{slide}/planes/{depth}/image") == PNG + bytes([depth])
+    assert call("GET", f"{slide}/planes/{PLANES - 1}/image") == largest
+    call("GET", f"{slide}/planes/{proposal['slides'][0]['remove'][0]}/image", status=410)
+
+    server.terminate()
+    assert server.wait(30) == 0, "the server didn't stop cleanly"
+finally:
+    server.kill()
