@@ -31,3 +31,4 @@
   keeps the same planes.
 - After the removal, a feature's clear interval is still the one that was photographed, while best
   planes and sequences come from what was kept. A removed plane's scores stay.
+- A member's name can't have an @, since the server can't confirm an email address.

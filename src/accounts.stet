@@ -1,4 +1,6 @@
 // Signing up, logging in and logging out.
+import error
+import server/account
 import server/http { Anyone, NoLimit, Request, Response, SignedIn }
 import server/members
 import server/verbs { Verbs }
@@ -16,6 +18,10 @@ pub fn add_routes(edit router: http.Router<Text>) {
 
 // server/members limits the rate of these two itself.
 fn join(_: Anyone<NoLimit>, request: Request) -> Response {
+  // This server sends no mail, so it couldn't confirm an address, and a curator can't add a member
+  // whose address is unconfirmed.
+  is_address = account.text_in(request, "name").contains("@")
+  error.check(not is_address, "A name can't have an @.", code: "bad_name")
   members.sign_up_by_name(request, database)
 }
 

@@ -40,3 +40,11 @@ test "when two curators remove each other at once, one of them stays" with scena
     expect statuses is (204, 404) | (404, 204)
   })
 }
+
+test "nobody can join under a name that a curator couldn't add" with scenarios {
+  with_server(() => {
+    reply =
+      scenarios.anonymous().post("/join", `{"name":"bo@example.org","password":"a long password"}`)
+    expect is_refused(reply, 400, "bad_name")
+  })
+}
