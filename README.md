@@ -1,3 +1,115 @@
 # Focus stacks
 
-An HTTP store for microscope focus stacks. SPEC.md says what it's for.
+An HTTP store for microscope focus stacks. Specialists upload a slide's planes, each with sharpness
+scores for a grid of patches, and mark the fossils that they identify. The service says where each
+marked feature is clear, and serves each specimen's best plane and a short focus sequence. When a
+project closes, it proposes the fewest planes to keep, and a curator approves removing the rest.
+
+## Running it
+
+    stet build
+    tmp/main
+
+It listens on `HOST` and `PORT` (127.0.0.1:8080), and keeps its data in the folder `DATA` (data/).
+Anyone who can reach it may sign up, so keep it on your own network.
+
+This takes a slide from upload to removal. It needs curl, and any JPEG as plane.jpg.
+
+```sh
+field() { sed -E "s/.*\"$1\":\"([^\"]*)\".*/\1/"; }
+host=127.0.0.1:8080
+token=$(curl -s $host/join --json '{"name":"ann","password":"a long password"}' | field token)
+api() { curl -s -w '\n' -H "Authorization: Bearer $token" "$@"; }
+
+project=$host/projects/$(api $host/projects --json '{"name":"Well 7"}' | field id)
+slide=$project/slides/$(api $project/slides \
+  --json '{"name":"1420 m","columns":2,"rows":1,"threshold":50}' | field id)
+
+api -X PUT $slide/planes/0    -F image=@plane.jpg -F 'scores=[[90,10]]'
+api -X PUT $slide/planes/500  -F image=@plane.jpg -F 'scores=[[60,60]]'
+api -X PUT $slide/planes/1000 -F image=@plane.jpg -F 'scores=[[10,90]]'
+
+specimen=$slide/specimens/$(api $slide/specimens --json '{"taxon":"Globigerina","features":[
+  {"name":"aperture","column":0,"row":0},{"name":"spine","column":1,"row":0}]}' | field id)
+api $specimen                    # the aperture is clear from 0 to 500, the spine from 500 to 1000
+api $specimen/best -o best.jpg   # the plane at 500
+
+api -X POST $project/close       # proposal 1 keeps 500, and removes 0 and 1000
+api $project/approve --json '{"proposal":1}'
+```
+
+## How it decides
+- A plane's **depth** is a whole number of nanometres, and its **scores** are whole numbers from 0 to
+  65535, on any scale where higher is sharper. The service trusts them, and doesn't decode images.
+- A **feature** lies in one patch, counted from column 0 and row 0. It's **sharp** in a plane whose
+  score there is at least the slide's threshold.
+- Its **clear interval** is the unbroken run of sharp planes around its sharpest one.
+- A specimen's **best plane** has the most of its features sharp, and then the highest total score.
+- A **sequence** has the best plane and a sharp view of each feature, even if that takes more frames
+  than were asked for. Any other frames are spread over the clear intervals.
+- A **proposal** keeps each cited plane and a plane from each clear interval, and as few as can do
+  that. **A slide with no marks or citations keeps nothing,** so look at each slide's `features` and
+  `never_sharp` counts before you approve.
+
+A project is `open`, then `closed`, and `archived` once its proposal is approved. A closed project
+takes no more slides or planes, but each mark, withdrawal or report recalculates its proposal under
+a new number. Only the latest number can be approved. An archived project takes only reports.
+
+## Routes
+`POST /join` and `POST /login` take `{name, password}`, and return a bearer token that `POST /logout`
+ends. `GET /healthz` needs none. Below, P is `/projects/:project`, and S is `P/slides/:slide`.
+
+| Route | What it does |
+|-|-|
+| `POST /projects` | Creates a project from `{name}`, with the caller as its curator |
+| `GET /projects`, `GET P` | Shows the caller's projects |
+| `GET P/team` | Lists the team |
+| `PUT P/team/:name`, `DELETE P/team/:name` | A curator gives a member a `{role}`, `specialist` or `curator`, or removes them |
+| `POST P/slides` | Adds a slide from `{name, columns, rows, threshold}` |
+| `GET P/slides`, `GET S` | Shows slides |
+| `PUT S/planes/:depth` | Uploads a form with `image` (PNG, JPEG or TIFF) and `scores` (a JSON list of rows, as a text field) |
+| `GET S/planes` | Lists the planes that are kept, and whether each is cited |
+| `GET S/planes/:depth/image`, `…/scores` | Sends a plane's image (410 once it's removed) or its scores |
+| `POST S/specimens` | Marks `{taxon, features: [{name, column, row}]}` |
+| `GET S/specimens`, `GET S/specimens/:id` | Shows specimens, with their clear intervals and best depths |
+| `GET S/specimens/:id/best` | Sends the best plane's image |
+| `GET S/specimens/:id/sequence?frames=5` | Lists up to 32 frames, with their images' addresses and the features that are sharp in each |
+| `DELETE S/specimens/:id` | Its author or a curator withdraws a mark |
+| `POST P/reports` | Files `{title, cites: [{slide, depth}]}` |
+| `GET P/reports`, `GET P/reports/:id` | Shows reports |
+| `POST P/close`, `POST P/reopen` | A curator closes the project and gets its proposal, or reopens it |
+| `GET P/proposal` | Shows the latest proposal |
+| `POST P/approve` | A curator approves `{proposal: number}`, which removes images for good |
+
+Projects, slides, specimens and reports are listed in pages of `{items, next}`. Pass `next` as
+`?from=`, and up to 200 as `?limit=`. An error is `{error, message}`. To retry a POST safely, send
+an `idempotency-key` header.
+
+A slide may have 100 by 100 patches, 256 planes, and 2,000 specimens of 16 features. A report may
+cite 500 planes, and an upload may be 64 MiB. src/quotas.stet has the limits for a project, such as
+20,000 planes. Scores are kept in memory, at two bytes for each patch of each plane. Closing a
+project that's at its limits takes about 1.5 s, during which other writes wait.
+
+## How it's checked
+**Proved,** for any stack of scores (src/focus.stet, src/fewest.stet and src/sequence.stet):
+- The chosen planes include a sharp one for every feature that was ever sharp, and every plane that
+  was passed in as cited.
+- They include a plane from each clear interval, and no smaller set does that and has the cited ones.
+- Clear intervals and best planes are as defined above, and a sequence has a sharp view of each
+  feature that has one.
+
+It's also proved that a handler can only open a project's rows for someone on its team. The proofs
+are about calls that return, and assume that the store's library works.
+
+**Checked at run time,** on every change and apart from the code that makes proposals
+(src/rules.stet). A change that breaks one of these isn't saved:
+- A marked feature that was sharp stays sharp, and a cited plane is never removed.
+- An image is removed only when a curator approves, and only if the proposal listed it.
+- A mark or a report in a closed project gives the proposal a new number.
+- Only its team can change a project.
+
+**Only tested:** gathering a slide's stored scores, marks and citations for the proved functions, and
+turning their answers into depths and replies; refusing an old proposal's number; preferring sharper
+planes among equally few; the length and spread of a sequence; races between marks, reports and
+approval; and surviving crashes and disk faults. test/largest.py runs the largest slide through the
+built server, and slow/whole_project.sh the largest project.
