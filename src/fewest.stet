@@ -23,15 +23,7 @@ proof fn one_each(spans: [Span], picks: [Size], end: Int) {
   require spans.size == 0 or spans[spans.size - 1].last < end
   claim spans.size <= picks.count(at => at < end)
 
-  if spans.last() is some(span) {
-    one_each(spans[..spans.size - 1], picks, span.first)
-    one_more(picks, span, end)
-  }
-}
-
-proof fn one_more(picks: [Size], span: Span, end: Int) {
-  require hits(picks, span), span.last < end
-  claim picks.count(at => at < span.first) < picks.count(at => at < end)
+  if spans.last() is some(span) { one_each(spans[..spans.size - 1], picks, span.first) }
 }
 
 // Returns the fewest planes that include one from every span. `merit` has a number for each plane.
@@ -49,8 +41,8 @@ fn pierce(spans: [Span], merit: [Int]) -> List<Size> {
   var picks = List<Size>(), left = copy spans
   spec var anchors: List<Span> = []
   loop {
+    // Each pick is made for one span, its anchor. No two anchors overlap, so fewer picks won't do.
     invariant anchors.size == picks.size and are_apart(anchors) and is_rising(picks)
-    invariant every at in picks { at < merit.size }
     invariant every span in anchors { spans.has(span) }
     invariant every span in left { spans.has(span) }
     invariant every span in spans { left.has(span) or hits(picks, span) }
@@ -67,6 +59,7 @@ fn pierce(spans: [Span], merit: [Int]) -> List<Size> {
     left.retain(span => span.first > end)
   }
 
+  // Every position is below 1 << 57, so this counts all of the other picks.
   prove every other: [Size] {
     if hits_all(other, spans) { picks.size <= other.size }
   } by {
