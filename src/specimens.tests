@@ -1,5 +1,5 @@
-import server/scenarios
-import ./lab { is_refused, mark, new_lab, picture, put_plane, with_server }
+import server/scenarios { TestClient, kill, start }
+import ./lab { Lab, is_refused, mark, new_lab, picture, put_plane, with_server }
 
 test "a specimen shows where each feature is clear, and its best plane" with scenarios {
   with_server(() => {
@@ -83,5 +83,85 @@ test "a mark is withdrawn only by its author or a curator" with scenarios {
     expect is_refused(bo.delete(paths[0]), 403, "not_yours")
     expect bo.delete(paths[1]).status() == 204 and ann.delete(paths[2]).status() == 204
     expect paths.map(path => ann.get(path).status()) == [200, 404, 404]
+  })
+}
+
+// Each frame's depth and its `sharp` list, as in "0 [0], 200 [1]".
+fn frames_of(client: TestClient, specimen: Str, query: Str = "") -> Text {
+  reply = client.get("{specimen}/sequence{query}")
+  frames = List.filled_by(
+    reply.int_at("frames.size"),
+    i => "{reply.int_at("frames.{i}.depth")} {reply.json_at("frames.{i}.sharp")}",
+  )
+  frames.join(", ")
+}
+
+fn add_specimen(team: Lab, slide: Str, columns: List<Int>) -> Text {
+  "{slide}/specimens/{mark(team.specialist, slide, columns).text_at("id")}"
+}
+
+fn expect_best(client: TestClient, specimen: Str, depth: Int) {
+  expect client.get(specimen).int_at("best_depth") == depth
+  expect client.get("{specimen}/best").bytes() == picture(depth)
+}
+
+test "once its peak is removed, a specimen isn't shown by another grain's plane" with scenarios {
+  with_server(() => {
+    team = new_lab()
+    ann = team.curator
+    slide = team.add_stack([[90, 60, 10, 70], [0, 90, 0, 0], [0, 0, 90, 0], [0, 0, 0, 90]])
+    specimens = [0, 1, 2, 3].map(column => add_specimen(team, slide, [column]))
+    expect team.close().json_at("slides.0.keep") == "[100,200,300]"
+    expect team.approve(1).status() == 200
+    if each(false, true) {
+      kill()
+      start([])
+    }
+
+    expect ann.get(specimens[0]).json_at("features.0.clear") == `{"from":0,"to":100,"peak":0}`
+    expect_best(ann, specimens[0], 100)
+    expect frames_of(ann, specimens[0]) == "100 [0]"
+  })
+}
+
+test "removing the blur between two sharp runs doesn't join them" with scenarios {
+  with_server(() => {
+    team = new_lab()
+    slide = team.add_stack([[90, 10, 60], [90, 0, 0], [0, 0, 90]])
+    specimens = [0, 1, 2].map(column => add_specimen(team, slide, [column]))
+    expect team.close().json_at("slides.0.keep") == "[0,200]"
+    expect team.approve(1).status() == 200
+    expect frames_of(team.curator, specimens[0]) == "0 [0]"
+  })
+}
+
+test "a frame doesn't list a feature for another grain in its patch" with scenarios {
+  with_server(() => {
+    team = new_lab()
+    (ann, slide) = (team.curator, team.add_stack([[90, 10, 55, 10], [10, 10, 60, 95]]))
+    specimen = add_specimen(team, slide, [0, 1])
+    expect_best(ann, specimen, 200)
+    expect frames_of(ann, specimen) == "0 [0], 200 [1], 300 [1]"
+    expect frames_of(ann, specimen, "?frames=1") == "0 [0], 200 [1]"
+  })
+}
+
+test "another grain doesn't count as a feature that the best plane shows" with scenarios {
+  with_server(() => {
+    team = new_lab()
+    (ann, slide) = (team.curator, team.add_stack([[90, 10, 55, 10], [10, 10, 60, 120]]))
+    specimen = add_specimen(team, slide, [0, 1])
+    expect_best(ann, specimen, 300)
+    expect frames_of(ann, specimen, "?frames=1") == "0 [0], 300 [1]"
+  })
+}
+
+test "a specimen that's sharp nowhere is served by its first highest score" with scenarios {
+  with_server(() => {
+    team = new_lab()
+    specimen = add_specimen(team, team.add_stack([[10, 40, 40]]), [0])
+    expect team.curator.get(specimen).json_at("features.0.clear") == "null"
+    expect_best(team.curator, specimen, 100)
+    expect frames_of(team.curator, specimen) == "100 []"
   })
 }
