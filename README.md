@@ -43,10 +43,14 @@ api $project/approve --json '{"proposal":1}'
   65535, on any scale where higher is sharper. The service trusts them, and doesn't decode images.
 - A **feature** lies in one patch, counted from column 0 and row 0. It's **sharp** in a plane whose
   score there is at least the slide's threshold.
-- Its **clear interval** is the unbroken run of sharp planes around its sharpest one.
-- A specimen's **best plane** has the most of its features sharp, and then the highest total score.
-- A **sequence** has the best plane and a sharp view of each feature, even if that takes more frames
-  than were asked for. Any other frames are spread over the clear intervals.
+- Its **clear interval** is the unbroken run of sharp planes around its sharpest one, as they were
+  photographed, so removing planes doesn't change it. A plane **shows** the feature only if it lies
+  in that interval. Another sharp run is often another grain, and never stands in.
+- A specimen's **best plane** is the kept plane that shows the most of its features. Ties go to the
+  highest total score of all its features, and then to the lowest depth.
+- A **sequence** has the best plane and a kept plane that shows each feature that has a clear
+  interval, even if that takes more frames than were asked for. Any other frames are spread over the
+  kept planes that show some feature.
 - A **proposal** keeps each cited plane and a plane from each clear interval, and as few as can do
   that. **A slide with no marks or citations keeps nothing,** so look at each slide's `features` and
   `never_sharp` counts before you approve.
@@ -73,7 +77,7 @@ ends. `GET /healthz` needs none. Below, P is `/projects/:project`, and S is `P/s
 | `POST S/specimens` | Marks `{taxon, features: [{name, column, row}]}` |
 | `GET S/specimens`, `GET S/specimens/:id` | Shows specimens, with their clear intervals and best depths |
 | `GET S/specimens/:id/best` | Sends the best plane's image |
-| `GET S/specimens/:id/sequence?frames=5` | Lists up to 32 frames, with their images' addresses and the features that are sharp in each |
+| `GET S/specimens/:id/sequence?frames=5` | Lists up to 32 frames, with their images' addresses and the features that each shows, as `sharp` |
 | `DELETE S/specimens/:id` | Its author or a curator withdraws a mark |
 | `POST P/reports` | Files `{title, cites: [{slide, depth}]}` |
 | `GET P/reports`, `GET P/reports/:id` | Shows reports |
@@ -92,11 +96,13 @@ project that's at its limits takes about 1.5 s, during which other writes wait.
 
 ## How it's checked
 **Proved,** for any stack of scores (src/focus.stet, src/fewest.stet and src/sequence.stet):
-- The chosen planes include a sharp one for every feature that was ever sharp, and every plane that
-  was passed in as cited.
+- The planes chosen for a proposal include a sharp one for every feature that was ever sharp, and
+  every plane that was passed in as cited.
 - They include a plane from each clear interval, and no smaller set does that and has the cited ones.
-- Clear intervals and best planes are as defined above, and a sequence has a sharp view of each
-  feature that has one.
+- Clear intervals, best planes and the features that a frame shows are as defined above, whichever
+  planes have been removed.
+- A sequence has only kept planes. It has the best plane, and a frame inside each clear interval of
+  which a plane is kept. If there's any such interval, every frame lies inside one.
 
 It's also proved that a handler can only open a project's rows for someone on its team. The proofs
 are about calls that return, and assume that the store's library works.
@@ -108,8 +114,9 @@ are about calls that return, and assume that the store's library works.
 - A mark or a report in a closed project gives the proposal a new number.
 - Only its team can change a project.
 
-**Only tested:** gathering a slide's stored scores, marks and citations for the proved functions, and
-turning their answers into depths and replies; refusing an old proposal's number; preferring sharper
-planes among equally few; the length and spread of a sequence; races between marks, reports and
-approval; and surviving crashes and disk faults. test/largest.py runs the largest slide through the
-built server, and slow/whole_project.sh the largest project.
+**Only tested:** gathering a slide's stored scores, kept planes, marks and citations for the proved
+functions, and turning their answers into depths and replies; refusing an old proposal's number;
+preferring sharper planes among equally few; the length and spread of a sequence; races between
+marks, reports and approval; and surviving crashes and disk faults. src/review.tests compares what's
+served of generated specimens with a plain model, at each stage. test/largest.py runs the largest
+slide through the built server, and slow/whole_project.sh the largest project.

@@ -46,15 +46,13 @@ pub fn Viewer.specimen(self, state: State, slide: Str, id: Str) -> Specimen {
 // Every plane that was uploaded, including those whose images have been removed.
 pub fn Viewer.stack(self, state: State, slide: Str) -> Stack {
   rows = state.scores.all().under((@reader.owner, slide))
-  planes = rows.map(row => Plane { depth: row.key().2, scores: @open(row.value()) })
-  Stack { threshold: @slide(state, slide).threshold, planes }
-}
+  planes = rows.map(row => Plane {
+    depth: row.key().2,
+    scores: @open(row.value()),
+    is_kept: state.images.has(row.key()),
+  })
 
-// The planes that can still be shown.
-pub fn Viewer.kept_stack(self, state: State, slide: Str) -> Stack {
-  var stack = @stack(state, slide)
-  stack.planes.retain(plane => state.images.has((@reader.owner, slide, plane.depth)))
-  stack
+  Stack { threshold: @slide(state, slide).threshold, planes }
 }
 
 pub fn Viewer.check_curator(self) {

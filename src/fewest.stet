@@ -34,6 +34,14 @@ proof fn one_each(spans: [Span], picks: [Size], end: Int) {
 fn pierce(spans: [Span], merit: [Int]) -> List<Size> {
   claim hits_all(result, spans)
   claim is_rising(result) and every at in result { at < merit.size }
+
+  // Each pick lies in some span, and has no less merit than the usual choice from that span.
+  claim every at in result {
+    any span in spans {
+      span.first <= at <= span.last < merit.size and merit[span.last] <= merit[at]
+    }
+  }
+
   claim every other: [Size] {
     if hits_all(other, spans) { result.size <= other.size }
   }
@@ -69,50 +77,112 @@ fn pierce(spans: [Span], merit: [Int]) -> List<Size> {
   picks
 }
 
-// A feature's patch, and the planes in which it's clear.
+// A feature's patch, and its clear interval as far as the last plane of it that's kept.
 data Need { patch: Size, span: Span }
 
-// For each plane, the total score of the features that are clear in it.
+spec fn is_need(stack: Stack, need: Need) -> Bool {
+  stack.is_kept(need.span.last) and every at: Int {
+    if stack.is_kept(at) {
+      stack.shows(at, need.patch) == (need.span.first <= at <= need.span.last)
+    }
+  }
+}
+
+// Returns none if no kept plane shows the feature.
+fn need_of(stack: Stack, patch: Size) -> Need? {
+  claim (result is not none) == stack.can_show(patch)
+  claim if result is some(need) { need.patch == patch and is_need(stack, need) }
+
+  Span { first, last } = (try stack.clear(patch)).span
+  last_kept = try stack.planes[first..last + 1].find_last_where(plane => plane.is_kept)
+  Need { patch, span: Span { first, last: first + last_kept } }
+}
+
+// For each kept plane, the total score of the features that are clear in it. A removed plane has
+// less merit than any of them, and each span ends on a kept one, so it's never picked.
 fn merits(stack: Stack, needs: [Need]) -> List<Int> {
   claim result.size == stack.planes.size
+  claim every at in 0..result.size { (result[at] >= 0) == stack.is_kept(at) }
 
-  var merit = List.filled(stack.planes.size, 0)
+  var merit = stack.planes.map(plane => if plane.is_kept { 0 } else { -1 })
   for need in needs {
     Need { patch, span } = need
-    for at in span.first..=span.last { merit[at] += stack.planes[at].scores[patch] }
+    for at in span.first..=span.last {
+      if stack.planes[at].is_kept { merit[at] += stack.planes[at].scores[patch] }
+    }
   }
 
   merit
 }
 
-// Whether `kept` has each pinned plane, and a plane from each feature's clear interval.
-spec fn is_enough(kept: [Size], stack: Stack, patches: [Size], pinned: [Size]) -> Bool {
-  (every at in pinned { kept.has(at) }) and every patch in patches {
-    every clear: Clear {
-      if stack.is_clear(clear, patch) { hits(kept, clear.span) }
+// Whether `chosen` has each pinned plane, and a kept plane from each feature's clear interval,
+// unless all of that interval has been removed.
+spec fn is_enough(chosen: [Size], stack: Stack, patches: [Size], pinned: [Size]) -> Bool {
+  (every at in pinned { chosen.has(at) }) and every patch in patches {
+    if stack.can_show(patch) {
+      any at in chosen { stack.is_kept(at) and stack.shows(at, patch) }
     }
   }
 }
 
-// Returns the fewest planes that keep the features in these patches clear and include `pinned`.
+// Returns the fewest kept planes that show the features in these patches and include `pinned`.
 pub fn planes(stack: Stack, patches: [Size], pinned: [Size]) -> List<Size> {
-  claim is_rising(result) and every at in result { at < stack.planes.size }
+  require pinned.all(at => stack.planes[at].is_kept)
+  claim is_rising(result) and every at in result { stack.is_kept(at) }
   claim is_enough(result, stack, patches, pinned)
   claim every other: [Size] {
     if is_enough(other, stack, patches, pinned) { result.size <= other.size }
   }
 
-  // The harm, however the intervals are drawn: no feature loses its last sharp plane.
+  claim every at in result {
+    pinned.has(at) or any patch in patches { stack.shows(at, patch) }
+  }
+
+  // The harm, however the intervals are drawn: a proposal, which is made while every plane is kept,
+  // takes away a feature's last sharp plane.
   claim every patch in patches {
-    if stack.is_ever_sharp(patch) {
+    if stack.planes.all(plane => plane.is_kept) and stack.is_ever_sharp(patch) {
       any at in result { stack.is_sharp(at, patch) }
     }
   }
 
   // A feature that a pinned plane serves has no say in the choice of the others.
   needs = patches
-    .filter_map(patch => Need { patch, span: (try stack.clear(patch)).span })
+    .filter_map(patch => need_of(stack, patch))
     .filter(need => not pinned.any(at => need.span.has(at)))
   spans = needs.map(need => need.span) + pinned.map(at => Span { first: at, last: at })
-  pierce(spans, merits(stack, needs))
+  prove every need in needs {
+    patches.has(need.patch) and is_need(stack, need) and stack.can_show(need.patch)
+  }
+
+  prove every patch in patches {
+    if stack.can_show(patch) {
+      (any need in needs { need.patch == patch }) or any at in pinned { stack.shows(at, patch) }
+    }
+  }
+
+  picks = pierce(spans, merits(stack, needs))
+  prove every at in picks { stack.is_kept(at) }
+  prove every at in pinned { picks.has(at) }
+  prove every need in needs { hits(picks, need.span) }
+  prove every need in needs {
+    any at in picks { stack.shows(at, need.patch) }
+  }
+
+  prove every span in spans {
+    (any need in needs { need.span == span })
+      or (span.first == span.last and pinned.has(span.first))
+  }
+
+  prove every other: [Size] {
+    if is_enough(other, stack, patches, pinned) {
+      every need in needs { hits(other, need.span) }
+    }
+  }
+
+  prove every other: [Size] {
+    if is_enough(other, stack, patches, pinned) { hits_all(other, spans) }
+  }
+
+  picks
 }

@@ -1,14 +1,27 @@
 // What is in focus in a slide's planes. Here a plane is named by its position in the stack, and a
 // feature by the position of its patch in a plane's scores.
 
-pub data Plane { depth: Int, scores: List<u16> }
+// A plane is kept until its image is removed.
+pub data Plane { depth: Int, scores: List<u16>, is_kept: Bool }
 
-// The planes are in order of depth.
+// Every plane that was photographed, in order of depth. Leaving out the removed ones would move
+// peaks and join separate runs, so that another grain could pass for the fossil.
 pub data Stack { threshold: u16, planes: List<Plane> }
 
 pub fn Stack.depth(self, at: Size) -> Int { @planes[at].depth }
 
-pub fn Stack.shows(self, plane: Plane, patch: Size) -> Bool { plane.scores[patch] >= @threshold }
+pub fn Stack.kept(self) -> List<Size> {
+  claim every at in result { @is_kept(at) }
+  claim every at in 0..@planes.size {
+    if @is_kept(at) { result.has(at) }
+  }
+
+  claim every i in 0..result.size {
+    every j in i..result.size { result[i] <= result[j] }
+  }
+
+  List.filled_by(@planes.size, at => Size(at)).filter(at => @planes[at].is_kept)
+}
 
 // The planes from `first` through `last`.
 pub data Span { first: Size, last: Size } where first <= last
@@ -26,6 +39,8 @@ pub spec fn Stack.score(self, at: Int, patch: Int) -> Int {
     -1
   }
 }
+
+pub spec fn Stack.is_kept(self, at: Int) -> Bool { 0 <= at < @planes.size and @planes[at].is_kept }
 
 pub spec fn Stack.is_sharp(self, at: Int, patch: Int) -> Bool { @score(at, patch) >= @threshold }
 
@@ -49,10 +64,24 @@ pub spec fn Stack.is_clear(self, clear: Clear, patch: Int) -> Bool {
     and not @is_sharp(clear.span.last + 1, patch)
 }
 
+// A plane shows a feature only inside its clear interval. Another sharp run is some other object.
+pub spec fn Stack.shows(self, at: Int, patch: Int) -> Bool {
+  any clear: Clear {
+    @is_clear(clear, patch) and clear.span.first <= at <= clear.span.last
+  }
+}
+
+pub spec fn Stack.can_show(self, patch: Int) -> Bool {
+  any at in 0..@planes.size { @is_kept(at) and @shows(at, patch) }
+}
+
 // Returns none if the patch is sharp in no plane.
 pub fn Stack.clear(self, patch: Size) -> Clear? {
   claim (result is not none) == @is_ever_sharp(patch)
   claim if result is some(clear) { @is_clear(clear, patch) }
+  claim every at: Int {
+    @shows(at, patch) == (result is some(clear) and clear.span.first <= at <= clear.span.last)
+  }
 
   curve = @planes.map(plane => plane.scores[patch])
   peak = try curve.find_max_by(score => score)
@@ -64,30 +93,69 @@ pub fn Stack.clear(self, patch: Size) -> Clear? {
   Clear { peak, span: Span { first, last } }
 }
 
-// How well a plane shows a specimen: first how many of its features are sharp, and then their total
-// score.
-fn Stack.quality(self, plane: Plane, patches: [Size]) -> (Int, Int) {
-  (patches.count(patch => @shows(plane, patch)), patches.sum(patch => Int(plane.scores[patch])))
+// The positions, in `patches`, of the features that this plane shows.
+pub fn Stack.shown_in(self, at: Size, patches: [Size]) -> List<Int> {
+  claim every i: Int {
+    result.has(i) == (0 <= i < patches.size and @shows(at, patches[i]))
+  }
+
+  List
+    .filled_by(patches.size, i => i)
+    .filter(i => @clear(patches[i]) is some(clear) and clear.span.has(at))
 }
 
-pub spec fn Stack.sharp_count(self, at: Int, patches: [Size]) -> Int {
-  patches.count(patch => @is_sharp(at, patch))
+pub spec fn Stack.shown_count(self, at: Int, patches: [Size]) -> Int {
+  patches.count(patch => @shows(at, patch))
 }
 
-pub spec fn Stack.total_score(self, at: Int, patches: [Size]) -> Int {
+spec fn Stack.total_score(self, at: Int, patches: [Size]) -> Int {
   patches.sum(patch => @score(at, patch))
+}
+
+// The best plane is the kept one that shows the most features. Ties go to the highest total score,
+// and then to the lowest depth.
+pub spec fn Stack.is_best(self, best: Int, patches: [Size]) -> Bool {
+  @is_kept(best) and every at in 0..@planes.size {
+    if @is_kept(at) {
+      shown = @shown_count(best, patches) - @shown_count(at, patches)
+      score = @total_score(best, patches) - @total_score(at, patches)
+      shown > 0 or (shown == 0 and (score > 0 or (score == 0 and best <= at)))
+    }
+  }
+}
+
+// The clear intervals of those features that have one.
+pub fn Stack.intervals(self, patches: [Size]) -> List<Span> {
+  claim every at: Int {
+    result.count(span => span.first <= at <= span.last) == @shown_count(at, patches)
+  }
+
+  var spans = List<Span>()
+  for i, patch in patches {
+    invariant every at: Int {
+      spans.count(span => span.first <= at <= span.last) == @shown_count(at, patches[..i])
+    }
+
+    if @clear(patch) is some(clear) { spans.push(clear.span) }
+  }
+
+  spans
+}
+
+// How well a plane shows a specimen: first how many of its clear intervals the plane lies in, and
+// then the total score of all its features.
+fn Stack.quality(self, at: Size, spans: [Span], patches: [Size]) -> (Int, Int) {
+  claim result.0 == spans.count(span => span.first <= at <= span.last)
+  claim result.1 == @total_score(at, patches)
+
+  (spans.count(span => span.has(at)), patches.sum(patch => Int(@planes[at].scores[patch])))
 }
 
 // The best focus plane for a specimen whose features lie in these patches.
 pub fn Stack.best(self, patches: [Size]) -> Size? {
-  claim (result is none) == @planes.is_empty()
-  claim if result is some(best) {
-    best < @planes.size and every at in 0..@planes.size {
-      @sharp_count(at, patches) < @sharp_count(best, patches)
-        or (@sharp_count(at, patches) == @sharp_count(best, patches)
-          and @total_score(at, patches) <= @total_score(best, patches))
-    }
-  }
+  claim (result is not none) == any at in 0..@planes.size { @is_kept(at) }
+  claim if result is some(best) { @is_best(best, patches) }
 
-  @planes.find_max_by(plane => @quality(plane, patches))
+  spans = @intervals(patches)
+  @kept().max_by(at => @quality(at, spans, patches))
 }

@@ -1,8 +1,9 @@
 // A stack whose patches are sharp from a score of 50. Each list is one patch's scores, by depth.
-pub fn stack_of(curves: List<List<u16>>) -> Stack {
+pub fn stack_of(curves: List<List<u16>>, removed: List<Int> = []) -> Stack {
   planes = List.filled_by(curves[0].size, at => Plane {
     depth: at,
     scores: curves.map(curve => curve[at]),
+    is_kept: not removed.has(at),
   })
 
   Stack { threshold: 50, planes }
@@ -23,9 +24,15 @@ test "of two sharp runs, the one with the sharpest plane counts, or else the fir
   expect clear_in([70, 10, 70]) == (0, 0, 0)
 }
 
-test "the best plane has the most sharp features, and then the highest total" {
+test "the best plane shows the most features, and then the highest total" {
   expect stack_of([[900, 50, 60], [0, 50, 55]]).best([0, 1]) == 2
   expect stack_of([[10, 40, 20]]).best([0]) == 1
   expect stack_of([[70, 70]]).best([0]) == 0
   expect stack_of([[]]).best([0]) is none
+}
+
+test "the best plane is a kept one, judged by the intervals that were photographed" {
+  expect stack_of([[90, 60, 10, 70]], removed: [0, 2]).best([0]) == 1
+  expect stack_of([[10, 40, 20]], removed: [1]).best([0]) == 2
+  expect stack_of([[10, 40]], removed: [0, 1]).best([0]) is none
 }

@@ -16,3 +16,15 @@ test "a specimen that's sharp nowhere has just its best plane" {
   expect frames(stack_of([[10, 40, 20]]), [0], 5) == [1]
   expect frames(stack_of([[]]), [0], 5) == []
 }
+
+test "frames are chosen and spread among the planes that are kept" {
+  wide = stack_of([[0, 50, 60, 70, 80, 90, 80, 70, 60, 50, 0]], removed: [1, 5, 9])
+  expect frames(wide, [0], 3) == [2, 4, 8]
+
+  // The last two features had only a removed plane in common, so now each needs its own.
+  curves: List<List<u16>> = [[900, 0, 0, 0], [0, 60, 60, 0], [0, 0, 60, 60]]
+  expect frames(stack_of(curves), [0, 1, 2], 1) == [0, 2]
+  expect frames(stack_of(curves, removed: [2]), [0, 1, 2], 1) == [0, 1, 3]
+
+  expect frames(stack_of([[900, 0, 0, 0], [0, 60, 90, 70]], removed: [2]), [0, 1], 1) == [0, 3]
+}

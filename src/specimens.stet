@@ -28,23 +28,18 @@ data SpecimenView { id: Text, taxon: Text, best_depth: Int?, features: List<Feat
 FeatureView is Json { writes_null = true }
 SpecimenView is Json { writes_null = true }
 
-// A slide and its planes. A clear interval is a fact about all that were photographed, while the
-// best plane has to be one that was kept.
-data Loaded { slide: Slide, all: Stack, kept: Stack }
+// A slide and its planes.
+data Loaded { slide: Slide, stack: Stack }
 
 fn load(state: State, viewer: Viewer, slide: Str) -> Loaded {
-  Loaded {
-    slide: viewer.slide(state, slide),
-    all: viewer.stack(state, slide),
-    kept: viewer.kept_stack(state, slide),
-  }
+  Loaded { slide: viewer.slide(state, slide), stack: viewer.stack(state, slide) }
 }
 
 fn Loaded.feature_view(self, feature: Feature) -> FeatureView {
-  clear = @all.clear(@slide.patch_of(feature)).map(found => ClearView {
-    from: @all.depth(found.span.first),
-    to: @all.depth(found.span.last),
-    peak: @all.depth(found.peak),
+  clear = @stack.clear(@slide.patch_of(feature)).map(found => ClearView {
+    from: @stack.depth(found.span.first),
+    to: @stack.depth(found.span.last),
+    peak: @stack.depth(found.peak),
   })
 
   FeatureView { name: feature.name, column: feature.column, row: feature.row, clear }
@@ -54,7 +49,7 @@ fn Loaded.view(self, id: Str, specimen: Specimen) -> SpecimenView {
   SpecimenView {
     id,
     taxon: specimen.taxon,
-    best_depth: @kept.best(@slide.patches_of(specimen)).map(at => @kept.depth(at)),
+    best_depth: @stack.best(@slide.patches_of(specimen)).map(at => @stack.depth(at)),
     features: specimen.features.map(feature => @feature_view(feature)),
   }
 }
@@ -153,7 +148,7 @@ fn show_best(
   image = database.read(request, state => {
     viewer = access.viewer_for(state, caller, project)
     patches = viewer.slide(state, slide).patches_of(viewer.specimen(state, slide, id))
-    stack = viewer.kept_stack(state, slide)
+    stack = viewer.stack(state, slide)
     best =
       stack.best(patches) else fail error.new(404, "The slide has no planes.", code: "no_planes")
     viewer.image(state, slide, stack.depth(best))
@@ -165,7 +160,7 @@ fn show_best(
 type FrameCount = Int where 1 <= it <= 32
 data WantedSequence is http.Query { frames: FrameCount = 5 }
 
-// `sharp` has the positions, in the specimen's list, of the features that are sharp in this frame.
+// `sharp` has the positions, in the specimen's list, of the features that this frame shows.
 data FrameView { depth: Int, image: Text, sharp: List<Int> }
 data SequenceView is Json { frames: List<FrameView> }
 
@@ -180,13 +175,11 @@ fn show_sequence(
   database.read(request, state => {
     viewer = access.viewer_for(state, caller, project)
     patches = viewer.slide(state, slide).patches_of(viewer.specimen(state, slide, id))
-    stack = viewer.kept_stack(state, slide)
+    stack = viewer.stack(state, slide)
     frames = sequence.frames(stack, patches, wanted.frames).map(at => FrameView {
       depth: stack.depth(at),
       image: "/projects/{project}/slides/{slide}/planes/{stack.depth(at)}/image",
-      sharp: List
-        .filled_by(patches.size, i => i)
-        .filter(i => stack.shows(stack.planes[at], patches[i])),
+      sharp: stack.shown_in(at, patches),
     })
 
     SequenceView { frames }
