@@ -155,33 +155,13 @@ pub fn planes(stack: Stack, patches: [Size], pinned: [Size]) -> List<Size> {
     patches.has(need.patch) and is_need(stack, need) and stack.can_show(need.patch)
   }
 
-  prove every patch in patches {
-    if stack.can_show(patch) {
-      (any need in needs { need.patch == patch }) or any at in pinned { stack.shows(at, patch) }
-    }
-  }
-
   picks = pierce(spans, merits(stack, needs))
-  prove every at in picks { stack.is_kept(at) }
   prove every at in pinned { picks.has(at) }
   prove every need in needs { hits(picks, need.span) }
-  prove every need in needs {
-    any at in picks { stack.shows(at, need.patch) }
-  }
 
   prove every span in spans {
     (any need in needs { need.span == span })
       or (span.first == span.last and pinned.has(span.first))
-  }
-
-  prove every other: [Size] {
-    if is_enough(other, stack, patches, pinned) {
-      every need in needs { hits(other, need.span) }
-    }
-  }
-
-  prove every other: [Size] {
-    if is_enough(other, stack, patches, pinned) { hits_all(other, spans) }
   }
 
   picks

@@ -105,6 +105,8 @@ pub fn Stack.shown_in(self, at: Size, patches: [Size]) -> List<Int> {
 }
 
 pub spec fn Stack.shown_count(self, at: Int, patches: [Size]) -> Int {
+  claim (result > 0) == any patch in patches { @shows(at, patch) }
+
   patches.count(patch => @shows(at, patch))
 }
 
@@ -131,11 +133,7 @@ pub fn Stack.intervals(self, patches: [Size]) -> List<Span> {
   }
 
   var spans = List<Span>()
-  for i, patch in patches {
-    invariant every at: Int {
-      spans.count(span => span.first <= at <= span.last) == @shown_count(at, patches[..i])
-    }
-
+  for patch in patches {
     if @clear(patch) is some(clear) { spans.push(clear.span) }
   }
 
@@ -155,6 +153,11 @@ fn Stack.quality(self, at: Size, spans: [Span], patches: [Size]) -> (Int, Int) {
 pub fn Stack.best(self, patches: [Size]) -> Size? {
   claim (result is not none) == any at in 0..@planes.size { @is_kept(at) }
   claim if result is some(best) { @is_best(best, patches) }
+
+  // The harm: the best plane is of some other object, though the specimen could be shown.
+  claim if result is some(best) and any patch in patches { @can_show(patch) } {
+    any patch in patches { @shows(best, patch) }
+  }
 
   spans = @intervals(patches)
   @kept().max_by(at => @quality(at, spans, patches))

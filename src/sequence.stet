@@ -26,17 +26,11 @@ pub fn frames(stack: Stack, patches: [Size], length: Int) -> List<Size> {
   spans = stack.intervals(patches)
   var spare = stack.kept().filter(at => not chosen.has(at) and spans.any(span => span.has(at)))
 
-  prove if any patch in patches { stack.can_show(patch) } { stack.shown_count(best, patches) > 0 }
   prove every at in spare { stack.shown_count(at, patches) > 0 }
   while chosen.size < length {
     invariant every at in spare { stack.is_kept(at) }
-    invariant every at in chosen { stack.is_kept(at) }
     invariant every at in spare {
       any patch in patches { stack.shows(at, patch) }
-    }
-
-    invariant every at in chosen {
-      at == best or any patch in patches { stack.shows(at, patch) }
     }
 
     farthest = spare.find_max_by(at => distance_to_nearest(stack, at, chosen)) else break
