@@ -157,6 +157,13 @@ test "even an approved plan can't remove a cited plane, or a feature's last shar
     == "a marked feature that was sharp stays sharp"
 }
 
+test "another grain's plane doesn't excuse removing a feature's clear interval" {
+  var state = proposing([0])
+  state.add_plane(3, 70)
+  expect broken(state, "ann", after => after.approve_removing(0))
+    == "a marked feature that was sharp stays sharp"
+}
+
 test "an archived project stays as it was approved" {
   final = "only a closed project can be archived, and that's final"
   expect broken(sample(), "ann", state => state.set_stage(:archived, 0)) == final
