@@ -164,6 +164,30 @@ test "another grain's plane doesn't excuse removing a feature's clear interval" 
     == "a marked feature that was sharp stays sharp"
 }
 
+test "an approval is refused just when it removes all of a feature's clear interval" {
+  var state = sample()
+  state.add_mark("m", "bo")
+  state.set_stage(:closed, 1)
+
+  depths = [0, 1, 2, 3]
+  curve = depths.map(_ => u16(each(49, 50, 51)))
+  for depth in depths { state.add_plane(depth, curve[depth]) }
+  peak = curve.find(curve.max() else panic("it has scores")) else panic("it has its maximum")
+  clear = depths.filter(at => curve[min(at, peak)..max(at, peak) + 1].all(score => score >= 50))
+
+  for mask in 0..16 {
+    remove = depths.filter(depth => (mask >> depth) & 1 == 1)
+    state.plan_removal(remove)
+    rule = broken(state, "ann", after => {
+      after.set_stage(:archived, 1)
+      for depth in remove { after.images.remove(("p", "s", depth)) }
+    })
+
+    is_lost = not clear.is_empty() and clear.all(depth => remove.has(depth))
+    expect rule == if is_lost { "a marked feature that was sharp stays sharp" } else { "" }
+  }
+}
+
 test "an archived project stays as it was approved" {
   final = "only a closed project can be archived, and that's final"
   expect broken(sample(), "ann", state => state.set_stage(:archived, 0)) == final
