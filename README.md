@@ -109,7 +109,7 @@ are about calls that return, and assume that the store's library works.
 
 **Checked at run time,** on every change and apart from the code that makes proposals
 (src/rules.stet). A change that breaks one of these isn't saved:
-- A marked feature that was sharp stays sharp, and a cited plane is never removed.
+- A marked feature keeps a plane of its clear interval, and a cited plane is never removed.
 - An image is removed only when a curator approves, and only if the proposal listed it.
 - A mark or a report in a closed project gives the proposal a new number.
 - Only its team can change a project.

@@ -86,6 +86,23 @@ fn guard_removals(
   tx.guard_rule("a marked feature that was sharp stays sharp", stays_sharp)
 }
 
+// What's known of one feature, from the planes so far in order of depth. Only the sharp run around
+// its peak counts, and `is_lost` says that no plane of that run is kept.
+type Watch {
+  peak: Int = -1,
+  run_has_peak: Bool = false,
+  run_has_kept: Bool = false,
+  is_lost: Bool = false,
+}
+
+fn Watch.see(edit self, score: u16, threshold: u16, is_kept: Bool) {
+  is_sharp = score >= threshold
+  @run_has_peak = is_sharp and (@run_has_peak or score > @peak)
+  @run_has_kept = is_sharp and (@run_has_kept or is_kept)
+  @peak = max(@peak, Int(score))
+  if @run_has_peak { @is_lost = not @run_has_kept }
+}
+
 // This goes by the stored scores alone, and shares no code with the proposal that it checks.
 fn features_stay_sharp(state: State, reader: private_rows.Reader, slide: Str) -> Bool {
   project = reader.owner
@@ -96,19 +113,17 @@ fn features_stay_sharp(state: State, reader: private_rows.Reader, slide: Str) ->
     for feature in specimen.features { marked.add((feature.column, feature.row)) }
   }
 
-  var was_sharp = List.filled(marked.size, false), is_sharp = List.filled(marked.size, false)
+  var watches = List.filled(marked.size, Watch {})
   spots = marked.keys()
   for plane in state.scores.all().under((project, slide)) {
     scores = plane.value().read(reader) else return false
     is_kept = state.images.has(plane.key())
     for i, (column, row) in spots {
-      if scores[row * grid.columns + column] < grid.threshold { continue }
-      was_sharp[i] = true
-      if is_kept { is_sharp[i] = true }
+      watches[i].see(scores[row * grid.columns + column], grid.threshold, is_kept)
     }
   }
 
-  is_sharp == was_sharp
+  not watches.any(watch => watch.is_lost)
 }
 
 // What was recorded stays as it is, since the choice of planes rests on it.
