@@ -118,6 +118,18 @@ try:
     assert kept == proposal["slides"][0]["keep"] and len(kept) < PLANES / 3
     for row, column in {spot for features in spots for spot in features}:
         assert any(score(depth, *focus[row][column]) >= THRESHOLD for depth in kept)
+
+    listed = timed("list after removal", "GET", f"{slide}/specimens?limit=200")["items"]
+    for shown in listed:
+        address = f"{slide}/specimens/{shown['id']}"
+        intervals = [feature["clear"] for feature in shown["features"]]
+        frames = call("GET", f"{address}/sequence?frames=32")["frames"]
+        assert shown["best_depth"] in [frame["depth"] for frame in frames]
+        assert {i for frame in frames for i in frame["sharp"]} == set(range(FEATURES))
+        for frame in frames:
+            inside = [i for i, c in enumerate(intervals) if c["from"] <= frame["depth"] <= c["to"]]
+            assert frame["depth"] in kept and inside and frame["sharp"] == inside
+
     for depth in kept[:-1]:
         assert call("GET", f"{slide}/planes/{depth}/image") == PNG + bytes([depth])
     assert call("GET", f"{slide}/planes/{PLANES - 1}/image") == largest
