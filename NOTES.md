@@ -14,7 +14,8 @@ None.
 7. Only a project's team can see it or change it.
 8. Before and after removal, my specimen's sequence has a frame inside each clear interval that the
    service gives for it.
-9. If any of its features has a clear interval, its best plane and every frame lie inside one of them.
+9. If any of its features has a clear interval, its best plane and every frame lie inside one of
+   them.
 
 ## Other rules
 - A project always has a curator, so the last one can't be removed or demoted.

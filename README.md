@@ -96,8 +96,8 @@ project that's at its limits takes about 1.5 s, during which other writes wait.
 
 ## How it's checked
 **Proved,** for any stack of scores (src/focus.stet, src/fewest.stet and src/sequence.stet):
-- The planes chosen for a proposal include a sharp one for every feature that was ever sharp, and
-  every plane that was passed in as cited.
+- Given a stack with nothing removed, the planes chosen for a proposal include a sharp one for every
+  feature that was ever sharp, and every plane that was passed in as cited.
 - They include a plane from each clear interval, and no smaller set does that and has the cited ones.
 - Clear intervals, best planes and the features that a frame shows are as defined above, whichever
   planes have been removed.
