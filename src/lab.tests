@@ -62,12 +62,19 @@ pub fn mark(client: TestClient, slide: Str, columns: List<Int>) -> Reply {
 
 data Cited is json.Json { slide: Text, depth: Int }
 
-// Files a report that cites these depths of the slide.
-pub fn cite(client: TestClient, slide: Str, depths: List<Int>) -> Reply {
-  (project, id) = slide.cut_text("/slides/")
-  cites = depths.map(depth => Cited { slide: id else panic("it's a slide's address"), depth })
+// The id at the end of a slide's address.
+pub fn id_of(slide: Str) -> Text { slide.cut_last('/').1 else panic("it's a slide's address") }
+
+// Files a report that cites these planes, each given as its slide's address and its depth.
+pub fn report(client: TestClient, project: Str, planes: List<(Text, Int)>) -> Reply {
+  cites = planes.map(((slide, depth)) => Cited { slide: id_of(slide), depth })
   body = json.object().put("title", "{client.name}'s report").put("cites", cites)
   client.post("{project}/reports", body.finish())
+}
+
+// Files a report that cites these depths of the slide.
+pub fn cite(client: TestClient, slide: Str, depths: List<Int>) -> Reply {
+  report(client, slide.cut_text("/slides/").0, depths.map(depth => (copy slide, depth)))
 }
 
 pub fn Lab.close(self) -> Reply { @curator.post("{@path}/close", "") }

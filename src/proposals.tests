@@ -47,6 +47,21 @@ fn summary(proposal: scenarios.Reply) -> Text {
   "{proposal.int_at("number")} {proposal.json_at("slides.0.keep")}"
 }
 
+test "a report recalculates every slide that it cites" with scenarios {
+  with_server(() => {
+    team = new_lab()
+    slides = [0, 1, 2].map(_ => team.add_stack([[60, 90, 10]]))
+    for slide in slides { _ = mark(team.specialist, slide, [0]) }
+    _ = team.close()
+
+    cited = [(slides[2], 200), (slides[0], 0), (slides[2], 0)]
+    expect lab.report(team.specialist, team.path, cited).status() == 201
+    proposal = team.proposal()
+    expect proposal.int_at("number") == 2
+    expect [0, 1, 2].map(i => proposal.json_at("slides.{i}.keep")) == ["[0]", "[100]", "[0,200]"]
+  })
+}
+
 test "a closed project takes no more planes or slides until it's reopened" with scenarios {
   with_server(() => {
     team = new_lab()
@@ -95,6 +110,22 @@ test "approval removes the rest from the disk, and specimens are served from wha
     expect ann.get(specimen).json_at("features.0.clear") == `{"from":0,"to":100,"peak":0}`
     expect ann.get("{specimen}/best").bytes() == picture(100)
     expect ann.get("{specimen}/sequence").int_at("frames.size") == 1
+  })
+}
+
+test "approval removes the listed images of every slide, and none of another project"
+    with scenarios {
+  with_server(() => {
+    (team, other) = (new_lab(), new_lab("bo"))
+    slides = [0, 1, 2].map(_ => team.add_stack(curves))
+    theirs = other.add_stack([[90, 10]])
+    for column in [0, 2] { _ = mark(team.specialist, slides[column], [column]) }
+    for closing in [team, other] { _ = closing.close() }
+
+    expect team.approve(1).int_at("removes") == 10
+    expect slides.map(slide => team.kept(slide)) == [[0], [], [300]]
+    expect other.kept(theirs) == [0, 100]
+    expect becomes_true(1m, () => count_files_containing("plane 200") == 0)
   })
 }
 
