@@ -79,6 +79,8 @@ pub fn cite(client: TestClient, slide: Str, depths: List<Int>) -> Reply {
 
 pub fn Lab.close(self) -> Reply { @curator.post("{@path}/close", "") }
 
+pub fn Lab.reopen(self) -> Reply { @curator.post("{@path}/reopen", "") }
+
 pub fn Lab.proposal(self) -> Reply { @specialist.get("{@path}/proposal") }
 
 pub fn Lab.approve(self, number: Int) -> Reply {
