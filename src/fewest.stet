@@ -117,7 +117,7 @@ fn merits(stack: Stack, needs: [Need]) -> List<Int> {
 
 // Whether `chosen` has each pinned plane, and a kept plane from each feature's clear interval,
 // unless all of that interval has been removed.
-spec fn is_enough(chosen: [Size], stack: Stack, patches: [Size], pinned: [Size]) -> Bool {
+pub spec fn is_enough(chosen: [Size], stack: Stack, patches: [Size], pinned: [Size]) -> Bool {
   (every at in pinned { chosen.has(at) }) and every patch in patches {
     if stack.can_show(patch) {
       any at in chosen { stack.is_kept(at) and stack.shows(at, patch) }

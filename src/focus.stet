@@ -17,7 +17,7 @@ pub fn Stack.kept(self) -> List<Size> {
   }
 
   claim every i in 0..result.size {
-    every j in i..result.size { result[i] <= result[j] }
+    every j in i + 1..result.size { result[i] < result[j] }
   }
 
   List.filled_by(@planes.size, at => Size(at)).filter(at => @planes[at].is_kept)

@@ -8,6 +8,13 @@ test "frames spread out from the best plane, over the clear interval" {
   expect frames(stack, [0], 16) == [1, 2, 3, 4, 5, 6, 7, 8, 9]
 }
 
+test "frames are spread by depth, and not by position in the stack" {
+  var stack = stack_of([[90, 60, 60, 60, 60, 60]])
+  for at, depth in [0, 900, 1700, 1800, 1900, 2000] { stack.planes[at].depth = depth }
+  expect frames(stack, [0], 3).map(at => stack.depth(at)) == [0, 900, 2000]
+  expect frames(stack, [0], 4).map(at => stack.depth(at)) == [0, 900, 1700, 2000]
+}
+
 test "no feature is left out to keep a sequence short" {
   expect frames(stack_of([[90, 0, 0], [0, 0, 80]]), [0, 1], 1) == [0, 2]
 }
