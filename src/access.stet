@@ -8,6 +8,10 @@ import ./state { Image, Project, Role, Slide, Specimen, State }
 // Someone on a project's team. Any of them may read all of the project.
 pub check Viewer { reader: Reader, id: Text, role: Role }
 
+pub spec fn Viewer.is_for(self, project: Str) -> Bool { @reader.owner == project }
+
+pub spec fn Viewer.is_curator(self) -> Bool { @role is :curator }
+
 // Anyone else gets 404, as if the project didn't exist.
 pub fn viewer_for(state: State, caller: http.SignedIn<Text>, project: Str) -> Viewer {
   claim if succeeds {

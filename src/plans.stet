@@ -30,6 +30,21 @@ fn plan_for(state: State, viewer: Viewer, project: Str, slide: Str) -> Plan {
 // Call this in any change to these slides' marks or citations. If the project is closed, it makes
 // a new proposal, so that the one a curator may be reading can no longer be approved.
 pub fn recalculate(edit state: State, viewer: Viewer, project: Str, slides: [Text]) {
+  proved require viewer.is_for(project)
+  claim identical(state, State { ..old state, projects: state.projects, plans: state.plans })
+  claim if (old state).stage_of(project) != :closed { identical(state, old state) }
+  claim every other: Text { state.stage_of(other) == (old state).stage_of(other) }
+  claim every other: Text {
+    is_renumbered = succeeds and other == project and state.stage_of(project) == :closed
+    state.number_of(other) == (old state).number_of(other) + if is_renumbered { 1 } else { 0 }
+  }
+
+  claim every key: (Text, Text) {
+    if key.0 != project or not slides.has(key.1) {
+      identical(state.plans.row(key), (old state).plans.row(key))
+    }
+  }
+
   var row = viewer.project(state)
   if row.stage is not :closed { return }
 

@@ -3,10 +3,11 @@ import error
 import json { Json }
 import server/http { Request, Response, SignedIn }
 import server/private_rows { Private }
+import server/store
 import server/verbs { Verbs }
 import ./access { Viewer }
 import ./plans
-import ./state { database, Plan, Stage, State }
+import ./state { database, Image, inside, Plan, PlaneKey, Stage, State }
 
 pub fn add_routes(edit router: http.Router<Text>) {
   router.read("GET /projects/:project/proposal", show)
@@ -34,10 +35,38 @@ data ProposalView is Json {
   slides: List<PlanView>,
 }
 
+spec fn is_as_stored(sent: PlanView, state: State, project: Str) -> Bool {
+  inside(state.plans.row((project, sent.slide))) is some(plan)
+    and sent.keep == plan.keep
+    and sent.remove == plan.remove
+}
+
+// What a curator reads is what an approval of its number would carry out.
 fn view(state: State, viewer: Viewer, project: Str) -> ProposalView {
+  proved require viewer.is_for(project)
+  claim if succeeds { result.number == state.number_of(project) }
+  claim if succeeds {
+    every sent in result.slides { is_as_stored(sent, state, project) }
+  }
+
+  claim if succeeds {
+    every slide: Text {
+      if state.plans.row((project, slide)) is not none {
+        any sent in result.slides { sent.slide == slide }
+      }
+    }
+  }
+
   current = viewer.project(state)
   var slides = List<PlanView>()
   for row in state.plans.all().under(project) {
+    invariant every sent in slides { is_as_stored(sent, state, project) }
+    invariant every other: Text {
+      if state.plans.row((project, other)) is not none {
+        _rest.rows_left().has((project, other)) or any sent in slides { sent.slide == other }
+      }
+    }
+
     slide = row.key().1
     Plan { keep, remove, features, never_sharp } = viewer.open(row.value())
     name = viewer.slide(state, slide).name
@@ -65,6 +94,15 @@ fn show(caller: SignedIn<Text>, request: Request, project: Str) -> ProposalView 
 }
 
 fn move_stage(edit state: State, viewer: Viewer, project: Str, from: Stage, to: Stage) {
+  proved require viewer.is_for(project)
+  claim succeeds == (viewer.is_curator() and (old state).stage_of(project) == from)
+  claim identical(state, State { ..old state, projects: state.projects })
+  claim every other: Text {
+    state.number_of(other) == (old state).number_of(other)
+      and state.stage_of(other)
+        == if succeeds and other == project { some(to) } else { (old state).stage_of(other) }
+  }
+
   viewer.check_curator()
   var row = viewer.project(state)
   row.check_stage([from])
@@ -93,24 +131,72 @@ fn reopen(caller: SignedIn<Text>, request: Request, project: Str) -> Response {
 
 data Approval is Json { proposal: Int }
 
-// The number is checked in the same change that removes the images, so no mark can come between.
 fn approve(caller: SignedIn<Text>, request: Request, project: Str, approval: Approval) -> Response {
+  claim before archive(_, _, _, number) { number == approval.proposal }
+
   database.write(request, caller, (state, tx) => {
     viewer = access.viewer_for(state, caller, project)
-    move_stage(edit state, viewer, project, from: :closed, to: :archived)
-    if approval.proposal != viewer.project(state).proposal {
-      fail error.conflict(
-        "That isn't the latest proposal. Review it again.",
-        code: "stale_proposal",
-      )
-    }
-
-    approved = view(state, viewer, project)
-    for plan in approved.slides {
-      for depth in plan.remove { state.images.remove((project, plan.slide, depth)) }
-    }
-
+    archive(edit state, viewer, project, approval.proposal)
     tx.allow_when_full()  // This is how a full disk gets its room back.
-    http.json_of(200, approved)
+    http.json_of(200, view(state, viewer, project))
   })
+}
+
+// The number is checked in the same change that removes the images, so no mark can come between.
+fn archive(edit state: State, viewer: Viewer, project: Str, number: Int) {
+  proved require viewer.is_for(project)
+  claim succeeds
+    == (viewer.is_curator()
+      and (old state).stage_of(project) == :closed
+      and number == (old state).number_of(project))
+  claim if succeeds { state.stage_of(project) == :archived }
+
+  move_stage(edit state, viewer, project, from: :closed, to: :archived)
+  if number != viewer.project(state).proposal {
+    fail error.conflict("That isn't the latest proposal. Review it again.", code: "stale_proposal")
+  }
+
+  remove_listed(edit state, viewer, project)
+}
+
+fn remove_listed(edit state: State, viewer: Viewer, project: Str) {
+  claim identical(state, State { ..old state, images: state.images })
+  claim every plane: PlaneKey {
+    if plane.0 == project and state.is_listed(plane) {
+      not state.is_kept(plane)
+    } else {
+      identical(state.images.row(plane), (old state).images.row(plane))
+    }
+  }
+
+  slides = state.plans.keys_in(:under(project))
+  for done, key in slides {
+    invariant every plane: PlaneKey {
+      if slides[..done].has((plane.0, plane.1)) and state.is_listed(plane) {
+        not state.is_kept(plane)
+      } else {
+        identical(state.images.row(plane), (old state).images.row(plane))
+      }
+    }
+
+    plan = viewer.open(state.plans.get(key) else panic("its key was just listed"))
+    remove_images(edit state.images, project, key.1, plan.remove)
+  }
+}
+
+fn remove_images(
+  edit images: store.Table<PlaneKey, Private<Image>>,
+  project: Str,
+  slide: Str,
+  depths: [Int],
+) {
+  claim every plane: PlaneKey {
+    if plane.0 == project and plane.1 == slide and depths.has(plane.2) {
+      images.row(plane) is none
+    } else {
+      identical(images.row(plane), (old images).row(plane))
+    }
+  }
+
+  for depth in depths { images.remove((project, slide, depth)) }
 }

@@ -2,6 +2,33 @@
 // themselves, so these only act on the day that a route has a bug.
 part of state
 
+fn guard_projects(before: State, after: State, edit tx: Tx) {
+  // A new table won't compile until it's listed here.
+  State { projects, team, slides, scores, images, specimens, reports, plans } = after
+
+  // Each project that the change touches is checked once, with a Reader for just its rows.
+  var touched = Set<Text>()
+  _ = projects.all_changes(before.projects, (project, _, _) => note(edit touched, project))
+  _ = team.all_changes(before.team, ((project, _), _, _) => note(edit touched, project))
+  _ = slides.all_changes(before.slides, ((project, _), _, _) => note(edit touched, project))
+  _ = scores.all_changes(before.scores, ((project, _, _), _, _) => note(edit touched, project))
+  _ = images.all_changes(before.images, ((project, _, _), _, _) => note(edit touched, project))
+  _ = specimens.all_changes(
+    before.specimens,
+    ((project, _, _), _, _) => note(edit touched, project),
+  )
+  _ = reports.all_changes(before.reports, ((project, _), _, _) => note(edit touched, project))
+  _ = plans.all_changes(before.plans, ((project, _), _, _) => note(edit touched, project))
+  for project in touched {
+    guard_project(before, after, private_rows.read_as(project), edit tx)
+  }
+}
+
+fn note(edit touched: Set<Text>, project: Str) -> Bool {
+  touched.add(project)
+  true
+}
+
 fn guard_project(before: State, after: State, reader: private_rows.Reader, edit tx: Tx) {
   project = reader.owner
   is_new = not before.projects.has(project)

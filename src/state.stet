@@ -1,5 +1,5 @@
 // The stored data. rules.stet has the rules that every change to it has to pass.
-part rules
+part promises, rules
 
 import error
 import json
@@ -145,31 +145,15 @@ pub State is saved_state.Stored {
   keeps_files = true
 
   fn rules(before: State, after: State, edit tx: Tx) {
-    // A new table won't compile until it's listed here.
-    State { projects, team, slides, scores, images, specimens, reports, plans } = after
-
-    // Each project that the change touches is checked once, with a Reader for just its rows.
-    var touched = Set<Text>()
-    _ = projects.all_changes(before.projects, (project, _, _) => note(edit touched, project))
-    _ = team.all_changes(before.team, ((project, _), _, _) => note(edit touched, project))
-    _ = slides.all_changes(before.slides, ((project, _), _, _) => note(edit touched, project))
-    _ = scores.all_changes(before.scores, ((project, _, _), _, _) => note(edit touched, project))
-    _ = images.all_changes(before.images, ((project, _, _), _, _) => note(edit touched, project))
-    _ = specimens.all_changes(
-      before.specimens,
-      ((project, _, _), _, _) => note(edit touched, project),
-    )
-    _ = reports.all_changes(before.reports, ((project, _), _, _) => note(edit touched, project))
-    _ = plans.all_changes(before.plans, ((project, _), _, _) => note(edit touched, project))
-    for project in touched {
-      guard_project(before, after, private_rows.read_as(project), edit tx)
-    }
-
+    guard_projects(before, after, edit tx)
     guard_records(before, after, edit tx)
-  }
-}
 
-fn note(edit touched: Set<Text>, project: Str) -> Bool {
-  touched.add(project)
-  true
+    // Only the tests that break a rule on purpose skip these.
+    if not tx.skips_proof {
+      proved require keeps_records(before, after)
+      proved require removes_as_approved(before, after)
+      proved require renumbers(before, after)
+      proved require archives_for_good(before, after)
+    }
+  }
 }

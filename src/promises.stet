@@ -1,0 +1,109 @@
+// What every route is proved to keep to, in terms of the stored rows. None of this runs.
+// `State.rules` names each promise, so a route that's added later has to keep them too.
+part of state
+
+// What's in a row, whoever owns it.
+pub spec fn inside<T: Copy>(row: Private<T>?) -> T? {
+  stored = try row
+  stored.read(private_rows.read_as(stored.owner))
+}
+
+pub spec fn State.stage_of(self, project: Str) -> Stage? { inside(@projects.row(project))?.stage }
+
+pub spec fn State.number_of(self, project: Str) -> Int {
+  inside(@projects.row(project))?.proposal else 0
+}
+
+pub spec fn State.is_kept(self, plane: PlaneKey) -> Bool { @images.row(plane) is not none }
+
+// Whether the latest proposal lists this plane for removal.
+pub spec fn State.is_listed(self, plane: PlaneKey) -> Bool {
+  inside(@plans.row((plane.0, plane.1))) is some(plan) and plan.remove.has(plane.2)
+}
+
+spec fn is_approval(before: State, after: State, project: Str) -> Bool {
+  before.stage_of(project) == :closed and after.stage_of(project) == :archived
+}
+
+// A slide, a report and a plane's scores never change, and an image is never replaced.
+spec fn keeps_records(before: State, after: State) -> Bool {
+  slides = every key: (Text, Text) {
+    before.slides.row(key) is none or identical(after.slides.row(key), before.slides.row(key))
+  }
+
+  reports = every key: (Text, Text) {
+    before.reports.row(key) is none or identical(after.reports.row(key), before.reports.row(key))
+  }
+
+  planes = every key: PlaneKey {
+    if before.scores.row(key) is not none {
+      identical(after.scores.row(key), before.scores.row(key))
+        and (not after.is_kept(key) or identical(after.images.row(key), before.images.row(key)))
+    }
+  }
+
+  slides and reports and planes
+}
+
+// An image goes when its project is approved, if the proposal listed it, and at no other time.
+spec fn removes_as_approved(before: State, after: State) -> Bool {
+  every plane: PlaneKey {
+    if before.is_kept(plane) {
+      (not after.is_kept(plane))
+        == (is_approval(before, after, plane.0) and before.is_listed(plane))
+    }
+  }
+}
+
+// Whether the project has the same slides, scores, marks and plans in both.
+spec fn same_work(before: State, after: State, project: Str) -> Bool {
+  every slide: Text {
+    key = (project, slide)
+    identical(after.slides.row(key), before.slides.row(key))
+      and identical(after.plans.row(key), before.plans.row(key))
+      and (every depth: Int {
+        identical(
+          after.scores.row((project, slide, depth)),
+          before.scores.row((project, slide, depth)),
+        )
+      })
+      and every id: Text {
+        identical(
+          after.specimens.row((project, slide, id)),
+          before.specimens.row((project, slide, id)),
+        )
+      }
+  }
+}
+
+spec fn same_reports(before: State, after: State, project: Str) -> Bool {
+  every id: Text {
+    identical(after.reports.row((project, id)), before.reports.row((project, id)))
+  }
+}
+
+// A number never goes back, and it goes up unless its project stays closed with nothing changed.
+// So no number stands for two proposals, or for one that a mark or a report has overtaken.
+spec fn renumbers(before: State, after: State) -> Bool {
+  every project: Text {
+    before.number_of(project) <= after.number_of(project)
+      and if after.stage_of(project) == :closed
+          and after.number_of(project) == before.number_of(project) {
+            before.stage_of(project) == :closed
+              and same_work(before, after, project)
+              and same_reports(before, after, project)
+          }
+  }
+}
+
+// Only a closed project is archived, with its proposal as it stood, and it then stays that way.
+spec fn archives_for_good(before: State, after: State) -> Bool {
+  every project: Text {
+    if before.stage_of(project) == :archived or after.stage_of(project) == :archived {
+      after.stage_of(project) == :archived
+        and (before.stage_of(project) == :closed or before.stage_of(project) == :archived)
+        and after.number_of(project) == before.number_of(project)
+        and same_work(before, after, project)
+    }
+  }
+}
