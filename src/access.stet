@@ -2,6 +2,7 @@
 import error
 import server/http
 import server/private_rows { Private, Reader }
+import ./evidence { Evidence }
 import ./focus { Plane, Stack }
 import ./state { Image, Project, Role, Slide, Specimen, State }
 
@@ -49,12 +50,39 @@ pub fn Viewer.specimen(self, state: State, slide: Str, id: Str) -> Specimen {
 
 // Every plane that was uploaded, including those whose images have been removed.
 pub fn Viewer.stack(self, state: State, slide: Str) -> Stack {
-  rows = state.scores.all().under((@reader.owner, slide))
-  planes = rows.map(row => Plane {
-    depth: row.key().2,
-    scores: @open(row.value()),
-    is_kept: state.images.has(row.key()),
+  spec project = @reader.owner
+  claim if succeeds { Evidence.of(state, project, slide).has_stack(result) }
+  claim if succeeds {
+    every plane in result.planes {
+      plane.is_kept == state.is_kept((project, slide, plane.depth))
+    }
+  }
+
+  keys = state.scores.keys_in(:under((@reader.owner, slide)))
+  planes = keys.map(key => Plane {
+    depth: key.2,
+    scores: state.scores.read(key, row => @open(row)) else panic("its key was just listed"),
+    is_kept: state.images.has(key),
   })
+
+  prove every i in 1..planes.size { planes[i - 1].depth < planes[i].depth }
+  prove every depth: Int {
+    if state.scores.row((project, slide, depth)) is not none { keys.has((project, slide, depth)) }
+  }
+
+  prove every j in 0..planes.size {
+    every i in 0..j { planes[i].depth < planes[j].depth }
+  }
+
+  prove every plane in planes {
+    Evidence.of(state, project, slide).scores_at(plane.depth) == plane.scores
+  }
+
+  prove every depth: Int {
+    if Evidence.of(state, project, slide).has_plane(depth) {
+      any plane in planes { plane.depth == depth }
+    }
+  }
 
   Stack { threshold: @slide(state, slide).threshold, planes }
 }

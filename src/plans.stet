@@ -1,30 +1,73 @@
 // Keeps a closed project's proposal up to date. A proposal is a number, and a plan for each slide.
+part proofs/plans
+
 import server/http
 import server/private_rows { Private }
 import ./access { Viewer }
+import ./evidence { Evidence, has_every_image }
 import ./fewest
+import ./focus { Clear, Span, Stack }
 import ./state { Plan, State }
 
 // For the routes that may recalculate the plans of a whole project.
 pub const slow = http.Options { cpu: 10s }
 
-fn plan_for(state: State, viewer: Viewer, project: Str, slide: Str) -> Plan {
-  (grid, stack) = (viewer.slide(state, slide), viewer.stack(state, slide))
-  var patches = List<Size>()
-  for row in state.specimens.all().under((project, slide)) {
-    patches.append(grid.patches_of(viewer.open(row.value())))
+// The patch of each feature that's marked on the slide.
+fn marked_patches(state: State, viewer: Viewer, project: Str, slide: Str) -> List<Size> {
+  proved require viewer.is_for(project)
+  spec stored = Evidence.of(state, project, slide)
+  claim if succeeds {
+    every patch: Size { result.has(patch) == stored.is_marked(patch) }
   }
 
+  grid = viewer.slide(state, slide)
+  var patches = List<Size>()
+  for row in state.specimens.all().under((project, slide)) {
+    invariant every patch in patches { stored.is_marked(patch) }
+    invariant every id: Text {
+      _rest.rows_left().has((project, slide, id)) or every patch: Size {
+        if stored.has_feature(id, patch) { patches.has(patch) }
+      }
+    }
+
+    found = grid.patches_of(viewer.open(row.value()))
+    prove every patch: Size { found.has(patch) == stored.has_feature(row.key().2, patch) }
+    patches.append(found)
+  }
+
+  patches
+}
+
+fn plan_for(state: State, viewer: Viewer, project: Str, slide: Str) -> Plan {
+  proved require viewer.is_for(project)
+  spec stored = Evidence.of(state, project, slide)
+  claim if succeeds { stored.grid is not none }
+  claim if succeeds and has_every_image(state, project, slide) { stored.is_answer(result) }
+
+  stack = viewer.stack(state, slide)
+  patches = marked_patches(state, viewer, project, slide)
   all_planes = List.filled_by(stack.planes.size, at => Size(at))
   cited = all_planes.filter(at => state.is_cited((project, slide, stack.depth(at))))
+  prove every at: Size {
+    cited.has(at) == (at < stack.planes.size and stored.is_cited(stack.planes[at].depth))
+  }
+
   kept = fewest.planes(stack, patches, pinned: cited)
 
-  Plan {
+  plan = Plan {
     keep: kept.map(at => stack.depth(at)),
     remove: all_planes.filter(at => not kept.has(at)).map(at => stack.depth(at)),
     features: patches.size,
     never_sharp: patches.count(patch => stack.clear(patch) is none),
   }
+
+  prove splits(plan, stack, kept)
+  prove if has_every_image(state, project, slide) { stored.is_answer(plan) } by {
+    prove every plane in stack.planes { plane.is_kept }
+    fewest_is_answer(stored, stack, patches, cited, kept, plan)
+  }
+
+  plan
 }
 
 // Call this in any change to these slides' marks or citations. If the project is closed, it makes

@@ -89,12 +89,30 @@ pub type Citations = List<Citation> where 1 <= it.size <= 500
 
 pub data Report { title: Name, cites: Citations, filed_by: Text }
 
+pub spec fn cites(row: Private<Report>?, slide: Str, depth: Int) -> Bool {
+  inside(row) is some(report)
+    and any cited in report.cites { cited.slide == slide and cited.depth == depth }
+}
+
 pub data ReportIndexes { cited: store.Index<PlaneKey> }
 
 pub ReportIndexes is store.Indexes<(Text, Text), Private<Report>> {
   fn add_keys(edit self, key: (Text, Text), stored: Private<Report>) {
+    claim every plane: PlaneKey {
+      @cited.has(plane)
+        == ((old @cited).has(plane) or (plane.0 == key.0 and cites(stored, plane.1, plane.2)))
+    }
+
+    spec all = stored.read_for_index(@cited).cites
+    spec var done = 0
     for citation in stored.read_for_index(@cited).cites {
+      invariant every plane: PlaneKey {
+        is_seen = any cited in all[..done] { cited.slide == plane.1 and cited.depth == plane.2 }
+        @cited.has(plane) == ((old @cited).has(plane) or (plane.0 == key.0 and is_seen))
+      }
+
       @cited.add((key.0, citation.slide, citation.depth))
+      spec done += 1
     }
   }
 }
@@ -137,6 +155,8 @@ pub fn State.has_curator(self, project: Str) -> Bool {
 }
 
 pub fn State.is_cited(self, plane: PlaneKey) -> Bool {
+  claim result == any id: Text { cites(@reports.row((plane.0, id)), plane.1, plane.2) }
+
   @reports.count_by(it => it.cited, plane) > 0
 }
 

@@ -1,0 +1,130 @@
+// What a slide's plan has to be, in terms of the rows that are stored for it. Only claims use this.
+// It names planes by depth, and shares no definition with the code that makes plans.
+import server/private_rows { Private }
+import server/store
+import ./focus { Stack }
+import ./state { cites, inside, Plan, PlaneKey, Report, ReportIndexes, Slide, Specimen, State }
+
+// One slide, and the tables that its plan is worked out from.
+pub data Evidence {
+  project: Text,
+  slide: Text,
+  grid: Slide?,
+  scores: store.Table<PlaneKey, Private<List<u16>>>,
+  specimens: store.Table<(Text, Text, Text), Private<Specimen>>,
+  reports: store.Table<(Text, Text), Private<Report>, store.InMemory, ReportIndexes>,
+}
+
+pub spec fn Evidence.of(state: State, project: Str, slide: Str) -> Evidence {
+  Evidence {
+    project,
+    slide,
+    grid: inside(state.slides.row((project, slide))),
+    scores: state.scores,
+    specimens: state.specimens,
+    reports: state.reports,
+  }
+}
+
+pub spec fn Evidence.scores_at(self, depth: Int) -> List<u16>? {
+  inside(@scores.row((@project, @slide, depth)))
+}
+
+pub spec fn Evidence.has_plane(self, depth: Int) -> Bool { @scores_at(depth) is not none }
+
+pub spec fn Evidence.score(self, depth: Int, patch: Size) -> Int {
+  if @scores_at(depth) is some(scores) and patch < scores.size { Int(scores[patch]) } else { -1 }
+}
+
+pub spec fn Evidence.is_sharp(self, depth: Int, patch: Size) -> Bool {
+  @grid is some(grid) and @score(depth, patch) >= grid.threshold
+}
+
+// Of planes that are equally sharp, the one with the lowest depth is the peak.
+pub spec fn Evidence.is_peak(self, peak: Int, patch: Size) -> Bool {
+  @has_plane(peak) and every depth: Int {
+    if @has_plane(depth) {
+      @score(depth, patch) < @score(peak, patch)
+        or (@score(depth, patch) == @score(peak, patch) and peak <= depth)
+    }
+  }
+}
+
+pub spec fn Evidence.is_sharp_between(self, a: Int, b: Int, patch: Size) -> Bool {
+  every depth: Int {
+    if @has_plane(depth) and (a <= depth <= b or b <= depth <= a) { @is_sharp(depth, patch) }
+  }
+}
+
+// A plane is in a patch's clear interval if there's no blur between it and the peak.
+pub spec fn Evidence.shows(self, depth: Int, patch: Size) -> Bool {
+  opaque
+  @has_plane(depth) and any peak: Int {
+    @is_peak(peak, patch) and @is_sharp_between(depth, peak, patch)
+  }
+}
+
+pub spec fn Evidence.has_feature(self, id: Str, patch: Size) -> Bool {
+  @grid is some(grid)
+    and inside(@specimens.row((@project, @slide, id))) is some(specimen)
+    and any feature in specimen.features { feature.row * grid.columns + feature.column == patch }
+}
+
+pub spec fn Evidence.is_marked(self, patch: Size) -> Bool {
+  opaque
+  any id: Text { @has_feature(id, patch) }
+}
+
+pub spec fn Evidence.is_cited(self, depth: Int) -> Bool {
+  opaque
+  any id: Text { cites(@reports.row((@project, id)), @slide, depth) }
+}
+
+// Whether `depths` has each cited plane, and a plane of each marked feature's clear interval.
+pub spec fn Evidence.is_enough(self, depths: [Int]) -> Bool {
+  has_cited = every depth: Int {
+    if @has_plane(depth) and @is_cited(depth) { depths.has(depth) }
+  }
+
+  has_cited and every patch: Size {
+    if @is_marked(patch) and any depth: Int { @shows(depth, patch) } {
+      any depth in depths { @shows(depth, patch) }
+    }
+  }
+}
+
+// The plan keeps as few planes as are enough, and lists all the others for removal.
+pub spec fn Evidence.is_answer(self, plan: Plan) -> Bool {
+  opaque
+  @is_enough(plan.keep)
+    and (every other: [Int] {
+      if @is_enough(other) { plan.keep.size <= other.size }
+    })
+    and (every depth in plan.keep { @has_plane(depth) })
+    and every depth: Int {
+      plan.remove.has(depth) == (@has_plane(depth) and not plan.keep.has(depth))
+    }
+}
+
+// Whether the stack has just this slide's planes, in order of depth.
+pub spec fn Evidence.has_stack(self, stack: Stack) -> Bool {
+  @grid is some(grid)
+    and stack.threshold == grid.threshold
+    and (every j in 0..stack.planes.size {
+      every i in 0..j { stack.planes[i].depth < stack.planes[j].depth }
+    })
+    and (every plane in stack.planes { @scores_at(plane.depth) == plane.scores })
+    and every depth: Int {
+      if @has_plane(depth) {
+        any plane in stack.planes { plane.depth == depth }
+      }
+    }
+}
+
+pub spec fn has_every_image(state: State, project: Str, slide: Str) -> Bool {
+  every depth: Int {
+    if state.scores.row((project, slide, depth)) is not none {
+      state.is_kept((project, slide, depth))
+    }
+  }
+}
