@@ -128,3 +128,61 @@ pub spec fn has_every_image(state: State, project: Str, slide: Str) -> Bool {
     }
   }
 }
+
+// Whether the two say the same of this slide, whatever their tables have for others.
+pub spec fn Evidence.agrees_with(self, other: Evidence) -> Bool {
+  @has_same_focus(other) and every id: Text {
+    every depth: Int {
+      cites(@reports.row((@project, id)), @slide, depth)
+        == cites(other.reports.row((@project, id)), @slide, depth)
+    }
+  }
+}
+
+// The same, apart from citations.
+pub spec fn Evidence.has_same_focus(self, other: Evidence) -> Bool {
+  @project == other.project
+    and @slide == other.slide
+    and @grid == other.grid
+    and (every depth: Int {
+      identical(@scores.row((@project, @slide, depth)), other.scores.row((@project, @slide, depth)))
+    })
+    and every id: Text {
+      identical(@specimens.row((@project, @slide, id)), other.specimens.row((@project, @slide, id)))
+    }
+}
+
+pub proof fn same_features(a: Evidence, b: Evidence) {
+  require a.has_same_focus(b)
+  claim every depth: Int { a.has_plane(depth) == b.has_plane(depth) }
+  claim every patch: Size { a.is_marked(patch) == b.is_marked(patch) }
+  claim every patch: Size {
+    every depth: Int { a.shows(depth, patch) == b.shows(depth, patch) }
+  }
+
+  prove every depth: Int { a.scores_at(depth) == b.scores_at(depth) }
+  prove every patch: Size {
+    every id: Text { a.has_feature(id, patch) == b.has_feature(id, patch) }
+  }
+
+  prove every patch: Size {
+    every depth: Int { a.is_peak(depth, patch) == b.is_peak(depth, patch) }
+  }
+
+  prove every patch: Size {
+    every depth: Int {
+      every peak: Int {
+        a.is_sharp_between(depth, peak, patch) == b.is_sharp_between(depth, peak, patch)
+      }
+    }
+  }
+}
+
+pub proof fn same_answers(a: Evidence, b: Evidence, plan: Plan) {
+  require a.agrees_with(b), a.is_answer(plan)
+  claim b.is_answer(plan)
+
+  same_features(a, b)
+  prove every depth: Int { a.is_cited(depth) == b.is_cited(depth) }
+  prove every depths: [Int] { a.is_enough(depths) == b.is_enough(depths) }
+}

@@ -88,10 +88,22 @@ pub fn recalculate(edit state: State, viewer: Viewer, project: Str, slides: [Tex
     }
   }
 
+  claim if succeeds and state.stage_of(project) == :closed {
+    every slide in slides {
+      state.slides.row((project, slide)) is not none
+        and (state.is_planned(project, slide) or not has_every_image(state, project, slide))
+    }
+  }
+
   var row = viewer.project(state)
   if row.stage is not :closed { return }
 
-  for slide in slides {
+  for done, slide in slides {
+    invariant every earlier in slides[..done] {
+      state.slides.row((project, earlier)) is not none
+        and (state.is_planned(project, earlier) or not has_every_image(state, project, earlier))
+    }
+
     state.plans.put((project, slide), Private(project, plan_for(state, viewer, project, slide)))
   }
 

@@ -107,3 +107,69 @@ spec fn archives_for_good(before: State, after: State) -> Bool {
     }
   }
 }
+
+// A plane's scores come with its image, and a plan is for a slide that exists.
+spec fn adds_whole_rows(before: State, after: State) -> Bool {
+  planes = every plane: PlaneKey {
+    if before.scores.row(plane) is none and after.scores.row(plane) is not none {
+      after.is_kept(plane)
+    }
+  }
+
+  planes and every key: (Text, Text) {
+    if before.plans.row(key) is none and after.plans.row(key) is not none {
+      after.slides.row(key) is not none
+    }
+  }
+}
+
+pub spec fn State.is_planned(self, project: Str, slide: Str) -> Bool {
+  inside(@plans.row((project, slide))) is some(plan)
+    and Evidence.of(self, project, slide).is_answer(plan)
+}
+
+// In a closed project, a slide gets a new plan unless its evidence and its plan stay as they were.
+spec fn replans(before: State, after: State) -> Bool {
+  every project: Text {
+    every slide: Text {
+      key = (project, slide)
+      if after.stage_of(project) == :closed
+          and after.slides.row(key) is not none
+          and has_every_image(after, project, slide) {
+        after.is_planned(project, slide)
+          or (before.stage_of(project) == :closed
+            and identical(after.plans.row(key), before.plans.row(key))
+            and Evidence.of(before, project, slide).agrees_with(Evidence.of(after, project, slide)))
+      }
+    }
+  }
+}
+
+// ## What's true after any history of changes
+
+// Until a project is approved, each of its planes has its image.
+spec fn State.is_whole(self) -> Bool {
+  every plane: PlaneKey {
+    if @scores.row(plane) is not none and @stage_of(plane.0) != :archived { @is_kept(plane) }
+  }
+}
+
+// A closed project has a plan for just its slides, and each is the answer for what's stored now.
+spec fn State.is_up_to_date(self) -> Bool {
+  every project: Text {
+    every slide: Text {
+      if @slides.row((project, slide)) is none {
+        @plans.row((project, slide)) is none
+      } else {
+        @stage_of(project) != :closed or @is_planned(project, slide)
+      }
+    }
+  }
+}
+
+spec fn State.is_valid(self) -> Bool {
+  opaque
+  @is_whole() and @is_up_to_date()
+}
+
+pub proof fn new_state_is_valid() { claim State {}.is_valid() }

@@ -110,12 +110,19 @@ fn move_stage(edit state: State, viewer: Viewer, project: Str, from: Stage, to: 
   state.projects.put(project, Private(project, row))
 }
 
+fn slides_of(state: State, project: Str) -> List<Text> {
+  claim every slide: Text {
+    result.has(slide) == (state.slides.row((project, slide)) is not none)
+  }
+
+  state.slides.keys_in(:under(project)).map(key => key.1)
+}
+
 fn close(caller: SignedIn<Text>, request: Request, project: Str) -> Response {
   database.write(request, caller, (state, _) => {
     viewer = access.viewer_for(state, caller, project)
     move_stage(edit state, viewer, project, from: :open, to: :closed)
-    slides = state.slides.all().under(project).map(row => row.key().1)
-    plans.recalculate(edit state, viewer, project, slides)
+    plans.recalculate(edit state, viewer, project, slides_of(state, project))
     http.json_of(200, view(state, viewer, project))
   })
 }

@@ -23,6 +23,12 @@ fn view(id: Str, report: Report) -> ReportView {
   ReportView { id, title: report.title, cites: report.cites }
 }
 
+fn slides_of(cites: [Citation]) -> List<Text> {
+  claim every cited in cites { result.has(cited.slide) }
+
+  Set.of(cites.map(cited => Text(cited.slide))).keys()
+}
+
 fn create(caller: SignedIn<Text>, request: Request, project: Str, new: NewReport) -> Response {
   database.write(request, caller, (state, tx) => {
     viewer = access.viewer_for(state, caller, project)
@@ -35,12 +41,7 @@ fn create(caller: SignedIn<Text>, request: Request, project: Str, new: NewReport
     id = tx.new_id()
     report = Report { title: new.title, cites: new.cites, filed_by: tx.user_id }
     state.reports.insert((project, id), Private(project, report))
-    plans.recalculate(
-      edit state,
-      viewer,
-      project,
-      Set.of(new.cites.map(cited => Text(cited.slide))).keys(),
-    )
+    plans.recalculate(edit state, viewer, project, slides_of(new.cites))
     Created(view(id, report)).respond()
   })
 }

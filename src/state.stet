@@ -1,5 +1,5 @@
 // The stored data. rules.stet has the rules that every change to it has to pass.
-part promises, rules
+part promises, proofs/state, rules
 
 import error
 import json
@@ -7,6 +7,7 @@ import server/attachments
 import server/private_rows { Private }
 import server/saved_state { Tx }
 import server/store
+import ./evidence { Evidence, has_every_image }
 import ./image_format { ImageFormat }
 
 pub type Name = Text where 1 <= it.size <= 400 and not it.is_blank(), "needs 1 to 400 bytes of text"
@@ -174,6 +175,11 @@ pub State is saved_state.Stored {
       proved require removes_as_approved(before, after)
       proved require renumbers(before, after)
       proved require archives_for_good(before, after)
+      proved require adds_whole_rows(before, after)
+      proved require replans(before, after)
+
+      proof stays_valid(before, after)
+      proved require if before.is_valid() { after.is_valid() }
     }
   }
 }
