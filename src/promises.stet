@@ -36,13 +36,16 @@ spec fn keeps_records(before: State, after: State) -> Bool {
   }
 
   planes = every key: PlaneKey {
-    if before.scores.row(key) is not none {
-      identical(after.scores.row(key), before.scores.row(key))
-        and (not after.is_kept(key) or identical(after.images.row(key), before.images.row(key)))
+    before.scores.row(key) is none or identical(after.scores.row(key), before.scores.row(key))
+  }
+
+  images = every key: PlaneKey {
+    if after.is_kept(key) and (before.is_kept(key) or before.scores.row(key) is not none) {
+      identical(after.images.row(key), before.images.row(key))
     }
   }
 
-  slides and reports and planes
+  slides and reports and planes and images
 }
 
 // An image goes when its project is approved, if the proposal listed it, and at no other time.
@@ -108,7 +111,8 @@ spec fn archives_for_good(before: State, after: State) -> Bool {
   }
 }
 
-// A plane's scores come with its image, and a plan is for a slide that exists.
+// New scores come with their image, a new plan is for a slide that exists, and a new report cites
+// only planes that are kept.
 spec fn adds_whole_rows(before: State, after: State) -> Bool {
   planes = every plane: PlaneKey {
     if before.scores.row(plane) is none and after.scores.row(plane) is not none {
@@ -116,11 +120,22 @@ spec fn adds_whole_rows(before: State, after: State) -> Bool {
     }
   }
 
-  planes and every key: (Text, Text) {
+  plans = every key: (Text, Text) {
     if before.plans.row(key) is none and after.plans.row(key) is not none {
       after.slides.row(key) is not none
     }
   }
+
+  reports = every plane: PlaneKey {
+    every id: Text {
+      key = (plane.0, id)
+      if before.reports.row(key) is none and cites(after.reports.row(key), plane.1, plane.2) {
+        after.is_kept(plane)
+      }
+    }
+  }
+
+  planes and plans and reports
 }
 
 pub spec fn State.is_planned(self, project: Str, slide: Str) -> Bool {
@@ -167,9 +182,36 @@ spec fn State.is_up_to_date(self) -> Bool {
   }
 }
 
+// The harm to a report's reader: a plane that it cites has no image.
+spec fn State.keeps_cited_planes(self) -> Bool {
+  every plane: PlaneKey {
+    every id: Text {
+      if cites(@reports.row((plane.0, id)), plane.1, plane.2) { @is_kept(plane) }
+    }
+  }
+}
+
+// The harm to a specialist: a marked feature has a clear interval, and no plane of it has an image.
+spec fn State.keeps_features_of(self, project: Str, slide: Str) -> Bool {
+  stored = Evidence.of(self, project, slide)
+  every patch: Size {
+    if stored.is_marked(patch) and any depth: Int { stored.shows(depth, patch) } {
+      any depth: Int {
+        stored.shows(depth, patch) and @is_kept((project, slide, depth))
+      }
+    }
+  }
+}
+
+spec fn State.keeps_features(self) -> Bool {
+  every project: Text {
+    every slide: Text { @keeps_features_of(project, slide) }
+  }
+}
+
 spec fn State.is_valid(self) -> Bool {
   opaque
-  @is_whole() and @is_up_to_date()
+  @is_whole() and @is_up_to_date() and @keeps_cited_planes() and @keeps_features()
 }
 
 pub proof fn new_state_is_valid() { claim State {}.is_valid() }
