@@ -2,6 +2,7 @@
 import error
 import server/http
 import server/private_rows { Private, Reader }
+import server/saved_state
 import ./evidence { Evidence }
 import ./focus { Plane, Stack }
 import ./state { Image, Project, Role, Slide, Specimen, State }
@@ -13,16 +14,31 @@ pub spec fn Viewer.is_for(self, project: Str) -> Bool { @reader.owner == project
 
 pub spec fn Viewer.is_curator(self) -> Bool { @role is :curator }
 
-// Anyone else gets 404, as if the project didn't exist.
+// For a read. Anyone else gets 404, as if the project didn't exist.
 pub fn viewer_for(state: State, caller: http.SignedIn<Text>, project: Str) -> Viewer {
   claim if succeeds {
     result.reader.owner == project and state.team.has((project, caller.id))
   }
 
+  admit(state, caller.id, project)
+}
+
+// For a change. It goes by the user whom the change is made for, as the rules on a change do.
+pub fn writer_for(state: State, tx: saved_state.Tx, project: Str) -> Viewer {
+  claim if succeeds {
+    result.reader.owner == project and state.role_of(project, tx.user_id) == result.role
+  }
+
+  admit(state, tx.user_id, project)
+}
+
+fn admit(state: State, member: Str, project: Str) -> Viewer {
+  claim succeeds == (state.team.row((project, member))?.owner == project)
+
   reader = private_rows.read_as(project)
-  seat = error.found(state.team.get((project, caller.id)))
+  seat = error.found(state.team.get((project, member)))
   role = error.found(seat.read(reader)).role
-  Viewer { reader, id: caller.id, role }
+  Viewer { reader, id: member, role }
 }
 
 pub fn Viewer.open<T: Copy>(self, stored: Private<T>) -> T {

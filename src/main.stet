@@ -24,7 +24,11 @@ import ./state { database }
 import ./team
 
 // A project's rows can only be read for someone on its team, or by the rules on a change.
-claim never uses private_rows.read_as except [access.viewer_for, state.State.rules]
+claim never uses private_rows.read_as except [
+  access.viewer_for,
+  access.writer_for,
+  state.State.rules,
+]
 
 fn add_routes(edit router: http.Router<Text>) {
   accounts.add_routes(edit router)

@@ -75,8 +75,8 @@ fn upload(
     database.upload_folder(),
     [content],
     database,
-    (state, _, files) => {
-      viewer = access.viewer_for(state, caller, project)
+    (state, tx, files) => {
+      viewer = access.writer_for(state, tx, project)
       key = (copy project, copy slide, Int(depth))
       image = Image { file: files[0], format }
 

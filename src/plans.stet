@@ -76,6 +76,7 @@ pub fn recalculate(edit state: State, viewer: Viewer, project: Str, slides: [Tex
   proved require viewer.is_for(project)
   claim identical(state, State { ..old state, projects: state.projects, plans: state.plans })
   claim if (old state).stage_of(project) != :closed { identical(state, old state) }
+  claim state.projects.differs_only_at((old state).projects, project)
   claim every other: Text { state.stage_of(other) == (old state).stage_of(other) }
   claim every other: Text {
     is_renumbered = succeeds and other == project and state.stage_of(project) == :closed

@@ -14,6 +14,10 @@ pub spec fn State.number_of(self, project: Str) -> Int {
   inside(@projects.row(project))?.proposal else 0
 }
 
+pub spec fn State.role_of(self, project: Str, member: Str) -> Role? {
+  inside(@team.row((project, member)))?.role
+}
+
 pub spec fn State.is_kept(self, plane: PlaneKey) -> Bool { @images.row(plane) is not none }
 
 // Whether the latest proposal lists this plane for removal.
@@ -155,6 +159,43 @@ spec fn replans(before: State, after: State) -> Bool {
           or (before.stage_of(project) == :closed
             and identical(after.plans.row(key), before.plans.row(key))
             and Evidence.of(before, project, slide).agrees_with(Evidence.of(after, project, slide)))
+      }
+    }
+  }
+}
+
+// Someone who isn't on a project's team changes none of its rows, unless they're creating it.
+spec fn keeps_outsiders_out(before: State, after: State, user: Str) -> Bool {
+  every project: Text {
+    if before.projects.row(project) is not none and before.role_of(project, user) is none {
+      identical(after.projects.row(project), before.projects.row(project))
+        and same_work(before, after, project)
+        and same_reports(before, after, project)
+        and every slide: Text {
+          every depth: Int {
+            after.is_kept((project, slide, depth)) == before.is_kept((project, slide, depth))
+          }
+        }
+    }
+  }
+}
+
+// Only a curator closes, reopens or approves a project, changes its team, or changes another's
+// mark.
+spec fn needs_a_curator(before: State, after: State, user: Str) -> Bool {
+  every project: Text {
+    if before.projects.row(project) is not none and before.role_of(project, user) != :curator {
+      same_team = every member: Text {
+        identical(after.team.row((project, member)), before.team.row((project, member)))
+      }
+
+      after.stage_of(project) == before.stage_of(project) and same_team and every slide: Text {
+        every id: Text {
+          key = (project, slide, id)
+          if inside(before.specimens.row(key)) is some(mark) and mark.marked_by != user {
+            identical(after.specimens.row(key), before.specimens.row(key))
+          }
+        }
       }
     }
   }

@@ -97,6 +97,7 @@ fn move_stage(edit state: State, viewer: Viewer, project: Str, from: Stage, to: 
   proved require viewer.is_for(project)
   claim succeeds == (viewer.is_curator() and (old state).stage_of(project) == from)
   claim identical(state, State { ..old state, projects: state.projects })
+  claim state.projects.differs_only_at((old state).projects, project)
   claim every other: Text {
     state.number_of(other) == (old state).number_of(other)
       and state.stage_of(other)
@@ -119,8 +120,8 @@ fn slides_of(state: State, project: Str) -> List<Text> {
 }
 
 fn close(caller: SignedIn<Text>, request: Request, project: Str) -> Response {
-  database.write(request, caller, (state, _) => {
-    viewer = access.viewer_for(state, caller, project)
+  database.write(request, caller, (state, tx) => {
+    viewer = access.writer_for(state, tx, project)
     move_stage(edit state, viewer, project, from: :open, to: :closed)
     plans.recalculate(edit state, viewer, project, slides_of(state, project))
     http.json_of(200, view(state, viewer, project))
@@ -128,8 +129,8 @@ fn close(caller: SignedIn<Text>, request: Request, project: Str) -> Response {
 }
 
 fn reopen(caller: SignedIn<Text>, request: Request, project: Str) -> Response {
-  database.write(request, caller, (state, _) => {
-    viewer = access.viewer_for(state, caller, project)
+  database.write(request, caller, (state, tx) => {
+    viewer = access.writer_for(state, tx, project)
     move_stage(edit state, viewer, project, from: :closed, to: :open)
     _ = state.plans.remove_range(:under(project))
     http.empty(204)
@@ -142,7 +143,7 @@ fn approve(caller: SignedIn<Text>, request: Request, project: Str, approval: App
   claim before archive(_, _, _, number) { number == approval.proposal }
 
   database.write(request, caller, (state, tx) => {
-    viewer = access.viewer_for(state, caller, project)
+    viewer = access.writer_for(state, tx, project)
     archive(edit state, viewer, project, approval.proposal)
     tx.allow_when_full()  // This is how a full disk gets its room back.
     http.json_of(200, view(state, viewer, project))

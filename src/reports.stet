@@ -31,7 +31,7 @@ fn slides_of(cites: [Citation]) -> List<Text> {
 
 fn create(caller: SignedIn<Text>, request: Request, project: Str, new: NewReport) -> Response {
   database.write(request, caller, (state, tx) => {
-    viewer = access.viewer_for(state, caller, project)
+    viewer = access.writer_for(state, tx, project)
     used = state.reports.count_under(project)
     quotas.check_room(used, quotas.reports_per_project, "The project has too many reports.")
     if not new.cites.all(cited => state.images.has((project, cited.slide, cited.depth))) {

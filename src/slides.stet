@@ -24,7 +24,7 @@ fn view(id: Str, slide: Slide) -> SlideView {
 
 fn create(caller: SignedIn<Text>, request: Request, project: Str, new: NewSlide) -> Response {
   database.write(request, caller, (state, tx) => {
-    access.viewer_for(state, caller, project).project(state).check_stage([:open])
+    access.writer_for(state, tx, project).project(state).check_stage([:open])
     used = state.slides.count_under(project)
     quotas.check_room(used, quotas.slides_per_project, "The project has too many slides.")
 

@@ -64,7 +64,7 @@ fn create(
   new: NewSpecimen,
 ) -> Response {
   database.write(request, caller, (state, tx) => {
-    viewer = access.viewer_for(state, caller, project)
+    viewer = access.writer_for(state, tx, project)
     viewer.project(state).check_stage([:open, :closed])
     grid = viewer.slide(state, slide)
     fits = new.features.all(feature => feature.column < grid.columns and feature.row < grid.rows)
@@ -127,8 +127,8 @@ fn withdraw(
   slide: Str,
   id: Str,
 ) -> Response {
-  database.write(request, caller, (state, _) => {
-    viewer = access.viewer_for(state, caller, project)
+  database.write(request, caller, (state, tx) => {
+    viewer = access.writer_for(state, tx, project)
     viewer.check_may_withdraw(viewer.specimen(state, slide, id))
     viewer.project(state).check_stage([:open, :closed])
     state.specimens.remove((project, slide, id))

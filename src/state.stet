@@ -177,6 +177,8 @@ pub State is saved_state.Stored {
       proved require archives_for_good(before, after)
       proved require adds_whole_rows(before, after)
       proved require replans(before, after)
+      proved require keeps_outsiders_out(before, after, tx.user_id)
+      proved require needs_a_curator(before, after, tx.user_id)
 
       proof stays_valid(before, after)
       proved require if before.is_valid() { after.is_valid() }

@@ -35,7 +35,7 @@ fn set_role(
   new: NewRole,
 ) -> Response {
   database.write(request, caller, (state, tx) => {
-    access.viewer_for(state, caller, project).check_curator()
+    access.writer_for(state, tx, project).check_curator()
     member = error.found(tx.members.by_name(name))
     if not state.team.has((project, member.id)) {
       quotas.check_room(state.team.count_under(project), quotas.team_size, "The team is full.")
@@ -53,7 +53,7 @@ fn set_role(
 
 fn remove(caller: SignedIn<Text>, request: Request, project: Str, name: Str) -> Response {
   database.write(request, caller, (state, tx) => {
-    access.viewer_for(state, caller, project).check_curator()
+    access.writer_for(state, tx, project).check_curator()
     member = error.found(tx.members.by_name(name))
     if not state.team.has((project, member.id)) { fail error.not_found() }
 
