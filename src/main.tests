@@ -2,6 +2,7 @@
 import server/access_test { Customer }
 import server/request_search
 import server/scenarios
+import server/two_worlds
 import ./lab { Lab, cite, mark, new_lab, picture, put_form, sign_up, with_server }
 
 // Gives the project a slide with a mark, a cited plane and a spare one, and closes it.
@@ -42,6 +43,21 @@ test "each route keeps teams apart" with scenarios {
   access_test.run(with_server, set_up_customer, [
     :shared_input("PUT /projects/:project/team/:name", "name"),
   ])
+}
+
+// The outsider tries every value of the scene in every part of a path, so the scene is kept small.
+test "an outsider can't tell what a team has done" with scenarios {
+  set_time_limit(5m)
+  two_worlds.run(with_server, worlds => {
+    (ann, bo) = (sign_up("ann"), sign_up("bo"))
+    path = "/projects/{ann.post("/projects", `{"name":"a"}`).text_at("id")}"
+    team = Lab { curator: ann, specialist: ann, path }
+    _ = worlds.secretly(owner: ann, outsiders: [bo], () => {
+      slide = team.add_stack([[90]])
+      expect mark(ann, slide, [0]).status() == 201 and cite(ann, slide, [0]).status() == 201
+      team.close()
+    })
+  })
 }
 
 // This fails if a generated request breaks a rule in `State.rules`, panics or gets a 500.
