@@ -203,3 +203,20 @@ test "whatever fails, an approval removes all that was proposed or nothing" with
     }
   })
 }
+
+test "whatever fails, an acknowledged mark or report is kept, and the proposal knows of it"
+    with scenarios {
+  set_time_limit(5m)
+  with_server(() => {
+    team = new_lab()
+    (bo, slide) = (team.specialist, team.add_stack([[10, 90]]))
+    _ = team.close()
+    is_mark = each(true, false)
+    reply = simulate(() => if is_mark { mark(bo, slide, [0]) } else { cite(bo, slide, [100]) })
+
+    list = if is_mark { "{slide}/specimens" } else { "{team.path}/reports" }
+    saved = bo.get(list).int_at("items.size")
+    expect saved == 1 or (saved == 0 and reply.end is not :status(201))
+    expect summary(team.proposal()) == if saved == 1 { "2 [100]" } else { "1 []" }
+  })
+}
