@@ -160,11 +160,6 @@ pub proof fn same_features(a: Evidence, b: Evidence) {
     every depth: Int { a.shows(depth, patch) == b.shows(depth, patch) }
   }
 
-  prove every depth: Int { a.scores_at(depth) == b.scores_at(depth) }
-  prove every patch: Size {
-    every id: Text { a.has_feature(id, patch) == b.has_feature(id, patch) }
-  }
-
   prove every patch: Size {
     every depth: Int { a.is_peak(depth, patch) == b.is_peak(depth, patch) }
   }
@@ -183,6 +178,4 @@ pub proof fn same_answers(a: Evidence, b: Evidence, plan: Plan) {
   claim b.is_answer(plan)
 
   same_features(a, b)
-  prove every depth: Int { a.is_cited(depth) == b.is_cited(depth) }
-  prove every depths: [Int] { a.is_enough(depths) == b.is_enough(depths) }
 }

@@ -63,7 +63,6 @@ fn plan_for(state: State, viewer: Viewer, project: Str, slide: Str) -> Plan {
 
   prove splits(plan, stack, kept)
   prove if has_every_image(state, project, slide) { stored.is_answer(plan) } by {
-    prove every plane in stack.planes { plane.is_kept }
     fewest_is_answer(stored, stack, patches, cited, kept, plan)
   }
 

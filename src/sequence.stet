@@ -63,6 +63,7 @@ pub fn frames(stack: Stack, patches: [Size], length: Int) -> List<Size> {
     }
   }
 
+  // The frames beyond those that it needs are spread by depth.
   claim if stack.best(patches) is some(best) {
     needed = fewest.planes(stack, patches, [best])
     every at in 0..stack.planes.size {
@@ -117,55 +118,27 @@ fn spread(stack: Stack, needed: [Size], spare: [Size], length: Int) -> List<Size
     result.has(at) or (result.size >= length and is_covered(stack, at, result, needed))
   }
 
-  prove every j in 0..needed.size {
-    every i in 0..j { needed[i] < needed[j] }
-  }
-
   var chosen = copy needed, left = copy spare
   while chosen.size < length {
     invariant has_no_repeats(chosen) and has_no_repeats(left)
-    invariant chosen.size + left.size == needed.size + spare.size
-    invariant needed.size <= chosen.size <= max(needed.size, length)
-    invariant every at in needed { chosen.has(at) }
-    invariant every at in chosen { needed.has(at) or spare.has(at) }
     invariant every at in left { spare.has(at) and not chosen.has(at) }
     invariant every at in spare { chosen.has(at) or left.has(at) }
     invariant every at in left { is_covered(stack, at, chosen, needed) }
 
     farthest = left.find_max_by(at => distance_to_nearest(stack, at, chosen)) else break
-    spec was = chosen
-    spec added = left[farthest]
-    prove every at in left {
-      every other in was { is_within(stack, at, was, gap(stack, added, other)) }
+
+    // The new frame is at least as far from the others as any plane that's left.
+    prove every at in left { is_covered(stack, at, chosen + [left[farthest]], needed) } by {
+      stays_covered(stack, at, chosen, needed, left[farthest])
     }
 
-    prove every at in left { is_covered(stack, at, was + [added], needed) } by {
-      stays_covered(stack, at, was, needed, added)
-    }
-
-    proof distinct_without(left, farthest, at => at)
-    proof distinct_push(chosen, added, at => at)
     chosen.push(left.remove(farthest))
-    prove chosen == was + [added]
   }
 
-  spec unsorted = chosen
   chosen.sort()
-  prove has_no_repeats(chosen) by { permutation_distinct(unsorted, chosen, at => at) }
-  prove every at in chosen { unsorted.has(at) }
-  prove every at in unsorted { chosen.has(at) }
-  prove every at in left { is_covered(stack, at, chosen, needed) } by {
-    order_is_ignored(stack, at, unsorted, chosen, needed)
-  }
+  prove every at in left { is_covered(stack, at, chosen, needed) }
 
   chosen
-}
-
-proof fn order_is_ignored(stack: Stack, at: Size, a: [Size], b: [Size], needed: [Size]) {
-  require is_covered(stack, at, a, needed)
-  require every x in a { b.has(x) }
-  require every x in b { a.has(x) }
-  claim is_covered(stack, at, b, needed)
 }
 
 proof fn stays_covered(stack: Stack, at: Size, frames: [Size], needed: [Size], added: Size) {

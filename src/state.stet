@@ -1,4 +1,5 @@
-// The stored data. rules.stet has the rules that every change to it has to pass.
+// The stored data. rules.stet has the rules that every change to it has to pass as it runs, and
+// promises.stet has what's proved of every route.
 part promises, proofs/state, rules
 
 import error
@@ -180,6 +181,8 @@ pub State is saved_state.Stored {
       proved require keeps_outsiders_out(before, after, tx.user_id)
       proved require needs_a_curator(before, after, tx.user_id)
 
+      // This follows from the lines above, so the prover calls it empty. It's what carries them
+      // from one change to a whole history.
       proof stays_valid(before, after)
       proved require if before.is_valid() { after.is_valid() }
     }

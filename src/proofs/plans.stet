@@ -33,33 +33,20 @@ proof fn run_is_clear(stack: Stack, at: Size, peak: Size, patch: Size) {
   require stack.is_peak(peak, patch), is_sharp_between(stack, at, peak, patch)
   claim stack.shows(at, patch)
 
-  prove stack.is_sharp(peak, patch) and stack.is_sharp(at, patch)
-
   first = run_start(stack, peak, patch)
   last = run_end(stack, peak, patch)
-  prove first <= at <= last
   prove stack.is_clear(Clear { peak, span: Span { first, last } }, patch)
 }
 
 proof fn peaks_agree(slide: Evidence, stack: Stack, peak: Size, patch: Size) {
   require slide.has_stack(stack), peak < stack.planes.size
   claim stack.is_peak(peak, patch) == slide.is_peak(stack.planes[peak].depth, patch)
-
-  prove every at in 0..stack.planes.size {
-    slide.has_plane(stack.planes[at].depth)
-      and slide.score(stack.planes[at].depth, patch) == stack.score(at, patch)
-  }
 }
 
 proof fn runs_agree(slide: Evidence, stack: Stack, a: Size, b: Size, patch: Size) {
   require slide.has_stack(stack), a < stack.planes.size, b < stack.planes.size
   claim is_sharp_between(stack, a, b, patch)
     == slide.is_sharp_between(stack.planes[a].depth, stack.planes[b].depth, patch)
-
-  prove every at in 0..stack.planes.size {
-    slide.has_plane(stack.planes[at].depth)
-      and slide.is_sharp(stack.planes[at].depth, patch) == stack.is_sharp(at, patch)
-  }
 }
 
 // The position of a plane in the stack.
@@ -76,7 +63,6 @@ proof fn intervals_agree(slide: Evidence, stack: Stack, at: Size, patch: Size) {
   claim stack.shows(at, patch) == slide.shows(stack.planes[at].depth, patch)
 
   depth = stack.planes[at].depth
-  prove slide.has_plane(depth)
   prove every clear: Clear {
     if stack.is_clear(clear, patch) and clear.span.first <= at <= clear.span.last {
       slide.shows(depth, patch)
@@ -84,7 +70,6 @@ proof fn intervals_agree(slide: Evidence, stack: Stack, at: Size, patch: Size) {
   } by {
     peaks_agree(slide, stack, clear.peak, patch)
     runs_agree(slide, stack, at, clear.peak, patch)
-    prove is_sharp_between(stack, at, clear.peak, patch)
   }
 
   prove every peak: Int {
@@ -92,8 +77,6 @@ proof fn intervals_agree(slide: Evidence, stack: Stack, at: Size, patch: Size) {
       stack.shows(at, patch)
     }
   } by {
-    peaks_agree(slide, stack, position(stack, peak), patch)
-    runs_agree(slide, stack, at, position(stack, peak), patch)
     run_is_clear(stack, at, position(stack, peak), patch)
   }
 }
@@ -106,17 +89,6 @@ spec fn are_inputs(slide: Evidence, stack: Stack, patches: [Size], cited: [Size]
     and every at: Size {
       cited.has(at) == (at < stack.planes.size and slide.is_cited(stack.planes[at].depth))
     }
-}
-
-proof fn shown_plane(slide: Evidence, stack: Stack, depth: Int, patch: Size) {
-  require slide.has_stack(stack), slide.shows(depth, patch)
-  claim position(stack, depth) < stack.planes.size
-    and stack.planes[position(stack, depth)].depth == depth
-  claim stack.shows(position(stack, depth), patch)
-
-  prove slide.has_plane(depth)
-
-  intervals_agree(slide, stack, position(stack, depth), patch)
 }
 
 proof fn depths_are_enough(
@@ -134,12 +106,6 @@ proof fn depths_are_enough(
 
   claim slide.is_enough(depths)
 
-  prove every depth: Int {
-    if slide.has_plane(depth) and slide.is_cited(depth) { depths.has(depth) }
-  } by {
-    prove cited.has(position(stack, depth))
-  }
-
   prove every patch: Size {
     if slide.is_marked(patch) and any depth: Int { slide.shows(depth, patch) } {
       any depth in depths { slide.shows(depth, patch) }
@@ -147,9 +113,6 @@ proof fn depths_are_enough(
   } by {
     prove every depth: Int {
       if slide.shows(depth, patch) { stack.can_show(patch) }
-    } by {
-      shown_plane(slide, stack, depth, patch)
-      prove stack.is_kept(position(stack, depth))
     }
 
     prove patches.has(patch) and stack.can_show(patch)
@@ -173,12 +136,6 @@ proof fn positions_are_enough(
   require every depth in depths { chosen.has(position(stack, depth)) }
   claim fewest.is_enough(chosen, stack, patches, cited)
 
-  prove every at in cited { chosen.has(at) } by {
-    prove at < stack.planes.size and slide.has_plane(stack.planes[at].depth)
-    prove depths.has(stack.planes[at].depth)
-    prove position(stack, stack.planes[at].depth) == at
-  }
-
   prove every patch in patches {
     if stack.can_show(patch) {
       any at in chosen { stack.is_kept(at) and stack.shows(at, patch) }
@@ -191,14 +148,6 @@ proof fn positions_are_enough(
     }
 
     prove slide.is_marked(patch)
-    prove any depth in depths { slide.shows(depth, patch) }
-    prove every depth in depths {
-      if slide.shows(depth, patch) {
-        stack.is_kept(position(stack, depth)) and stack.shows(position(stack, depth), patch)
-      }
-    } by {
-      shown_plane(slide, stack, depth, patch)
-    }
   }
 }
 
@@ -224,17 +173,6 @@ proof fn fewest_is_answer(
   } by {
     positions = other.map(depth => position(stack, depth))
     positions_are_enough(slide, stack, patches, cited, positions, other)
-    prove kept.size <= positions.size
-  }
-
-  prove every depth in plan.keep { slide.has_plane(depth) }
-  prove every depth: Int {
-    plan.remove.has(depth) == (slide.has_plane(depth) and not plan.keep.has(depth))
-  } by {
-    prove if slide.has_plane(depth) {
-      position(stack, depth) < stack.planes.size
-        and stack.planes[position(stack, depth)].depth == depth
-    }
   }
 }
 

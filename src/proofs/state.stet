@@ -1,12 +1,6 @@
 // Why a change that keeps the promises leaves the State valid.
 part of state
 
-proof fn stays_whole(before: State, after: State) {
-  require keeps_records(before, after), removes_as_approved(before, after)
-  require archives_for_good(before, after), adds_whole_rows(before, after), before.is_whole()
-  claim after.is_whole()
-}
-
 proof fn stays_up_to_date(before: State, after: State) {
   require keeps_records(before, after), adds_whole_rows(before, after), replans(before, after)
   require before.is_up_to_date(), after.is_whole()
@@ -19,9 +13,8 @@ proof fn stays_up_to_date(before: State, after: State) {
       }
     }
   } by {
-    prove has_every_image(after, project, slide)
+    // A slide that got no new plan has the same evidence, so its old plan is still the answer.
     if not after.is_planned(project, slide) {
-      prove before.is_planned(project, slide)
       if inside(before.plans.row((project, slide))) is some(plan) {
         evidence.same_answers(
           Evidence.of(before, project, slide),
@@ -33,31 +26,13 @@ proof fn stays_up_to_date(before: State, after: State) {
   }
 }
 
-// An up-to-date plan lists no cited plane.
-proof fn listed_is_uncited(state: State, plane: PlaneKey, id: Text) {
-  require state.is_up_to_date(), state.stage_of(plane.0) == :closed, state.is_listed(plane)
-  claim not cites(state.reports.row((plane.0, id)), plane.1, plane.2)
-
-  prove state.is_planned(plane.0, plane.1)
-  prove not Evidence.of(state, plane.0, plane.1).is_cited(plane.2)
-}
-
+// A new report cites only kept planes, and an up-to-date plan lists no cited plane for removal.
 proof fn cited_planes_stay(before: State, after: State) {
   require keeps_records(before, after),
     removes_as_approved(before, after),
     adds_whole_rows(before, after)
   require before.is_up_to_date(), before.keeps_cited_planes()
   claim after.keeps_cited_planes()
-
-  prove every plane: PlaneKey {
-    every id: Text {
-      if cites(after.reports.row((plane.0, id)), plane.1, plane.2) { after.is_kept(plane) }
-    }
-  } by {
-    if before.stage_of(plane.0) == :closed and before.is_listed(plane) {
-      listed_is_uncited(before, plane, id)
-    }
-  }
 }
 
 proof fn features_stay(before: State, after: State, project: Text, slide: Text) {
@@ -65,34 +40,15 @@ proof fn features_stay(before: State, after: State, project: Text, slide: Text) 
   require before.is_whole(), before.is_up_to_date(), before.keeps_features_of(project, slide)
   claim after.keeps_features_of(project, slide)
 
-  was = Evidence.of(before, project, slide)
-  now = Evidence.of(after, project, slide)
-  prove every patch: Size {
-    every depth: Int {
-      if now.shows(depth, patch) { now.has_plane(depth) }
-    }
-  }
-
-  if after.stage_of(project) != :archived {
-    prove every depth: Int {
-      if now.has_plane(depth) { after.is_kept((project, slide, depth)) }
-    }
-  } else {
-    prove same_work(before, after, project)
-    prove was.has_same_focus(now)
-    evidence.same_features(was, now)
-    if before.stage_of(project) == :archived {
-      prove every depth: Int {
-        if before.is_kept((project, slide, depth)) { after.is_kept((project, slide, depth)) }
-      }
-    } else if inside(before.plans.row((project, slide))) is some(plan) {
+  // Before approval every plane has its image. From then on the marks and the scores are fixed, and
+  // the approval itself leaves what its plan keeps, which is enough for them.
+  if after.stage_of(project) == :archived {
+    was = Evidence.of(before, project, slide)
+    evidence.same_features(was, Evidence.of(after, project, slide))
+    if is_approval(before, after, project)
+        and inside(before.plans.row((project, slide))) is some(plan) {
       prove was.is_answer(plan)
-      prove was.is_enough(plan.keep)
-      prove every depth in plan.keep { was.has_plane(depth) and not plan.remove.has(depth) }
       prove every depth in plan.keep { after.is_kept((project, slide, depth)) }
-    } else {
-      prove was.grid is none
-      prove every patch: Size { not was.is_marked(patch) }
     }
   }
 }
@@ -106,7 +62,6 @@ proof fn stays_valid(before: State, after: State) {
       and replans(before, after) {
     after.is_valid()
   } by {
-    stays_whole(before, after)
     stays_up_to_date(before, after)
     cited_planes_stay(before, after)
     prove every project: Text {
