@@ -92,31 +92,62 @@ an `idempotency-key` header.
 A slide may have 100 by 100 patches, 256 planes, and 2,000 specimens of 16 features. A report may
 cite 500 planes, and an upload may be 64 MiB. src/quotas.stet has the limits for a project, such as
 20,000 planes. Scores are kept in memory, at two bytes for each patch of each plane. Closing a
-project that's at its limits takes about 1.5 s, during which other writes wait.
+project that's at its limits takes about 2 s, during which other writes wait.
 
 ## How it's checked
-**Proved,** for any stack of scores (src/focus.stet, src/fewest.stet and src/sequence.stet):
-- Given a stack with nothing removed, the planes chosen for a proposal include a sharp one for every
-  feature that was ever sharp, and every plane that was passed in as cited.
-- They include a plane from each clear interval, and no smaller set does that and has the cited ones.
-- Clear intervals, best planes and the features that a frame shows are as defined above, whichever
-  planes have been removed.
-- A sequence has only kept planes. It has the best plane, and a frame inside each clear interval of
-  which a plane is kept. If there's any such interval, every frame lies inside one.
+**Proved of every route,** including any that's added later (src/promises.stet and
+src/evidence.stet). After any history of changes:
+- A marked feature that has a clear interval has a kept plane in it, and each cited plane is kept.
+- Each slide of a closed project has a plan that's right for the scores, marks and reports that are
+  stored now. It keeps each cited plane and a plane from each clear interval, no smaller set does
+  that, and it lists all the others for removal.
 
-It's also proved that a handler can only open a project's rows for someone on its team. The proofs
-are about calls that return, and assume that the store's library works.
+And in each change:
+- An image is removed only as a closed project is archived. All that the proposal listed are then
+  removed, and no others. That's final, and the project's slides, scores, marks and plans stay fixed.
+- A proposal's number never goes back. It goes up on closing, and with any change to a closed
+  project's slides, scores, marks, reports or plans.
+- A slide, a report and a plane's scores never change, and an image is never replaced.
+- Only its team changes a project. Only a curator closes, reopens or approves it, changes its team,
+  or withdraws someone else's mark.
+
+**Proved of single functions:**
+- The function that carries out an approval accepts it if, and only if, a curator gave the latest
+  number of a closed project. The route passes it the number that was sent.
+- A proposal is shown with its stored number, and with each slide's stored `keep` and `remove`.
+- A handler can only open a project's rows for someone on its team.
+- A slide's stack is loaded with all of its stored planes, in order of depth.
+- Clear intervals, best planes and the features that a frame shows are as defined above, whichever
+  planes have been removed (src/focus.stet).
+- A sequence has only kept planes, in the stack's order and none twice. It has the best plane, and a
+  frame inside each clear interval of which a plane is kept. If there's any such interval, every
+  frame lies inside one (src/sequence.stet).
+- A sequence is shorter than was asked only if it has every kept plane that shows a feature, and
+  longer only if it can't do with fewer. Each spare frame is at least as far in depth from every
+  other frame as any such plane that was left out is from its nearest frame.
+
+**Where the proofs stop.** They're about calls that return, and assume that the store's library
+works. To them, a plane is kept if its image has a row, and deleting the file is the library's job.
+A history starts from an empty store, so rows that an earlier build wrote aren't examined. Nothing
+proves that a route which is added later asks for a proposal's number before it archives.
 
 **Checked at run time,** on every change and apart from the code that makes proposals
-(src/rules.stet). A change that breaks one of these isn't saved:
-- A marked feature keeps a plane of its clear interval, and a cited plane is never removed.
+(src/rules.stet). These also cover an earlier build's rows. A change that breaks one isn't saved:
+- An approval leaves each marked feature a plane of its clear interval, and a cited plane is never
+  removed.
 - An image is removed only when a curator approves, and only if the proposal listed it.
 - A mark or a report in a closed project gives the proposal a new number.
-- Only its team can change a project.
+- Only its team can change a project, and it always has a curator.
 
-**Only tested:** gathering a slide's stored scores, kept planes, marks and citations for the proved
-functions, and turning their answers into depths and replies; refusing an old proposal's number;
-preferring sharper planes among equally few; the length and spread of a sequence; races between
-marks, reports and approval; and surviving crashes and disk faults. src/review.tests compares what's
-served of generated specimens with a plain model, at each stage. test/largest.py runs the largest
-slide through the built server, and slow/whole_project.sh the largest project.
+**Only tested:**
+- That a valid request is accepted, saves what was sent and gets the right reply, including a
+  proposal's counts. src/lifecycle.tests compares generated histories of two slides with a model that
+  tries every set of planes.
+- Passing a specimen's features to the proved functions, and turning its intervals, best plane and
+  frames into replies. src/review.tests compares those with a plain model, at each stage.
+- Preferring sharper planes among equally few.
+- That no status, count or refusal tells an outsider of a team's work (src/main.tests).
+- Races between marks, reports and approval, and surviving crashes and disk faults.
+
+test/largest.py runs the largest slide through the built server, and slow/whole_project.sh the
+largest project.
