@@ -104,9 +104,9 @@ src/evidence.stet). After any history of changes:
 
 And in each change:
 - An image is removed only as a closed project is archived. All that the proposal listed are then
-  removed, and no others. That's final, and the project's slides, scores, marks and plans stay fixed.
-- A proposal's number never goes back. It goes up on closing, and with any change to a closed
-  project's slides, scores, marks, reports or plans.
+  removed, and no others. That's final, and its slides, scores, marks and plans then stay fixed.
+- A proposal's number never goes back. It goes up on closing, and with any change to the slides,
+  scores, marks, reports or plans of a project that stays closed.
 - A slide, a report and a plane's scores never change, and an image is never replaced.
 - Only its team changes a project. Only a curator closes, reopens or approves it, changes its team,
   or withdraws someone else's mark.
@@ -141,8 +141,8 @@ proves that a route which is added later asks for a proposal's number before it 
 
 **Only tested:**
 - That a valid request is accepted, saves what was sent and gets the right reply, including a
-  proposal's counts. src/lifecycle.tests compares generated histories of two slides with a model that
-  tries every set of planes.
+  proposal's counts. src/lifecycle.tests compares generated histories of two slides with a model
+  that tries every set of planes.
 - Passing a specimen's features to the proved functions, and turning its intervals, best plane and
   frames into replies. src/review.tests compares those with a plain model, at each stage.
 - Preferring sharper planes among equally few.
