@@ -96,3 +96,15 @@ pub fn Lab.kept(self, slide: Str) -> List<Int> {
 pub fn is_refused(reply: Reply, status: Int, code: Str) -> Bool {
   reply.status() == status and reply.text_at("error") == code
 }
+
+// The bytes that the store holds in order to answer repeats of an idempotency key.
+pub fn bytes_held_for_repeats() -> Int {
+  scenarios.stored_rows("kit_keys_used").sum(row => row.value.size)
+}
+
+// Adds empty slides with long names, so that the project's proposal is over 10 KB.
+pub fn Lab.add_long_named_slides(self) {
+  body = json.object().put("name", "a".repeat(400)).put("columns", 1).put("rows", 1)
+  slide = body.put("threshold", 50).finish()
+  for _ in 0..25 { expect @specialist.post("{@path}/slides", slide).status() == 201 }
+}

@@ -220,3 +220,32 @@ test "whatever fails, an acknowledged mark or report is kept, and the proposal k
     expect summary(team.proposal()) == if saved == 1 { "2 [100]" } else { "1 []" }
   })
 }
+
+test "closing again and again doesn't fill the store with copies of the proposal" with scenarios {
+  with_server(() => {
+    team = new_lab()
+    team.add_long_named_slides()
+    proposal = team.close().body
+    for round in 0..5 {
+      _ = team.reopen()
+      curator = team.curator.with_header("idempotency-key", "close-{round}")
+      expect curator.post("{team.path}/close", "").status() == 200
+    }
+
+    expect 0 < lab.bytes_held_for_repeats() < proposal.size
+  })
+}
+
+test "a close or an approval that's retried under its key is done once, and gets the proposal"
+    with scenarios {
+  with_server(() => {
+    team = new_lab()
+    _ = team.add_stack([[90, 10]])
+    for (action, body) in [("close", ""), ("approve", `{"proposal":1}`)] {
+      curator = team.curator.with_header("idempotency-key", action)
+      replies = [0, 1].map(_ => curator.post("{team.path}/{action}", body))
+      expect replies.all(reply => reply.status() == 200 and reply.body == team.proposal().body)
+      expect team.proposal().int_at("number") == 1
+    }
+  })
+}
