@@ -1,7 +1,7 @@
 // Tests that find every route by themselves.
 import server/access_test { Customer }
 import server/request_search
-import server/scenarios
+import server/scenarios { Reply, TestClient }
 import server/two_worlds
 import ./lab { Lab, cite, mark, new_lab, picture, put_form, sign_up, with_server }
 
@@ -63,4 +63,78 @@ test "an outsider can't tell what a team has done" with scenarios {
 // This fails if a generated request breaks a rule in `State.rules`, panics or gets a 500.
 test "no sequence of requests breaks a rule" (seed: request_search.Seed) with scenarios {
   request_search.run(with_server, seed, set_up_customer)
+}
+
+// Each route that writes to a project has to accept one of these, so add one for a new route.
+fn sample_bodies(slide: Str) -> List<Text> {
+  [
+    "",
+    `{"role":"curator"}`,
+    `{"name":"a","columns":1,"rows":1,"threshold":50}`,
+    `{"taxon":"a","features":[{"name":"a","column":0,"row":0}]}`,
+    `{"title":"a","cites":[{"slide":"SLIDE","depth":0}]}`.replace("SLIDE", lab.id_of(slide)),
+    `{"proposal":1}`,
+    `{"proposal":2}`,
+  ]
+}
+
+// A curator's request, to a project whose slide has planes at 0 and 100.
+data Attempt { team: Lab, slide: Text, method: Text, path: Text, body: Text }
+
+fn Attempt.send_as(self, client: TestClient) -> Reply { client.call(@method, @path, @body) }
+
+// Has `send` try the sample bodies on one route, in a new project, until one is accepted. If the
+// project is closed, a mark has overtaken its first proposal.
+fn tries_route(
+  team: Lab,
+  method: Str,
+  pattern: Str,
+  is_closed: Bool,
+  send: fn(Attempt) -> Reply,
+) -> Bool {
+  slide = team.add_stack([[90, 10]])
+  team.add_long_named_slides()
+  if is_closed { _ = team.close() }
+  specimen = mark(team.specialist, slide, [0]).text_at("id")
+  path = pattern
+    .replace("/projects/:project", team.path)
+    .replace(":slide", lab.id_of(slide))
+    .replace(":id", specimen)
+    .replace(":name", team.specialist.name)
+
+  for body in sample_bodies(slide) {
+    if send(Attempt { team, slide, method, path, body }).status() < 300 { return true }
+  }
+
+  false
+}
+
+// Tries every route that writes to a project, both open and closed. Uploads aren't JSON, and are
+// left to planes.tests.
+fn try_every_write(send: fn(Attempt) -> Reply) {
+  (curator, specialist) = (sign_up("ann"), sign_up("bo"))
+  for (method, pattern) in scenarios.served_routes() {
+    is_upload = method == "PUT" and pattern.ends_with("/planes/:depth")
+    if method is "GET" | "HEAD" or is_upload or not pattern.starts_with("/projects/") { continue }
+
+    var is_accepted = false
+    for is_closed in [false, true] {
+      team = lab.add_project(curator, specialist)
+      if tries_route(team, method, pattern, is_closed, send) { is_accepted = true }
+    }
+
+    expect (pattern, is_accepted) == (pattern, true)
+  }
+}
+
+test "what's stored for a retry goes by the size of the request, and not of the project"
+    with scenarios {
+  set_time_limit(2m)
+  with_server(() => try_every_write(attempt => {
+    key = "{attempt.method}{lab.id_of(attempt.slide)}"
+    held = lab.bytes_held_for_repeats()
+    reply = attempt.send_as(attempt.team.curator.with_header("idempotency-key", key))
+    expect lab.bytes_held_for_repeats() - held <= attempt.body.size + 2_000
+    reply
+  }))
 }
