@@ -27,6 +27,8 @@ None.
 - A report can't be edited or withdrawn.
 - Every mark, withdrawal or report in a closed project gives the proposal a new number, even if it
   keeps the same planes.
+- A close or an approval that's retried under its idempotency key isn't done again. It gets what
+  `GET P/proposal` gives now, which is 404 if the project has been reopened.
 - A removed plane's scores stay.
 - If none of a specimen's features has a clear interval, its sequence is just its best plane.
 - A member's name can't have an @, since the server can't confirm an email address.

@@ -106,5 +106,7 @@ pub fn bytes_held_for_repeats() -> Int {
 pub fn Lab.add_long_named_slides(self) {
   body = json.object().put("name", "a".repeat(400)).put("columns", 1).put("rows", 1)
   slide = body.put("threshold", 50).finish()
-  for _ in 0..25 { expect @specialist.post("{@path}/slides", slide).status() == 201 }
+  for _ in 0..25 {
+    expect @specialist.post("{@path}/slides", slide).status() == 201
+  }
 }

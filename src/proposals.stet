@@ -3,6 +3,7 @@ import error
 import json { Json }
 import server/http { Request, Response, SignedIn }
 import server/private_rows { Private }
+import server/saved_state { Tx }
 import server/store
 import server/verbs { Verbs }
 import ./access { Viewer }
@@ -93,6 +94,13 @@ fn show(caller: SignedIn<Text>, request: Request, project: Str) -> ProposalView 
   })
 }
 
+// A proposal can be thousands of times the size of the request that it answers, so it isn't stored
+// for a retry. That then fails with already_done, which the route answers with the latest proposal.
+fn respond(proposal: ProposalView, edit tx: Tx) -> Response {
+  tx.mark_response_secret()
+  http.json_of(200, proposal)
+}
+
 fn move_stage(edit state: State, viewer: Viewer, project: Str, from: Stage, to: Stage) {
   proved require viewer.is_for(project)
   claim succeeds == (viewer.is_curator() and (old state).stage_of(project) == from)
@@ -124,8 +132,10 @@ fn close(caller: SignedIn<Text>, request: Request, project: Str) -> Response {
     viewer = access.writer_for(state, tx, project)
     move_stage(edit state, viewer, project, from: :open, to: :closed)
     plans.recalculate(edit state, viewer, project, slides_of(state, project))
-    http.json_of(200, view(state, viewer, project))
-  })
+    respond(view(state, viewer, project), edit tx)
+  }) catch error.Error { code: "already_done", .. } {
+    http.json_of(200, show(caller, request, project))
+  }
 }
 
 fn reopen(caller: SignedIn<Text>, request: Request, project: Str) -> Response {
@@ -146,8 +156,10 @@ fn approve(caller: SignedIn<Text>, request: Request, project: Str, approval: App
     viewer = access.writer_for(state, tx, project)
     archive(edit state, viewer, project, approval.proposal)
     tx.allow_when_full()  // This is how a full disk gets its room back.
-    http.json_of(200, view(state, viewer, project))
-  })
+    respond(view(state, viewer, project), edit tx)
+  }) catch error.Error { code: "already_done", .. } {
+    http.json_of(200, show(caller, request, project))
+  }
 }
 
 // The number is checked in the same change that removes the images, so no mark can come between.

@@ -249,3 +249,23 @@ test "a close or an approval that's retried under its key is done once, and gets
     }
   })
 }
+
+test "a retried close shows the proposal as it is now, and only to the team" with scenarios {
+  with_server(() => {
+    team = new_lab()
+    slide = team.add_stack([[90, 10]])
+    expect team.curator.put("{team.path}/team/ann2", `{"role":"curator"}`).status() == 200
+    close = team.specialist.with_header("idempotency-key", "k")
+      .new_request("POST", "{team.path}/close", "")
+    expect summary(close.send()) == "1 []"
+
+    _ = mark(team.curator, slide, [0])
+    expect summary(close.send()) == "2 [0]"
+    _ = team.reopen()
+    expect is_refused(close.send(), 404, "project_open")
+
+    _ = team.close()
+    _ = team.curator.delete("{team.path}/team/ann2")
+    expect is_refused(close.send(), 404, "not_found")
+  })
+}
