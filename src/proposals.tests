@@ -269,3 +269,13 @@ test "a retried close shows the proposal as it is now, and only to the team" wit
     expect is_refused(close.send(), 404, "not_found")
   })
 }
+
+test "an open project can be closed on a full disk" with scenarios {
+  with_server(() => {
+    team = new_lab()
+    slide = team.add_stack([[90, 10]])
+    lab.fill_disk()
+    expect put_plane(team.specialist, slide, 200, [10]).status() == 507
+    expect team.close().status() == 200
+  })
+}
