@@ -279,3 +279,35 @@ test "an open project can be closed on a full disk" with scenarios {
     expect team.close().status() == 200
   })
 }
+
+test "on a full disk, a curator can get the room back from any stage, and work then goes on"
+    with scenarios {
+  with_server(() => {
+    team = new_lab()
+    slide = team.add_stack([[90, 10]])
+    spare = concat([picture(200), "x".repeat(2_000_000)])
+    expect lab.put_form(team.specialist, "{slide}/planes/200", "[[10]]", spare).status() == 201
+    _ = mark(team.specialist, slide, [0])
+    later = lab.add_project(team.curator, team.specialist).add_slide(columns: 1)
+
+    // The disk may fill before any of these steps.
+    steps = ["close", "reopen", "close", "approve"]
+    (fills_before, has_keys) = (each(0..4), each(false, true))
+    for i, step in steps {
+      if i == fills_before {
+        lab.fill_disk()
+        expect mark(team.specialist, later, [0]).status() == 507
+      }
+
+      var curator = copy team.curator
+      if has_keys { curator = curator.with_header("idempotency-key", "k{i}") }
+      reply =
+        curator.post("{team.path}/{step}", if step == "approve" { `{"proposal":2}` } else { "" })
+      expect (step, reply.status()) == (step, if step == "reopen" { 204 } else { 200 })
+    }
+
+    expect team.kept(slide) == [0]
+    expect becomes_true(1m, () => count_files_containing("plane 200") == 0)
+    expect becomes_true(1m, () => mark(team.specialist, later, [0]).status() == 201)
+  })
+}
