@@ -29,6 +29,8 @@ None.
   keeps the same planes.
 - A close or an approval that's retried under its idempotency key isn't done again. It gets what
   `GET P/proposal` gives now, which is 404 if the project has been reopened.
+- When the disk or the memory is full, uploads, marks and reports get 507. A curator can still
+  close, reopen and approve a project, and change a member's role or remove them.
 - A removed plane's scores stay.
 - If none of a specimen's features has a clear interval, its sequence is just its best plane.
 - A member's name can't have an @, since the server can't confirm an email address.

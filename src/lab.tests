@@ -112,4 +112,6 @@ pub fn Lab.add_long_named_slides(self) {
 }
 
 // Something else takes all of the disk's free space. Removing a file still gives its room back.
-pub fn fill_disk() { scenarios.main_host().edit_disk(disk => { disk.free_bytes = 0 }) }
+pub fn fill_disk() {
+  scenarios.main_host().edit_disk(disk => { disk.free_bytes = 0 })
+}

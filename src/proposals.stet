@@ -132,6 +132,7 @@ fn close(caller: SignedIn<Text>, request: Request, project: Str) -> Response {
     viewer = access.writer_for(state, tx, project)
     move_stage(edit state, viewer, project, from: :open, to: :closed)
     plans.recalculate(edit state, viewer, project, slides_of(state, project))
+    tx.allow_when_full()  // An open project can only give room back by way of a proposal.
     respond(view(state, viewer, project), edit tx)
   }) catch error.Error { code: "already_done", .. } {
     http.json_of(200, show(caller, request, project))

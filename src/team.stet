@@ -37,7 +37,9 @@ fn set_role(
   database.write(request, caller, (state, tx) => {
     access.writer_for(state, tx, project).check_curator()
     member = error.found(tx.members.by_name(name))
-    if not state.team.has((project, member.id)) {
+    if state.team.has((project, member.id)) {
+      tx.allow_when_full()  // A curator can remove images then, so a demotion has to work too.
+    } else {
       quotas.check_room(state.team.count_under(project), quotas.team_size, "The team is full.")
     }
 

@@ -48,3 +48,17 @@ test "nobody can join under a name that a curator couldn't add" with scenarios {
     expect is_refused(reply, 400, "bad_name")
   })
 }
+
+test "a full disk doesn't stop a curator from taking away someone's rights" with scenarios {
+  with_server(() => {
+    Lab { curator, specialist, path } = new_lab()
+    expect curator.put("{path}/team/ann2", `{"role":"curator"}`).status() == 200
+    lab.fill_disk()
+    expect curator.post("/projects", `{"name":"a"}`).status() == 507
+
+    expect curator.put("{path}/team/ann2", `{"role":"specialist"}`).status() == 200
+    expect is_refused(specialist.post("{path}/close", ""), 403, "not_curator")
+    expect curator.with_header("idempotency-key", "k").delete("{path}/team/ann2").status() == 204
+    expect specialist.get(path).status() == 404
+  })
+}
