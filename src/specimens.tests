@@ -1,3 +1,4 @@
+import tasks
 import server/scenarios { TestClient, kill, start }
 import ./lab { Lab, is_refused, mark, new_lab, picture, put_plane, with_server }
 
@@ -163,5 +164,27 @@ test "a specimen that's sharp nowhere is served by its first highest score" with
     expect team.curator.get(specimen).json_at("features.0.clear") == "null"
     expect_best(team.curator, specimen, 100)
     expect frames_of(team.curator, specimen) == "100 []"
+  })
+}
+
+test "a specimen's best plane can be fetched while an approval removes it" with scenarios {
+  set_time_limit(2m)
+  with_server(() => {
+    team = new_lab()
+    slide = team.add_stack([[90, 60], [10, 90]])
+    specimens = [0, 1].map(column => add_specimen(team, slide, [column]))
+    _ = team.close()
+    (_, replies) = simulate(
+      only: [],
+      () => tasks.all(
+        () => team.approve(1),
+        () => tasks.map_index(8, _ => team.specialist.get("{specimens[0]}/best")),
+      ),
+    )
+
+    for best in replies {
+      expect best.status() == 200
+      expect best.bytes() == picture(0) or best.bytes() == picture(100)
+    }
   })
 }
