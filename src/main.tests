@@ -1,4 +1,5 @@
 // Tests that find every route by themselves.
+import tasks
 import server/access_test { Customer }
 import server/request_search
 import server/scenarios { Reply, TestClient }
@@ -65,6 +66,57 @@ test "no sequence of requests breaks a rule" (seed: request_search.Seed) with sc
   request_search.run(with_server, seed, set_up_customer)
 }
 
+// Fills in a route's pattern. Its plane is the one at depth 0.
+fn path_for(pattern: Str, team: Lab, slide: Str, id: Str) -> Text {
+  pattern
+    .replace("/projects/:project", team.path)
+    .replace(":slide", lab.id_of(slide))
+    .replace(":id", id)
+    .replace(":name", team.specialist.name)
+    .replace(":depth", "0")
+}
+
+fn outcome(reply: Reply) -> (Int, List<u8>) { (reply.status(), reply.bytes()) }
+
+test "a read that overlaps an approval gets what it would have before, or after" with scenarios {
+  set_time_limit(5m)
+  with_server(() => {
+    // The approval removes depth 0, which until then is the specimen's best plane.
+    team = new_lab()
+    slide = team.add_stack([[90, 60]])
+    specimen = mark(team.specialist, slide, [0]).text_at("id")
+    report = cite(team.specialist, slide, [100]).text_at("id")
+    _ = team.close()
+
+    paths = scenarios.served_routes().filter_map(((method, pattern)) => {
+      id = if pattern.contains("/reports/") { report } else { specimen }
+      if method == "GET" { some(path_for(pattern, team, slide, id)) } else { none }
+    })
+
+    before = paths.map(path => outcome(team.specialist.get(path)))
+    expect before.all(((status, _)) => status == 200)
+
+    // Each route has several readers, so that one is likely to be partway through.
+    (approval, during) = simulate(
+      only: [],
+      () => tasks.all(
+        () => team.approve(1),
+        () => tasks.map_index(
+          4 * paths.size,
+          i => outcome(team.specialist.get(paths[i % paths.size])),
+        ),
+      ),
+    )
+
+    expect approval.status() == 200
+    after = paths.map(path => outcome(team.specialist.get(path)))
+    for i, got in during {
+      at = i % paths.size
+      expect [before[at], after[at]].has(got)
+    }
+  })
+}
+
 // Each route that writes to a project has to accept one of these, so add one for a new route.
 fn sample_bodies(slide: Str) -> List<Text> {
   [
@@ -96,12 +148,7 @@ fn tries_route(
   team.add_long_named_slides()
   if is_closed { _ = team.close() }
   specimen = mark(team.specialist, slide, [0]).text_at("id")
-  path = pattern
-    .replace("/projects/:project", team.path)
-    .replace(":slide", lab.id_of(slide))
-    .replace(":id", specimen)
-    .replace(":name", team.specialist.name)
-
+  path = path_for(pattern, team, slide, specimen)
   for body in sample_bodies(slide) {
     if send(Attempt { team, slide, method, path, body }).status() < 300 { return true }
   }
