@@ -4,6 +4,7 @@ import json { Json }
 import multipart
 import server/attachments
 import server/http { Request, Response, SignedIn }
+import server/marks
 import server/private_rows { Private }
 import server/rules
 import server/verbs { Verbs }
@@ -134,9 +135,27 @@ fn show_image(
   slide: Str,
   depth: Depth,
 ) {
-  image = database.read(
+  send_image(
     request,
+    edit out,
     state => access.viewer_for(state, caller, project).image(state, slide, depth),
   )
+}
+
+// Sends the image that `choose` picks. An approval may delete its file before that's opened, and
+// `choose` is then asked again. Once is enough, since a project is only approved once.
+pub fn send_image(
+  request: Request,
+  edit out: http.Stream,
+  choose: pure fn(State) -> Image fails error.Error allowing marks.Rows,
+) {
+  image = database.read(request, choose)
+  send_file(request, image, edit out) catch e {
+    if e.status != 503 or out.status() != 0 { fail e }
+    send_file(request, database.read(request, choose), edit out)
+  }
+}
+
+fn send_file(request: Request, image: Image, edit out: http.Stream) {
   attachments.show(request, database.upload_folder(), image.file, image.format.media_type, edit out)
 }

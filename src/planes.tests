@@ -65,3 +65,21 @@ test "whatever fails, an acknowledged plane is kept, and none is half saved" wit
     }
   })
 }
+
+test "an image whose file is lost is an error, and doesn't pass for one that was removed"
+    with scenarios {
+  with_server(() => {
+    team = new_lab()
+    slide = team.add_stack([[90]])
+    files = scenarios.main_host().edit_disk(disk => {
+      disk.files.filter_map((path, bytes) => if bytes.contains(picture(0)) {
+        some(path)
+      } else {
+        none
+      })
+    })
+
+    for path in files { scenarios.remove_file(path) }
+    expect team.curator.get("{slide}/planes/0/image").status() == 503
+  })
+}

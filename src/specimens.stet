@@ -1,13 +1,13 @@
 // The routes for marking specimens, and for seeing where they're in focus.
 import error
 import json { Json }
-import server/attachments
 import server/http { Created, Reply, Request, Response, SignedIn }
 import server/private_rows { Private }
 import server/verbs { Verbs }
 import ./access { Viewer }
 import ./focus { Stack }
 import ./paging { Page, Wanted }
+import ./planes
 import ./plans
 import ./quotas
 import ./sequence
@@ -145,7 +145,7 @@ fn show_best(
   slide: Str,
   id: Str,
 ) {
-  image = database.read(request, state => {
+  planes.send_image(request, edit out, state => {
     viewer = access.viewer_for(state, caller, project)
     patches = viewer.slide(state, slide).patches_of(viewer.specimen(state, slide, id))
     stack = viewer.stack(state, slide)
@@ -153,8 +153,6 @@ fn show_best(
       stack.best(patches) else fail error.new(404, "The slide has no planes.", code: "no_planes")
     viewer.image(state, slide, stack.depth(best))
   })
-
-  attachments.show(request, database.upload_folder(), image.file, image.format.media_type, edit out)
 }
 
 type FrameCount = Int where 1 <= it <= 32
