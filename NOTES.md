@@ -16,6 +16,7 @@ None.
    service gives for it.
 9. If any of its features has a clear interval, its best plane and every frame lie inside one of
    them.
+10. My mark stays until I or a curator withdraw it, even if I leave the team.
 
 ## Other rules
 - A project always has a curator, so the last one can't be removed or demoted.

@@ -110,6 +110,8 @@ And in each change:
 - A slide, a report and a plane's scores never change, and an image is never replaced.
 - Only its team changes a project. Only a curator closes, reopens or approves it, changes its team,
   or withdraws someone else's mark.
+- A mark isn't lost along the way. A change that edits or removes one leaves every other mark, and
+  the project's stage, team, slides, scores and reports, as they were.
 
 **Proved of single functions:**
 - The function that carries out an approval accepts it if, and only if, a curator gave the latest

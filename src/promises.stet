@@ -201,6 +201,22 @@ spec fn needs_a_curator(before: State, after: State, user: Str) -> Bool {
   }
 }
 
+// A mark that's gone protects nothing, and the promises above would all still hold. So none is lost
+// along the way: a change that edits or removes one leaves the rest of the project's work alone.
+spec fn withdraws_singly(before: State, after: State) -> Bool {
+  every mark: (Text, Text, Text) {
+    if before.specimens.row(mark) is not none
+        and not identical(after.specimens.row(mark), before.specimens.row(mark)) {
+      after.specimens.differs_only_at(before.specimens, mark)
+        and after.stage_of(mark.0) == before.stage_of(mark.0)
+        and identical(after.team, before.team)
+        and identical(after.slides, before.slides)
+        and identical(after.scores, before.scores)
+        and identical(after.reports, before.reports)
+    }
+  }
+}
+
 // ## What's true after any history of changes
 
 // Until a project is approved, each of its planes has its image.

@@ -180,6 +180,7 @@ pub State is saved_state.Stored {
       proved require replans(before, after)
       proved require keeps_outsiders_out(before, after, tx.user_id)
       proved require needs_a_curator(before, after, tx.user_id)
+      proved require withdraws_singly(before, after)
 
       // This follows from the lines above, so the prover calls it empty. It's what carries them
       // from one change to a whole history.
