@@ -185,3 +185,14 @@ test "what's stored for a retry goes by the size of the request, and not of the 
     reply
   }))
 }
+
+// The proofs can't tell a number that a curator sent from one that a route looked up.
+test "no route removes an image unless it's sent the latest proposal's number" with scenarios {
+  set_time_limit(2m)
+  with_server(() => try_every_write(attempt => {
+    reply = attempt.send_as(attempt.team.curator)
+    kept = attempt.team.curator.get("{attempt.slide}/planes").int_at("items.size")
+    expect kept == 2 or attempt.body == `{"proposal":2}`
+    reply
+  }))
+}
