@@ -1,7 +1,23 @@
 # Notes
 
 ## Open questions about the spec
-None.
+1. **Who may sign up, and how much may one account store?** Anyone may, and the quotas are for each
+   project, of which an account may create 1,000. Scores stay in memory for good, even once their
+   project is archived. One new account filled a 512 MB server in 12 s by uploading 350 MB of them.
+   Every team's marks then got 507, and no route frees that memory. The alternatives are sign-up by
+   invitation, a quota for each account, and keeping archived scores on disk.
+2. **May one team slow down the others' writes?** Closing a large project takes up to about 2 s, and
+   so does a report on all of a closed one's slides. A team can repeat those, and each write or login
+   by anyone else then waits for one of them. The alternative is a limit on how often it may.
+3. **Should joining a team need the member's consent?** Any curator may add anyone by name, and a
+   specialist can't leave. So a stranger can fill my list of projects. By removing me again, they
+   also make retries of my earlier writes, in any project, get 409 `already_done` in place of the
+   first reply. The alternative is an invitation, and a way to leave.
+4. **Should a plane that was uploaded by mistake be withdrawable?** It isn't, and images aren't
+   decoded. So a broken image with the highest scores can become the only plane that's kept, unless
+   a report cites the good ones. The alternative is to let an open project drop an uncited plane.
+5. **Should approval wait while marks can't be saved?** It doesn't, since it's what frees a full
+   disk. So a curator can remove the planes of a fossil whose mark has just got 507.
 
 ## Rules that must always hold
 1. A feature that I marked, and that was sharp in some plane, is still sharp in a plane that's kept.
@@ -31,7 +47,8 @@ None.
 - A close or an approval that's retried under its idempotency key isn't done again. It gets what
   `GET P/proposal` gives now, which is 404 if the project has been reopened.
 - When the disk or the memory is full, uploads, marks and reports get 507. A curator can still
-  close, reopen and approve a project, and change a member's role or remove them.
+  change a member's role or remove them, and close, reopen or approve a small project. With no free
+  disk at all, an approval can remove about 1,000 images, and a larger one needs some room first.
 - A removed plane's scores stay.
 - If none of a specimen's features has a clear interval, its sequence is just its best plane.
 - A member's name can't have an @, since the server can't confirm an email address.

@@ -91,8 +91,9 @@ an `idempotency-key` header.
 
 A slide may have 100 by 100 patches, 256 planes, and 2,000 specimens of 16 features. A report may
 cite 500 planes, and an upload may be 64 MiB. src/quotas.stet has the limits for a project, such as
-20,000 planes. Scores are kept in memory, at two bytes for each patch of each plane. Closing a
-project that's at its limits takes about 2 s, during which other writes wait.
+20,000 planes. Scores are kept in memory for good, at two bytes for each patch of each plane, and
+nothing limits the total over all projects. Closing a project that's at its limits takes about 2 s,
+during which other writes wait. So does a report on all of its slides once it's closed.
 
 ## How it's checked
 **Proved of every route,** including any that's added later (src/promises.stet and
@@ -150,7 +151,8 @@ only tested, on each route that src/main.tests finds.
   frames into replies. src/review.tests compares those with a plain model, at each stage.
 - Preferring sharper planes among equally few.
 - That no status, count or refusal tells an outsider of a team's work (src/main.tests).
-- Races between marks, reports and approval, and surviving crashes and disk faults.
+- Races between reads, marks, reports and approval, and surviving crashes and disk faults.
+- Getting a full disk's room back, and that what's stored for a retry is about its request's size.
 
 test/largest.py runs the largest slide through the built server, and slow/whole_project.sh the
 largest project.

@@ -1,4 +1,5 @@
-// How much may be stored. These bound the server's memory, and the time that one change can take.
+// How much may be stored. These bound one project's size, and the time that one change can take.
+// They don't keep the server's memory from filling, since anyone may add projects.
 import error
 
 pub const projects_per_creator = 1_000
