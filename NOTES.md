@@ -7,8 +7,8 @@
    Every team's marks then got 507, and no route frees that memory. The alternatives are sign-up by
    invitation, a quota for each account, and keeping archived scores on disk.
 2. **May one team slow down the others' writes?** Closing a large project takes up to about 2 s, and
-   so does a report on all of a closed one's slides. A team can repeat those, and each write or login
-   by anyone else then waits for one of them. The alternative is a limit on how often it may.
+   so does a report on all of a closed one's slides. A team can repeat those, and each write or
+   login by anyone else then waits for one of them. The alternative is a limit on how often it may.
 3. **Should joining a team need the member's consent?** Any curator may add anyone by name, and a
    specialist can't leave. So a stranger can fill my list of projects. By removing me again, they
    also make retries of my earlier writes, in any project, get 409 `already_done` in place of the

@@ -133,7 +133,7 @@ And in each change:
 works. To them, a plane is kept if its image has a row, and deleting the file is the library's job.
 A history starts from an empty store, so rows that an earlier build wrote aren't examined. Nothing
 proves that a route which is added later asks for a proposal's number before it archives. That's
-only tested, on each route that src/main.tests finds.
+only tested, on each write to a project that isn't an upload (src/main.tests).
 
 **Checked at run time,** on every change and apart from the code that makes proposals
 (src/rules.stet). These also cover an earlier build's rows. A change that breaks one isn't saved:
