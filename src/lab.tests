@@ -51,6 +51,20 @@ pub fn Lab.add_stack(self, curves: List<List<Int>>) -> Text {
   slide
 }
 
+// Adds a slide with planes at depths 0, 500, 1000 and so on. Each list is one plane's scores.
+pub fn Lab.add_planes(self, planes: List<List<Int>>) -> Text {
+  slide = @add_slide(columns: planes[0].size)
+  for at, scores in planes {
+    expect put_plane(@specialist, slide, at * 500, scores).status() == 201
+  }
+
+  slide
+}
+
+pub fn withdraw_plane(client: TestClient, slide: Str, depth: Int) -> Reply {
+  client.delete("{slide}/planes/{depth}")
+}
+
 data Spot is json.Json { name: Text, column: Int, row: Int }
 
 // Marks a specimen that has a feature in each of these columns.

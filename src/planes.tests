@@ -1,6 +1,8 @@
 import tasks
-import server/scenarios
-import ./lab { is_refused, new_lab, picture, put_form, put_plane, with_server }
+import server/scenarios { becomes_true, count_files_containing, kill, start }
+import ./lab {
+  is_refused, mark, new_lab, picture, put_form, put_plane, with_server, withdraw_plane,
+}
 
 test "planes are served as they were sent, in order of depth" with scenarios {
   with_server(() => {
@@ -81,5 +83,47 @@ test "an image whose file is lost is an error, and doesn't pass for one that was
 
     for path in files { scenarios.remove_file(path) }
     expect team.curator.get("{slide}/planes/0/image").status() == 503
+  })
+}
+
+test "a plane that was uploaded by mistake can be withdrawn, and its depth takes another"
+    with scenarios {
+  with_server(() => {
+    team = new_lab()
+    (ann, slide) = (team.curator, team.add_planes([[80, 10], [99, 99], [10, 70]]))
+    specimen = "{slide}/specimens/{mark(ann, slide, [0, 1]).text_at("id")}"
+    expect ann.get(specimen).int_at("best_depth") == 500
+    cached = ann.with_header("if-none-match", ann.get("{specimen}/best").header("etag"))
+
+    expect withdraw_plane(ann, slide, 500).status() == 204
+    expect becomes_true(1m, () => count_files_containing("plane 500") == 0)
+    for is_restarted in [false, true] {
+      if is_restarted {
+        kill()
+        start([])
+      }
+
+      shown = ann.get(specimen)
+      expect shown.json_at("features.0.clear") == `{"from":0,"to":0,"peak":0}`
+      expect shown.json_at("features.1.clear") == `{"from":1000,"to":1000,"peak":1000}`
+      expect shown.int_at("best_depth") == 0
+      sequence = ann.get("{specimen}/sequence")
+      expect sequence.int_at("frames.size") == 2
+      expect [0, 1].map(i => sequence.int_at("frames.{i}.depth")) == [0, 1000]
+
+      expect team.kept(slide) == [0, 1000]
+      for part in ["image", "scores"] {
+        expect ann.get("{slide}/planes/500/{part}").status() == 404
+      }
+
+      expect withdraw_plane(ann, slide, 500).status() == 404
+    }
+
+    expect put_form(ann, "{slide}/planes/500", "[[60,60]]", picture(501)).status() == 201
+    expect ann.get(specimen).int_at("best_depth") == 500
+    expect cached.get("{specimen}/best").bytes() == picture(501)
+    proposal = team.close()
+    expect proposal.json_at("slides.0.keep") == "[500]"
+    expect proposal.json_at("slides.0.remove") == "[0,1000]"
   })
 }
