@@ -2,7 +2,7 @@
 // model. It goes by what was sent, and calls none of the server's code.
 import json { Json }
 import server/scenarios { Reply, kill, start }
-import ./lab { Lab, id_of, new_lab, picture, put_form, report, with_server }
+import ./lab { Lab, id_of, is_refused, new_lab, picture, put_form, report, with_server }
 
 // The slides differ in their grids and their thresholds, so that one can't pass for another.
 table Sample | columns: Int | rows: Int | threshold: Int {
@@ -33,6 +33,7 @@ type Step =
   | upload(Sample, Level, Scores)
   | mark(Sample, Patches)
   | withdraw(Sample, Int)
+  | withdraw_plane(Sample, Level)
   | cite(Cites)
   | close
   | reopen
@@ -69,6 +70,13 @@ fn ModelSlide.clear_depths(self, patch: Patch) -> List<Int> {
 // Each marked feature's clear depths.
 fn ModelSlide.intervals(self) -> List<List<Int>> {
   @marks.flat_map(mark => mark.patches.map(patch => @clear_depths(patch)))
+}
+
+// Whether a marked feature is sharp at this depth and at no other.
+fn ModelSlide.needs(self, depth: Int) -> Bool {
+  @marks.any(mark => mark.patches.any(patch => {
+    @depths().filter(other => @planes[other][patch].margin >= 0) == [depth]
+  }))
 }
 
 // Every set of planes that has the cited ones and one from each clear interval.
@@ -162,6 +170,23 @@ fn Model.withdraw(edit self, sample: Sample, choice: Int) {
   @renumber()
 }
 
+fn Model.withdraw_plane(edit self, sample: Sample, depth: Int) {
+  edit slide = @slides[Int(sample)]
+  reply = lab.withdraw_plane(@team.curator, slide.path, depth)
+  if @stage is not :open {
+    expect is_refused(reply, 409, "project_{@stage.name}")
+  } else if not slide.planes.has(depth) {
+    expect reply.status() == 404
+  } else if slide.cited.has(depth) {
+    expect is_refused(reply, 409, "plane_cited")
+  } else if slide.needs(depth) {
+    expect is_refused(reply, 409, "plane_needed")
+  } else {
+    expect reply.status() == 204
+    _ = slide.planes.swap_remove(depth)
+  }
+}
+
 fn Model.cite(edit self, cites: Cites) {
   planes = cites.map(((sample, level)) => (@slides[Int(sample)].path, depths[level]))
   are_kept = cites.all(((sample, level)) => @slides[Int(sample)].kept().has(depths[level]))
@@ -193,6 +218,7 @@ fn Model.take_step(edit self, step: Step) {
     :upload(sample, level, scores) => @upload(sample, depths[level], scores)
     :mark(sample, patches) => @mark(sample, patches)
     :withdraw(sample, choice) => @withdraw(sample, choice)
+    :withdraw_plane(sample, level) => @withdraw_plane(sample, depths[level])
     :cite(cites) => @cite(cites)
     :close => @close()
     :reopen => if is_accepted(@team.reopen(), @stage is :closed, 204) { @stage = :open }

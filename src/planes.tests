@@ -1,5 +1,5 @@
 import tasks
-import server/scenarios { becomes_true, count_files_containing, kill, start }
+import server/scenarios { TestClient, becomes_true, count_files_containing, kill, start }
 import ./lab {
   is_refused, mark, new_lab, picture, put_form, put_plane, with_server, withdraw_plane,
 }
@@ -125,5 +125,57 @@ test "a plane that was uploaded by mistake can be withdrawn, and its depth takes
     proposal = team.close()
     expect proposal.json_at("slides.0.keep") == "[500]"
     expect proposal.json_at("slides.0.remove") == "[0,1000]"
+  })
+}
+
+// What the service says of a slide with planes at 0 to 2000 and one specimen, apart from ids.
+fn answers(client: TestClient, slide: Str) -> List<Text> {
+  shown = client.get("{slide}/specimens")
+  specimen = "{slide}/specimens/{shown.text_at("items.0.id")}"
+  var all = ["best_depth", "features"].map(field => shown.json_at("items.0.{field}"))
+  var paths: List<Text> = ["{slide}/planes", "{specimen}/best", "{specimen}/sequence"]
+  for depth in 0..=2000 by 500 {
+    for part in ["image", "scores"] { paths.push("{slide}/planes/{depth}/{part}") }
+  }
+
+  for path in paths {
+    reply = client.get(path)
+    all.push("{reply.status()} {reply.bytes().utf8_lossy().replace(slide, "")}")
+  }
+
+  all
+}
+
+type Score = Int where 48 <= it <= 52
+type Level = Int where 0 <= it < 5
+
+test "after any withdrawals, a slide is like one to which those planes were never uploaded" (
+  scores: [[Score; 2]; 5],
+  levels: List<Level>,
+) with scenarios {
+  set_time_limit(2m)
+  with_server(() => {
+    team = new_lab()
+    planes = scores.map(plane => plane.map(score => Int(score)))
+    (ann, slide) = (team.curator, team.add_planes(planes))
+    _ = mark(ann, slide, [0, 1])
+
+    var left = [0, 1, 2, 3, 4].map(level => level)
+    for level in levels.first_items(6) {
+      if not left.has(level) { continue }
+      is_needed = [0, 1].any(column => left.filter(at => planes[at][column] >= 50) == [level])
+      expect withdraw_plane(ann, slide, level * 500).status() == if is_needed { 409 } else { 204 }
+      if not is_needed { left.retain(at => at != level) }
+    }
+
+    twin = team.add_slide(columns: 2)
+    for at in left { _ = put_plane(ann, twin, at * 500, planes[at]) }
+    _ = mark(ann, twin, [0, 1])
+    expect answers(ann, slide) == answers(ann, twin)
+
+    proposal = team.close()
+    for field in ["keep", "remove", "never_sharp"] {
+      expect proposal.json_at("slides.0.{field}") == proposal.json_at("slides.1.{field}")
+    }
   })
 }
