@@ -64,7 +64,7 @@ pub fn Viewer.specimen(self, state: State, slide: Str, id: Str) -> Specimen {
   @open(error.found(state.specimens.get((@reader.owner, slide, id))))
 }
 
-// Every plane that was uploaded, including those whose images have been removed.
+// Every plane of the slide, including those whose images an approval has removed.
 pub fn Viewer.stack(self, state: State, slide: Str) -> Stack {
   spec project = @reader.owner
   claim if succeeds { Evidence.of(state, project, slide).has_stack(result) }

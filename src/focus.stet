@@ -4,8 +4,9 @@
 // A plane is kept until its image is removed.
 pub data Plane { depth: Int, scores: List<u16>, is_kept: Bool }
 
-// Every plane that was photographed, in order of depth. Leaving out the removed ones would move
-// peaks and join separate runs, so that another grain could pass for the fossil.
+// Every plane that was photographed and not withdrawn, in order of depth. Leaving out those that an
+// approval removed would move peaks and join separate runs, so that another grain could pass for
+// the fossil.
 pub data Stack { threshold: u16, planes: List<Plane> }
 
 pub fn Stack.depth(self, at: Size) -> Int { @planes[at].depth }

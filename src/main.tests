@@ -19,13 +19,16 @@ fn fill_and_close(team: Lab, name: Str) {
   expect team.close().status() == 200
 }
 
-// A team with one closed project and one that's archived.
+// A team with a project at each stage.
 fn set_up_customer(name: Str) -> Customer {
   team = new_lab(name)
   fill_and_close(team, name)
   earlier = lab.add_project(team.curator, team.specialist)
   fill_and_close(earlier, name)
   expect earlier.approve(1).status() == 200
+  later = lab.add_project(team.curator, team.specialist)
+  fill_and_close(later, name)
+  expect later.reopen().status() == 204
 
   Lab { curator, specialist, path } = team
   spare = sign_up("{name}3")
@@ -53,16 +56,21 @@ test "an outsider can't tell what a team has done" with scenarios {
     (ann, bo) = (sign_up("ann"), sign_up("bo"))
     path = "/projects/{ann.post("/projects", `{"name":"a"}`).text_at("id")}"
     team = Lab { curator: ann, specialist: ann, path }
+    known = team.add_slide(columns: 1)
     _ = worlds.secretly(owner: ann, outsiders: [bo], () => {
+      expect lab.put_plane(ann, known, 0, [90]).status() == 201
       slide = team.add_stack([[90]])
       expect mark(ann, slide, [0]).status() == 201 and cite(ann, slide, [0]).status() == 201
       team.close()
     })
+
+    _ = lab.withdraw_plane(bo, known, 0)
   })
 }
 
 // This fails if a generated request breaks a rule in `State.rules`, panics or gets a 500.
 test "no sequence of requests breaks a rule" (seed: request_search.Seed) with scenarios {
+  set_time_limit(5m)
   request_search.run(with_server, seed, set_up_customer)
 }
 
@@ -144,7 +152,7 @@ fn tries_route(
   is_closed: Bool,
   send: fn(Attempt) -> Reply,
 ) -> Bool {
-  slide = team.add_stack([[90, 10]])
+  slide = team.add_stack([[10, 90]])
   team.add_long_named_slides()
   if is_closed { _ = team.close() }
   specimen = mark(team.specialist, slide, [0]).text_at("id")
@@ -187,12 +195,18 @@ test "what's stored for a retry goes by the size of the request, and not of the 
 }
 
 // The proofs can't tell a number that a curator sent from one that a route looked up.
-test "no route removes an image unless it's sent the latest proposal's number" with scenarios {
+test "no route removes an image unless it's sent the latest proposal's number, or withdraws it"
+    with scenarios {
   set_time_limit(2m)
   with_server(() => try_every_write(attempt => {
     reply = attempt.send_as(attempt.team.curator)
     kept = attempt.team.curator.get("{attempt.slide}/planes").int_at("items.size")
-    expect kept == 2 or attempt.body == `{"proposal":2}`
+    if attempt.path == "{attempt.slide}/planes/0" and reply.status() == 204 {
+      expect attempt.team.kept(attempt.slide) == [100]
+    } else {
+      expect kept == 2 or attempt.body == `{"proposal":2}`
+    }
+
     reply
   }))
 }

@@ -8,8 +8,9 @@ import server/marks
 import server/private_rows { Private }
 import server/rules
 import server/verbs { Verbs }
-import ./access
+import ./access { Viewer }
 import ./image_format
+import ./plans
 import ./quotas
 import ./state { database, Depth, Image, PlaneKey, Slide, State }
 
@@ -18,6 +19,7 @@ pub fn add_routes(edit router: http.Router<Text>) {
     group.write("PUT /projects/:project/slides/:slide/planes/:depth", upload)
   })
 
+  router.write("DELETE /projects/:project/slides/:slide/planes/:depth", withdraw)
   router.read("GET /projects/:project/slides/:slide/planes", list)
   router.read("GET /projects/:project/slides/:slide/planes/:depth/scores", show_scores)
   router.stream("GET /projects/:project/slides/:slide/planes/:depth/image", show_image)
@@ -99,6 +101,57 @@ fn upload(
       http.json_of(201, view(state, key, image))
     },
   )
+}
+
+// The depth is any Int, so that one out of range is refused in the same order as any missing plane.
+fn withdraw(
+  caller: SignedIn<Text>,
+  request: Request,
+  project: Str,
+  slide: Str,
+  depth: Int,
+) -> Response {
+  database.write(request, caller, (state, tx) => {
+    viewer = access.writer_for(state, tx, project)
+    remove_plane(edit state, viewer, project, slide, depth)
+    tx.allow_when_full()  // This is how an open project gives room back.
+    http.empty(204)
+  })
+}
+
+// The scores go with the image, so that the plane has no more say in any clear interval.
+fn remove_plane(edit state: State, viewer: Viewer, project: Str, slide: Str, depth: Int) {
+  viewer.check_curator()
+  viewer.project(state).check_stage([:open])
+
+  key = (copy project, copy slide, depth)
+  if not state.scores.has(key) { fail error.not_found() }
+  if state.is_cited(key) {
+    fail error.conflict("A report cites this plane.", code: "plane_cited")
+  }
+
+  if is_needed(state, viewer, project, slide, depth) {
+    fail error.conflict("A marked feature is sharp in no other plane.", code: "plane_needed")
+  }
+
+  state.scores.remove(key)
+  state.images.remove(key)
+}
+
+// Whether a marked feature is sharp in this plane and in no other. It has to work when memory is
+// short, so it reads one plane at a time and not the whole stack.
+fn is_needed(state: State, viewer: Viewer, project: Str, slide: Str, depth: Int) -> Bool {
+  threshold = viewer.slide(state, slide).threshold
+  own = viewer.open(error.found(state.scores.get((project, slide, depth))))
+  var only_here = plans.marked_patches(state, viewer, project, slide)
+  only_here.retain(patch => own[patch] >= threshold)
+  for row in state.scores.all().under((project, slide)) {
+    if row.key().2 == depth { continue }
+    other = viewer.open(row.value())
+    only_here.retain(patch => other[patch] < threshold)
+  }
+
+  not only_here.is_empty()
 }
 
 fn list(caller: SignedIn<Text>, request: Request, project: Str, slide: Str) -> PlanesView {

@@ -1,7 +1,7 @@
 import tasks
 import server/scenarios { TestClient, becomes_true, count_files_containing, kill, start }
 import ./lab {
-  is_refused, mark, new_lab, picture, put_form, put_plane, with_server, withdraw_plane,
+  cite, is_refused, mark, new_lab, picture, put_form, put_plane, with_server, withdraw_plane,
 }
 
 test "planes are served as they were sent, in order of depth" with scenarios {
@@ -176,6 +176,75 @@ test "after any withdrawals, a slide is like one to which those planes were neve
     proposal = team.close()
     for field in ["keep", "remove", "never_sharp"] {
       expect proposal.json_at("slides.0.{field}") == proposal.json_at("slides.1.{field}")
+    }
+  })
+}
+
+test "withdrawing a blurred plane joins the runs on either side" with scenarios {
+  with_server(() => {
+    team = new_lab()
+    (ann, slide) = (team.curator, team.add_planes([[80], [0], [70]]))
+    specimen = "{slide}/specimens/{mark(ann, slide, [0]).text_at("id")}"
+    expect ann.get(specimen).json_at("features.0.clear") == `{"from":0,"to":0,"peak":0}`
+    expect withdraw_plane(ann, slide, 500).status() == 204
+    expect ann.get(specimen).json_at("features.0.clear") == `{"from":0,"to":1000,"peak":0}`
+  })
+}
+
+test "a feature's only sharp plane can't be withdrawn until its mark is" with scenarios {
+  with_server(() => {
+    team = new_lab()
+    (ann, slide) = (team.curator, team.add_planes([[10], [90]]))
+    specimen = "{slide}/specimens/{mark(ann, slide, [0]).text_at("id")}"
+    expect is_refused(withdraw_plane(ann, slide, 500), 409, "plane_needed")
+    expect team.kept(slide) == [0, 500]
+    expect ann.delete(specimen).status() == 204
+    expect withdraw_plane(ann, slide, 500).status() == 204
+  })
+}
+
+test "only a curator withdraws a plane, if it isn't cited and the project is open" with scenarios {
+  with_server(() => {
+    team = new_lab()
+    (ann, slide) = (team.curator, team.add_planes([[90], [60], [10]]))
+    _ = mark(ann, slide, [0])
+    _ = cite(ann, slide, [500])
+    expect is_refused(withdraw_plane(ann, slide, 500), 409, "plane_cited")
+    expect withdraw_plane(team.specialist, slide, 1000).status() == 403
+    expect withdraw_plane(lab.sign_up("cy"), slide, 1000).status() == 404
+
+    expect team.close().int_at("number") == 1
+    expect is_refused(withdraw_plane(ann, slide, 1000), 409, "project_closed")
+    _ = team.reopen()
+    expect withdraw_plane(ann, slide, 1000).status() == 204
+
+    proposal = team.close()
+    expect proposal.int_at("number") == 2
+    expect proposal.json_at("slides.0.keep") == "[500]"
+    expect proposal.json_at("slides.0.remove") == "[0]"
+    expect team.approve(1).status() == 409 and team.approve(2).status() == 200
+    for depth in [0, 500] {
+      expect is_refused(withdraw_plane(ann, slide, depth), 409, "project_archived")
+    }
+  })
+}
+
+test "a withdrawal gets the first refusal that applies" with scenarios {
+  with_server(() => {
+    team = new_lab()
+    (ann, slide) = (team.curator, team.add_planes([[90]]))
+    _ = mark(ann, slide, [0])
+    _ = cite(ann, slide, [0])
+    expect is_refused(withdraw_plane(ann, slide, 0), 409, "plane_cited")
+
+    missing = ["{slide}/planes/1", "{slide}/planes/2000000000", "{team.path}/slides/a/planes/0"]
+    for path in missing { expect ann.delete(path).status() == 404 }
+
+    _ = team.close()
+    outsider = lab.sign_up("cy")
+    for path in missing {
+      expect outsider.delete(path).status() == 404 and team.specialist.delete(path).status() == 403
+      expect is_refused(ann.delete(path), 409, "project_closed")
     }
   })
 }

@@ -13,7 +13,7 @@ import ./state { Plan, State }
 pub const slow = http.Options { cpu: 10s }
 
 // The patch of each feature that's marked on the slide.
-fn marked_patches(state: State, viewer: Viewer, project: Str, slide: Str) -> List<Size> {
+pub fn marked_patches(state: State, viewer: Viewer, project: Str, slide: Str) -> List<Size> {
   proved require viewer.is_for(project)
   spec stored = Evidence.of(state, project, slide)
   claim if succeeds {

@@ -67,6 +67,9 @@ fn guard_project(before: State, after: State, reader: private_rows.Reader, edit 
   stays_archived = (later.stage is :archived) == (earlier.stage is :archived) or is_approval
   tx.guard_rule("only a closed project can be archived, and that's final", stays_archived)
   guard_removals(before, after, reader, is_approval, edit tx)
+
+  may_withdraw = role == :curator and earlier.stage is :open and later.stage is :open
+  guard_withdrawals(before, after, reader, may_withdraw, edit tx)
 }
 
 // A proposal's number stands for its plans, and for everything that they were worked out from.
@@ -99,7 +102,8 @@ fn guard_removals(
   edit tx: Tx,
 ) {
   as_approved = after.images.all_changes(before.images, ((project, slide, depth), _, image) => {
-    if project != reader.owner or image is not none { return true }
+    is_withdrawn = not after.scores.has((project, slide, depth))
+    if project != reader.owner or image is not none or is_withdrawn { return true }
     is_approval
       and before.plans.get((project, slide))?.read(reader) is some(plan)
       and plan.remove.has(depth)
@@ -111,6 +115,57 @@ fn guard_removals(
   slides = after.slides.all().under(reader.owner)
   stays_sharp = slides.keys().all(((_, slide)) => features_stay_sharp(after, reader, slide))
   tx.guard_rule("a marked feature that was sharp stays sharp", stays_sharp)
+}
+
+// A plane is withdrawn when its scores go.
+fn guard_withdrawals(
+  before: State,
+  after: State,
+  reader: private_rows.Reader,
+  may_withdraw: Bool,
+  edit tx: Tx,
+) {
+  var withdrawn = List<PlaneKey>()
+  _ = after.scores.all_changes(before.scores, (key, _, scores) => {
+    if key.0 == reader.owner and scores is none { withdrawn.push(key) }
+    true
+  })
+
+  (_, slide, _) = withdrawn.first() else return
+  tx.guard_rule("only a curator can withdraw a plane, from an open project", may_withdraw)
+  tx.guard_rule("planes are withdrawn one at a time", withdrawn.size == 1)
+
+  sharp_after = sharp_features(after, reader, slide)
+  stays_sharp = sharp_after.has_all(sharp_features(before, reader, slide))
+  tx.guard_rule("a marked feature's only sharp plane isn't withdrawn", stays_sharp)
+}
+
+// The column and row of each marked feature that's sharp in some plane of the slide.
+fn sharp_features(state: State, reader: private_rows.Reader, slide: Str) -> Set<(Int, Int)> {
+  project = reader.owner
+  grid = state.slides.get((project, slide))?.read(reader) else panic("a plane is on a slide")
+  var blurred = marked_spots(state, reader, slide), sharp = Set<(Int, Int)>()
+  for plane in state.scores.all().under((project, slide)) {
+    scores = plane.value().read(reader) else panic("a project owns the rows under its id")
+    blurred.retain(((column, row)) => {
+      is_sharp = scores[row * grid.columns + column] >= grid.threshold
+      if is_sharp { sharp.add((column, row)) }
+      not is_sharp
+    })
+  }
+
+  sharp
+}
+
+// The column and row of each feature that's marked on the slide, none twice.
+fn marked_spots(state: State, reader: private_rows.Reader, slide: Str) -> List<(Int, Int)> {
+  var marked = Set<(Int, Int)>()
+  for row in state.specimens.all().under((reader.owner, slide)) {
+    specimen = row.value().read(reader) else panic("a project owns the rows under its id")
+    for feature in specimen.features { marked.add((feature.column, feature.row)) }
+  }
+
+  marked.keys()
 }
 
 // What's known of one feature, from the planes so far in order of depth. Only the sharp run around
@@ -134,14 +189,8 @@ fn Watch.see(edit self, score: u16, threshold: u16, is_kept: Bool) {
 fn features_stay_sharp(state: State, reader: private_rows.Reader, slide: Str) -> Bool {
   project = reader.owner
   grid = state.slides.get((project, slide))?.read(reader) else return false
-  var marked = Set<(Int, Int)>()
-  for row in state.specimens.all().under((project, slide)) {
-    specimen = row.value().read(reader) else return false
-    for feature in specimen.features { marked.add((feature.column, feature.row)) }
-  }
-
-  var watches = List.filled(marked.size, Watch {})
-  spots = marked.keys()
+  spots = marked_spots(state, reader, slide)
+  var watches = List.filled(spots.size, Watch {})
   for plane in state.scores.all().under((project, slide)) {
     scores = plane.value().read(reader) else return false
     is_kept = state.images.has(plane.key())
@@ -158,11 +207,11 @@ fn guard_records(before: State, after: State, edit tx: Tx) {
   tx.guard_rule("a slide never changes", after.slides.all_old_rows(before.slides, _ => false))
   tx.guard_rule("a report never changes", after.reports.all_old_rows(before.reports, _ => false))
 
-  planes_are_whole = after.scores.all_changes(
-    before.scores,
-    (key, earlier, _) => earlier is none and after.images.has(key),
-  )
-  tx.guard_rule("a plane's scores come with its image, and never change", planes_are_whole)
+  planes_are_whole = after.scores.all_changes(before.scores, (key, earlier, later) => {
+    if after.images.has(key) { earlier is none } else { later is none }
+  })
+
+  tx.guard_rule("a plane's scores come and go with its image, and never change", planes_are_whole)
 
   none_replaced = after.images.all_changes(
     before.images,

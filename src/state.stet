@@ -133,7 +133,8 @@ pub type State {
   // By project and id.
   pub slides: store.Table<(Text, Text), Private<Slide>> = store.Table(),
 
-  // Each plane's scores, row by row, and its image. The scores stay when the image is removed.
+  // Each plane's scores, row by row, and its image. An approval removes just the image, and a
+  // withdrawal removes both.
   pub scores: store.Table<PlaneKey, Private<List<u16>>> = store.Table(),
   pub images: store.Table<PlaneKey, Private<Image>> = store.Table(),
 

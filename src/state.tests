@@ -76,13 +76,15 @@ test "what was recorded never changes" {
   expect broken(sample(), "ann", state => state.slides.remove(("p", "s")))
     == "a slide never changes"
 
-  whole = "a plane's scores come with its image, and never change"
+  whole = "a plane's scores come and go with its image, and never change"
   expect broken(sample(), "ann", state => state.add_plane(3, 5)) == ""
   expect broken(sample(), "ann", state => state.add_plane(0, 5)) == whole
   expect broken(sample(), "ann", state => {
     state.add_plane(3, 5)
     state.images.remove(("p", "s", 3))
   }) == whole
+
+  expect broken(sample(), "ann", state => state.scores.remove(("p", "s", 0))) == whole
 
   other = Private("p", Image { file: attachments.fake_file("other"), format: :png })
   expect broken(sample(), "ann", state => state.images.put(("p", "s", 0), other))
@@ -197,4 +199,37 @@ test "an archived project stays as it was approved" {
   expect broken(archived, "ann", state => state.set_stage(:open, 1)) == final
   expect broken(archived, "bo", state => state.add_mark("late", "bo"))
     == "an archived project's work is fixed"
+}
+
+fn State.withdraw_plane(edit self, depth: Int) {
+  @scores.remove(("p", "s", depth))
+  @images.remove(("p", "s", depth))
+}
+
+test "only a curator withdraws a plane, one at a time, and from an open project" {
+  refused = "only a curator can withdraw a plane, from an open project"
+  expect broken(sample(), "ann", state => state.withdraw_plane(0)) == ""
+  expect broken(sample(), "bo", state => state.withdraw_plane(0)) == refused
+  expect broken(proposing([2]), "ann", state => {
+    state.withdraw_plane(2)
+    state.set_stage(each(:open, :closed), 2)
+  }) == refused
+
+  expect broken(sample(), "ann", state => {
+    for depth in [1, 2] { state.withdraw_plane(depth) }
+  }) == "planes are withdrawn one at a time"
+
+  expect broken(sample(), "ann", state => state.images.remove(("p", "s", 2)))
+    == "an image is removed only as a curator approved"
+}
+
+test "a withdrawal can't take a cited plane, or a feature's only sharp one" {
+  var state = proposing([])
+  state.set_stage(:open, 1)
+  expect broken(state, "ann", after => after.withdraw_plane(1)) == "a cited plane is never removed"
+
+  other_score = u16(each(49, 50))
+  state.add_plane(3, other_score)
+  expect broken(state, "ann", after => after.withdraw_plane(0))
+    == if other_score == 50 { "" } else { "a marked feature's only sharp plane isn't withdrawn" }
 }
