@@ -248,3 +248,93 @@ test "a withdrawal gets the first refusal that applies" with scenarios {
     }
   })
 }
+
+test "whatever fails, a withdrawal takes a plane's image and scores together, or neither"
+    with scenarios {
+  set_time_limit(5m)
+  with_server(() => {
+    team = new_lab()
+    (ann, slide) = (team.curator, team.add_planes([[90], [60]]))
+    reply = simulate(() => withdraw_plane(ann, slide, 500))
+
+    is_gone = ann.get("{slide}/planes/500/scores").status() == 404
+    expect is_gone or reply.end is not :status(204)
+    expect team.kept(slide) == if is_gone { [0] } else { [0, 500] }
+    for depth in team.kept(slide) {
+      expect ann.get("{slide}/planes/{depth}/image").bytes() == picture(depth)
+    }
+  })
+}
+
+test "of two withdrawals that race for a feature's last sharp planes, one is refused"
+    with scenarios {
+  set_time_limit(2m)
+  with_server(() => {
+    team = new_lab()
+    (ann, slide) = (team.curator, team.add_planes([[90], [60]]))
+    _ = mark(ann, slide, [0])
+    statuses = simulate(
+      only: [],
+      () => tasks.map_index(2, at => withdraw_plane(ann, slide, at * 500).status()),
+    )
+
+    expect (statuses, team.kept(slide)) is ([204, 409], [500]) | ([409, 204], [0])
+  })
+}
+
+test "a report or a close that races a withdrawal either stops it or goes without the plane"
+    with scenarios {
+  set_time_limit(2m)
+  with_server(() => {
+    team = new_lab()
+    (ann, slide) = (team.curator, team.add_planes([[90]]))
+    (report, withdrawal, _) = simulate(
+      only: [],
+      () => tasks.all(
+        () => cite(team.specialist, slide, [0]).status(),
+        () => withdraw_plane(ann, slide, 0).status(),
+        () => team.close().status(),
+      ),
+    )
+
+    proposal = team.proposal()
+    outcome = (report, withdrawal, team.kept(slide).size, proposal.int_at("keeps"))
+    expect outcome is (201, 409, 1, 1) | (409, 204, 0, 0)
+    expect proposal.int_at("removes") == 0
+  })
+}
+
+test "a best plane that's read during withdrawals is always one that was the best" with scenarios {
+  set_time_limit(5m)
+  with_server(() => {
+    team = new_lab()
+    (ann, slide) = (team.curator, team.add_planes([[90], [80], [70], [60]]))
+    best = "{slide}/specimens/{mark(ann, slide, [0]).text_at("id")}/best"
+    (_, replies) = simulate(
+      only: [],
+      () => tasks.all(
+        () => tasks.map_index(3, at => withdraw_plane(ann, slide, at * 500).status()),
+        () => tasks.map_index(12, _ => team.specialist.get(best)),
+      ),
+    )
+
+    expect team.kept(slide) == [1500]
+    for reply in replies {
+      expect [0, 500, 1000, 1500].any(depth => reply.bytes() == picture(depth))
+    }
+  })
+}
+
+test "a plane can be withdrawn from a full disk, which gives its room back" with scenarios {
+  with_server(() => {
+    team = new_lab()
+    (ann, slide) = (team.curator, team.add_planes([[90]]))
+    mistake = concat([picture(500), "x".repeat(2_000_000)])
+    expect put_form(ann, "{slide}/planes/500", "[[99]]", mistake).status() == 201
+    lab.fill_disk()
+    expect mark(ann, slide, [0]).status() == 507
+
+    expect withdraw_plane(ann, slide, 500).status() == 204
+    expect becomes_true(1m, () => mark(ann, slide, [0]).status() == 201)
+  })
+}

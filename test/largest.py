@@ -93,6 +93,8 @@ try:
     largest = PNG + rng.randbytes((64 << 20) - 100_000)
     upload(slide, PLANES - 1, scores[-1], largest)
     upload(slide, PLANES, scores[0], PNG, 409)
+    timed("withdraw", "DELETE", f"{slide}/planes/{PLANES - 1}", None, 204)
+    upload(slide, PLANES - 1, scores[-1], largest)
     if "--whole-project" in sys.argv:
         for number in range(77):
             add_slide(project, PLANES, SPECIMENS if number < 24 else 0)
