@@ -195,17 +195,22 @@ fn show_image(
   )
 }
 
-// Sends the image that `choose` picks. An approval may delete its file before that's opened, and
-// `choose` is then asked again. Once is enough, since a project is only approved once.
+// Sends the image that `choose` picks. An approval or a withdrawal may delete its file before
+// that's opened, and `choose` is then asked again. If it picks the same image, the file is really
+// lost.
 pub fn send_image(
   request: Request,
   edit out: http.Stream,
   choose: pure fn(State) -> Image fails error.Error allowing marks.Rows,
 ) {
-  image = database.read(request, choose)
-  send_file(request, image, edit out) catch e {
-    if e.status != 503 or out.status() != 0 { fail e }
-    send_file(request, database.read(request, choose), edit out)
+  var failed: Image? = none
+  loop {
+    image = database.read(request, choose)
+    return send_file(request, image, edit out) catch e {
+      if e.status != 503 or out.status() != 0 or failed == image { fail e }
+      failed = image
+      continue
+    }
   }
 }
 
