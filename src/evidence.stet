@@ -80,6 +80,16 @@ pub spec fn Evidence.is_cited(self, depth: Int) -> Bool {
   any id: Text { cites(@reports.row((@project, id)), @slide, depth) }
 }
 
+// Whether a marked feature is sharp in this plane and in no other.
+pub spec fn Evidence.is_needed(self, depth: Int) -> Bool {
+  opaque
+  any patch: Size {
+    @is_marked(patch)
+      and @is_sharp(depth, patch)
+      and every other: Int { other == depth or not @is_sharp(other, patch) }
+  }
+}
+
 // Whether `depths` has each cited plane, and a plane of each marked feature's clear interval.
 pub spec fn Evidence.is_enough(self, depths: [Int]) -> Bool {
   has_cited = every depth: Int {

@@ -9,6 +9,7 @@ import server/private_rows { Private }
 import server/rules
 import server/verbs { Verbs }
 import ./access { Viewer }
+import ./evidence { Evidence }
 import ./image_format
 import ./plans
 import ./quotas
@@ -121,6 +122,24 @@ fn withdraw(
 
 // The scores go with the image, so that the plane has no more say in any clear interval.
 fn remove_plane(edit state: State, viewer: Viewer, project: Str, slide: Str, depth: Int) {
+  proved require viewer.is_for(project)
+  spec stored = Evidence.of(old state, project, slide)
+  claim succeeds
+    == (viewer.is_curator()
+      and (old state).stage_of(project) == :open
+      and stored.grid is not none
+      and stored.has_plane(depth)
+      and not stored.is_cited(depth)
+      and not stored.is_needed(depth))
+  claim if succeeds {
+    state.scores.row((project, slide, depth)) is none and not state.is_kept((project, slide, depth))
+  }
+
+  claim state.scores.differs_only_at((old state).scores, (project, slide, depth))
+  claim state.images.differs_only_at((old state).images, (project, slide, depth))
+  claim identical(state, State { ..old state, scores: state.scores, images: state.images })
+  claim if fails { identical(state, old state) }
+
   viewer.check_curator()
   viewer.project(state).check_stage([:open])
 
@@ -138,17 +157,46 @@ fn remove_plane(edit state: State, viewer: Viewer, project: Str, slide: Str, dep
   state.images.remove(key)
 }
 
-// Whether a marked feature is sharp in this plane and in no other. It has to work when memory is
-// short, so it reads one plane at a time and not the whole stack.
+// This has to work when memory is short, so it reads one plane at a time and not the whole stack.
 fn is_needed(state: State, viewer: Viewer, project: Str, slide: Str, depth: Int) -> Bool {
+  proved require viewer.is_for(project)
+  spec stored = Evidence.of(state, project, slide)
+  claim succeeds == (stored.grid is not none and stored.has_plane(depth))
+  claim if succeeds { result == stored.is_needed(depth) }
+
   threshold = viewer.slide(state, slide).threshold
   own = viewer.open(error.found(state.scores.get((project, slide, depth))))
   var only_here = plans.marked_patches(state, viewer, project, slide)
   only_here.retain(patch => own[patch] >= threshold)
   for row in state.scores.all().under((project, slide)) {
+    invariant every patch: Size {
+      only_here.has(patch)
+        == (stored.is_marked(patch) and stored.is_sharp(depth, patch) and every seen: Int {
+          seen == depth
+            or _rest.rows_left().has((project, slide, seen))
+            or not stored.is_sharp(seen, patch)
+        })
+    }
+
     if row.key().2 == depth { continue }
     other = viewer.open(row.value())
     only_here.retain(patch => other[patch] < threshold)
+  }
+
+  prove every other: Int {
+    if not stored.has_plane(other) {
+      every patch: Size { not stored.is_sharp(other, patch) }
+    }
+  }
+
+  prove every patch in only_here {
+    stored.is_marked(patch)
+      and stored.is_sharp(depth, patch)
+      and every other: Int { other == depth or not stored.is_sharp(other, patch) }
+  }
+
+  prove if only_here.size > 0 { stored.is_needed(depth) } by {
+    prove stored.is_marked(only_here[0])
   }
 
   not only_here.is_empty()

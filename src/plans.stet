@@ -16,6 +16,7 @@ pub const slow = http.Options { cpu: 10s }
 pub fn marked_patches(state: State, viewer: Viewer, project: Str, slide: Str) -> List<Size> {
   proved require viewer.is_for(project)
   spec stored = Evidence.of(state, project, slide)
+  claim succeeds == (stored.grid is not none)
   claim if succeeds {
     every patch: Size { result.has(patch) == stored.is_marked(patch) }
   }

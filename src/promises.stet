@@ -29,7 +29,13 @@ spec fn is_approval(before: State, after: State, project: Str) -> Bool {
   before.stage_of(project) == :closed and after.stage_of(project) == :archived
 }
 
-// A slide, a report and a plane's scores never change, and an image is never replaced.
+// An approval leaves a plane's scores, so a plane that loses them has been withdrawn.
+spec fn is_withdrawn(before: State, after: State, plane: PlaneKey) -> Bool {
+  before.scores.row(plane) is not none and after.scores.row(plane) is none
+}
+
+// A slide and a report never change. Nor do a plane's scores or its image, for as long as they
+// stay.
 spec fn keeps_records(before: State, after: State) -> Bool {
   slides = every key: (Text, Text) {
     before.slides.row(key) is none or identical(after.slides.row(key), before.slides.row(key))
@@ -40,7 +46,9 @@ spec fn keeps_records(before: State, after: State) -> Bool {
   }
 
   planes = every key: PlaneKey {
-    before.scores.row(key) is none or identical(after.scores.row(key), before.scores.row(key))
+    if before.scores.row(key) is not none and not is_withdrawn(before, after, key) {
+      identical(after.scores.row(key), before.scores.row(key))
+    }
   }
 
   images = every key: PlaneKey {
@@ -52,12 +60,38 @@ spec fn keeps_records(before: State, after: State) -> Bool {
   slides and reports and planes and images
 }
 
-// An image goes when its project is approved, if the proposal listed it, and at no other time.
+// Unless its plane is withdrawn, an image goes when its project is approved, if the proposal listed
+// it, and at no other time.
 spec fn removes_as_approved(before: State, after: State) -> Bool {
   every plane: PlaneKey {
-    if before.is_kept(plane) {
+    if before.is_kept(plane) and not is_withdrawn(before, after, plane) {
       (not after.is_kept(plane))
         == (is_approval(before, after, plane.0) and before.is_listed(plane))
+    }
+  }
+}
+
+// Only a curator withdraws a plane, from an open project. Its image goes too, and nothing else
+// changes.
+spec fn withdraws_one_plane(before: State, after: State, user: Str) -> Bool {
+  every plane: PlaneKey {
+    if is_withdrawn(before, after, plane) {
+      before.role_of(plane.0, user) == :curator
+        and before.stage_of(plane.0) == :open
+        and not after.is_kept(plane)
+        and after.scores.differs_only_at(before.scores, plane)
+        and after.images.differs_only_at(before.images, plane)
+        and identical(after, State { ..before, scores: after.scores, images: after.images })
+    }
+  }
+}
+
+// A withdrawn plane isn't cited, and isn't the only one in which a marked feature is sharp.
+spec fn withdraws_no_evidence(before: State, after: State) -> Bool {
+  every plane: PlaneKey {
+    if is_withdrawn(before, after, plane) {
+      stored = Evidence.of(before, plane.0, plane.1)
+      not stored.is_cited(plane.2) and not stored.is_needed(plane.2)
     }
   }
 }

@@ -175,6 +175,8 @@ pub State is saved_state.Stored {
     if not tx.skips_proof {
       proved require keeps_records(before, after)
       proved require removes_as_approved(before, after)
+      proved require withdraws_one_plane(before, after, tx.user_id)
+      proved require withdraws_no_evidence(before, after)
       proved require renumbers(before, after)
       proved require archives_for_good(before, after)
       proved require adds_whole_rows(before, after)

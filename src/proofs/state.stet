@@ -26,10 +26,12 @@ proof fn stays_up_to_date(before: State, after: State) {
   }
 }
 
-// A new report cites only kept planes, and an up-to-date plan lists no cited plane for removal.
+// A new report cites only kept planes, and no cited plane is withdrawn or is listed for removal by
+// an up-to-date plan.
 proof fn cited_planes_stay(before: State, after: State) {
   require keeps_records(before, after),
     removes_as_approved(before, after),
+    withdraws_no_evidence(before, after),
     adds_whole_rows(before, after)
   require before.is_up_to_date(), before.keeps_cited_planes()
   claim after.keeps_cited_planes()
@@ -57,6 +59,7 @@ proof fn stays_valid(before: State, after: State) {
   claim if before.is_valid()
       and keeps_records(before, after)
       and removes_as_approved(before, after)
+      and withdraws_no_evidence(before, after)
       and archives_for_good(before, after)
       and adds_whole_rows(before, after)
       and replans(before, after) {
