@@ -30,15 +30,18 @@ None.
 - A specimen can't be marked after approval, since its sharp planes may be gone.
 - A fossil that's larger than a patch is marked by several features, and each of them is kept sharp.
 - An upload never replaces a plane. Sending the same one again gets 200.
+- Nothing remembers a withdrawn plane. So an upload that's sent again afterwards adds it back, and a
+  withdrawal that's sent again without its idempotency key takes any new plane at that depth.
 - Of planes that are equally sharp, the one with the lowest depth is a feature's peak.
 - A report can't be edited or withdrawn.
-- Every mark, withdrawal or report in a closed project gives the proposal a new number, even if it
-  keeps the same planes.
+- Every mark, withdrawn mark or report in a closed project gives the proposal a new number, even if
+  it keeps the same planes.
 - A close or an approval that's retried under its idempotency key isn't done again. It gets what
   `GET P/proposal` gives now, which is 404 if the project has been reopened.
 - When the disk or the memory is full, uploads, marks and reports get 507. A curator can still
-  change a member's role or remove them, and close, reopen or approve a small project. With no free
-  disk at all, an approval can remove about 1,000 images, and a larger one needs some room first.
+  change a member's role or remove them, withdraw a plane, and close, reopen or approve a small
+  project. With no free disk at all, an approval can remove about 1,000 images, and a larger one
+  needs some room first.
 - Approval works while marks get 507, and a refused mark protects nothing.
 - There's no quota for an account.
 - The scores of a plane that an approval removed stay, and an archived project's stay in memory.

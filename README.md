@@ -44,8 +44,11 @@ api $project/approve --json '{"proposal":1}'
 - A **feature** lies in one patch, counted from column 0 and row 0. It's **sharp** in a plane whose
   score there is at least the slide's threshold.
 - Its **clear interval** is the unbroken run of sharp planes around its sharpest one, as they were
-  photographed, so removing planes doesn't change it. A plane **shows** the feature only if it lies
-  in that interval. Another sharp run is often another grain, and never stands in.
+  photographed, so an approval's removals don't change it. A plane **shows** the feature only if it
+  lies in that interval. Another sharp run is often another grain, and never stands in.
+- A curator can **withdraw** a plane from an open project. It then counts as never uploaded, so
+  clear intervals may shrink, join or move, and its depth can take a new plane. That gets 409
+  `plane_cited` if a report cites it, or `plane_needed` if a marked feature is sharp in it alone.
 - A specimen's **best plane** is the kept plane that shows the most of its features. Ties go to the
   highest total score of all its features, and then to the lowest depth.
 - A **sequence** has the best plane and a kept plane that shows each feature that has a clear
@@ -56,8 +59,9 @@ api $project/approve --json '{"proposal":1}'
   `never_sharp` counts before you approve.
 
 A project is `open`, then `closed`, and `archived` once its proposal is approved. A closed project
-takes no more slides or planes, but each mark, withdrawal or report recalculates its proposal under
-a new number. Only the latest number can be approved. An archived project takes only reports.
+keeps its slides and planes as they are, but each mark, withdrawn mark or report recalculates its
+proposal under a new number. Only the latest number can be approved. An archived project takes only
+reports.
 
 ## Routes
 `POST /join` and `POST /login` take `{name, password}`, and return a bearer token that `POST /logout`
@@ -72,8 +76,9 @@ ends. `GET /healthz` needs none. Below, P is `/projects/:project`, and S is `P/s
 | `POST P/slides` | Adds a slide from `{name, columns, rows, threshold}` |
 | `GET P/slides`, `GET S` | Shows slides |
 | `PUT S/planes/:depth` | Uploads a form with `image` (PNG, JPEG or TIFF) and `scores` (a JSON list of rows, as a text field) |
+| `DELETE S/planes/:depth` | A curator withdraws a plane, with its image and scores, for good |
 | `GET S/planes` | Lists the planes that are kept, and whether each is cited |
-| `GET S/planes/:depth/image`, `…/scores` | Sends a plane's image (410 once it's removed) or its scores |
+| `GET S/planes/:depth/image`, `…/scores` | Sends a plane's image (410 once an approval has removed it) or its scores |
 | `POST S/specimens` | Marks `{taxon, features: [{name, column, row}]}` |
 | `GET S/specimens`, `GET S/specimens/:id` | Shows specimens, with their clear intervals and best depths |
 | `GET S/specimens/:id/best` | Sends the best plane's image |
@@ -104,11 +109,15 @@ src/evidence.stet). After any history of changes:
   that, and it lists all the others for removal.
 
 And in each change:
-- An image is removed only as a closed project is archived. All that the proposal listed are then
-  removed, and no others. That's final, and its slides, scores, marks and plans then stay fixed.
+- Unless its plane is withdrawn, an image is removed only as a closed project is archived. All that
+  the proposal listed are then removed, and no others. That's final, and its slides, scores, marks
+  and plans then stay fixed.
+- Only a curator withdraws a plane, and only from an open project. That plane's image and scores go,
+  and no other row changes. It's never a cited plane, or the only one in which a marked feature is
+  sharp.
 - A proposal's number never goes back. It goes up on closing, and with any change to the slides,
   scores, marks, reports or plans of a project that stays closed.
-- A slide, a report and a plane's scores never change, and an image is never replaced.
+- A slide and a report never change. A plane's scores and image are never replaced.
 - Only its team changes a project. Only a curator closes, reopens or approves it, changes its team,
   or withdraws someone else's mark.
 - A mark isn't lost along the way. A change that edits or removes one leaves every other mark, and
@@ -117,6 +126,8 @@ And in each change:
 **Proved of single functions:**
 - The function that carries out an approval accepts it if, and only if, a curator gave the latest
   number of a closed project. The route passes it the number that was sent.
+- The function that withdraws a plane does so if, and only if, a curator asks, the project is open,
+  and the plane exists, isn't cited and isn't a marked feature's only sharp one.
 - A proposal is shown with its stored number, and with each slide's stored `keep` and `remove`.
 - A handler can only open a project's rows for someone on its team.
 - A slide's stack is loaded with all of its stored planes, in order of depth.
@@ -139,7 +150,8 @@ only tested, on each write to a project that isn't an upload (src/main.tests).
 (src/rules.stet). These also cover an earlier build's rows. A change that breaks one isn't saved:
 - An approval leaves each marked feature a plane of its clear interval, and a cited plane is never
   removed.
-- An image is removed only when a curator approves, and only if the proposal listed it.
+- An image is removed only when a curator approves a proposal that listed it, or withdraws its plane
+  from an open project. A withdrawal takes one plane, and never a marked feature's only sharp one.
 - A mark or a report in a closed project gives the proposal a new number.
 - Only its team can change a project, and it always has a curator.
 
@@ -149,9 +161,12 @@ only tested, on each write to a project that isn't an upload (src/main.tests).
   that tries every set of planes.
 - Passing a specimen's features to the proved functions, and turning its intervals, best plane and
   frames into replies. src/review.tests compares those with a plain model, at each stage.
+- That a slide answers as if its withdrawn planes had never been uploaded, and the order of a
+  withdrawal's refusals.
 - Preferring sharper planes among equally few.
 - That no status, count or refusal tells an outsider of a team's work (src/main.tests).
-- Races between reads, marks, reports and approval, and surviving crashes and disk faults.
+- Races between reads, marks, reports, withdrawals and approval, and surviving crashes and disk
+  faults.
 - Getting a full disk's room back, and that what's stored for a retry is about its request's size.
 
 test/largest.py runs the largest slide through the built server, and slow/whole_project.sh the
