@@ -4,41 +4,15 @@
 It needs PROGRAM and PORT, and an empty folder to run in. With --whole-project it fills a project's
 quotas instead of one slide's, which takes over a minute.
 """
-import http.client
 import json
-import os
 import random
-import subprocess
 import sys
 import time
 from concurrent.futures import ThreadPoolExecutor
 
+from service import PNG, Member, start
+
 SIDE, PLANES, SPECIMENS, FEATURES, THRESHOLD = 100, 256, 2000, 16, 30_000
-PNG = b"\x89PNG\r\n\x1a\n"
-token = ""
-
-
-def start():
-    server = subprocess.Popen(
-        [os.environ["PROGRAM"]], stdout=subprocess.PIPE, stderr=open("server.log", "a")
-    )
-    assert server.stdout.readline(), "the server didn't start"
-    return server
-
-
-def call(method, path, body=None, status=200, content_type="application/json"):
-    if isinstance(body, dict):
-        body = json.dumps(body)
-    headers = {"content-type": content_type}
-    if token:
-        headers["authorization"] = f"Bearer {token}"
-    connection = http.client.HTTPConnection("127.0.0.1", os.environ["PORT"], timeout=120)
-    connection.request(method, path, body, headers)
-    reply = connection.getresponse()
-    content = reply.read()
-    connection.close()
-    assert reply.status == status, (method, path, reply.status, content[:300])
-    return json.loads(content) if "json" in reply.getheader("content-type", "") else content
 
 
 def timed(name, *request):
@@ -49,12 +23,8 @@ def timed(name, *request):
 
 
 def upload(slide, depth, scores, image, status=201):
-    body = b"".join([
-        b'--edge\r\ncontent-disposition: form-data; name="scores"\r\n\r\n', scores.encode(),
-        b'\r\n--edge\r\ncontent-disposition: form-data; name="image"; filename="a"\r\n\r\n', image,
-        b"\r\n--edge--\r\n",
-    ])
-    call("PUT", f"{slide}/planes/{depth}", body, status, "multipart/form-data; boundary=edge")
+    got = ann.upload(slide, depth, scores, image)
+    assert got == status, (slide, depth, got)
 
 
 # Each patch comes into focus at its own depth, and stays sharp for a few planes on either side.
@@ -86,7 +56,8 @@ def add_slide(project, planes, specimens):
 
 server = start()
 try:
-    token = call("POST", "/join", {"name": "ann", "password": "a long password"})["token"]
+    ann = Member("ann")
+    call = ann.call
     project = "/projects/" + call("POST", "/projects", {"name": "Well 7"}, 201)["id"]
 
     slide = add_slide(project, PLANES - 1, SPECIMENS - 1)

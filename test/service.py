@@ -1,0 +1,55 @@
+"""What the scripts share: starting the built server, and calling it."""
+import http.client
+import json
+import os
+import subprocess
+
+PNG = b"\x89PNG\r\n\x1a\n"
+
+
+def start(**settings):
+    server = subprocess.Popen(
+        [os.environ["PROGRAM"]],
+        env=os.environ | settings,
+        stdout=subprocess.PIPE,
+        stderr=open("server.log", "a"),
+    )
+    assert server.stdout.readline(), "the server didn't start"
+    return server
+
+
+class Member:
+    """Someone who has signed up. `send` returns any status, and `call` insists on one."""
+
+    def __init__(self, name):
+        self.token = ""
+        self.token = self.call("POST", "/join", {"name": name, "password": "a long password"})["token"]
+
+    def send(self, method, path, body=None, content_type="application/json"):
+        if isinstance(body, dict):
+            body = json.dumps(body)
+        headers = {"content-type": content_type}
+        if self.token:
+            headers["authorization"] = f"Bearer {self.token}"
+        connection = http.client.HTTPConnection("127.0.0.1", os.environ["PORT"], timeout=120)
+        connection.request(method, path, body, headers)
+        reply = connection.getresponse()
+        content = reply.read()
+        connection.close()
+        is_json = "json" in reply.getheader("content-type", "")
+        return reply.status, json.loads(content) if is_json else content
+
+    def call(self, method, path, body=None, status=200):
+        got, content = self.send(method, path, body)
+        assert got == status, (method, path, got, str(content)[:300])
+        return content
+
+    def upload(self, slide, depth, scores, image):
+        """Returns the status."""
+        body = b"".join([
+            b'--edge\r\ncontent-disposition: form-data; name="scores"\r\n\r\n', scores.encode(),
+            b'\r\n--edge\r\ncontent-disposition: form-data; name="image"; filename="a"\r\n\r\n', image,
+            b"\r\n--edge--\r\n",
+        ])
+        form = "multipart/form-data; boundary=edge"
+        return self.send("PUT", f"{slide}/planes/{depth}", body, form)[0]
