@@ -1,15 +1,21 @@
 #!/usr/bin/env python3
 """One account uploads planes to the built server until it's refused, and another team works on.
 
-It needs PROGRAM and PORT, and an empty folder to run in.
+That's tried with small and large planes, and with a store that was already too full when it opened.
+
+It needs PROGRAM and PORT, and an empty folder to run in. With --thorough it tries more sizes, and
+the approval of a project that has all the planes it may, which takes over a minute.
 """
+import contextlib
 import itertools
 import json
+import sys
 from concurrent.futures import ThreadPoolExecutor
 
 from service import PNG, Member, start
 
-PLANES_PER_SLIDE, SLIDES_PER_PROJECT = 256, 78
+PLANES_PER_SLIDE = 256
+is_thorough = "--thorough" in sys.argv
 
 
 def add_project(member):
@@ -25,21 +31,24 @@ def scores(side):
     return json.dumps([[60] * side] * side)
 
 
-def fill(member, side):
-    """Uploads planes until one gets 507. Returns how many were accepted, and the first slide."""
-    accepted, slides, sent = 0, [], scores(side)
+def upload_planes(member, slide, side, count):
+    sent = scores(side)
     with ThreadPoolExecutor(16) as pool:
-        for number in itertools.count():
-            if number % SLIDES_PER_PROJECT == 0:
-                project = add_project(member)
-            slides.append(add_slide(member, project, side))
-            statuses = list(pool.map(
-                lambda depth: member.upload(slides[-1], depth, sent, PNG), range(PLANES_PER_SLIDE)
-            ))
-            assert set(statuses) <= {201, 507}, set(statuses)
-            accepted += statuses.count(201)
-            if 507 in statuses:
-                return accepted, slides[0]
+        return list(pool.map(lambda depth: member.upload(slide, depth, sent, PNG), range(count)))
+
+
+def fill(member, side, slides_per_project):
+    """Uploads planes until one gets 507. Returns how many were accepted, and the first slide."""
+    accepted, slides = 0, []
+    for number in itertools.count():
+        if number % slides_per_project == 0:
+            project = add_project(member)
+        slides.append(add_slide(member, project, side))
+        statuses = upload_planes(member, slides[-1], side, PLANES_PER_SLIDE)
+        assert set(statuses) <= {201, 507}, set(statuses)
+        accepted += statuses.count(201)
+        if 507 in statuses:
+            return accepted, slides[0]
 
 
 def project_of(slide):
@@ -61,18 +70,76 @@ def finish_work(member, slide):
     close_and_approve(member, slide)
 
 
-server = start(STET_MEMORY="512M")
-try:
-    ann, hog = Member("ann"), Member("hog")
-    small = add_slide(ann, add_project(ann), 1)
-    assert [ann.upload(small, depth, scores(1), PNG) for depth in [0, 500]] == [201, 201]
+@contextlib.contextmanager
+def serving(memory, data):
+    server = start(STET_MEMORY=memory, DATA=data)
+    try:
+        yield
+    finally:
+        server.kill()
+        server.wait()
 
-    accepted, full = fill(hog, 100)
-    print(f"{accepted} planes were accepted")
+
+def add_small_slide(member):
+    slide = add_slide(member, add_project(member), 1)
+    assert [member.upload(slide, depth, scores(1), PNG) for depth in [0, 500]] == [201, 201]
+    return slide
+
+
+with serving("512M", "largest-planes"):
+    ann, hog = Member("ann"), Member("hog")
+    small = add_small_slide(ann)
+    accepted, full = fill(hog, 100, slides_per_project=78)
+    print(f"{accepted} planes of 100 by 100 were accepted in 512M")
     assert accepted >= 10_000
+
+    # The largest image is refused like any other, and isn't stopped partway for lack of memory.
+    assert hog.upload(add_slide(hog, add_project(hog), 1), 0, scores(1), PNG + bytes(63 << 20)) == 507
 
     finish_work(ann, small)
     hog.call("DELETE", f"{full}/planes/0", status=204)
     close_and_approve(hog, full)
-finally:
-    server.kill()
+
+# A tiny plane's memory is nearly all overhead, and a middling one's is rounded up the most.
+for side in [1, 12, 23, 33, 46, 65, 91] if is_thorough else [1, 65]:
+    with serving("64M", f"side-{side}"):
+        ann, hog = Member("ann"), Member("hog")
+        small = add_small_slide(ann)
+        accepted, full = fill(hog, side, slides_per_project=4)
+        print(f"{accepted} planes of {side} by {side} were accepted in 64M")
+        assert accepted >= (64 << 20) // (7 * side * side + 2048), "README.md allows too little"
+
+        # The uploads go on while the team works, and take any room that's left to them.
+        with ThreadPoolExecutor(1) as pool:
+            more = pool.submit(lambda: [fill(hog, side, slides_per_project=4) for _ in range(4)])
+            finish_work(ann, small)
+            more.result()
+        close_and_approve(hog, full)
+
+# With a lower limit, the same store is well past the point when it opens.
+with serving("128M", "past"):
+    ann, hog = Member("ann"), Member("hog")
+    small = add_small_slide(ann)
+    _, full = fill(hog, 100, slides_per_project=78)
+
+with serving("84M", "past"):
+    assert ann.upload(small, 1000, scores(1), PNG) == 507
+    assert ann.upload(small, 0, scores(1), PNG) == 200
+    finish_work(ann, small)
+
+    # Withdrawals work while uploads are refused, and enough of them let uploads in again.
+    for slide in hog.call("GET", f"{project_of(full)}/slides")["items"][:5]:
+        for depth in range(PLANES_PER_SLIDE):
+            hog.call("DELETE", f"{project_of(full)}/slides/{slide['id']}/planes/{depth}", status=204)
+    assert hog.upload(full, 0, scores(100), PNG) == 201
+
+# The least memory that README.md asks for leaves room to approve removing a project's 20,000 planes.
+if is_thorough:
+    with serving("256M", "largest-project"):
+        ann, hog = Member("ann"), Member("hog")
+        project = add_project(ann)
+        for _ in range(80):
+            slide = add_slide(ann, project, 1)
+            assert set(upload_planes(ann, slide, 1, 250)) == {201}
+        fill(hog, 100, slides_per_project=78)
+        finish_work(ann, slide)

@@ -3,11 +3,27 @@ import http.client
 import json
 import os
 import subprocess
+import time
 
 PNG = b"\x89PNG\r\n\x1a\n"
 
+# Connections that can be used again, each with the time of its last use. Opening one for each
+# request would use up the machine's ports.
+idle = []
+
+
+def connect():
+    try:
+        connection, last_used = idle.pop()
+        if time.monotonic() - last_used < 1:
+            return connection
+    except IndexError:
+        pass
+    return http.client.HTTPConnection("127.0.0.1", os.environ["PORT"], timeout=120)
+
 
 def start(**settings):
+    idle.clear()
     server = subprocess.Popen(
         [os.environ["PROGRAM"]],
         env=os.environ | settings,
@@ -31,11 +47,11 @@ class Member:
         headers = {"content-type": content_type}
         if self.token:
             headers["authorization"] = f"Bearer {self.token}"
-        connection = http.client.HTTPConnection("127.0.0.1", os.environ["PORT"], timeout=120)
+        connection = connect()
         connection.request(method, path, body, headers)
         reply = connection.getresponse()
         content = reply.read()
-        connection.close()
+        idle.append((connection, time.monotonic()))
         is_json = "json" in reply.getheader("content-type", "")
         return reply.status, json.loads(content) if is_json else content
 
