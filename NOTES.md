@@ -38,10 +38,14 @@ None.
   it keeps the same planes.
 - A close or an approval that's retried under its idempotency key isn't done again. It gets what
   `GET P/proposal` gives now, which is 404 if the project has been reopened.
-- When the disk or the memory is full, uploads, marks and reports get 507. A curator can still
-  change a member's role or remove them, withdraw a plane, and close, reopen or approve a small
-  project. With no free disk at all, an approval can remove about 1,000 images, and a larger one
-  needs some room first.
+- Only a new plane in an open project is refused for lack of memory, and that comes before any check
+  of its form. Memory is measured, so near the point a plane may be accepted after one was refused.
+- Once half of the memory is used, a reply of over 2,000 bytes isn't kept for a retry, which then
+  gets 409 `already_done`.
+- When the disk or the memory is full, marks and reports get 507 too. A curator can still change a
+  member's role or remove them, withdraw a plane, and close, reopen or approve a small project. With
+  no free disk at all, an approval can remove about 1,000 images, and a larger one needs some room
+  first.
 - Approval works while marks get 507, and a refused mark protects nothing.
 - There's no quota for an account.
 - The scores of a plane that an approval removed stay, and an archived project's stay in memory.

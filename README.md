@@ -96,9 +96,24 @@ an `idempotency-key` header.
 
 A slide may have 100 by 100 patches, 256 planes, and 2,000 specimens of 16 features. A report may
 cite 500 planes, and an upload may be 64 MiB. src/quotas.stet has the limits for a project, such as
-20,000 planes. Scores are kept in memory for good, at two bytes for each patch of each plane, and
-nothing limits the total over all projects. Closing a project that's at its limits takes about 2 s,
-during which other writes wait. So does a report on all of its slides once it's closed.
+20,000 planes. Closing a project that's at its limits takes about 2 s, during which other writes
+wait. So does a report on all of its slides once it's closed.
+
+## Memory
+Images are on disk, and everything else is in memory, including an archived project's scores. The
+limit is `STET_MEMORY`, as in `STET_MEMORY=2G`, or else the container's or the machine's memory.
+
+**A new plane gets 507 once the data, plus twice the upload's own size, comes to half of the
+limit.** Marks and reports go on until three quarters. Withdrawing planes gives their memory back.
+
+Allow 256 MiB, and for each plane another 2 KiB plus 7 bytes a patch. That's 1 GiB for 11,000 planes
+of 100 by 100, which in practice just fit in 512 MiB. Add four times your largest image, and twice
+what marks and reports take, which is about 500 bytes for 16 features with short names. While a flood of
+large uploads is arriving, a large close or approval may get 503, and can be sent again.
+
+**Curators: approval still works while marks and reports get 507, and a refused mark protects
+nothing.** If the disk or the memory has been full, ask your team whether all of their marks and
+reports were saved before you approve.
 
 ## How it's checked
 **Proved of every route,** including any that's added later (src/promises.stet and
@@ -167,7 +182,8 @@ only tested, on each write to a project that isn't an upload (src/main.tests).
 - That no status, count or refusal tells an outsider of a team's work (src/main.tests).
 - Races between reads, marks, reports, withdrawals and approval, and surviving crashes and disk
   faults.
+- That uploads give way first when memory fills, and leave room to mark, report, close and approve.
 - Getting a full disk's room back, and that what's stored for a retry is about its request's size.
 
 test/largest.py runs the largest slide through the built server, and slow/whole_project.sh the
-largest project.
+largest project. test/memory.py fills its memory with planes, and slow/memory.sh tries more sizes.

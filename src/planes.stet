@@ -62,10 +62,17 @@ fn upload(
   project: Str,
   slide: Str,
   depth: Depth,
+  body: http.Later<http.Body>,
   sent: http.Later<multipart.Form>,
 ) -> Response {
-  grid =
-    database.read(request, state => access.viewer_for(state, caller, project).slide(state, slide))
+  (grid, is_new) = database.read(request, state => {
+    viewer = access.viewer_for(state, caller, project)
+    is_open = viewer.project(state).stage is :open
+    (viewer.slide(state, slide), is_open and not state.scores.has((project, slide, depth)))
+  })
+
+  // This comes before the form is parsed, which takes memory too.
+  if is_new { quotas.check_memory_for_plane(body.read().bytes.size) }
   form = sent.read()
   scores = scores_in(form, grid)
   content = error.check_field("image", form.file("image"), "is needed, as a file").content

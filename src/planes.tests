@@ -1,3 +1,4 @@
+import runtime
 import tasks
 import server/scenarios { TestClient, becomes_true, count_files_containing, kill, start }
 import ./lab {
@@ -336,5 +337,26 @@ test "a plane can be withdrawn from a full disk, which gives its room back" with
 
     expect withdraw_plane(ann, slide, 500).status() == 204
     expect becomes_true(1m, () => mark(ann, slide, [0]).status() == 201)
+  })
+}
+
+test "when memory is short, a new plane is refused, but one can be sent again or withdrawn"
+    with scenarios {
+  with_server(() => {
+    team = new_lab()
+    (ann, slide) = (team.curator, team.add_planes([[90], [60]]))
+    outsider = lab.sign_up("cy")
+    closed = lab.add_project(ann, team.specialist)
+    closed_slide = closed.add_slide(columns: 1)
+    _ = closed.close()
+    runtime.simulate_memory_shortage(true)
+
+    expect is_refused(put_plane(ann, slide, 1000, [10]), 507, "memory")
+    expect put_plane(outsider, slide, 1000, [10]).status() == 404
+    expect put_plane(ann, slide, 0, [90]).status() == 200
+    expect is_refused(put_plane(ann, slide, 0, [91]), 409, "depth_taken")
+    expect withdraw_plane(ann, slide, 500).status() == 204
+    expect team.kept(slide) == [0]
+    expect is_refused(put_plane(ann, closed_slide, 0, [10]), 409, "project_closed")
   })
 }

@@ -1,6 +1,7 @@
 // How much may be stored. These bound one project's size, and the time that one change can take.
-// They don't keep the server's memory from filling, since anyone may add projects.
+// Any member may add projects, so only `check_memory_for_plane` bounds the planes of them all.
 import error
+import runtime
 
 pub const projects_per_creator = 1_000
 pub const team_size = 1_000
@@ -18,4 +19,15 @@ pub fn check_room(used: Int, limit: Int, take message: error.Sentence) {
   claim succeeds == (used < limit)
 
   if used >= limit { fail error.conflict(message, code: "over_quota") }
+}
+
+// Fails with 507 if the server's data, plus twice this upload, comes to half of its memory limit.
+// The store refuses other additions at three quarters, so marks, reports and proposals have the
+// room in between. An upload counts because it's copied in memory while it's saved.
+pub fn check_memory_for_plane(body_bytes: Size) {
+  limit = runtime.read(:memory_limit) else return
+  used = runtime.read(:memory_long_lived) else return
+  if used + 2 * body_bytes >= limit / 2 {
+    fail error.new(507, "The server has no memory for this plane.", code: "memory")
+  }
 }
