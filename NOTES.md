@@ -53,3 +53,5 @@ None.
 - A curator adds and removes members without their consent.
 - If none of a specimen's features has a clear interval, its sequence is just its best plane.
 - A member's name can't have an @, since the server can't confirm an email address.
+- One address may send 600 wrong or missing join keys at once, and 600 more each hour. Past that,
+  even the right key gets 429. A key that isn't text, or a body that can't be read, is a wrong key.

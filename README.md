@@ -11,7 +11,8 @@ project closes, it proposes the fewest planes to keep, and a curator approves re
     tmp/main
 
 It listens on `HOST` and `PORT` (127.0.0.1:8080), and keeps its data in the folder `DATA` (data/).
-Anyone who can reach it may sign up, so keep it on your own network.
+Anyone who can reach it may sign up, unless you set `JOIN_KEY` to a secret that isn't empty. Signing
+up then needs that exact text as `key`, or gets 403 `bad_key`. Existing members log in as before.
 
 This takes a slide from upload to removal. It needs curl, and any JPEG as plane.jpg.
 
@@ -64,8 +65,9 @@ proposal under a new number. Only the latest number can be approved. An archived
 reports.
 
 ## Routes
-`POST /join` and `POST /login` take `{name, password}`, and return a bearer token that `POST /logout`
-ends. `GET /healthz` needs none. Below, P is `/projects/:project`, and S is `P/slides/:slide`.
+`POST /join` takes `{name, password, key}` and `POST /login` takes `{name, password}`. Each returns a
+bearer token that `POST /logout` ends. `GET /healthz` needs none. Below, P is `/projects/:project`,
+and S is `P/slides/:slide`.
 
 | Route | What it does |
 |-|-|
@@ -144,6 +146,8 @@ And in each change:
 - The function that withdraws a plane does so if, and only if, a curator asks, the project is open,
   and the plane exists, isn't cited and isn't a marked feature's only sharp one.
 - A proposal is shown with its stored number, and with each slide's stored `keep` and `remove`.
+- Only `POST /join` calls the library's sign-up, and only after the join key has been checked. The
+  comparison in that check accepts just the key's exact text, or anything if there's no key.
 - A handler can only open a project's rows for someone on its team.
 - A slide's stack is loaded with all of its stored planes, in order of depth.
 - Clear intervals, best planes and the features that a frame shows are as defined above, whichever
@@ -179,6 +183,8 @@ only tested, on each write to a project that isn't an upload (src/main.tests).
 - That a slide answers as if its withdrawn planes had never been uploaded, and the order of a
   withdrawal's refusals.
 - Preferring sharper planes among equally few.
+- Reading the join key from the setting and the request, refusing a wrong one, limiting guesses, and
+  keeping it out of logs, files and replies.
 - That no status, count or refusal tells an outsider of a team's work (src/main.tests).
 - Races between reads, marks, reports, withdrawals and approval, and surviving crashes and disk
   faults.

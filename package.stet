@@ -8,3 +8,5 @@ limits src/main.stet
   may edit ($DATA or data) including $MORE_DATA
   // A change that skipped its proof could break what src/promises.stet says.
   nobody may use saved_state.Tx.skip_proof
+  // The join key's text stays out of replies and logs.
+  only src/accounts may use settings.Secret.expose

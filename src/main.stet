@@ -4,6 +4,7 @@
 import cores
 import settings
 import system
+import server/account
 import server/attachments
 import server/auth
 import server/config
@@ -30,6 +31,9 @@ claim never uses private_rows.read_as except [
   state.State.rules,
 ]
 
+// Only the route that asks for the join key may sign anyone up.
+claim never uses account.sign_up_with_rules except [accounts.join]
+
 fn add_routes(edit router: http.Router<Text>) {
   accounts.add_routes(edit router)
   projects.add_routes(edit router)
@@ -46,11 +50,13 @@ fn sign_in(request: http.SignInRequest) -> auth.SignIn<Text> {
   members.identify_caller(request, database.members())
 }
 
-// HOSTS lists the names that the server answers to, and DATA is the folder for its data.
+// HOSTS lists the names that the server answers to, and DATA is the folder for its data. JOIN_KEY
+// keeps out those who don't know it.
 fn main() {
   system.private_file_modes()  // so that this machine's other users can't read what it saves
   host = settings.host("HOST") else "127.0.0.1"
   port = settings.port("PORT") else 8080
+  join_key = accounts.JoinKey.from_settings()
 
   http_config = http.Config { max_body: 65_536, logged_params: ["project"] }
 
@@ -58,7 +64,8 @@ fn main() {
 
   // Check the settings first, since opening the data may upgrade it, and that can't be undone.
   http_config.validate(host)
-  with saved_state.Store = database.open(saved_state.Options { files }) {
+  with settings.Given = settings.give(join_key),
+      saved_state.Store = database.open(saved_state.Options { files }) {
     cores.each(config.core_count(port), _ => {
       http.serve(
         host,
