@@ -111,10 +111,6 @@ proof fn depths_are_enough(
       any depth in depths { slide.shows(depth, patch) }
     }
   } by {
-    prove every depth: Int {
-      if slide.shows(depth, patch) { stack.can_show(patch) }
-    }
-
     prove patches.has(patch) and stack.can_show(patch)
     prove every at in chosen {
       stack.shows(at, patch) == slide.shows(stack.planes[at].depth, patch)
