@@ -181,6 +181,17 @@ test "after any withdrawals, a slide is like one to which those planes were neve
   })
 }
 
+test "a withdrawal that's retried under its key leaves a new plane at that depth" with scenarios {
+  with_server(() => {
+    team = new_lab()
+    (ann, slide) = (team.curator.with_header("idempotency-key", "k"), team.add_planes([[99]]))
+    expect withdraw_plane(ann, slide, 0).status() == 204
+    expect put_plane(team.specialist, slide, 0, [60]).status() == 201
+    expect withdraw_plane(ann, slide, 0).status() == 204
+    expect team.kept(slide) == [0]
+  })
+}
+
 test "withdrawing a blurred plane joins the runs on either side" with scenarios {
   with_server(() => {
     team = new_lab()
