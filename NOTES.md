@@ -38,8 +38,8 @@ None.
   it keeps the same planes.
 - A close or an approval that's retried under its idempotency key isn't done again. It gets what
   `GET P/proposal` gives now, which is 404 if the project has been reopened.
-- Only a new plane in an open project is refused for lack of memory, and that comes before any check
-  of its form. Memory is measured, so near the point a plane may be accepted after one was refused.
+- The 507 at half of the memory is for a new plane in an open project, and comes before any check of
+  its form. Memory is measured, so near that point a plane may be accepted after one was refused.
 - Once half of the memory is used, a reply of over 2,000 bytes isn't kept for a retry, which then
   gets 409 `already_done`.
 - When the disk or the memory is full, marks and reports get 507 too. A curator can still change a

@@ -65,9 +65,9 @@ proposal under a new number. Only the latest number can be approved. An archived
 reports.
 
 ## Routes
-`POST /join` takes `{name, password, key}` and `POST /login` takes `{name, password}`. Each returns a
-bearer token that `POST /logout` ends. `GET /healthz` needs none. Below, P is `/projects/:project`,
-and S is `P/slides/:slide`.
+`POST /join` takes `{name, password, key}` and `POST /login` takes `{name, password}`. Each returns
+a bearer token that `POST /logout` ends. `GET /healthz` needs none. Below, P is
+`/projects/:project`, and S is `P/slides/:slide`.
 
 | Route | What it does |
 |-|-|
@@ -110,8 +110,8 @@ limit.** Marks and reports go on until three quarters. Withdrawing planes gives 
 
 Allow 256 MiB, and for each plane another 2 KiB plus 7 bytes a patch. That's 1 GiB for 11,000 planes
 of 100 by 100, which in practice just fit in 512 MiB. Add four times your largest image, and twice
-what marks and reports take, which is about 500 bytes for 16 features with short names. While a flood of
-large uploads is arriving, a large close or approval may get 503, and can be sent again.
+what marks and reports take, which is about 500 bytes for 16 features with short names. While a
+flood of large uploads is arriving, a large close or approval may get 503, and can be sent again.
 
 **Curators: approval still works while marks and reports get 507, and a refused mark protects
 nothing.** If the disk or the memory has been full, ask your team whether all of their marks and
