@@ -10,7 +10,7 @@ None.
 2. A plane that a report cites is never removed.
 3. No image is removed until a curator approves, and then only those that the proposal listed. The
    one exception is a plane that a curator withdraws from an open project.
-4. A proposal that doesn't know about my mark or my report can't be approved.
+4. A proposal that doesn't know about my mark, my correction or my report can't be approved.
 5. A proposal keeps no more planes than it has to.
 6. What the service said that it saved is still there after a crash.
 7. Only a project's team can see it or change it.
@@ -19,10 +19,13 @@ None.
 9. If any of its features has a clear interval, its best plane and every frame lie inside one of
    them.
 10. My mark stays until I or a curator withdraw it, even if I leave the team.
-11. Withdrawing a plane removes just that plane, never one that's cited, and never the only one in
-    which a marked feature is sharp.
+11. Withdrawing a plane removes just that plane, never one that's cited or that a feature names, and
+    never the only one in which a marked feature is sharp.
 12. However many planes anyone uploads, my team can still mark, report, close and approve.
 13. When there's a join key, nobody gets an account without it.
+14. If my feature names a depth, a plane of the run around that depth is kept, whatever is uploaded,
+    withdrawn or approved afterwards. That run is its clear interval.
+15. Only I or a curator can correct my mark.
 
 ## Other rules
 - A project always has a curator, so the last one can't be removed or demoted.
@@ -32,10 +35,17 @@ None.
 - An upload never replaces a plane. Sending the same one again gets 200.
 - Nothing remembers a withdrawn plane. So an upload that's sent again afterwards adds it back, and a
   withdrawal that's sent again without its idempotency key takes any new plane at that depth.
-- Of planes that are equally sharp, the one with the lowest depth is a feature's peak.
+- Of planes that are equally sharp, the one with the lowest depth is a run's or a feature's peak.
+- A feature's `depth` that's outside the range of planes' depths gets 409 `no_such_plane`, like any
+  other that has no plane. One that doesn't fit in 64 bits gets 400.
+- A correction whose body has no `depth` gets 400 before any other refusal, even from an outsider.
+- A correction that's retried under its idempotency key isn't done again. It gets the specimen as it
+  is now, which is 404 if the mark has been withdrawn.
+- Correcting or withdrawing marks between two pages of doubts skips and repeats no other doubt. A
+  `from` that isn't a `next` of this project's doubts gets the first page.
 - A report can't be edited or withdrawn.
-- Every mark, withdrawn mark or report in a closed project gives the proposal a new number, even if
-  it keeps the same planes.
+- Every mark, correction, withdrawn mark or report in a closed project gives the proposal a new
+  number, even if it keeps the same planes.
 - A close or an approval that's retried under its idempotency key isn't done again. It gets what
   `GET P/proposal` gives now, which is 404 if the project has been reopened.
 - The 507 at half of the memory is for a new plane in an open project, and comes before any check of
@@ -46,7 +56,7 @@ None.
   member's role or remove them, withdraw a plane, and close, reopen or approve a small project. With
   no free disk at all, an approval can remove about 1,000 images, and a larger one needs some room
   first.
-- Approval works while marks get 507, and a refused mark protects nothing.
+- Approval works while marks and corrections get 507, and one that's refused protects nothing.
 - There's no quota for an account.
 - The scores of a plane that an approval removed stay, and an archived project's stay in memory.
 - A large close or report may make other writes wait.
