@@ -2,7 +2,7 @@
 // It names planes by depth, and shares no definition with the code that makes plans.
 import server/private_rows { Private }
 import server/store
-import ./focus { Stack }
+import ./focus { Stack, Target }
 import ./state { cites, inside, Plan, PlaneKey, Report, ReportIndexes, Slide, Specimen, State }
 
 // One slide, and the tables that its plan is worked out from.
@@ -56,23 +56,34 @@ pub spec fn Evidence.is_sharp_between(self, a: Int, b: Int, patch: Size) -> Bool
   }
 }
 
-// A plane is in a patch's clear interval if there's no blur between it and the peak.
-pub spec fn Evidence.shows(self, depth: Int, patch: Size) -> Bool {
-  opaque
-  @has_plane(depth) and any peak: Int {
-    @is_peak(peak, patch) and @is_sharp_between(depth, peak, patch)
+// The plane that the feature names, or else its patch's peak.
+pub spec fn Evidence.is_anchor(self, depth: Int, target: Target) -> Bool {
+  if target.depth is some(named) {
+    @has_plane(depth) and depth == named
+  } else {
+    @is_peak(depth, target.patch)
   }
 }
 
-pub spec fn Evidence.has_feature(self, id: Str, patch: Size) -> Bool {
-  @grid is some(grid)
-    and inside(@specimens.row((@project, @slide, id))) is some(specimen)
-    and any feature in specimen.features { feature.row * grid.columns + feature.column == patch }
+// A plane is in a feature's clear interval if there's no blur between it and the anchor.
+pub spec fn Evidence.shows(self, depth: Int, target: Target) -> Bool {
+  opaque
+  @has_plane(depth) and any anchor: Int {
+    @is_anchor(anchor, target) and @is_sharp_between(depth, anchor, target.patch)
+  }
 }
 
-pub spec fn Evidence.is_marked(self, patch: Size) -> Bool {
+pub spec fn Evidence.has_feature(self, id: Str, target: Target) -> Bool {
+  @grid is some(grid)
+    and inside(@specimens.row((@project, @slide, id))) is some(specimen)
+    and any feature in specimen.features {
+      feature.row * grid.columns + feature.column == target.patch and target.depth is none
+    }
+}
+
+pub spec fn Evidence.is_marked(self, target: Target) -> Bool {
   opaque
-  any id: Text { @has_feature(id, patch) }
+  any id: Text { @has_feature(id, target) }
 }
 
 pub spec fn Evidence.is_cited(self, depth: Int) -> Bool {
@@ -83,10 +94,10 @@ pub spec fn Evidence.is_cited(self, depth: Int) -> Bool {
 // Whether a marked feature is sharp in this plane and in no other.
 pub spec fn Evidence.is_needed(self, depth: Int) -> Bool {
   opaque
-  any patch: Size {
-    @is_marked(patch)
-      and @is_sharp(depth, patch)
-      and every other: Int { other == depth or not @is_sharp(other, patch) }
+  any target: Target {
+    @is_marked(target)
+      and @is_sharp(depth, target.patch)
+      and every other: Int { other == depth or not @is_sharp(other, target.patch) }
   }
 }
 
@@ -96,9 +107,9 @@ pub spec fn Evidence.is_enough(self, depths: [Int]) -> Bool {
     if @has_plane(depth) and @is_cited(depth) { depths.has(depth) }
   }
 
-  has_cited and every patch: Size {
-    if @is_marked(patch) and any depth: Int { @shows(depth, patch) } {
-      any depth in depths { @shows(depth, patch) }
+  has_cited and every target: Target {
+    if @is_marked(target) and any depth: Int { @shows(depth, target) } {
+      any depth in depths { @shows(depth, target) }
     }
   }
 }
@@ -165,9 +176,9 @@ pub spec fn Evidence.has_same_focus(self, other: Evidence) -> Bool {
 pub proof fn same_features(a: Evidence, b: Evidence) {
   require a.has_same_focus(b)
   claim every depth: Int { a.has_plane(depth) == b.has_plane(depth) }
-  claim every patch: Size { a.is_marked(patch) == b.is_marked(patch) }
-  claim every patch: Size {
-    every depth: Int { a.shows(depth, patch) == b.shows(depth, patch) }
+  claim every target: Target { a.is_marked(target) == b.is_marked(target) }
+  claim every target: Target {
+    every depth: Int { a.shows(depth, target) == b.shows(depth, target) }
   }
 
   prove every patch: Size {

@@ -1,5 +1,5 @@
 // Finds the fewest planes that keep a set of features clear.
-import ./focus { Clear, Span, Stack }
+import ./focus { Span, Stack, Target }
 
 spec fn hits(picks: [Size], span: Span) -> Bool {
   any at in picks { span.first <= at <= span.last }
@@ -77,25 +77,25 @@ fn pierce(spans: [Span], merit: [Int]) -> List<Size> {
   picks
 }
 
-// A feature's patch, and its clear interval as far as the last plane of it that's kept.
-data Need { patch: Size, span: Span }
+// A feature, and its clear interval as far as the last plane of it that's kept.
+data Need { target: Target, span: Span }
 
 spec fn is_need(stack: Stack, need: Need) -> Bool {
   stack.is_kept(need.span.last) and every at: Int {
     if stack.is_kept(at) {
-      stack.shows(at, need.patch) == (need.span.first <= at <= need.span.last)
+      stack.shows(at, need.target) == (need.span.first <= at <= need.span.last)
     }
   }
 }
 
 // Returns none if no kept plane shows the feature.
-fn need_of(stack: Stack, patch: Size) -> Need? {
-  claim (result is not none) == stack.can_show(patch)
-  claim if result is some(need) { need.patch == patch and is_need(stack, need) }
+fn need_of(stack: Stack, target: Target) -> Need? {
+  claim (result is not none) == stack.can_show(target)
+  claim if result is some(need) { need.target == target and is_need(stack, need) }
 
-  Span { first, last } = (try stack.clear(patch)).span
+  Span { first, last } = (try stack.clear(target)).span
   last_kept = try stack.planes[first..last + 1].find_last_where(plane => plane.is_kept)
-  Need { patch, span: Span { first, last: first + last_kept } }
+  Need { target, span: Span { first, last: first + last_kept } }
 }
 
 // For each kept plane, the total score of the features that are clear in it. A removed plane has
@@ -106,9 +106,9 @@ fn merits(stack: Stack, needs: [Need]) -> List<Int> {
 
   var merit = stack.planes.map(plane => if plane.is_kept { 0 } else { -1 })
   for need in needs {
-    Need { patch, span } = need
+    Need { target, span } = need
     for at in span.first..=span.last {
-      if stack.planes[at].is_kept { merit[at] += stack.planes[at].scores[patch] }
+      if stack.planes[at].is_kept { merit[at] += stack.planes[at].scores[target.patch] }
     }
   }
 
@@ -117,42 +117,42 @@ fn merits(stack: Stack, needs: [Need]) -> List<Int> {
 
 // Whether `chosen` has each pinned plane, and a kept plane from each feature's clear interval,
 // unless all of that interval has been removed.
-pub spec fn is_enough(chosen: [Size], stack: Stack, patches: [Size], pinned: [Size]) -> Bool {
-  (every at in pinned { chosen.has(at) }) and every patch in patches {
-    if stack.can_show(patch) {
-      any at in chosen { stack.is_kept(at) and stack.shows(at, patch) }
+pub spec fn is_enough(chosen: [Size], stack: Stack, targets: [Target], pinned: [Size]) -> Bool {
+  (every at in pinned { chosen.has(at) }) and every target in targets {
+    if stack.can_show(target) {
+      any at in chosen { stack.is_kept(at) and stack.shows(at, target) }
     }
   }
 }
 
-// Returns the fewest kept planes that show the features in these patches and include `pinned`.
-pub fn planes(stack: Stack, patches: [Size], pinned: [Size]) -> List<Size> {
+// Returns the fewest kept planes that show these features and include `pinned`.
+pub fn planes(stack: Stack, targets: [Target], pinned: [Size]) -> List<Size> {
   require pinned.all(at => stack.planes[at].is_kept)
   claim is_rising(result) and every at in result { stack.is_kept(at) }
-  claim is_enough(result, stack, patches, pinned)
+  claim is_enough(result, stack, targets, pinned)
   claim every other: [Size] {
-    if is_enough(other, stack, patches, pinned) { result.size <= other.size }
+    if is_enough(other, stack, targets, pinned) { result.size <= other.size }
   }
 
   claim every at in result {
-    pinned.has(at) or any patch in patches { stack.shows(at, patch) }
+    pinned.has(at) or any target in targets { stack.shows(at, target) }
   }
 
   // The harm, however the intervals are drawn: a proposal, which is made while every plane is kept,
   // takes away a feature's last sharp plane.
-  claim every patch in patches {
-    if stack.planes.all(plane => plane.is_kept) and stack.is_ever_sharp(patch) {
-      any at in result { stack.is_sharp(at, patch) }
+  claim every target in targets {
+    if stack.planes.all(plane => plane.is_kept) and stack.is_ever_sharp(target) {
+      any at in result { stack.is_sharp(at, target.patch) }
     }
   }
 
   // A feature that a pinned plane serves has no say in the choice of the others.
-  needs = patches
-    .filter_map(patch => need_of(stack, patch))
+  needs = targets
+    .filter_map(target => need_of(stack, target))
     .filter(need => not pinned.any(at => need.span.has(at)))
   spans = needs.map(need => need.span) + pinned.map(at => Span { first: at, last: at })
   prove every need in needs {
-    patches.has(need.patch) and is_need(stack, need) and stack.can_show(need.patch)
+    targets.has(need.target) and is_need(stack, need) and stack.can_show(need.target)
   }
 
   picks = pierce(spans, merits(stack, needs))

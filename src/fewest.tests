@@ -2,7 +2,8 @@ import ./focus { Plane }
 
 // Each list is one patch's scores, by depth, and 50 is sharp.
 fn keep(curves: List<List<u16>>, pinned: List<Size> = []) -> List<Size> {
-  planes(focus.stack_of(curves), List.filled_by(curves.size, patch => Size(patch)), pinned)
+  targets = focus.unnamed(List.filled_by(curves.size, patch => Size(patch)))
+  planes(focus.stack_of(curves), targets, pinned)
 }
 
 test "features share a plane, even where it's the sharpest for neither" {
@@ -28,6 +29,13 @@ test "a feature that's sharp nowhere needs no plane" {
 
 test "another sharp run doesn't stand in for a feature's clear interval" {
   expect keep([[90, 10, 60], [10, 10, 90]]) == [0, 2]
+}
+
+test "naming a plane keeps one of its run, which needn't be that one" {
+  stack = focus.stack_of([[50, 70, 10, 95, 55]])
+  named = Target { patch: 0, depth: 0 }
+  expect planes(stack, [named], []) == [1]
+  expect planes(stack, [named, Target { patch: 0, depth: none }], []) == [1, 3]
 }
 
 type Score = u16 where it <= 100

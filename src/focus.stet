@@ -1,5 +1,5 @@
 // What is in focus in a slide's planes. Here a plane is named by its position in the stack, and a
-// feature by the position of its patch in a plane's scores.
+// patch by its position in a plane's scores.
 
 // A plane is kept until its image is removed.
 pub data Plane { depth: Int, scores: List<u16>, is_kept: Bool }
@@ -29,7 +29,10 @@ pub data Span { first: Size, last: Size } where first <= last
 
 pub fn Span.has(self, at: Int) -> Bool { @first <= at <= @last }
 
-// Where a feature is clear: its sharpest plane, and the unbroken run of sharp planes around that.
+// A feature's patch, and the depth at which it was seen, if its mark names one.
+pub data Target { patch: Size, depth: Int? }
+
+// A whole unbroken run of planes in which a patch is sharp, and the sharpest of them.
 pub data Clear { peak: Size, span: Span }
 
 // The terms that the claims use. A plane or a patch that isn't there is never sharp.
@@ -45,8 +48,17 @@ pub spec fn Stack.is_kept(self, at: Int) -> Bool { 0 <= at < @planes.size and @p
 
 pub spec fn Stack.is_sharp(self, at: Int, patch: Int) -> Bool { @score(at, patch) >= @threshold }
 
-pub spec fn Stack.is_ever_sharp(self, patch: Int) -> Bool {
-  any at in 0..@planes.size { @is_sharp(at, patch) }
+pub spec fn Stack.is_at_depth(self, at: Int, depth: Int) -> Bool {
+  0 <= at < @planes.size
+    and @planes[at].depth == depth
+    and every earlier in 0..at { @planes[earlier].depth != depth }
+}
+
+// Whether the feature is sharp in the plane that it names, or in any plane if it names none.
+pub spec fn Stack.is_ever_sharp(self, target: Target) -> Bool {
+  any at in 0..@planes.size {
+    @is_sharp(at, target.patch) and if target.depth is some(depth) { @is_at_depth(at, depth) }
+  }
 }
 
 // Of planes that are equally sharp, the first is the peak.
@@ -56,86 +68,120 @@ pub spec fn Stack.is_peak(self, peak: Int, patch: Int) -> Bool {
     and (every at in 0..peak { @score(at, patch) < @score(peak, patch) })
 }
 
-pub spec fn Stack.is_clear(self, clear: Clear, patch: Int) -> Bool {
-  @is_peak(clear.peak, patch)
-    and clear.span.first <= clear.peak <= clear.span.last
-    and clear.span.last < @planes.size
-    and (every at in clear.span.first..=clear.span.last { @is_sharp(at, patch) })
-    and not @is_sharp(clear.span.first - 1, patch)
-    and not @is_sharp(clear.span.last + 1, patch)
+// The plane that says which run is the feature's: the one that it names, or else its patch's peak.
+pub spec fn Stack.is_anchor(self, at: Int, target: Target) -> Bool {
+  if target.depth is some(depth) { @is_at_depth(at, depth) } else { @is_peak(at, target.patch) }
+}
+
+pub spec fn Stack.is_run(self, span: Span, patch: Int) -> Bool {
+  span.last < @planes.size
+    and (every at in span.first..=span.last { @is_sharp(at, patch) })
+    and not @is_sharp(span.first - 1, patch)
+    and not @is_sharp(span.last + 1, patch)
+}
+
+pub spec fn Stack.is_run_with_peak(self, run: Clear, patch: Int) -> Bool {
+  @is_run(run.span, patch)
+    and run.span.first <= run.peak <= run.span.last
+    and (every at in run.span.first..=run.span.last {
+      @score(at, patch) <= @score(run.peak, patch)
+    })
+    and (every at in run.span.first..run.peak { @score(at, patch) < @score(run.peak, patch) })
+}
+
+// A feature's clear interval is the run that its anchor lies in.
+pub spec fn Stack.is_interval(self, span: Span, target: Target) -> Bool {
+  @is_run(span, target.patch) and any at in span.first..=span.last { @is_anchor(at, target) }
 }
 
 // A plane shows a feature only inside its clear interval. Another sharp run is some other object.
-pub spec fn Stack.shows(self, at: Int, patch: Int) -> Bool {
-  any clear: Clear {
-    @is_clear(clear, patch) and clear.span.first <= at <= clear.span.last
+pub spec fn Stack.shows(self, at: Int, target: Target) -> Bool {
+  any span: Span { @is_interval(span, target) and span.first <= at <= span.last }
+}
+
+pub spec fn Stack.can_show(self, target: Target) -> Bool {
+  any at in 0..@planes.size { @is_kept(at) and @shows(at, target) }
+}
+
+// Returns the feature's clear interval, or none if it's never sharp.
+pub fn Stack.clear(self, target: Target) -> Clear? {
+  claim (result is not none) == @is_ever_sharp(target)
+  claim if result is some(clear) {
+    @is_interval(clear.span, target) and @is_run_with_peak(clear, target.patch)
   }
-}
 
-pub spec fn Stack.can_show(self, patch: Int) -> Bool {
-  any at in 0..@planes.size { @is_kept(at) and @shows(at, patch) }
-}
-
-// Returns none if the patch is sharp in no plane.
-pub fn Stack.clear(self, patch: Size) -> Clear? {
-  claim (result is not none) == @is_ever_sharp(patch)
-  claim if result is some(clear) { @is_clear(clear, patch) }
+  claim if result is some(clear) and target.depth is none { @is_peak(clear.peak, target.patch) }
   claim every at: Int {
-    @shows(at, patch) == (result is some(clear) and clear.span.first <= at <= clear.span.last)
+    @shows(at, target) == (result is some(clear) and clear.span.first <= at <= clear.span.last)
   }
 
-  curve = @planes.map(plane => plane.scores[patch])
-  peak = try curve.find_max_by(score => score)
-  if curve[peak] < @threshold { return none }
+  anchor = if target.depth is some(depth) {
+    @planes.find_where(plane => plane.depth == depth)
+  } else {
+    @planes.find_max_by(plane => plane.scores[target.patch])
+  }
 
-  var first = peak, last = peak
-  while first > 0 and curve[first - 1] >= @threshold { first -= 1 }
-  while last + 1 < curve.size and curve[last + 1] >= @threshold { last += 1 }
-  Clear { peak, span: Span { first, last } }
+  @run_around(try anchor, target.patch)
 }
 
-// The positions, in `patches`, of the features that this plane shows.
-pub fn Stack.shown_in(self, at: Size, patches: [Size]) -> List<Int> {
+// Returns none if the patch isn't sharp in this plane.
+fn Stack.run_around(self, at: Size, patch: Size) -> Clear? {
+  claim (result is not none) == @is_sharp(at, patch)
+  claim if result is some(run) {
+    @is_run_with_peak(run, patch) and run.span.first <= at <= run.span.last
+  }
+
+  if @planes[at].scores[patch] < @threshold { return none }
+
+  var first = at, last = at
+  while first > 0 and @planes[first - 1].scores[patch] >= @threshold { first -= 1 }
+  while last + 1 < @planes.size and @planes[last + 1].scores[patch] >= @threshold { last += 1 }
+  sharpest = @planes[first..last + 1].find_max_by(plane => plane.scores[patch])
+  Clear { peak: first + (sharpest else panic("a run has a plane")), span: Span { first, last } }
+}
+
+// The positions, in `targets`, of the features that this plane shows.
+pub fn Stack.shown_in(self, at: Size, targets: [Target]) -> List<Int> {
   claim every i: Int {
-    result.has(i) == (0 <= i < patches.size and @shows(at, patches[i]))
+    result.has(i) == (0 <= i < targets.size and @shows(at, targets[i]))
   }
 
   List
-    .filled_by(patches.size, i => i)
-    .filter(i => @clear(patches[i]) is some(clear) and clear.span.has(at))
+    .filled_by(targets.size, i => i)
+    .filter(i => @clear(targets[i]) is some(clear) and clear.span.has(at))
 }
 
-pub spec fn Stack.shown_count(self, at: Int, patches: [Size]) -> Int {
-  claim (result > 0) == any patch in patches { @shows(at, patch) }
+pub spec fn Stack.shown_count(self, at: Int, targets: [Target]) -> Int {
+  claim (result > 0) == any target in targets { @shows(at, target) }
 
-  patches.count(patch => @shows(at, patch))
+  targets.count(target => @shows(at, target))
 }
 
-spec fn Stack.total_score(self, at: Int, patches: [Size]) -> Int {
-  patches.sum(patch => @score(at, patch))
+spec fn Stack.total_score(self, at: Int, targets: [Target]) -> Int {
+  targets.sum(target => @score(at, target.patch))
 }
 
 // The best plane is the kept one that shows the most features. Ties go to the highest total score,
 // and then to the lowest depth.
-pub spec fn Stack.is_best(self, best: Int, patches: [Size]) -> Bool {
+pub spec fn Stack.is_best(self, best: Int, targets: [Target]) -> Bool {
   @is_kept(best) and every at in 0..@planes.size {
     if @is_kept(at) {
-      shown = @shown_count(best, patches) - @shown_count(at, patches)
-      score = @total_score(best, patches) - @total_score(at, patches)
+      shown = @shown_count(best, targets) - @shown_count(at, targets)
+      score = @total_score(best, targets) - @total_score(at, targets)
       shown > 0 or (shown == 0 and (score > 0 or (score == 0 and best <= at)))
     }
   }
 }
 
 // The clear intervals of those features that have one.
-pub fn Stack.intervals(self, patches: [Size]) -> List<Span> {
+pub fn Stack.intervals(self, targets: [Target]) -> List<Span> {
   claim every at: Int {
-    result.count(span => span.first <= at <= span.last) == @shown_count(at, patches)
+    result.count(span => span.first <= at <= span.last) == @shown_count(at, targets)
   }
 
   var spans = List<Span>()
-  for patch in patches {
-    if @clear(patch) is some(clear) { spans.push(clear.span) }
+  for target in targets {
+    if @clear(target) is some(clear) { spans.push(clear.span) }
   }
 
   spans
@@ -143,23 +189,23 @@ pub fn Stack.intervals(self, patches: [Size]) -> List<Span> {
 
 // How well a plane shows a specimen: first how many of its clear intervals the plane lies in, and
 // then the total score of all its features.
-fn Stack.quality(self, at: Size, spans: [Span], patches: [Size]) -> (Int, Int) {
+fn Stack.quality(self, at: Size, spans: [Span], targets: [Target]) -> (Int, Int) {
   claim result.0 == spans.count(span => span.first <= at <= span.last)
-  claim result.1 == @total_score(at, patches)
+  claim result.1 == @total_score(at, targets)
 
-  (spans.count(span => span.has(at)), patches.sum(patch => Int(@planes[at].scores[patch])))
+  (spans.count(span => span.has(at)), targets.sum(target => Int(@planes[at].scores[target.patch])))
 }
 
-// The best focus plane for a specimen whose features lie in these patches.
-pub fn Stack.best(self, patches: [Size]) -> Size? {
+// The best focus plane for a specimen that has these features.
+pub fn Stack.best(self, targets: [Target]) -> Size? {
   claim (result is not none) == any at in 0..@planes.size { @is_kept(at) }
-  claim if result is some(best) { @is_best(best, patches) }
+  claim if result is some(best) { @is_best(best, targets) }
 
   // The harm: the best plane is of some other object, though the specimen could be shown.
-  claim if result is some(best) and any patch in patches { @can_show(patch) } {
-    any patch in patches { @shows(best, patch) }
+  claim if result is some(best) and any target in targets { @can_show(target) } {
+    any target in targets { @shows(best, target) }
   }
 
-  spans = @intervals(patches)
-  @kept().max_by(at => @quality(at, spans, patches))
+  spans = @intervals(targets)
+  @kept().max_by(at => @quality(at, spans, targets))
 }

@@ -10,6 +10,7 @@ import server/rules
 import server/verbs { Verbs }
 import ./access { Viewer }
 import ./evidence { Evidence }
+import ./focus { Target }
 import ./image_format
 import ./plans
 import ./quotas
@@ -173,33 +174,33 @@ fn is_needed(state: State, viewer: Viewer, project: Str, slide: Str, depth: Int)
 
   threshold = viewer.slide(state, slide).threshold
   own = viewer.open(error.found(state.scores.get((project, slide, depth))))
-  var only_here = plans.marked_patches(state, viewer, project, slide)
-  only_here.retain(patch => own[patch] >= threshold)
+  var only_here = plans.marked_targets(state, viewer, project, slide)
+  only_here.retain(target => own[target.patch] >= threshold)
   for row in state.scores.all().under((project, slide)) {
-    invariant every patch: Size {
-      only_here.has(patch)
-        == (stored.is_marked(patch) and stored.is_sharp(depth, patch) and every seen: Int {
+    invariant every target: Target {
+      only_here.has(target)
+        == (stored.is_marked(target) and stored.is_sharp(depth, target.patch) and every seen: Int {
           seen == depth
             or _rest.rows_left().has((project, slide, seen))
-            or not stored.is_sharp(seen, patch)
+            or not stored.is_sharp(seen, target.patch)
         })
     }
 
     if row.key().2 == depth { continue }
     other = viewer.open(row.value())
-    only_here.retain(patch => other[patch] < threshold)
+    only_here.retain(target => other[target.patch] < threshold)
   }
 
   prove every other: Int {
     if not stored.has_plane(other) {
-      every patch: Size { not stored.is_sharp(other, patch) }
+      every target: Target { not stored.is_sharp(other, target.patch) }
     }
   }
 
-  prove every patch in only_here {
-    stored.is_marked(patch)
-      and stored.is_sharp(depth, patch)
-      and every other: Int { other == depth or not stored.is_sharp(other, patch) }
+  prove every target in only_here {
+    stored.is_marked(target)
+      and stored.is_sharp(depth, target.patch)
+      and every other: Int { other == depth or not stored.is_sharp(other, target.patch) }
   }
 
   prove if only_here.size > 0 { stored.is_needed(depth) } by {

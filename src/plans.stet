@@ -6,37 +6,37 @@ import server/private_rows { Private }
 import ./access { Viewer }
 import ./evidence { Evidence, has_every_image }
 import ./fewest
-import ./focus { Clear, Span, Stack }
+import ./focus { Span, Stack, Target }
 import ./state { Plan, State }
 
 // For the routes that may recalculate the plans of a whole project.
 pub const slow = http.Options { cpu: 10s }
 
-// The patch of each feature that's marked on the slide.
-pub fn marked_patches(state: State, viewer: Viewer, project: Str, slide: Str) -> List<Size> {
+// Each feature that's marked on the slide.
+pub fn marked_targets(state: State, viewer: Viewer, project: Str, slide: Str) -> List<Target> {
   proved require viewer.is_for(project)
   spec stored = Evidence.of(state, project, slide)
   claim succeeds == (stored.grid is not none)
   claim if succeeds {
-    every patch: Size { result.has(patch) == stored.is_marked(patch) }
+    every target: Target { result.has(target) == stored.is_marked(target) }
   }
 
   grid = viewer.slide(state, slide)
-  var patches = List<Size>()
+  var targets = List<Target>()
   for row in state.specimens.all().under((project, slide)) {
-    invariant every patch in patches { stored.is_marked(patch) }
+    invariant every target in targets { stored.is_marked(target) }
     invariant every id: Text {
-      _rest.rows_left().has((project, slide, id)) or every patch: Size {
-        if stored.has_feature(id, patch) { patches.has(patch) }
+      _rest.rows_left().has((project, slide, id)) or every target: Target {
+        if stored.has_feature(id, target) { targets.has(target) }
       }
     }
 
-    found = grid.patches_of(viewer.open(row.value()))
-    prove every patch: Size { found.has(patch) == stored.has_feature(row.key().2, patch) }
-    patches.append(found)
+    found = grid.targets_of(viewer.open(row.value()))
+    prove every target: Target { found.has(target) == stored.has_feature(row.key().2, target) }
+    targets.append(found)
   }
 
-  patches
+  targets
 }
 
 fn plan_for(state: State, viewer: Viewer, project: Str, slide: Str) -> Plan {
@@ -46,25 +46,25 @@ fn plan_for(state: State, viewer: Viewer, project: Str, slide: Str) -> Plan {
   claim if succeeds and has_every_image(state, project, slide) { stored.is_answer(result) }
 
   stack = viewer.stack(state, slide)
-  patches = marked_patches(state, viewer, project, slide)
+  targets = marked_targets(state, viewer, project, slide)
   all_planes = List.filled_by(stack.planes.size, at => Size(at))
   cited = all_planes.filter(at => state.is_cited((project, slide, stack.depth(at))))
   prove every at: Size {
     cited.has(at) == (at < stack.planes.size and stored.is_cited(stack.planes[at].depth))
   }
 
-  kept = fewest.planes(stack, patches, pinned: cited)
+  kept = fewest.planes(stack, targets, pinned: cited)
 
   plan = Plan {
     keep: kept.map(at => stack.depth(at)),
     remove: all_planes.filter(at => not kept.has(at)).map(at => stack.depth(at)),
-    features: patches.size,
-    never_sharp: patches.count(patch => stack.clear(patch) is none),
+    features: targets.size,
+    never_sharp: targets.count(target => stack.clear(target) is none),
   }
 
   prove splits(plan, stack, kept)
   prove if has_every_image(state, project, slide) { stored.is_answer(plan) } by {
-    fewest_is_answer(stored, stack, patches, cited, kept, plan)
+    fewest_is_answer(stored, stack, targets, cited, kept, plan)
   }
 
   plan

@@ -285,10 +285,10 @@ spec fn State.keeps_cited_planes(self) -> Bool {
 // The harm to a specialist: a marked feature has a clear interval, and no plane of it has an image.
 spec fn State.keeps_features_of(self, project: Str, slide: Str) -> Bool {
   stored = Evidence.of(self, project, slide)
-  every patch: Size {
-    if stored.is_marked(patch) and any depth: Int { stored.shows(depth, patch) } {
+  every target: Target {
+    if stored.is_marked(target) and any depth: Int { stored.shows(depth, target) } {
       any depth: Int {
-        stored.shows(depth, patch) and @is_kept((project, slide, depth))
+        stored.shows(depth, target) and @is_kept((project, slide, depth))
       }
     }
   }

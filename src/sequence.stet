@@ -1,10 +1,10 @@
 // Chooses a short focus sequence for reviewing one specimen.
 import ./fewest
-import ./focus { Stack }
+import ./focus { Stack, Target }
 
 // A plane that's worth a frame.
-spec fn is_useful(stack: Stack, at: Int, patches: [Size]) -> Bool {
-  stack.is_kept(at) and any patch in patches { stack.shows(at, patch) }
+spec fn is_useful(stack: Stack, at: Int, targets: [Target]) -> Bool {
+  stack.is_kept(at) and any target in targets { stack.shows(at, target) }
 }
 
 // In nanometres, since planes needn't be evenly spaced.
@@ -37,12 +37,12 @@ spec fn is_covered(stack: Stack, at: Int, frames: [Size], needed: [Size]) -> Boo
 // Returns up to `length` kept planes, in order of depth. The best plane and one that shows each
 // feature always come first, even if they take more than that. The rest are spread over the planes
 // that show some feature.
-pub fn frames(stack: Stack, patches: [Size], length: Int) -> List<Size> {
+pub fn frames(stack: Stack, targets: [Target], length: Int) -> List<Size> {
   claim every at in result { stack.is_kept(at) }
-  claim if stack.best(patches) is some(best) { result.has(best) }
-  claim every patch in patches {
-    if stack.can_show(patch) {
-      any at in result { stack.shows(at, patch) }
+  claim if stack.best(targets) is some(best) { result.has(best) }
+  claim every target in targets {
+    if stack.can_show(target) {
+      any at in result { stack.shows(at, target) }
     }
   }
 
@@ -53,51 +53,51 @@ pub fn frames(stack: Stack, patches: [Size], length: Int) -> List<Size> {
   // no shorter one could have the best plane and show each feature.
   claim if result.size < length {
     every at in 0..stack.planes.size {
-      if is_useful(stack, at, patches) { result.has(at) }
+      if is_useful(stack, at, targets) { result.has(at) }
     }
   }
 
-  claim if result.size > length and stack.best(patches) is some(best) {
+  claim if result.size > length and stack.best(targets) is some(best) {
     every other: [Size] {
-      if fewest.is_enough(other, stack, patches, [best]) { result.size <= other.size }
+      if fewest.is_enough(other, stack, targets, [best]) { result.size <= other.size }
     }
   }
 
   // The frames beyond those that it needs are spread by depth.
-  claim if stack.best(patches) is some(best) {
-    needed = fewest.planes(stack, patches, [best])
+  claim if stack.best(targets) is some(best) {
+    needed = fewest.planes(stack, targets, [best])
     every at in 0..stack.planes.size {
-      if is_useful(stack, at, patches) and not result.has(at) {
+      if is_useful(stack, at, targets) and not result.has(at) {
         is_covered(stack, at, result, needed)
       }
     }
   }
 
   // The harm: a reviewer is given a frame of some other object, though the specimen could be shown.
-  claim if any patch in patches { stack.can_show(patch) } {
+  claim if any target in targets { stack.can_show(target) } {
     every at in result {
-      any patch in patches { stack.shows(at, patch) }
+      any target in targets { stack.shows(at, target) }
     }
   }
 
-  best = stack.best(patches) else return []
-  needed = fewest.planes(stack, patches, pinned: [best])
-  spread(stack, needed, spare_planes(stack, patches, needed), length)
+  best = stack.best(targets) else return []
+  needed = fewest.planes(stack, targets, pinned: [best])
+  spread(stack, needed, spare_planes(stack, targets, needed), length)
 }
 
-fn spare_planes(stack: Stack, patches: [Size], needed: [Size]) -> List<Size> {
+fn spare_planes(stack: Stack, targets: [Target], needed: [Size]) -> List<Size> {
   claim has_no_repeats(result)
-  claim every at in result { is_useful(stack, at, patches) and not needed.has(at) }
+  claim every at in result { is_useful(stack, at, targets) and not needed.has(at) }
   claim every at in 0..stack.planes.size {
-    if is_useful(stack, at, patches) { needed.has(at) or result.has(at) }
+    if is_useful(stack, at, targets) { needed.has(at) or result.has(at) }
   }
 
-  spans = stack.intervals(patches)
+  spans = stack.intervals(targets)
   spare = stack.kept().filter(at => not needed.has(at) and spans.any(span => span.has(at)))
-  prove every at in spare { stack.shown_count(at, patches) > 0 }
+  prove every at in spare { stack.shown_count(at, targets) > 0 }
   prove every at in 0..stack.planes.size {
-    if is_useful(stack, at, patches) {
-      stack.shown_count(at, patches) > 0 and spans.any(span => span.first <= at <= span.last)
+    if is_useful(stack, at, targets) {
+      stack.shown_count(at, targets) > 0 and spans.any(span => span.first <= at <= span.last)
     }
   }
 

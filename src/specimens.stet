@@ -36,7 +36,7 @@ fn load(state: State, viewer: Viewer, slide: Str) -> Loaded {
 }
 
 fn Loaded.feature_view(self, feature: Feature) -> FeatureView {
-  clear = @stack.clear(@slide.patch_of(feature)).map(found => ClearView {
+  clear = @stack.clear(@slide.target_of(feature)).map(found => ClearView {
     from: @stack.depth(found.span.first),
     to: @stack.depth(found.span.last),
     peak: @stack.depth(found.peak),
@@ -49,7 +49,7 @@ fn Loaded.view(self, id: Str, specimen: Specimen) -> SpecimenView {
   SpecimenView {
     id,
     taxon: specimen.taxon,
-    best_depth: @stack.best(@slide.patches_of(specimen)).map(at => @stack.depth(at)),
+    best_depth: @stack.best(@slide.targets_of(specimen)).map(at => @stack.depth(at)),
     features: specimen.features.map(feature => @feature_view(feature)),
   }
 }
@@ -147,10 +147,10 @@ fn show_best(
 ) {
   planes.send_image(request, edit out, state => {
     viewer = access.viewer_for(state, caller, project)
-    patches = viewer.slide(state, slide).patches_of(viewer.specimen(state, slide, id))
+    targets = viewer.slide(state, slide).targets_of(viewer.specimen(state, slide, id))
     stack = viewer.stack(state, slide)
     best =
-      stack.best(patches) else fail error.new(404, "The slide has no planes.", code: "no_planes")
+      stack.best(targets) else fail error.new(404, "The slide has no planes.", code: "no_planes")
     viewer.image(state, slide, stack.depth(best))
   })
 }
@@ -172,12 +172,12 @@ fn show_sequence(
 ) -> SequenceView {
   database.read(request, state => {
     viewer = access.viewer_for(state, caller, project)
-    patches = viewer.slide(state, slide).patches_of(viewer.specimen(state, slide, id))
+    targets = viewer.slide(state, slide).targets_of(viewer.specimen(state, slide, id))
     stack = viewer.stack(state, slide)
-    frames = sequence.frames(stack, patches, wanted.frames).map(at => FrameView {
+    frames = sequence.frames(stack, targets, wanted.frames).map(at => FrameView {
       depth: stack.depth(at),
       image: "/projects/{project}/slides/{slide}/planes/{stack.depth(at)}/image",
-      sharp: stack.shown_in(at, patches),
+      sharp: stack.shown_in(at, targets),
     })
 
     SequenceView { frames }

@@ -9,6 +9,7 @@ import server/private_rows { Private }
 import server/saved_state { Tx }
 import server/store
 import ./evidence { Evidence, has_every_image }
+import ./focus { Target }
 import ./image_format { ImageFormat }
 
 pub type Name = Text where 1 <= it.size <= 400 and not it.is_blank(), "needs 1 to 400 bytes of text"
@@ -81,8 +82,12 @@ pub data Specimen { taxon: Name, features: Features, marked_by: Text }
 // The position of the feature's score among a plane's scores.
 pub fn Slide.patch_of(self, feature: Feature) -> Size { feature.row * @columns + feature.column }
 
-pub fn Slide.patches_of(self, specimen: Specimen) -> List<Size> {
-  specimen.features.map(feature => @patch_of(feature))
+pub fn Slide.target_of(self, feature: Feature) -> Target {
+  Target { patch: @patch_of(feature), depth: none }
+}
+
+pub fn Slide.targets_of(self, specimen: Specimen) -> List<Target> {
+  specimen.features.map(feature => @target_of(feature))
 }
 
 pub type SlideId = Text where it.size <= 64

@@ -29,18 +29,18 @@ spec fn run_end(stack: Stack, at: Int, patch: Size) -> Int {
   }
 }
 
-proof fn run_is_clear(stack: Stack, at: Size, peak: Size, patch: Size) {
-  require stack.is_peak(peak, patch), is_sharp_between(stack, at, peak, patch)
-  claim stack.shows(at, patch)
+proof fn run_is_clear(stack: Stack, at: Size, anchor: Size, target: Target) {
+  require stack.is_anchor(anchor, target), is_sharp_between(stack, at, anchor, target.patch)
+  claim stack.shows(at, target)
 
-  first = run_start(stack, peak, patch)
-  last = run_end(stack, peak, patch)
-  prove stack.is_clear(Clear { peak, span: Span { first, last } }, patch)
+  first = run_start(stack, anchor, target.patch)
+  last = run_end(stack, anchor, target.patch)
+  prove stack.is_interval(Span { first, last }, target)
 }
 
-proof fn peaks_agree(slide: Evidence, stack: Stack, peak: Size, patch: Size) {
-  require slide.has_stack(stack), peak < stack.planes.size
-  claim stack.is_peak(peak, patch) == slide.is_peak(stack.planes[peak].depth, patch)
+proof fn anchors_agree(slide: Evidence, stack: Stack, anchor: Size, target: Target) {
+  require slide.has_stack(stack), anchor < stack.planes.size
+  claim stack.is_anchor(anchor, target) == slide.is_anchor(stack.planes[anchor].depth, target)
 }
 
 proof fn runs_agree(slide: Evidence, stack: Stack, a: Size, b: Size, patch: Size) {
@@ -58,34 +58,34 @@ spec fn position(stack: Stack, depth: Int) -> Size {
   stack.planes.find_where(plane => plane.depth == depth) else 0
 }
 
-proof fn intervals_agree(slide: Evidence, stack: Stack, at: Size, patch: Size) {
+proof fn intervals_agree(slide: Evidence, stack: Stack, at: Size, target: Target) {
   require slide.has_stack(stack), at < stack.planes.size
-  claim stack.shows(at, patch) == slide.shows(stack.planes[at].depth, patch)
+  claim stack.shows(at, target) == slide.shows(stack.planes[at].depth, target)
 
   depth = stack.planes[at].depth
-  prove every clear: Clear {
-    if stack.is_clear(clear, patch) and clear.span.first <= at <= clear.span.last {
-      slide.shows(depth, patch)
+  prove every anchor: Size {
+    if stack.is_anchor(anchor, target) and is_sharp_between(stack, at, anchor, target.patch) {
+      slide.shows(depth, target)
     }
   } by {
-    peaks_agree(slide, stack, clear.peak, patch)
-    runs_agree(slide, stack, at, clear.peak, patch)
+    anchors_agree(slide, stack, anchor, target)
+    runs_agree(slide, stack, at, anchor, target.patch)
   }
 
-  prove every peak: Int {
-    if slide.is_peak(peak, patch) and slide.is_sharp_between(depth, peak, patch) {
-      stack.shows(at, patch)
+  prove every anchor: Int {
+    if slide.is_anchor(anchor, target) and slide.is_sharp_between(depth, anchor, target.patch) {
+      stack.shows(at, target)
     }
   } by {
-    run_is_clear(stack, at, position(stack, peak), patch)
+    run_is_clear(stack, at, position(stack, anchor), target)
   }
 }
 
 // The arguments for `fewest.planes` are all of the slide's planes, marks and citations.
-spec fn are_inputs(slide: Evidence, stack: Stack, patches: [Size], cited: [Size]) -> Bool {
+spec fn are_inputs(slide: Evidence, stack: Stack, targets: [Target], cited: [Size]) -> Bool {
   slide.has_stack(stack)
     and (every plane in stack.planes { plane.is_kept })
-    and (every patch: Size { patches.has(patch) == slide.is_marked(patch) })
+    and (every target: Target { targets.has(target) == slide.is_marked(target) })
     and every at: Size {
       cited.has(at) == (at < stack.planes.size and slide.is_cited(stack.planes[at].depth))
     }
@@ -94,28 +94,28 @@ spec fn are_inputs(slide: Evidence, stack: Stack, patches: [Size], cited: [Size]
 proof fn depths_are_enough(
   slide: Evidence,
   stack: Stack,
-  patches: [Size],
+  targets: [Target],
   cited: [Size],
   chosen: [Size],
   depths: [Int],
 ) {
-  require are_inputs(slide, stack, patches, cited), fewest.is_enough(chosen, stack, patches, cited)
+  require are_inputs(slide, stack, targets, cited), fewest.is_enough(chosen, stack, targets, cited)
   require every at in chosen {
     at < stack.planes.size and depths.has(stack.planes[at].depth)
   }
 
   claim slide.is_enough(depths)
 
-  prove every patch: Size {
-    if slide.is_marked(patch) and any depth: Int { slide.shows(depth, patch) } {
-      any depth in depths { slide.shows(depth, patch) }
+  prove every target: Target {
+    if slide.is_marked(target) and any depth: Int { slide.shows(depth, target) } {
+      any depth in depths { slide.shows(depth, target) }
     }
   } by {
-    prove patches.has(patch) and stack.can_show(patch)
+    prove targets.has(target) and stack.can_show(target)
     prove every at in chosen {
-      stack.shows(at, patch) == slide.shows(stack.planes[at].depth, patch)
+      stack.shows(at, target) == slide.shows(stack.planes[at].depth, target)
     } by {
-      intervals_agree(slide, stack, at, patch)
+      intervals_agree(slide, stack, at, target)
     }
   }
 }
@@ -123,52 +123,52 @@ proof fn depths_are_enough(
 proof fn positions_are_enough(
   slide: Evidence,
   stack: Stack,
-  patches: [Size],
+  targets: [Target],
   cited: [Size],
   chosen: [Size],
   depths: [Int],
 ) {
-  require are_inputs(slide, stack, patches, cited), slide.is_enough(depths)
+  require are_inputs(slide, stack, targets, cited), slide.is_enough(depths)
   require every depth in depths { chosen.has(position(stack, depth)) }
-  claim fewest.is_enough(chosen, stack, patches, cited)
+  claim fewest.is_enough(chosen, stack, targets, cited)
 
-  prove every patch in patches {
-    if stack.can_show(patch) {
-      any at in chosen { stack.is_kept(at) and stack.shows(at, patch) }
+  prove every target in targets {
+    if stack.can_show(target) {
+      any at in chosen { stack.is_kept(at) and stack.shows(at, target) }
     }
   } by {
     prove every at in 0..stack.planes.size {
-      stack.shows(at, patch) == slide.shows(stack.planes[at].depth, patch)
+      stack.shows(at, target) == slide.shows(stack.planes[at].depth, target)
     } by {
-      intervals_agree(slide, stack, at, patch)
+      intervals_agree(slide, stack, at, target)
     }
 
-    prove slide.is_marked(patch)
+    prove slide.is_marked(target)
   }
 }
 
 proof fn fewest_is_answer(
   slide: Evidence,
   stack: Stack,
-  patches: [Size],
+  targets: [Target],
   cited: [Size],
   kept: [Size],
   plan: Plan,
 ) {
-  require are_inputs(slide, stack, patches, cited), fewest.is_enough(kept, stack, patches, cited)
+  require are_inputs(slide, stack, targets, cited), fewest.is_enough(kept, stack, targets, cited)
   require every other: [Size] {
-    if fewest.is_enough(other, stack, patches, cited) { kept.size <= other.size }
+    if fewest.is_enough(other, stack, targets, cited) { kept.size <= other.size }
   }
 
   require splits(plan, stack, kept)
   claim slide.is_answer(plan)
 
-  depths_are_enough(slide, stack, patches, cited, kept, plan.keep)
+  depths_are_enough(slide, stack, targets, cited, kept, plan.keep)
   prove every other: [Int] {
     if slide.is_enough(other) { plan.keep.size <= other.size }
   } by {
     positions = other.map(depth => position(stack, depth))
-    positions_are_enough(slide, stack, patches, cited, positions, other)
+    positions_are_enough(slide, stack, targets, cited, positions, other)
   }
 }
 
