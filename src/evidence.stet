@@ -77,7 +77,7 @@ pub spec fn Evidence.has_feature(self, id: Str, target: Target) -> Bool {
   @grid is some(grid)
     and inside(@specimens.row((@project, @slide, id))) is some(specimen)
     and any feature in specimen.features {
-      feature.row * grid.columns + feature.column == target.patch and target.depth is none
+      feature.row * grid.columns + feature.column == target.patch and feature.depth == target.depth
     }
 }
 

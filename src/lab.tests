@@ -51,6 +51,9 @@ pub fn Lab.add_stack(self, curves: List<List<Int>>) -> Text {
   slide
 }
 
+// One patch's scores, for `add_stack`. It's sharp from 0 to 100, and sharper from 300 to 400.
+pub const two_grains: List<Int> = [50, 70, 10, 95, 55]
+
 // Adds a slide with planes at depths 0, 500, 1000 and so on. Each list is one plane's scores.
 pub fn Lab.add_planes(self, planes: List<List<Int>>) -> Text {
   slide = @add_slide(columns: planes[0].size)
@@ -65,11 +68,16 @@ pub fn withdraw_plane(client: TestClient, slide: Str, depth: Int) -> Reply {
   client.delete("{slide}/planes/{depth}")
 }
 
-data Spot is json.Json { name: Text, column: Int, row: Int }
+data Spot is json.Json { name: Text, column: Int, row: Int, depth: Int? }
 
 // Marks a specimen that has a feature in each of these columns.
 pub fn mark(client: TestClient, slide: Str, columns: List<Int>) -> Reply {
-  features = columns.map(column => Spot { name: "spine", column, row: 0 })
+  mark_at(client, slide, columns.map<(Int, Int?)>(column => (column, none)))
+}
+
+// The same, with each feature given as its column and the depth that it names.
+pub fn mark_at(client: TestClient, slide: Str, spots: List<(Int, Int?)>) -> Reply {
+  features = spots.map(((column, depth)) => Spot { name: "spine", column, row: 0, depth })
   body = json.object().put("taxon", "{client.name}'s fossil").put("features", features)
   client.post("{slide}/specimens", body.finish())
 }

@@ -48,6 +48,13 @@ fn guard_project(before: State, after: State, reader: private_rows.Reader, edit 
   )
   tx.guard_rule("only its author or a curator can withdraw a mark", own_marks or role == :curator)
 
+  depths_are_sharp = after.specimens.all_changes(before.specimens, ((_, slide, _), _, row) => {
+    specimen = row?.read(reader) else return true
+    specimen.features.all(feature => is_sharp_as_named(after, reader, slide, feature))
+  })
+
+  tx.guard_rule("a feature names only a plane in which it's sharp", depths_are_sharp)
+
   cited_exist = after.reports.all_changes(before.reports, (_, _, row) => {
     report = row?.read(reader) else return true
     report.cites.all(cited => after.images.has((project, cited.slide, cited.depth)))
@@ -70,6 +77,18 @@ fn guard_project(before: State, after: State, reader: private_rows.Reader, edit 
 
   may_withdraw = role == :curator and earlier.stage is :open and later.stage is :open
   guard_withdrawals(before, after, reader, may_withdraw, edit tx)
+}
+
+fn is_sharp_as_named(
+  state: State,
+  reader: private_rows.Reader,
+  slide: Str,
+  feature: Feature,
+) -> Bool {
+  depth = feature.depth else return true
+  grid = state.slides.get((reader.owner, slide))?.read(reader) else return false
+  scores = state.scores.get((reader.owner, slide, depth))?.read(reader) else return false
+  scores[feature.row * grid.columns + feature.column] >= grid.threshold
 }
 
 // A proposal's number stands for its plans, and for everything that they were worked out from.
@@ -140,16 +159,19 @@ fn guard_withdrawals(
   tx.guard_rule("a marked feature's only sharp plane isn't withdrawn", stays_sharp)
 }
 
-// The column and row of each marked feature that's sharp in some plane of the slide.
-fn sharp_features(state: State, reader: private_rows.Reader, slide: Str) -> Set<(Int, Int)> {
+// Where a feature is marked.
+data Spot { column: Int, row: Int, depth: Int? }
+
+// Each marked feature that's sharp in some plane of the slide.
+fn sharp_features(state: State, reader: private_rows.Reader, slide: Str) -> Set<Spot> {
   project = reader.owner
   grid = state.slides.get((project, slide))?.read(reader) else panic("a plane is on a slide")
-  var blurred = marked_spots(state, reader, slide), sharp = Set<(Int, Int)>()
+  var blurred = marked_spots(state, reader, slide), sharp = Set<Spot>()
   for plane in state.scores.all().under((project, slide)) {
     scores = plane.value().read(reader) else panic("a project owns the rows under its id")
-    blurred.retain(((column, row)) => {
-      is_sharp = scores[row * grid.columns + column] >= grid.threshold
-      if is_sharp { sharp.add((column, row)) }
+    blurred.retain(spot => {
+      is_sharp = scores[spot.row * grid.columns + spot.column] >= grid.threshold
+      if is_sharp { sharp.add(spot) }
       not is_sharp
     })
   }
@@ -157,32 +179,37 @@ fn sharp_features(state: State, reader: private_rows.Reader, slide: Str) -> Set<
   sharp
 }
 
-// The column and row of each feature that's marked on the slide, none twice.
-fn marked_spots(state: State, reader: private_rows.Reader, slide: Str) -> List<(Int, Int)> {
-  var marked = Set<(Int, Int)>()
+// Each feature that's marked on the slide, none twice.
+fn marked_spots(state: State, reader: private_rows.Reader, slide: Str) -> List<Spot> {
+  var marked = Set<Spot>()
   for row in state.specimens.all().under((reader.owner, slide)) {
     specimen = row.value().read(reader) else panic("a project owns the rows under its id")
-    for feature in specimen.features { marked.add((feature.column, feature.row)) }
+    for feature in specimen.features {
+      marked.add(Spot { column: feature.column, row: feature.row, depth: feature.depth })
+    }
   }
 
   marked.keys()
 }
 
 // What's known of one feature, from the planes so far in order of depth. Only the sharp run around
-// its peak counts, and `is_lost` says that no plane of that run is kept.
+// its anchor counts, which is the plane that it names or else its peak. `is_lost` says that no
+// plane of that run is kept.
 type Watch {
+  named: Int?,
   peak: Int = -1,
-  run_has_peak: Bool = false,
+  run_has_anchor: Bool = false,
   run_has_kept: Bool = false,
   is_lost: Bool = false,
 }
 
-fn Watch.see(edit self, score: u16, threshold: u16, is_kept: Bool) {
+fn Watch.see(edit self, depth: Int, score: u16, threshold: u16, is_kept: Bool) {
   is_sharp = score >= threshold
-  @run_has_peak = is_sharp and (@run_has_peak or score > @peak)
+  is_anchor = if @named is some(named) { depth == named } else { score > @peak }
+  @run_has_anchor = is_sharp and (@run_has_anchor or is_anchor)
   @run_has_kept = is_sharp and (@run_has_kept or is_kept)
   @peak = max(@peak, Int(score))
-  if @run_has_peak { @is_lost = not @run_has_kept }
+  if @run_has_anchor { @is_lost = not @run_has_kept }
 }
 
 // This goes by the stored scores alone, and shares no code with the proposal that it checks.
@@ -190,12 +217,12 @@ fn features_stay_sharp(state: State, reader: private_rows.Reader, slide: Str) ->
   project = reader.owner
   grid = state.slides.get((project, slide))?.read(reader) else return false
   spots = marked_spots(state, reader, slide)
-  var watches = List.filled(spots.size, Watch {})
+  var watches = spots.map(spot => Watch { named: spot.depth })
   for plane in state.scores.all().under((project, slide)) {
     scores = plane.value().read(reader) else return false
-    is_kept = state.images.has(plane.key())
-    for i, (column, row) in spots {
-      watches[i].see(scores[row * grid.columns + column], grid.threshold, is_kept)
+    (depth, is_kept) = (plane.key().2, state.images.has(plane.key()))
+    for i, spot in spots {
+      watches[i].see(depth, scores[spot.row * grid.columns + spot.column], grid.threshold, is_kept)
     }
   }
 

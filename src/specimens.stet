@@ -23,7 +23,7 @@ pub fn add_routes(edit router: http.Router<Text>) {
 }
 
 data ClearView { from: Int, to: Int, peak: Int }
-data FeatureView { name: Text, column: Int, row: Int, clear: ClearView? }
+data FeatureView { name: Text, column: Int, row: Int, depth: Int?, clear: ClearView? }
 data SpecimenView { id: Text, taxon: Text, best_depth: Int?, features: List<FeatureView> }
 FeatureView is Json { writes_null = true }
 SpecimenView is Json { writes_null = true }
@@ -42,7 +42,8 @@ fn Loaded.feature_view(self, feature: Feature) -> FeatureView {
     peak: @stack.depth(found.peak),
   })
 
-  FeatureView { name: feature.name, column: feature.column, row: feature.row, clear }
+  Feature { name, column, row, depth } = feature
+  FeatureView { name, column, row, depth, clear }
 }
 
 fn Loaded.view(self, id: Str, specimen: Specimen) -> SpecimenView {
@@ -51,6 +52,23 @@ fn Loaded.view(self, id: Str, specimen: Specimen) -> SpecimenView {
     taxon: specimen.taxon,
     best_depth: @stack.best(@slide.targets_of(specimen)).map(at => @stack.depth(at)),
     features: specimen.features.map(feature => @feature_view(feature)),
+  }
+}
+
+// Fails with 409 unless each feature that names a depth is sharp in a plane there.
+fn check_depths(state: State, viewer: Viewer, project: Str, slide: Str, features: [Feature]) {
+  grid = viewer.slide(state, slide)
+  var are_sharp = true
+  for feature in features {
+    depth = feature.depth else continue
+    scores = state.scores.read((project, slide, depth), row => viewer.open(row))
+      else fail error.conflict("A feature's depth has no plane.", code: "no_such_plane")
+    if scores[grid.patch_of(feature)] < grid.threshold { are_sharp = false }
+  }
+
+  // A missing plane is the first refusal, even if it's a later feature's.
+  if not are_sharp {
+    fail error.conflict("A feature isn't sharp at its depth.", code: "not_sharp")
   }
 }
 
@@ -78,6 +96,8 @@ fn create(
       quotas.specimens_per_project,
       "The project has too many specimens.",
     )
+
+    check_depths(state, viewer, project, slide, new.features)
 
     id = tx.new_id()
     specimen = Specimen { taxon: new.taxon, features: new.features, marked_by: tx.user_id }

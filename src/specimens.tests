@@ -1,6 +1,8 @@
 import tasks
 import server/scenarios { TestClient, kill, start }
-import ./lab { Lab, is_refused, mark, new_lab, picture, put_plane, with_server }
+import ./lab {
+  Lab, is_refused, mark, mark_at, new_lab, picture, put_plane, two_grains, with_server,
+}
 
 test "a specimen shows where each feature is clear, and its best plane" with scenarios {
   with_server(() => {
@@ -186,5 +188,78 @@ test "a specimen's best plane can be fetched while an approval removes it" with 
       expect best.status() == 200
       expect best.bytes() == picture(0) or best.bytes() == picture(100)
     }
+  })
+}
+
+test "a feature that names a depth is served and kept by that run, and not the sharper one"
+    with scenarios {
+  with_server(() => {
+    team = new_lab()
+    (ann, slide) = (team.curator, team.add_stack([two_grains]))
+    marked = mark_at(ann, slide, [(0, 0)])
+    specimen = "{slide}/specimens/{marked.text_at("id")}"
+    expect marked.int_at("features.0.depth") == 0
+    expect marked.json_at("features.0.clear") == `{"from":0,"to":100,"peak":100}`
+    expect_best(ann, specimen, 100)
+    expect frames_of(ann, specimen) == "0 [0], 100 [0]"
+
+    expect team.close().json_at("slides.0.keep") == "[100]"
+    expect team.approve(1).status() == 200
+    kill()
+    start([])
+    expect ann.get(specimen).body == marked.body
+    expect frames_of(ann, specimen) == "100 [0]"
+  })
+}
+
+test "each feature of a specimen goes by its own depth, or by none" with scenarios {
+  with_server(() => {
+    team = new_lab()
+    ann = team.curator
+    slide = team.add_stack([[60, 70, 10, 95], [10, 60, 80, 55], [10, 10, 10, 10]])
+    marked = mark_at(ann, slide, [(0, 0), (1, none), (2, none), (2, none)])
+    specimen = "{slide}/specimens/{marked.text_at("id")}"
+    expect [0, 1].map(i => marked.json_at("features.{i}.depth")) == ["0", "null"]
+    expect_best(ann, specimen, 100)
+    expect frames_of(ann, specimen) == "0 [0], 100 [0,1], 200 [1], 300 [1]"
+
+    proposal = team.close()
+    expect proposal.json_at("slides.0.keep") == "[100]"
+    expect proposal.int_at("slides.0.never_sharp") == 2
+  })
+}
+
+// Marks one feature, whose depth is this JSON.
+fn mark_with_depth(client: TestClient, slide: Str, depth: Str) -> scenarios.Reply {
+  body = `{"taxon":"a","features":[{"name":"a","column":0,"row":0,"depth":DEPTH}]}`
+  client.post("{slide}/specimens", body.replace("DEPTH", depth))
+}
+
+test "a feature's depth has to be null, or a plane in which it's sharp" with scenarios {
+  with_server(() => {
+    team = new_lab()
+    (ann, slide) = (team.curator, team.add_stack([two_grains]))
+    _ = team.close()
+    for depth in ["0.5", `"0"`, "true", "[0]", "99999999999999999999"] {
+      expect mark_with_depth(ann, slide, depth).status() == 400
+    }
+
+    for depth in ["50", "2000000000", "-9223372036854775808"] {
+      expect is_refused(mark_with_depth(ann, slide, depth), 409, "no_such_plane")
+    }
+
+    expect is_refused(mark_with_depth(ann, slide, "200"), 409, "not_sharp")
+    expect is_refused(mark_at(ann, slide, [(0, 200), (0, 0)]), 409, "not_sharp")
+    expect is_refused(mark_at(ann, slide, [(0, 200), (0, 50)]), 409, "no_such_plane")
+    expect is_refused(mark_at(ann, slide, [(0, 50), (1, 0)]), 400, "outside_grid")
+    expect ann.get("{slide}/specimens").int_at("items.size") == 0
+    expect team.proposal().int_at("number") == 1
+
+    unnamed = mark_with_depth(ann, slide, "null")
+    expect unnamed.json_at("features.0.depth") == "null"
+    expect unnamed.json_at("features.0.clear") == `{"from":300,"to":400,"peak":300}`
+
+    expect team.approve(2).status() == 200
+    expect is_refused(mark_with_depth(ann, slide, "50"), 409, "project_archived")
   })
 }

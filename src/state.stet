@@ -73,8 +73,9 @@ pub data Image { file: attachments.File, format: ImageFormat }
 
 pub type GridIndex = Int where 0 <= it < 100
 
-// A part of a specimen that has to stay sharp, and the patch that it lies in.
-pub data Feature is json.Json { name: Name, column: GridIndex, row: GridIndex }
+// A part of a specimen that has to stay sharp, the patch that it lies in, and the plane in which it
+// was seen. That's any Int, so that one out of range is refused like any missing plane.
+pub data Feature is json.Json { name: Name, column: GridIndex, row: GridIndex, depth: Int? = none }
 pub type Features = List<Feature> where 1 <= it.size <= 16
 
 pub data Specimen { taxon: Name, features: Features, marked_by: Text }
@@ -83,7 +84,7 @@ pub data Specimen { taxon: Name, features: Features, marked_by: Text }
 pub fn Slide.patch_of(self, feature: Feature) -> Size { feature.row * @columns + feature.column }
 
 pub fn Slide.target_of(self, feature: Feature) -> Target {
-  Target { patch: @patch_of(feature), depth: none }
+  Target { patch: @patch_of(feature), depth: feature.depth }
 }
 
 pub fn Slide.targets_of(self, specimen: Specimen) -> List<Target> {

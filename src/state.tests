@@ -11,10 +11,10 @@ fn State.add_plane(edit self, depth: Int, score: u16) {
   @images.put(("p", "s", depth), Private("p", image))
 }
 
-fn State.add_mark(edit self, id: Str, marked_by: Str) {
+fn State.add_mark(edit self, id: Str, marked_by: Str, depth: Int? = none) {
   specimen = Specimen {
     taxon: "a",
-    features: [Feature { name: "a", column: 0, row: 0 }],
+    features: [Feature { name: "a", column: 0, row: 0, depth }],
     marked_by,
   }
 
@@ -100,6 +100,12 @@ test "only its author or a curator can withdraw a mark" {
     == "only its author or a curator can withdraw a mark"
 }
 
+test "a feature names only a plane in which it's sharp" {
+  expect broken(sample(), "bo", state => state.add_mark("m", "bo", depth: 0)) == ""
+  expect broken(sample(), "bo", state => state.add_mark("m", "bo", depth: each(1, 7)))
+    == "a feature names only a plane in which it's sharp"
+}
+
 test "a report cites planes that are there, and stays as it was filed" {
   expect broken(sample(), "bo", state => state.add_report(1)) == ""
   expect broken(sample(), "bo", state => state.add_report(7))
@@ -168,14 +174,16 @@ test "another grain's plane doesn't excuse removing a feature's clear interval" 
 
 test "an approval is refused just when it removes all of a feature's clear interval" {
   var state = sample()
-  state.add_mark("m", "bo")
+  named: Int? = each(none, some(0), some(1), some(2), some(3))
+  state.add_mark("m", "bo", named)
   state.set_stage(:closed, 1)
 
   depths = [0, 1, 2, 3]
   curve = depths.map(_ => u16(each(49, 50, 51)))
   for depth in depths { state.add_plane(depth, curve[depth]) }
   peak = curve.find(curve.max() else panic("it has scores")) else panic("it has its maximum")
-  clear = depths.filter(at => curve[min(at, peak)..max(at, peak) + 1].all(score => score >= 50))
+  seen = named else peak
+  clear = depths.filter(at => curve[min(at, seen)..max(at, seen) + 1].all(score => score >= 50))
 
   for mask in 0..16 {
     remove = depths.filter(depth => (mask >> depth) & 1 == 1)
