@@ -91,13 +91,13 @@ pub spec fn Evidence.is_cited(self, depth: Int) -> Bool {
   any id: Text { cites(@reports.row((@project, id)), @slide, depth) }
 }
 
-// Whether a marked feature is sharp in this plane and in no other.
+// Whether a marked feature names this plane, or is sharp in it and in no other.
 pub spec fn Evidence.is_needed(self, depth: Int) -> Bool {
   opaque
   any target: Target {
-    @is_marked(target)
-      and @is_sharp(depth, target.patch)
+    is_only_sharp = @is_sharp(depth, target.patch)
       and every other: Int { other == depth or not @is_sharp(other, target.patch) }
+    @is_marked(target) and (target.depth == depth or is_only_sharp)
   }
 }
 

@@ -158,7 +158,10 @@ fn remove_plane(edit state: State, viewer: Viewer, project: Str, slide: Str, dep
   }
 
   if is_needed(state, viewer, project, slide, depth) {
-    fail error.conflict("A marked feature is sharp in no other plane.", code: "plane_needed")
+    fail error.conflict(
+      "A marked feature names this plane, or is sharp in no other.",
+      code: "plane_needed",
+    )
   }
 
   state.scores.remove(key)
@@ -175,6 +178,8 @@ fn is_needed(state: State, viewer: Viewer, project: Str, slide: Str, depth: Int)
   threshold = viewer.slide(state, slide).threshold
   own = viewer.open(error.found(state.scores.get((project, slide, depth))))
   var only_here = plans.marked_targets(state, viewer, project, slide)
+  if only_here.any(target => target.depth == depth) { return true }
+
   only_here.retain(target => own[target.patch] >= threshold)
   for row in state.scores.all().under((project, slide)) {
     invariant every target: Target {

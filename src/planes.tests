@@ -2,7 +2,8 @@ import runtime
 import tasks
 import server/scenarios { TestClient, becomes_true, count_files_containing, kill, start }
 import ./lab {
-  cite, is_refused, mark, new_lab, picture, put_form, put_plane, with_server, withdraw_plane,
+  cite, is_refused, mark, mark_at, new_lab, picture, put_form, put_plane, two_grains, with_server,
+  withdraw_plane,
 }
 
 test "planes are served as they were sent, in order of depth" with scenarios {
@@ -215,6 +216,40 @@ test "a feature's only sharp plane can't be withdrawn until its mark is" with sc
   })
 }
 
+test "a plane that a feature names stays, and its run follows uploads and withdrawals"
+    with scenarios {
+  with_server(() => {
+    team = new_lab()
+    (ann, slide) = (team.curator, team.add_stack([two_grains]))
+    specimen = "{slide}/specimens/{mark_at(ann, slide, [(0, 0)]).text_at("id")}"
+    expect is_refused(withdraw_plane(ann, slide, 0), 409, "plane_needed")
+    expect withdraw_plane(ann, team.add_stack([two_grains]), 0).status() == 204
+
+    expect put_plane(ann, slide, 50, [20]).status() == 201
+    expect ann.get(specimen).json_at("features.0.clear") == `{"from":0,"to":0,"peak":0}`
+    for depth in [50, 200] { expect withdraw_plane(ann, slide, depth).status() == 204 }
+    expect ann.get(specimen).json_at("features.0.clear") == `{"from":0,"to":400,"peak":300}`
+    expect ann.get(specimen).int_at("features.0.depth") == 0
+  })
+}
+
+test "a mark that races the withdrawal of its plane either stops it or is refused" with scenarios {
+  set_time_limit(2m)
+  with_server(() => {
+    team = new_lab()
+    slide = team.add_stack([two_grains])
+    statuses = simulate(
+      only: [],
+      () => tasks.all(
+        () => mark_at(team.specialist, slide, [(0, 0)]).status(),
+        () => withdraw_plane(team.curator, slide, 0).status(),
+      ),
+    )
+
+    expect (statuses, team.kept(slide).has(0)) is ((201, 409), true) | ((409, 204), false)
+  })
+}
+
 test "only a curator withdraws a plane, if it isn't cited and the project is open" with scenarios {
   with_server(() => {
     team = new_lab()
@@ -246,6 +281,7 @@ test "a withdrawal gets the first refusal that applies" with scenarios {
     team = new_lab()
     (ann, slide) = (team.curator, team.add_planes([[90]]))
     _ = mark(ann, slide, [0])
+    _ = mark_at(ann, slide, [(0, 0)])
     _ = cite(ann, slide, [0])
     expect is_refused(withdraw_plane(ann, slide, 0), 409, "plane_cited")
 

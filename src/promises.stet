@@ -86,7 +86,8 @@ spec fn withdraws_one_plane(before: State, after: State, user: Str) -> Bool {
   }
 }
 
-// A withdrawn plane isn't cited, and isn't the only one in which a marked feature is sharp.
+// A withdrawn plane isn't cited or named by a marked feature, and isn't the only one in which such
+// a feature is sharp.
 spec fn withdraws_no_evidence(before: State, after: State) -> Bool {
   every plane: PlaneKey {
     if is_withdrawn(before, after, plane) {

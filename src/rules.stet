@@ -150,9 +150,12 @@ fn guard_withdrawals(
     true
   })
 
-  (_, slide, _) = withdrawn.first() else return
+  (_, slide, depth) = withdrawn.first() else return
   tx.guard_rule("only a curator can withdraw a plane, from an open project", may_withdraw)
   tx.guard_rule("planes are withdrawn one at a time", withdrawn.size == 1)
+
+  is_named = marked_spots(after, reader, slide).any(spot => spot.depth == depth)
+  tx.guard_rule("a plane that a feature names isn't withdrawn", not is_named)
 
   sharp_after = sharp_features(after, reader, slide)
   stays_sharp = sharp_after.has_all(sharp_features(before, reader, slide))

@@ -241,3 +241,12 @@ test "a withdrawal can't take a cited plane, or a feature's only sharp one" {
   expect broken(state, "ann", after => after.withdraw_plane(0))
     == if other_score == 50 { "" } else { "a marked feature's only sharp plane isn't withdrawn" }
 }
+
+test "a withdrawal can't take a plane that a feature names" {
+  var state = sample()
+  state.add_plane(-1, 60)
+  state.add_mark("m", "bo", depth: -1)
+  expect broken(state, "ann", after => after.withdraw_plane(0)) == ""
+  expect broken(state, "ann", after => after.withdraw_plane(-1))
+    == "a plane that a feature names isn't withdrawn"
+}
