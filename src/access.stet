@@ -111,10 +111,10 @@ pub fn Viewer.check_curator(self) {
   }
 }
 
-pub fn Viewer.check_may_withdraw(self, specimen: Specimen) {
+pub fn Viewer.check_may_change(self, specimen: Specimen) {
   claim succeeds == (@role is :curator or specimen.marked_by == @id)
 
   if @role is not :curator and specimen.marked_by != @id {
-    fail error.forbidden("Only its author or a curator may withdraw a mark.", code: "not_yours")
+    fail error.forbidden("Only its author or a curator may change a mark.", code: "not_yours")
   }
 }

@@ -82,6 +82,12 @@ pub fn mark_at(client: TestClient, slide: Str, spots: List<(Int, Int?)>) -> Repl
   client.post("{slide}/specimens", body.finish())
 }
 
+// `specimen` is the specimen's address.
+pub fn correct(client: TestClient, specimen: Str, position: Int, depth: Int?) -> Reply {
+  sent = if depth is some(named) { "{named}" } else { "null" }
+  client.put("{specimen}/features/{position}", "\{\"depth\":{sent}}")
+}
+
 data Cited is json.Json { slide: Text, depth: Int }
 
 // The id at the end of a slide's address.

@@ -6,7 +6,7 @@ import server/scenarios { Reply, TestClient }
 import server/two_worlds
 import ./lab { Lab, cite, mark, new_lab, picture, put_form, sign_up, with_server }
 
-// Gives the project a slide with a mark, a cited plane and a spare one, and closes it.
+// Gives the project a slide with a corrected mark, a cited plane and a spare one, and closes it.
 fn fill_and_close(team: Lab, name: Str) {
   slide = team.add_slide(columns: 2)
   for depth, scores in ["[[90,10]]", "[[60,70]]", "[[10,90]]"] {
@@ -14,7 +14,8 @@ fn fill_and_close(team: Lab, name: Str) {
     expect put_form(team.specialist, "{slide}/planes/{depth}", scores, image).status() == 201
   }
 
-  expect mark(team.specialist, slide, [0]).status() == 201
+  specimen = "{slide}/specimens/{mark(team.specialist, slide, [0]).text_at("id")}"
+  expect lab.correct(team.specialist, specimen, 0, 1).status() == 200
   expect cite(team.specialist, slide, [1]).status() == 201
   expect team.close().status() == 200
 }
@@ -50,21 +51,29 @@ test "each route keeps teams apart" with scenarios {
 }
 
 // The outsider tries every value of the scene in every part of a path, so the scene is kept small.
+// A correction's path has four parts, which is more than one test can hold, so those are sent by
+// hand.
 test "an outsider can't tell what a team has done" with scenarios {
   set_time_limit(5m)
-  two_worlds.run(with_server, worlds => {
+  by_hand = "PUT /projects/:project/slides/:slide/specimens/:id/features/:position"
+  two_worlds.run(with_server, except: [by_hand], worlds => {
     (ann, bo) = (sign_up("ann"), sign_up("bo"))
     path = "/projects/{ann.post("/projects", `{"name":"a"}`).text_at("id")}"
     team = Lab { curator: ann, specialist: ann, path }
     known = team.add_slide(columns: 1)
-    _ = worlds.secretly(owner: ann, outsiders: [bo], () => {
+    marked = worlds.secretly(owner: ann, outsiders: [bo], () => {
       expect lab.put_plane(ann, known, 0, [90]).status() == 201
       slide = team.add_stack([[90]])
       expect mark(ann, slide, [0]).status() == 201 and cite(ann, slide, [0]).status() == 201
-      team.close()
+      expect team.close().status() == 200
+      mark(ann, known, [0])
     })
 
     _ = lab.withdraw_plane(bo, known, 0)
+    specimen = "{known}/specimens/{marked.text_at("id")}"
+    for position in [0, 1] {
+      for depth in [none, some(0), some(50)] { _ = lab.correct(bo, specimen, position, depth) }
+    }
   })
 }
 
@@ -82,6 +91,7 @@ fn path_for(pattern: Str, team: Lab, slide: Str, id: Str) -> Text {
     .replace(":id", id)
     .replace(":name", team.specialist.name)
     .replace(":depth", "0")
+    .replace(":position", "0")
 }
 
 fn outcome(reply: Reply) -> (Int, List<u8>) { (reply.status(), reply.bytes()) }
@@ -133,6 +143,7 @@ fn sample_bodies(slide: Str) -> List<Text> {
     `{"name":"a","columns":1,"rows":1,"threshold":50}`,
     `{"taxon":"a","features":[{"name":"a","column":0,"row":0}]}`,
     `{"title":"a","cites":[{"slide":"SLIDE","depth":0}]}`.replace("SLIDE", lab.id_of(slide)),
+    `{"depth":100}`,
     `{"proposal":1}`,
     `{"proposal":2}`,
   ]

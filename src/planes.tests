@@ -230,6 +230,10 @@ test "a plane that a feature names stays, and its run follows uploads and withdr
     for depth in [50, 200] { expect withdraw_plane(ann, slide, depth).status() == 204 }
     expect ann.get(specimen).json_at("features.0.clear") == `{"from":0,"to":400,"peak":300}`
     expect ann.get(specimen).int_at("features.0.depth") == 0
+
+    expect lab.correct(ann, specimen, 0, 100).status() == 200
+    expect withdraw_plane(ann, slide, 0).status() == 204
+    expect is_refused(withdraw_plane(ann, slide, 100), 409, "plane_needed")
   })
 }
 

@@ -1,6 +1,8 @@
 import tasks
 import server/scenarios { becomes_true, count_files_containing }
-import ./lab { cite, is_refused, mark, new_lab, picture, put_plane, with_server }
+import ./lab {
+  cite, correct, is_refused, mark, new_lab, picture, put_plane, two_grains, with_server,
+}
 
 // The first two patches are both sharp at 100, the third only at 300, and the last nowhere.
 const curves: List<List<Int>> = [[90, 60, 10, 0], [10, 60, 90, 0], [0, 0, 10, 80], [0, 0, 0, 0]]
@@ -309,5 +311,100 @@ test "on a full disk, a curator can get the room back from any stage, and work t
     expect team.kept(slide) == [0]
     expect becomes_true(1m, () => count_files_containing("plane 200") == 0)
     expect becomes_true(1m, () => mark(team.specialist, later, [0]).status() == 201)
+  })
+}
+
+test "a proposal that a correction has overtaken can't be approved" with scenarios {
+  with_server(() => {
+    team = new_lab()
+    (ann, bo, slide) = (team.curator, team.specialist, team.add_stack([two_grains]))
+    (other, outsider) = (lab.sign_up("cy"), lab.sign_up("di"))
+    expect ann.put("{team.path}/team/cy", `{"role":"specialist"}`).status() == 200
+    id = mark(bo, slide, [0]).text_at("id")
+    specimen = "{slide}/specimens/{id}"
+    expect summary(team.close()) == "1 [300]"
+
+    expect correct(other, specimen, 0, 0).status() == 403
+    expect correct(outsider, specimen, 0, 0).status() == 404
+    expect correct(bo, specimen, 1, 0).status() == 404
+    expect bo.put("{specimen}/features/0", `{}`).status() == 400
+    expect is_refused(correct(bo, specimen, 0, 200), 409, "not_sharp")
+    expect summary(team.proposal()) == "1 [300]"
+
+    corrected = correct(bo, specimen, 0, 0)
+    expect corrected.status() == 200 and corrected.text_at("id") == id
+    expect summary(team.proposal()) == "2 [100]"
+    expect is_refused(team.approve(1), 409, "stale_proposal")
+
+    expect correct(ann, specimen, 0, none).status() == 200
+    expect summary(team.proposal()) == "3 [300]"
+    expect team.approve(3).status() == 200
+    expect is_refused(correct(bo, specimen, 0, 0), 409, "project_archived")
+  })
+}
+
+test "a correction to the same depth makes a new proposal, unless it's a retry under its key"
+    with scenarios {
+  with_server(() => {
+    team = new_lab()
+    (bo, slide) = (team.specialist, team.add_stack([two_grains]))
+    specimen = "{slide}/specimens/{mark(bo, slide, List.filled(16, 0)).text_at("id")}"
+    _ = team.close()
+    keyed = bo.with_header("idempotency-key", "k")
+    first = correct(keyed, specimen, 0, none)
+    expect correct(keyed, specimen, 0, none).body == first.body
+    expect summary(team.proposal()) == "2 [300]"
+    expect lab.bytes_held_for_repeats() < first.body.size
+
+    later = correct(bo, specimen, 0, 0)
+    expect correct(keyed, specimen, 0, none).body == later.body
+    expect summary(team.proposal()) == "3 [100,300]"
+    _ = bo.delete(specimen)
+    expect correct(keyed, specimen, 0, none).status() == 404
+  })
+}
+
+test "a correction that races an approval either stops it or is refused" with scenarios {
+  set_time_limit(2m)
+  with_server(() => {
+    team = new_lab()
+    (bo, slide) = (team.specialist, team.add_stack([two_grains]))
+    specimen = "{slide}/specimens/{mark(bo, slide, [0]).text_at("id")}"
+    _ = team.close()
+    statuses = simulate(
+      only: [],
+      () => tasks.all(() => correct(bo, specimen, 0, 0).status(), () => team.approve(1).status()),
+    )
+
+    expect (statuses, team.kept(slide).size) is ((200, 409), 5) | ((409, 200), 1)
+  })
+}
+
+test "whatever fails, an acknowledged correction is kept, and the proposal knows of it"
+    with scenarios {
+  set_time_limit(5m)
+  with_server(() => {
+    team = new_lab()
+    (bo, slide) = (team.specialist, team.add_stack([[60, 10, 90]]))
+    specimen = "{slide}/specimens/{mark(bo, slide, [0]).text_at("id")}"
+    _ = team.close()
+    reply = simulate(() => correct(bo, specimen, 0, 0))
+
+    is_saved = bo.get(specimen).json_at("features.0.depth") == "0"
+    expect is_saved or reply.end is not :status(200)
+    expect summary(team.proposal()) == if is_saved { "2 [0]" } else { "1 [200]" }
+  })
+}
+
+test "on a full disk, a correction is refused and changes nothing" with scenarios {
+  with_server(() => {
+    team = new_lab()
+    (bo, slide) = (team.specialist, team.add_stack([two_grains]))
+    specimen = "{slide}/specimens/{mark(bo, slide, [0]).text_at("id")}"
+    _ = team.close()
+    lab.fill_disk()
+    expect correct(bo, specimen, 0, 0).status() == 507
+    expect bo.get(specimen).json_at("features.0.depth") == "null"
+    expect summary(team.proposal()) == "1 [300]"
   })
 }

@@ -41,12 +41,12 @@ fn guard_project(before: State, after: State, reader: private_rows.Reader, edit 
   same_team = after.team.all_changes(before.team, ((owner, _), _, _) => owner != project)
   tx.guard_rule("only a curator can change the team", is_new or same_team or role == :curator)
 
-  // A mark that's gone no longer protects its planes.
+  // A mark that's gone or corrected no longer protects its planes.
   own_marks = after.specimens.all_old_rows(
     before.specimens,
     row => row.owner != project or row.read(reader)?.marked_by == tx.user_id,
   )
-  tx.guard_rule("only its author or a curator can withdraw a mark", own_marks or role == :curator)
+  tx.guard_rule("only its author or a curator can change a mark", own_marks or role == :curator)
 
   depths_are_sharp = after.specimens.all_changes(before.specimens, ((_, slide, _), _, row) => {
     specimen = row?.read(reader) else return true

@@ -18,6 +18,7 @@ pub fn add_routes(edit router: http.Router<Text>) {
   router.read("GET /projects/:project/slides/:slide/specimens", list)
   router.read("GET /projects/:project/slides/:slide/specimens/:id", show)
   router.write("DELETE /projects/:project/slides/:slide/specimens/:id", withdraw)
+  router.write("PUT /projects/:project/slides/:slide/specimens/:id/features/:position", correct)
   router.stream("GET /projects/:project/slides/:slide/specimens/:id/best", show_best)
   router.read("GET /projects/:project/slides/:slide/specimens/:id/sequence", show_sequence)
 }
@@ -149,12 +150,59 @@ fn withdraw(
 ) -> Response {
   database.write(request, caller, (state, tx) => {
     viewer = access.writer_for(state, tx, project)
-    viewer.check_may_withdraw(viewer.specimen(state, slide, id))
+    viewer.check_may_change(viewer.specimen(state, slide, id))
     viewer.project(state).check_stage([:open, :closed])
     state.specimens.remove((project, slide, id))
     plans.recalculate(edit state, viewer, project, [slide])
     http.empty(204)
   })
+}
+
+// The depth has to be sent, and null clears it.
+data Correction is Json { depth: Int?? }
+
+// The position is any Int, so that one out of range is refused in the same order as any other.
+fn correct(
+  caller: SignedIn<Text>,
+  request: Request,
+  project: Str,
+  slide: Str,
+  id: Str,
+  position: Int,
+  correction: Correction,
+) -> Response {
+  depth = error.check_field("depth", correction.depth, "is needed, and may be null")
+  database.write(request, caller, (state, tx) => {
+    viewer = access.writer_for(state, tx, project)
+    set_depth(edit state, viewer, project, slide, id, position, depth)
+    plans.recalculate(edit state, viewer, project, [slide])
+
+    // A specimen can be thousands of times the size of this request, so it isn't stored for a
+    // retry.
+    tx.mark_response_secret()
+    http.json_of(200, load(state, viewer, slide).view(id, viewer.specimen(state, slide, id)))
+  }) catch error.Error { code: "already_done", .. } {
+    http.json_of(200, show(caller, request, project, slide, id))
+  }
+}
+
+fn set_depth(
+  edit state: State,
+  viewer: Viewer,
+  project: Str,
+  slide: Str,
+  id: Str,
+  position: Int,
+  depth: Int?,
+) {
+  var specimen = viewer.specimen(state, slide, id)
+  viewer.check_may_change(specimen)
+  viewer.project(state).check_stage([:open, :closed])
+  if not (0 <= position < specimen.features.size) { fail error.not_found() }
+
+  specimen.features[position].depth = depth
+  check_depths(state, viewer, project, slide, specimen.features)
+  state.specimens.put((project, slide, id), Private(project, specimen))
 }
 
 fn show_best(

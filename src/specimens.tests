@@ -263,3 +263,75 @@ test "a feature's depth has to be null, or a plane in which it's sharp" with sce
     expect is_refused(mark_with_depth(ann, slide, "50"), 409, "project_archived")
   })
 }
+
+test "a correction changes one feature's depth, and leaves the mark its author's" with scenarios {
+  with_server(() => {
+    team = new_lab()
+    (bo, slide) = (team.specialist, team.add_stack([two_grains]))
+    marked = mark_at(bo, slide, [(0, 400), (0, none), (0, none)])
+    specimen = "{slide}/specimens/{marked.text_at("id")}"
+
+    corrected = lab.correct(team.curator, specimen, 1, 0)
+    expect corrected.status() == 200 and corrected.body == bo.get(specimen).body
+    expect corrected.int_at("features.1.depth") == 0
+    expect corrected.json_at("features.1.clear") == `{"from":0,"to":100,"peak":100}`
+    for field in ["id", "taxon", "features.0", "features.2"] {
+      expect corrected.json_at(field) == marked.json_at(field)
+    }
+
+    expect lab.correct(bo, specimen, 1, none).body == marked.body
+  })
+}
+
+test "a correction gets the first refusal that applies" with scenarios {
+  with_server(() => {
+    team = new_lab()
+    (ann, bo, slide) = (team.curator, team.specialist, team.add_stack([two_grains]))
+    (outsider, marked) = (lab.sign_up("cy"), mark(ann, slide, [0]))
+    specimen = "{slide}/specimens/{marked.text_at("id")}"
+    for client in [ann, bo, outsider] {
+      for body in ["", `{}`, `{"depth":0.5}`, `{"depth":"0"}`] {
+        expect client.put("{specimen}/features/1", body).status() == 400
+      }
+    }
+
+    expect lab.correct(bo, "{slide}/specimens/a", 0, 50).status() == 404
+    for position in [-1, 1, 16] {
+      expect lab.correct(ann, specimen, position, 50).status() == 404
+    }
+
+    for depth in [50, 2_000_000_000] {
+      expect is_refused(lab.correct(ann, specimen, 0, depth), 409, "no_such_plane")
+    }
+
+    expect is_refused(lab.correct(ann, specimen, 0, 200), 409, "not_sharp")
+
+    _ = team.close()
+    expect team.approve(1).status() == 200
+    for position in [-1, 0, 1] {
+      expect lab.correct(outsider, specimen, position, 50).status() == 404
+      expect is_refused(lab.correct(bo, specimen, position, 50), 403, "not_yours")
+      expect is_refused(lab.correct(ann, specimen, position, 50), 409, "project_archived")
+    }
+
+    expect ann.get(specimen).body == marked.body
+  })
+}
+
+test "corrections of one specimen that are made at once are all kept" with scenarios {
+  set_time_limit(2m)
+  with_server(() => {
+    team = new_lab()
+    specimen = add_specimen(team, team.add_stack([two_grains]), [0, 0])
+    _ = simulate(
+      only: [],
+      () => tasks.all(
+        () => lab.correct(team.specialist, specimen, 0, 100).status(),
+        () => lab.correct(team.curator, specimen, 1, 400).status(),
+      ),
+    )
+
+    shown = team.curator.get(specimen)
+    expect [0, 1].map(i => shown.int_at("features.{i}.depth")) == [100, 400]
+  })
+}

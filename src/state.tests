@@ -91,13 +91,17 @@ test "what was recorded never changes" {
     == "an image never changes"
 }
 
-test "only its author or a curator can withdraw a mark" {
+test "only its author or a curator can change a mark" {
   var marked = sample()
   for author in ["ann", "bo"] { marked.add_mark(author, author) }
   expect broken(marked, "ann", state => state.specimens.remove(("p", "s", "bo"))) == ""
   expect broken(marked, "bo", state => state.specimens.remove(("p", "s", "bo"))) == ""
   expect broken(marked, "bo", state => state.specimens.remove(("p", "s", "ann")))
-    == "only its author or a curator can withdraw a mark"
+    == "only its author or a curator can change a mark"
+
+  expect broken(marked, each("ann", "bo"), state => state.add_mark("bo", "bo", depth: 0)) == ""
+  expect broken(marked, "bo", state => state.add_mark("ann", each("ann", "bo"), depth: 0))
+    == "only its author or a curator can change a mark"
 }
 
 test "a feature names only a plane in which it's sharp" {
@@ -127,6 +131,7 @@ test "the rules on a proposal" {
   var closed = sample()
   closed.set_stage(:closed, 1)
   expect broken(closed, "bo", state => state.add_mark("m", "bo")) == outdated
+  expect broken(proposing([]), "bo", state => state.add_mark("m", "bo", depth: 0)) == outdated
   expect broken(closed, "bo", state => state.add_report(1)) == outdated
   expect broken(closed, "bo", state => state.add_plane(3, 90)) == outdated
   expect broken(closed, "bo", state => state.plan_removal([1])) == outdated
