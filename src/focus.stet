@@ -140,6 +140,29 @@ fn Stack.run_around(self, at: Size, patch: Size) -> Clear? {
   Clear { peak: first + (sharpest else panic("a run has a plane")), span: Span { first, last } }
 }
 
+// All of a patch's runs, in order of depth.
+pub fn Stack.runs(self, patch: Size) -> List<Clear> {
+  claim every run in result { @is_run_with_peak(run, patch) }
+  claim every i in 1..result.size { result[i - 1].span.last < result[i].span.first }
+  claim every at in 0..@planes.size {
+    if @is_sharp(at, patch) {
+      any run in result { run.span.first <= at <= run.span.last }
+    }
+  }
+
+  var runs = List<Clear>(), next: Size = 0
+  while next < @planes.size {
+    if @run_around(next, patch) is some(run) {
+      runs.push(run)
+      next = run.span.last
+    }
+
+    next += 1
+  }
+
+  runs
+}
+
 // The positions, in `targets`, of the features that this plane shows.
 pub fn Stack.shown_in(self, at: Size, targets: [Target]) -> List<Int> {
   claim every i: Int {

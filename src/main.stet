@@ -14,6 +14,7 @@ import server/private_rows
 import server/saved_state
 import ./access
 import ./accounts
+import ./doubts
 import ./planes
 import ./projects
 import ./proposals
@@ -41,6 +42,7 @@ fn add_routes(edit router: http.Router<Text>) {
   slides.add_routes(edit router)
   planes.add_routes(edit router)
   specimens.add_routes(edit router)
+  doubts.add_routes(edit router)
   reports.add_routes(edit router)
   proposals.add_routes(edit router)
   router.health("/healthz", () => true)

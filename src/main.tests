@@ -6,7 +6,8 @@ import server/scenarios { Reply, TestClient }
 import server/two_worlds
 import ./lab { Lab, cite, mark, new_lab, picture, put_form, sign_up, with_server }
 
-// Gives the project a slide with a corrected mark, a cited plane and a spare one, and closes it.
+// Gives the project a slide with a corrected mark, a cited plane and a spare one, and another slide
+// with a doubt. Then closes it.
 fn fill_and_close(team: Lab, name: Str) {
   slide = team.add_slide(columns: 2)
   for depth, scores in ["[[90,10]]", "[[60,70]]", "[[10,90]]"] {
@@ -16,6 +17,7 @@ fn fill_and_close(team: Lab, name: Str) {
 
   specimen = "{slide}/specimens/{mark(team.specialist, slide, [0]).text_at("id")}"
   expect lab.correct(team.specialist, specimen, 0, 1).status() == 200
+  expect mark(team.specialist, team.add_slide(columns: 1), [0]).status() == 201
   expect cite(team.specialist, slide, [1]).status() == 201
   expect team.close().status() == 200
 }

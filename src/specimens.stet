@@ -5,7 +5,7 @@ import server/http { Created, Reply, Request, Response, SignedIn }
 import server/private_rows { Private }
 import server/verbs { Verbs }
 import ./access { Viewer }
-import ./focus { Stack }
+import ./focus { Clear, Stack }
 import ./paging { Page, Wanted }
 import ./planes
 import ./plans
@@ -23,11 +23,19 @@ pub fn add_routes(edit router: http.Router<Text>) {
   router.read("GET /projects/:project/slides/:slide/specimens/:id/sequence", show_sequence)
 }
 
-data ClearView { from: Int, to: Int, peak: Int }
+pub data ClearView { from: Int, to: Int, peak: Int }
 data FeatureView { name: Text, column: Int, row: Int, depth: Int?, clear: ClearView? }
 data SpecimenView { id: Text, taxon: Text, best_depth: Int?, features: List<FeatureView> }
 FeatureView is Json { writes_null = true }
 SpecimenView is Json { writes_null = true }
+
+pub fn clear_view(stack: Stack, clear: Clear) -> ClearView {
+  ClearView {
+    from: stack.depth(clear.span.first),
+    to: stack.depth(clear.span.last),
+    peak: stack.depth(clear.peak),
+  }
+}
 
 // A slide and its planes.
 data Loaded { slide: Slide, stack: Stack }
@@ -37,12 +45,7 @@ fn load(state: State, viewer: Viewer, slide: Str) -> Loaded {
 }
 
 fn Loaded.feature_view(self, feature: Feature) -> FeatureView {
-  clear = @stack.clear(@slide.target_of(feature)).map(found => ClearView {
-    from: @stack.depth(found.span.first),
-    to: @stack.depth(found.span.last),
-    peak: @stack.depth(found.peak),
-  })
-
+  clear = @stack.clear(@slide.target_of(feature)).map(found => clear_view(@stack, found))
   Feature { name, column, row, depth } = feature
   FeatureView { name, column, row, depth, clear }
 }
