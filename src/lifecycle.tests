@@ -27,11 +27,14 @@ table Focus | margin: Int {
 
 type Scores = [Focus; patch_count]
 type Patches = List<Patch> where 1 <= it.size <= 3
+type Sightings = List<(Patch, Level?)> where 1 <= it.size <= 3
 type Cites = List<(Sample, Level)> where 1 <= it.size <= 3
 
 type Step =
   | upload(Sample, Level, Scores)
   | mark(Sample, Patches)
+  | mark_at(Sample, Sightings)
+  | correct(Sample, Int, Int, Level?)
   | withdraw(Sample, Int)
   | withdraw_plane(Sample, Level)
   | cite(Cites)
@@ -43,7 +46,8 @@ type Step =
 
 type Stage = open | closed | archived
 
-data Mark { id: Text, patches: List<Patch> }
+data Feature { patch: Patch, depth: Int? }
+data Mark { id: Text, features: List<Feature> }
 
 data ModelSlide {
   path: Text,
@@ -57,26 +61,74 @@ fn ModelSlide.depths(self) -> List<Int> { @planes.keys().sorted() }
 
 fn ModelSlide.kept(self) -> List<Int> { @depths().filter(depth => not @removed.has(depth)) }
 
-// The depths from which the peak can be reached without crossing any blur.
-fn ModelSlide.clear_depths(self, patch: Patch) -> List<Int> {
+fn ModelSlide.features(self) -> List<Feature> { @marks.flat_map(mark => mark.features) }
+
+fn ModelSlide.peak_among(self, among: [Int], patch: Patch) -> Int? {
+  among.max_by(depth => (@planes[depth][patch].margin, -depth))
+}
+
+// The depths from which `seen` can be reached without crossing any blur.
+fn ModelSlide.run_at(self, seen: Int, patch: Patch) -> List<Int> {
   all = @depths()
-  peak = all.max_by(depth => (@planes[depth][patch].margin, -depth)) else return []
   all.filter(depth => {
-    between = all.filter(other => min(depth, peak) <= other <= max(depth, peak))
+    between = all.filter(other => min(depth, seen) <= other <= max(depth, seen))
     between.all(other => @planes[other][patch].margin >= 0)
   })
 }
 
-// Each marked feature's clear depths.
-fn ModelSlide.intervals(self) -> List<List<Int>> {
-  @marks.flat_map(mark => mark.patches.map(patch => @clear_depths(patch)))
+fn ModelSlide.clear_depths(self, feature: Feature) -> List<Int> {
+  seen = (feature.depth else @peak_among(@depths(), feature.patch)) else return []
+  @run_at(seen, feature.patch)
 }
 
-// Whether a marked feature is sharp at this depth and at no other.
+// Each marked feature's clear depths.
+fn ModelSlide.intervals(self) -> List<List<Int>> {
+  @features().map(feature => @clear_depths(feature))
+}
+
+// Whether a marked feature names this depth, or is sharp at it and at no other.
 fn ModelSlide.needs(self, depth: Int) -> Bool {
-  @marks.any(mark => mark.patches.any(patch => {
-    @depths().filter(other => @planes[other][patch].margin >= 0) == [depth]
-  }))
+  @features().any(feature => {
+    feature.depth == depth
+      or @depths().filter(other => @planes[other][feature.patch].margin >= 0) == [depth]
+  })
+}
+
+data SentRun { from: Int, to: Int, peak: Int }
+data SentFeature { depth: Int?, clear: SentRun? }
+data SentSpecimen { id: Text, features: List<SentFeature> }
+data SentSpecimens is Json { items: List<SentSpecimen> }
+data SentDoubt { slide: Text, specimen: Text, feature: Int, runs: List<SentRun> }
+data SentDoubts is Json { items: List<SentDoubt>, next: Text? }
+
+fn ModelSlide.as_sent(self, run: [Int], patch: Patch) -> SentRun? {
+  SentRun { from: try run.first(), to: try run.last(), peak: try @peak_among(run, patch) }
+}
+
+fn ModelSlide.specimens(self) -> List<SentSpecimen> {
+  @marks.map(mark => SentSpecimen {
+    id: mark.id,
+    features: mark.features.map(feature => SentFeature {
+      depth: feature.depth,
+      clear: @as_sent(@clear_depths(feature), feature.patch),
+    }),
+  })
+}
+
+fn ModelSlide.doubts(self) -> List<SentDoubt> {
+  var doubts = List<SentDoubt>()
+  for mark in @marks {
+    for position, feature in mark.features {
+      var runs =
+        @depths().filter_map(depth => @as_sent(@run_at(depth, feature.patch), feature.patch))
+      runs.dedup()
+      if feature.depth is none and runs.size != 1 {
+        doubts.push(SentDoubt { slide: id_of(@path), specimen: mark.id, feature: position, runs })
+      }
+    }
+  }
+
+  doubts
 }
 
 // Every set of planes that has the cited ones and one from each clear interval.
@@ -144,19 +196,49 @@ fn Model.upload(edit self, sample: Sample, depth: Int, scores: Scores) {
   }
 }
 
-data Spot is Json { name: Text, column: Int, row: Int }
+// Expects the first refusal that applies to a mark or a correction, and otherwise this status.
+fn Model.accepts(self, reply: Reply, sample: Sample, features: [Feature], status: Int) -> Bool {
+  planes = @slides[Int(sample)].planes
+  if @stage is :archived {
+    expect is_refused(reply, 409, "project_archived")
+  } else if features.any(it => it.depth is some(depth) and not planes.has(depth)) {
+    expect is_refused(reply, 409, "no_such_plane")
+  } else if features.any(it => it.depth is some(depth) and planes[depth][it.patch].margin < 0) {
+    expect is_refused(reply, 409, "not_sharp")
+  } else {
+    expect reply.status() == status
+  }
 
-fn Model.mark(edit self, sample: Sample, patches: Patches) {
-  features = patches.map(patch => Spot {
+  reply.status() == status
+}
+
+data Spot is Json { name: Text, column: Int, row: Int, depth: Int? }
+
+fn Model.mark(edit self, sample: Sample, features: List<Feature>) {
+  spots = features.map(feature => Spot {
     name: "spine",
-    column: patch % sample.columns,
-    row: patch / sample.columns,
+    column: feature.patch % sample.columns,
+    row: feature.patch / sample.columns,
+    depth: feature.depth,
   })
 
-  body = json.object().put("taxon", "a").put("features", features).finish()
+  body = json.object().put("taxon", "a").put("features", spots).finish()
   reply = @team.specialist.post("{@slides[Int(sample)].path}/specimens", body)
-  if not is_accepted(reply, @stage is not :archived, 201) { return }
-  @slides[Int(sample)].marks.push(Mark { id: reply.text_at("id"), patches })
+  if not @accepts(reply, sample, features, 201) { return }
+  @slides[Int(sample)].marks.push(Mark { id: reply.text_at("id"), features })
+  @renumber()
+}
+
+fn Model.correct(edit self, sample: Sample, mark_choice: Int, feature_choice: Int, depth: Int?) {
+  slide = @slides[Int(sample)]
+  if slide.marks.is_empty() { return }
+  at = mark_choice.floor_mod(slide.marks.size)
+  Mark { id, features } = slide.marks[at]
+  position = feature_choice.floor_mod(features.size)
+  corrected = Feature { ..features[position], depth }
+  reply = lab.correct(@team.specialist, "{slide.path}/specimens/{id}", position, depth)
+  if not @accepts(reply, sample, [corrected], 200) { return }
+  @slides[Int(sample)].marks[at].features[position] = corrected
   @renumber()
 }
 
@@ -216,7 +298,13 @@ fn Model.approve_last_read(edit self) {
 fn Model.take_step(edit self, step: Step) {
   match step {
     :upload(sample, level, scores) => @upload(sample, depths[level], scores)
-    :mark(sample, patches) => @mark(sample, patches)
+    :mark(sample, patches) => @mark(sample, patches.map(patch => Feature { patch, depth: none }))
+    :mark_at(sample, sightings) => @mark(sample, sightings.map(((patch, level)) => Feature {
+      patch,
+      depth: level.map(it => depths[it]),
+    }))
+    :correct(sample, mark, feature, level) =>
+      @correct(sample, mark, feature, level.map(it => depths[it]))
     :withdraw(sample, choice) => @withdraw(sample, choice)
     :withdraw_plane(sample, level) => @withdraw_plane(sample, depths[level])
     :cite(cites) => @cite(cites)
@@ -233,8 +321,26 @@ fn Model.take_step(edit self, step: Step) {
   }
 }
 
+// Reads the doubts in pages of three, of which only the last may be short.
+fn Model.check_doubts(self) {
+  var left = @slides.flat_map(slide => slide.doubts()), cursor = ""
+  loop {
+    reply = @team.specialist.get("{@team.path}/doubts?limit=3&from={cursor}")
+    page = json.decode<SentDoubts>(reply.body)
+    expect page.items == left.first_items(3) and (page.next is none) == (left.size <= 3)
+    cursor = page.next else break
+    left.remove_range(0, 3)
+  }
+}
+
 fn Model.check(self) {
-  for slide in @slides { expect @team.kept(slide.path) == slide.kept() }
+  for slide in @slides {
+    expect @team.kept(slide.path) == slide.kept()
+    listed = @team.specialist.get("{slide.path}/specimens")
+    expect json.decode<SentSpecimens>(listed.body).items == slide.specimens()
+  }
+
+  @check_doubts()
   if @stage is :open {
     expect @team.proposal().status() == 404
     return
@@ -259,6 +365,11 @@ fn Model.check_survivors(self) {
       expect clear.is_empty() or clear.any(depth => survivors.has(depth))
     }
 
+    for feature in slide.features() {
+      seen = feature.depth else continue
+      expect slide.run_at(seen, feature.patch).any(depth => survivors.has(depth))
+    }
+
     expect slide.choices().all(choice => choice.size >= survivors.size)
   }
 }
@@ -267,6 +378,7 @@ fn Model.check_survivors(self) {
 test "whatever the order, the fewest planes are kept, and features and citations survive" (
   first_planes: [[Scores; 5]; 2],
   first_marks: [Patches; 2],
+  first_sightings: [[(Patch, Level); 3]; 2],
   steps: List<Step>,
   closed_steps: List<Step>,
   late_steps: List<Step>,
@@ -279,6 +391,9 @@ test "whatever the order, the fewest planes are kept, and features and citations
     }
 
     history.push(:mark(sample, first_marks[Int(sample)]))
+    for (patch, level) in first_sightings[Int(sample)] {
+      history.push(:mark_at(sample, [(patch, level)]))
+    }
   }
 
   history.extend(steps.first_items(20))

@@ -2,7 +2,7 @@
 // specimen. It goes by what was sent, and calls none of the server's code.
 import json { Json }
 import server/scenarios { TestClient }
-import ./lab { cite, mark, new_lab, picture, with_server }
+import ./lab { cite, mark_at, new_lab, picture, with_server }
 
 const plane_count = 7
 
@@ -16,18 +16,20 @@ table Score | value: Int {
 
 type Level = Int where 0 <= it < plane_count
 type Column = Int where 0 <= it < 4
-type Columns = List<Column> where 1 <= it.size <= 3
+type Sightings = List<(Column, Level?)> where 1 <= it.size <= 3
 type Length = Int where 1 <= it <= plane_count
 
 data Frame { depth: Int, image: Text, sharp: List<Int> }
 data Sequence is Json { frames: List<Frame> }
 
-// The depths from which the peak can be reached without crossing any blur.
-fn clear_depths(curve: [Int]) -> List<Int> {
+// The depths from which the named plane, or else the peak, can be reached without crossing any
+// blur.
+fn clear_depths(curve: [Int], named: Int?) -> List<Int> {
   peak = curve.find(curve.max() else panic("it has scores")) else panic("it has its maximum")
+  seen = named.map(depth => depth / 100) else peak
   List
     .filled_by(curve.size, at => at)
-    .filter(at => curve[min(at, peak)..max(at, peak) + 1].all(score => score >= 50))
+    .filter(at => curve[min(at, seen)..max(at, seen) + 1].all(score => score >= 50))
     .map(at => at * 100)
 }
 
@@ -92,7 +94,7 @@ fn Marked.check(self, client: TestClient, kept: [Int], length: Int) {
 
 test "at every stage, a specimen is shown by the kept planes of its own clear intervals" (
   scores: [[Score; plane_count]; 4],
-  specimens: [Columns; 3],
+  specimens: [Sightings; 3],
   cited: List<Level>,
   length: Length,
 ) with scenarios {
@@ -101,10 +103,21 @@ test "at every stage, a specimen is shown by the kept planes of its own clear in
     team = new_lab()
     all_curves = scores.map(curve => curve.map(score => score.value))
     (bo, slide) = (team.specialist, team.add_stack(all_curves))
-    marks = specimens.map(columns => {
-      id = mark(bo, slide, columns.map(column => Int(column))).text_at("id")
-      curves = columns.map(column => all_curves[column])
-      intervals = curves.map(curve => clear_depths(curve))
+    marks = specimens.map(sightings => {
+      // A feature can't name a plane in which it's blurred, so it then names none.
+      spots = sightings.map(((column, level)) => {
+        depth = if level is some(at) and all_curves[column][at] >= 50 {
+          some(at * 100)
+        } else {
+          none
+        }
+
+        (Int(column), depth)
+      })
+
+      id = mark_at(bo, slide, spots).text_at("id")
+      curves = spots.map(((column, _)) => all_curves[column])
+      intervals = spots.map(((column, depth)) => clear_depths(all_curves[column], depth))
       Marked { path: "{slide}/specimens/{id}", curves, intervals }
     })
 
