@@ -35,11 +35,11 @@ def start(**settings):
 
 
 class Member:
-    """Someone who has signed up. `send` returns any status, and `call` insists on one."""
+    """Someone who has signed up or logged in. `send` returns any status, and `call` insists on one."""
 
-    def __init__(self, name):
+    def __init__(self, name, route="/join"):
         self.token = ""
-        self.token = self.call("POST", "/join", {"name": name, "password": "a long password"})["token"]
+        self.token = self.call("POST", route, {"name": name, "password": "a long password"})["token"]
 
     def send(self, method, path, body=None, content_type="application/json"):
         if isinstance(body, dict):
