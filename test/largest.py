@@ -54,6 +54,39 @@ def add_slide(project, planes, specimens):
     return slide
 
 
+def check_most_runs():
+    """Every other plane is blurred, and each feature of a full slide names a depth or is a doubt."""
+    project = "/projects/" + call("POST", "/projects", {"name": "Well 8"}, 201)["id"]
+    grid = {"name": "slide", "columns": SIDE, "rows": SIDE, "threshold": THRESHOLD}
+    slide = f"{project}/slides/{call('POST', f'{project}/slides', grid, 201)['id']}"
+    striped = [json.dumps([[value] * SIDE] * SIDE) for value in [THRESHOLD, 0]]
+    sharp = list(range(0, PLANES, 2))
+
+    def mark(number):
+        body = specimen(number)
+        for position, feature in enumerate(body["features"][1:]):
+            feature["depth"] = sharp[(number + position) % len(sharp)]
+        return call("POST", f"{slide}/specimens", body, 201)["id"]
+
+    with ThreadPoolExecutor(8) as pool:
+        list(pool.map(lambda d: upload(slide, d, striped[d % 2], PNG), range(PLANES)))
+        ids = list(pool.map(mark, range(SPECIMENS)))
+
+    pages = [timed("doubts", "GET", f"{project}/doubts?limit=200")]
+    while pages[-1]["next"]:
+        pages.append(call("GET", f"{project}/doubts?limit=200&from={pages[-1]['next']}"))
+    doubts = [doubt for page in pages for doubt in page["items"]]
+    assert [doubt["specimen"] for doubt in doubts] == sorted(ids)
+    assert all([run["peak"] for run in doubt["runs"]] == sharp for doubt in doubts)
+
+    timed("withdraw a named plane", "DELETE", f"{slide}/planes/{sharp[-1]}", None, 409)
+    timed("withdraw a blurred plane", "DELETE", f"{slide}/planes/{PLANES - 1}", None, 204)
+    timed("close with depths", "POST", f"{project}/close")
+    timed("correct with depths", "PUT", f"{slide}/specimens/{ids[0]}/features/0", {"depth": 2})
+    approved = timed("approve with depths", "POST", f"{project}/approve", {"proposal": 2})
+    assert approved["slides"][0]["keep"] == sharp
+
+
 server = start()
 try:
     ann = Member("ann")
@@ -77,6 +110,12 @@ try:
     timed("report", "POST", f"{project}/reports", {"title": "Zones", "cites": cites}, 201)
     timed("list", "GET", f"{slide}/specimens?limit=200")
     timed("sequence", "GET", f"{slide}/specimens/{marked['id']}/sequence?frames=32")
+
+    # No patch has a second run, so this has to look at every feature.
+    assert timed("no doubts", "GET", f"{project}/doubts") == {"items": [], "next": None}
+    row, column = spots[-1][-1]
+    seen = {"depth": focus[row][column][0]}
+    timed("correct", "PUT", f"{slide}/specimens/{marked['id']}/features/{FEATURES - 1}", seen)
 
     call("POST", f"{project}/approve", {"proposal": first["number"]}, 409)
     proposal = timed("proposal", "GET", f"{project}/proposal")
@@ -107,6 +146,8 @@ try:
         assert call("GET", f"{slide}/planes/{depth}/image") == PNG + bytes([depth])
     assert call("GET", f"{slide}/planes/{PLANES - 1}/image") == largest
     call("GET", f"{slide}/planes/{proposal['slides'][0]['remove'][0]}/image", status=410)
+
+    check_most_runs()
 
     server.terminate()
     assert server.wait(30) == 0, "the server didn't stop cleanly"
