@@ -12,6 +12,8 @@ pub check Viewer { reader: Reader, id: Text, role: Role }
 
 pub spec fn Viewer.is_for(self, project: Str) -> Bool { @reader.owner == project }
 
+pub spec fn Viewer.is_member(self, member: Str) -> Bool { @id == member }
+
 pub spec fn Viewer.is_curator(self) -> Bool { @role is :curator }
 
 // For a read. Anyone else gets 404, as if the project didn't exist.

@@ -3,7 +3,9 @@
 import server/private_rows { Private }
 import server/store
 import ./focus { Stack, Target }
-import ./state { cites, inside, Plan, PlaneKey, Report, ReportIndexes, Slide, Specimen, State }
+import ./state {
+  cites, Feature, inside, Plan, PlaneKey, Report, ReportIndexes, Slide, Specimen, State,
+}
 
 // One slide, and the tables that its plan is worked out from.
 pub data Evidence {
@@ -79,6 +81,13 @@ pub spec fn Evidence.has_feature(self, id: Str, target: Target) -> Bool {
     and any feature in specimen.features {
       feature.row * grid.columns + feature.column == target.patch and feature.depth == target.depth
     }
+}
+
+// Whether the feature is sharp in a plane at the depth that it names, if it names one.
+pub spec fn Evidence.is_sharp_as_named(self, feature: Feature) -> Bool {
+  if feature.depth is some(depth) {
+    @grid is some(grid) and @is_sharp(depth, feature.row * grid.columns + feature.column)
+  }
 }
 
 pub spec fn Evidence.is_marked(self, target: Target) -> Bool {

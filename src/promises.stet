@@ -177,6 +177,21 @@ spec fn adds_whole_rows(before: State, after: State) -> Bool {
   planes and plans and reports
 }
 
+spec fn State.is_well_named(self, mark: (Text, Text, Text)) -> Bool {
+  if inside(@specimens.row(mark)) is some(specimen) {
+    every feature in specimen.features {
+      Evidence.of(self, mark.0, mark.1).is_sharp_as_named(feature)
+    }
+  }
+}
+
+// Each feature of a new or corrected mark is sharp in any plane that it names.
+spec fn names_sharp_planes(before: State, after: State) -> Bool {
+  every mark: (Text, Text, Text) {
+    identical(after.specimens.row(mark), before.specimens.row(mark)) or after.is_well_named(mark)
+  }
+}
+
 pub spec fn State.is_planned(self, project: Str, slide: Str) -> Bool {
   inside(@plans.row((project, slide))) is some(plan)
     and Evidence.of(self, project, slide).is_answer(plan)
@@ -301,9 +316,36 @@ spec fn State.keeps_features(self) -> Bool {
   }
 }
 
+spec fn State.has_named_planes(self) -> Bool {
+  every mark: (Text, Text, Text) { @is_well_named(mark) }
+}
+
 spec fn State.is_valid(self) -> Bool {
   opaque
-  @is_whole() and @is_up_to_date() and @keeps_cited_planes() and @keeps_features()
+  @is_whole()
+    and @is_up_to_date()
+    and @keeps_cited_planes()
+    and @keeps_features()
+    and @has_named_planes()
+}
+
+// The harm to a specialist who named a depth: the plane that they saw is gone, and so is every
+// plane that no blur separates from it.
+pub proof fn named_run_is_kept(state: State, mark: (Text, Text, Text), patch: Size, named: Int) {
+  spec stored = Evidence.of(state, mark.0, mark.1)
+  spec target = Target { patch, depth: named }
+
+  require state.is_valid(), stored.has_feature(mark.2, target)
+
+  claim stored.is_sharp(named, patch) and any depth: Int {
+    state.is_kept((mark.0, mark.1, depth))
+      and stored.is_sharp(depth, patch)
+      and stored.is_sharp_between(depth, named, patch)
+  }
+
+  prove state.is_well_named(mark)
+  prove stored.is_marked(target) and stored.shows(named, target)
+  prove state.keeps_features_of(mark.0, mark.1)
 }
 
 pub proof fn new_state_is_valid() { claim State {}.is_valid() }

@@ -5,13 +5,14 @@ import server/http { Created, Reply, Request, Response, SignedIn }
 import server/private_rows { Private }
 import server/verbs { Verbs }
 import ./access { Viewer }
+import ./evidence { Evidence }
 import ./focus { Clear, Stack }
 import ./paging { Page, Wanted }
 import ./planes
 import ./plans
 import ./quotas
 import ./sequence
-import ./state { database, Feature, Features, Name, Slide, Specimen, State }
+import ./state { database, Feature, Features, inside, Name, Slide, Specimen, State }
 
 pub fn add_routes(edit router: http.Router<Text>) {
   router.write("POST /projects/:project/slides/:slide/specimens", create)
@@ -61,6 +62,11 @@ fn Loaded.view(self, id: Str, specimen: Specimen) -> SpecimenView {
 
 // Fails with 409 unless each feature that names a depth is sharp in a plane there.
 fn check_depths(state: State, viewer: Viewer, project: Str, slide: Str, features: [Feature]) {
+  proved require viewer.is_for(project)
+  spec stored = Evidence.of(state, project, slide)
+  claim succeeds
+    == (stored.grid is not none and every feature in features { stored.is_sharp_as_named(feature) })
+
   grid = viewer.slide(state, slide)
   var are_sharp = true
   for feature in features {
@@ -189,6 +195,13 @@ fn correct(
   }
 }
 
+// What feature `i` should be, once the one at `position` has been given this depth.
+spec fn corrected(mark: Specimen, i: Int, position: Int, depth: Int?) -> Feature {
+  require 0 <= i < mark.features.size
+
+  if i == position { Feature { ..mark.features[i], depth } } else { mark.features[i] }
+}
+
 fn set_depth(
   edit state: State,
   viewer: Viewer,
@@ -198,6 +211,32 @@ fn set_depth(
   position: Int,
   depth: Int?,
 ) {
+  proved require viewer.is_for(project)
+  spec stored = Evidence.of(old state, project, slide)
+  spec before = inside((old state).specimens.row((project, slide, id)))
+  claim succeeds
+    == (before is some(mark)
+      and (viewer.is_curator() or viewer.is_member(mark.marked_by))
+      and (old state).stage_of(project) != :archived
+      and stored.grid is not none
+      and 0 <= position < mark.features.size
+      and every i in 0..mark.features.size {
+        stored.is_sharp_as_named(corrected(mark, i, position, depth))
+      })
+
+  claim if succeeds and before is some(mark) {
+    inside(state.specimens.row((project, slide, id))) is some(saved)
+      and saved.taxon == mark.taxon
+      and saved.marked_by == mark.marked_by
+      and saved.features.size == mark.features.size
+      and every i in 0..mark.features.size {
+        saved.features[i] == corrected(mark, i, position, depth)
+      }
+  }
+
+  claim state.specimens.differs_only_at((old state).specimens, (project, slide, id))
+  claim identical(state, State { ..old state, specimens: state.specimens })
+
   var specimen = viewer.specimen(state, slide, id)
   viewer.check_may_change(specimen)
   viewer.project(state).check_stage([:open, :closed])

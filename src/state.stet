@@ -186,6 +186,7 @@ pub State is saved_state.Stored {
       proved require renumbers(before, after)
       proved require archives_for_good(before, after)
       proved require adds_whole_rows(before, after)
+      proved require names_sharp_planes(before, after)
       proved require replans(before, after)
       proved require keeps_outsiders_out(before, after, tx.user_id)
       proved require needs_a_curator(before, after, tx.user_id)

@@ -55,6 +55,25 @@ proof fn features_stay(before: State, after: State, project: Text, slide: Text) 
   }
 }
 
+// A mark names only sharp planes when it's saved, and none of them is then withdrawn or changed.
+proof fn named_planes_stay(before: State, after: State, mark: (Text, Text, Text)) {
+  require keeps_records(before, after),
+    withdraws_no_evidence(before, after),
+    names_sharp_planes(before, after)
+  require before.is_well_named(mark)
+  claim after.is_well_named(mark)
+
+  was = Evidence.of(before, mark.0, mark.1)
+  if inside(before.specimens.row(mark)) is some(specimen) and was.grid is some(grid) {
+    prove every feature in specimen.features {
+      if feature.depth is some(depth) { was.is_needed(depth) }
+    } by {
+      target = Target { patch: feature.row * grid.columns + feature.column, depth: feature.depth }
+      prove was.has_feature(mark.2, target) and was.is_marked(target)
+    }
+  }
+}
+
 proof fn stays_valid(before: State, after: State) {
   claim if before.is_valid()
       and keeps_records(before, after)
@@ -62,11 +81,16 @@ proof fn stays_valid(before: State, after: State) {
       and withdraws_no_evidence(before, after)
       and archives_for_good(before, after)
       and adds_whole_rows(before, after)
+      and names_sharp_planes(before, after)
       and replans(before, after) {
     after.is_valid()
   } by {
     stays_up_to_date(before, after)
     cited_planes_stay(before, after)
+    prove every mark: (Text, Text, Text) { after.is_well_named(mark) } by {
+      named_planes_stay(before, after, mark)
+    }
+
     prove every project: Text {
       every slide: Text { after.keeps_features_of(project, slide) }
     } by {
