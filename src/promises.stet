@@ -343,7 +343,6 @@ pub proof fn named_run_is_kept(state: State, mark: (Text, Text, Text), patch: Si
       and stored.is_sharp_between(depth, named, patch)
   }
 
-  prove state.is_well_named(mark)
   prove stored.is_marked(target) and stored.shows(named, target)
   prove state.keeps_features_of(mark.0, mark.1)
 }

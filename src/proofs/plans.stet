@@ -43,12 +43,6 @@ proof fn anchors_agree(slide: Evidence, stack: Stack, anchor: Size, target: Targ
   claim stack.is_anchor(anchor, target) == slide.is_anchor(stack.planes[anchor].depth, target)
 }
 
-proof fn runs_agree(slide: Evidence, stack: Stack, a: Size, b: Size, patch: Size) {
-  require slide.has_stack(stack), a < stack.planes.size, b < stack.planes.size
-  claim is_sharp_between(stack, a, b, patch)
-    == slide.is_sharp_between(stack.planes[a].depth, stack.planes[b].depth, patch)
-}
-
 // The position of a plane in the stack.
 spec fn position(stack: Stack, depth: Int) -> Size {
   claim if any plane in stack.planes { plane.depth == depth } {
@@ -69,7 +63,6 @@ proof fn intervals_agree(slide: Evidence, stack: Stack, at: Size, target: Target
     }
   } by {
     anchors_agree(slide, stack, anchor, target)
-    runs_agree(slide, stack, at, anchor, target.patch)
   }
 
   prove every anchor: Int {
@@ -111,7 +104,6 @@ proof fn depths_are_enough(
       any depth in depths { slide.shows(depth, target) }
     }
   } by {
-    prove targets.has(target) and stack.can_show(target)
     prove every at in chosen {
       stack.shows(at, target) == slide.shows(stack.planes[at].depth, target)
     } by {

@@ -86,7 +86,7 @@ proof fn stays_valid(before: State, after: State) {
     after.is_valid()
   } by {
     stays_up_to_date(before, after)
-    cited_planes_stay(before, after)
+    cited_planes_stay(before, after)  // The prover can do without this, but it says why.
     prove every mark: (Text, Text, Text) { after.is_well_named(mark) } by {
       named_planes_stay(before, after, mark)
     }
