@@ -115,29 +115,40 @@ pub fn Stack.clear(self, target: Target) -> Clear? {
     @shows(at, target) == (result is some(clear) and clear.span.first <= at <= clear.span.last)
   }
 
-  anchor = if target.depth is some(depth) {
-    @planes.find_where(plane => plane.depth == depth)
-  } else {
-    @planes.find_max_by(plane => plane.scores[target.patch])
+  curve = @curve(target.patch)
+  if target.depth is some(depth) {
+    named = try @planes.find_where(plane => plane.depth == depth)
+    return with_peak(curve, try run_around(curve, @threshold, named))
   }
 
-  @run_around(try anchor, target.patch)
+  peak = try curve.find_max_by(score => score)
+  Clear { peak, span: try run_around(curve, @threshold, peak) }
 }
 
+// The patch's score in each plane. A copy is faster to search than the planes are.
+fn Stack.curve(self, patch: Size) -> List<u16> { @planes.map(plane => plane.scores[patch]) }
+
 // Returns none if the patch isn't sharp in this plane.
-fn Stack.run_around(self, at: Size, patch: Size) -> Clear? {
-  claim (result is not none) == @is_sharp(at, patch)
-  claim if result is some(run) {
-    @is_run_with_peak(run, patch) and run.span.first <= at <= run.span.last
+fn run_around(curve: [u16], threshold: u16, at: Size) -> Span? {
+  claim (result is not none) == (at < curve.size and curve[at] >= threshold)
+  claim if result is some(span) {
+    span.first <= at <= span.last < curve.size
+      and (every i in span.first..=span.last { curve[i] >= threshold })
+      and (span.first == 0 or curve[span.first - 1] < threshold)
+      and (span.last + 1 == curve.size or curve[span.last + 1] < threshold)
   }
 
-  if @planes[at].scores[patch] < @threshold { return none }
+  if curve[at] < threshold { return none }
 
   var first = at, last = at
-  while first > 0 and @planes[first - 1].scores[patch] >= @threshold { first -= 1 }
-  while last + 1 < @planes.size and @planes[last + 1].scores[patch] >= @threshold { last += 1 }
-  sharpest = @planes[first..last + 1].find_max_by(plane => plane.scores[patch])
-  Clear { peak: first + (sharpest else panic("a run has a plane")), span: Span { first, last } }
+  while first > 0 and curve[first - 1] >= threshold { first -= 1 }
+  while last + 1 < curve.size and curve[last + 1] >= threshold { last += 1 }
+  Span { first, last }
+}
+
+fn with_peak(curve: [u16], span: Span) -> Clear {
+  sharpest = curve[span.first..span.last + 1].find_max_by(score => score)
+  Clear { peak: span.first + (sharpest else panic("a run has a plane")), span }
 }
 
 // All of a patch's runs, in order of depth.
@@ -150,11 +161,22 @@ pub fn Stack.runs(self, patch: Size) -> List<Clear> {
     }
   }
 
+  curve = @curve(patch)
   var runs = List<Clear>(), next: Size = 0
   while next < @planes.size {
-    if @run_around(next, patch) is some(run) {
-      runs.push(run)
-      next = run.span.last
+    invariant every run in runs { @is_run_with_peak(run, patch) and run.span.last < next }
+    invariant every i in 1..runs.size { runs[i - 1].span.last < runs[i].span.first }
+    invariant every at in 0..next {
+      if @is_sharp(at, patch) {
+        any run in runs { run.span.first <= at <= run.span.last }
+      }
+    }
+
+    invariant not (@is_sharp(next - 1, patch) and @is_sharp(next, patch))
+
+    if run_around(curve, @threshold, next) is some(span) {
+      runs.push(with_peak(curve, span))
+      next = span.last
     }
 
     next += 1
