@@ -42,7 +42,7 @@ None.
 - A correction that's retried under its idempotency key isn't done again. It gets the specimen as it
   is now, which is 404 if the mark has been withdrawn.
 - Correcting or withdrawing marks between two pages of doubts skips and repeats no other doubt. A
-  `from` that isn't a `next` of this project's doubts gets the first page.
+  `from` that isn't a cursor, or is another project's, gets the first page.
 - A report can't be edited or withdrawn.
 - Every mark, correction, withdrawn mark or report in a closed project gives the proposal a new
   number, even if it keeps the same planes.

@@ -35,21 +35,29 @@ specimen=$slide/specimens/$(api $slide/specimens --json '{"taxon":"Globigerina",
 api $specimen                    # the aperture is clear from 0 to 500, the spine from 500 to 1000
 api $specimen/best -o best.jpg   # the plane at 500
 
+api $project/doubts              # none, since each patch has just one run
 api -X POST $project/close       # proposal 1 keeps 500, and removes 0 and 1000
 api $project/approve --json '{"proposal":1}'
 ```
 
 ## How it decides
-- A plane's **depth** is a whole number of nanometres, and its **scores** are whole numbers from 0 to
-  65535, on any scale where higher is sharper. The service trusts them, and doesn't decode images.
+- A plane's **depth** is a whole number of nanometres, and its **scores** are whole numbers from 0
+  to 65535, on any scale where higher is sharper. The service trusts them, and doesn't decode
+  images.
 - A **feature** lies in one patch, counted from column 0 and row 0. It's **sharp** in a plane whose
   score there is at least the slide's threshold.
-- Its **clear interval** is the unbroken run of sharp planes around its sharpest one, as they were
-  photographed, so an approval's removals don't change it. A plane **shows** the feature only if it
-  lies in that interval. Another sharp run is often another grain, and never stands in.
+- A **run** is a whole unbroken stretch of planes in which a patch is sharp, as they were
+  photographed, so an approval's removals don't change it. Its **peak** is its sharpest plane.
+- A feature may name the `depth` at which it was seen. Its **clear interval** is the run that
+  contains that plane, or if it names none, the run with the patch's sharpest plane. A plane
+  **shows** the feature only if it lies in that interval. Another run is often another grain, and
+  never stands in.
+- A mark or a correction gets 409 `no_such_plane` if it names a depth that has no plane, and then
+  409 `not_sharp` if a feature isn't sharp in the plane that it names.
 - A curator can **withdraw** a plane from an open project. It then counts as never uploaded, so
   clear intervals may shrink, join or move, and its depth can take a new plane. That gets 409
-  `plane_cited` if a report cites it, or `plane_needed` if a marked feature is sharp in it alone.
+  `plane_cited` if a report cites it, or `plane_needed` if a marked feature names it or is
+  sharp in it alone.
 - A specimen's **best plane** is the kept plane that shows the most of its features. Ties go to the
   highest total score of all its features, and then to the lowest depth.
 - A **sequence** has the best plane and a kept plane that shows each feature that has a clear
@@ -59,10 +67,19 @@ api $project/approve --json '{"proposal":1}'
   that. **A slide with no marks or citations keeps nothing,** so look at each slide's `features` and
   `never_sharp` counts before you approve.
 
+**Curators: read the doubts before you approve.** A **doubt** is a feature that names no depth, and
+whose patch has several runs or none. With several, the sharpest run is taken for the fossil even if
+it's debris, and approval may remove every plane of the others. Correct the feature's depth to say
+which is meant. Doubts don't stop an approval, and nothing can be corrected after it.
+
+**A depth picks a run, and not a plane.** Grains with no blurred plane between them share a run, so
+a depth can't tell them apart, and they aren't listed as a doubt. A proposal may remove the named
+plane if it keeps another of that run. Only a citation keeps one exact plane.
+
 A project is `open`, then `closed`, and `archived` once its proposal is approved. A closed project
-keeps its slides and planes as they are, but each mark, withdrawn mark or report recalculates its
-proposal under a new number. Only the latest number can be approved. An archived project takes only
-reports.
+keeps its slides and planes as they are, but each mark, correction, withdrawn mark or report
+recalculates its proposal under a new number. Only the latest number can be approved. An archived
+project takes only reports.
 
 ## Routes
 `POST /join` takes `{name, password, key}` and `POST /login` takes `{name, password}`. Each returns
@@ -81,25 +98,27 @@ a bearer token that `POST /logout` ends. `GET /healthz` needs none. Below, P is
 | `DELETE S/planes/:depth` | A curator withdraws a plane, with its image and scores, for good |
 | `GET S/planes` | Lists the planes that are kept, and whether each is cited |
 | `GET S/planes/:depth/image`, `…/scores` | Sends a plane's image (410 once an approval has removed it) or its scores |
-| `POST S/specimens` | Marks `{taxon, features: [{name, column, row}]}` |
-| `GET S/specimens`, `GET S/specimens/:id` | Shows specimens, with their clear intervals and best depths |
+| `POST S/specimens` | Marks `{taxon, features: [{name, column, row, depth}]}`, where `depth` is optional |
+| `GET S/specimens`, `GET S/specimens/:id` | Shows specimens, with their best depths, and each feature's `depth` and clear interval |
 | `GET S/specimens/:id/best` | Sends the best plane's image |
 | `GET S/specimens/:id/sequence?frames=5` | Lists up to 32 frames, with their images' addresses and the features that each shows, as `sharp` |
 | `DELETE S/specimens/:id` | Its author or a curator withdraws a mark |
+| `PUT S/specimens/:id/features/:n` | Its author or a curator corrects the `{depth}` of feature `n`, counted from 0. Null clears it |
+| `GET P/doubts` | Lists the features to check, as `{slide, specimen, feature, runs: [{from, to, peak}]}` |
 | `POST P/reports` | Files `{title, cites: [{slide, depth}]}` |
 | `GET P/reports`, `GET P/reports/:id` | Shows reports |
 | `POST P/close`, `POST P/reopen` | A curator closes the project and gets its proposal, or reopens it |
 | `GET P/proposal` | Shows the latest proposal |
 | `POST P/approve` | A curator approves `{proposal: number}`, which removes images for good |
 
-Projects, slides, specimens and reports are listed in pages of `{items, next}`. Pass `next` as
-`?from=`, and up to 200 as `?limit=`. An error is `{error, message}`. To retry a POST safely, send
-an `idempotency-key` header.
+Projects, slides, specimens, doubts and reports are listed in pages of `{items, next}`. Pass `next`
+as `?from=`, and up to 200 as `?limit=`. An error is `{error, message}`. To retry a POST or a
+correction safely, send an `idempotency-key` header.
 
 A slide may have 100 by 100 patches, 256 planes, and 2,000 specimens of 16 features. A report may
 cite 500 planes, and an upload may be 64 MiB. src/quotas.stet has the limits for a project, such as
 20,000 planes. Closing a project that's at its limits takes about 2 s, during which other writes
-wait. So does a report on all of its slides once it's closed.
+wait. So does a report on all of its slides once it's closed. A page of its doubts may take 1 s.
 
 ## Memory
 Images are on disk, and everything else is in memory, including an archived project's scores. The
@@ -113,14 +132,15 @@ of 100 by 100, which in practice just fit in 512 MiB. Add four times your larges
 what marks and reports take, which is about 500 bytes for 16 features with short names. While a
 flood of large uploads is arriving, a large close or approval may get 503, and can be sent again.
 
-**Curators: approval still works while marks and reports get 507, and a refused mark protects
-nothing.** If the disk or the memory has been full, ask your team whether all of their marks and
-reports were saved before you approve.
+**Curators: approval still works while marks, corrections and reports get 507, and one that's
+refused protects nothing.** If the disk or the memory has been full, ask your team whether all of
+theirs were saved before you approve.
 
 ## How it's checked
 **Proved of every route,** including any that's added later (src/promises.stet and
 src/evidence.stet). After any history of changes:
 - A marked feature that has a clear interval has a kept plane in it, and each cited plane is kept.
+- A feature that names a depth is sharp in the plane there, and a plane of that run is kept.
 - Each slide of a closed project has a plan that's right for the scores, marks and reports that are
   stored now. It keeps each cited plane and a plane from each clear interval, no smaller set does
   that, and it lists all the others for removal.
@@ -130,13 +150,13 @@ And in each change:
   the proposal listed are then removed, and no others. That's final, and its slides, scores, marks
   and plans then stay fixed.
 - Only a curator withdraws a plane, and only from an open project. That plane's image and scores go,
-  and no other row changes. It's never a cited plane, or the only one in which a marked feature is
-  sharp.
+  and no other row changes. It's never a cited plane, one that a feature names, or the only one in
+  which a marked feature is sharp.
 - A proposal's number never goes back. It goes up on closing, and with any change to the slides,
   scores, marks, reports or plans of a project that stays closed.
 - A slide and a report never change. A plane's scores and image are never replaced.
 - Only its team changes a project. Only a curator closes, reopens or approves it, changes its team,
-  or withdraws someone else's mark.
+  or corrects or withdraws someone else's mark.
 - A mark isn't lost along the way. A change that edits or removes one leaves every other mark, and
   the project's stage, team, slides, scores and reports, as they were.
 
@@ -144,14 +164,17 @@ And in each change:
 - The function that carries out an approval accepts it if, and only if, a curator gave the latest
   number of a closed project. The route passes it the number that was sent.
 - The function that withdraws a plane does so if, and only if, a curator asks, the project is open,
-  and the plane exists, isn't cited and isn't a marked feature's only sharp one.
+  and the plane exists, isn't cited or named, and isn't a marked feature's only sharp one.
+- The function that corrects a feature does so if, and only if, its author or a curator asks, the
+  project isn't archived, the feature exists, and the specimen would be sharp at each depth that it
+  names. It changes that one depth and nothing else.
 - A proposal is shown with its stored number, and with each slide's stored `keep` and `remove`.
 - Only `POST /join` calls the library's sign-up, and only after the join key has been checked. The
   comparison in that check accepts just the key's exact text, or anything if there's no key.
 - A handler can only open a project's rows for someone on its team.
 - A slide's stack is loaded with all of its stored planes, in order of depth.
-- Clear intervals, best planes and the features that a frame shows are as defined above, whichever
-  planes have been removed (src/focus.stet).
+- Runs, peaks, clear intervals, best planes and the features that a frame shows are as defined
+  above, whichever planes have been removed (src/focus.stet).
 - A sequence has only kept planes, in the stack's order and none twice. It has the best plane, and a
   frame inside each clear interval of which a plane is kept. If there's any such interval, every
   frame lies inside one (src/sequence.stet).
@@ -170,8 +193,10 @@ only tested, on each write to a project that isn't an upload (src/main.tests).
 - An approval leaves each marked feature a plane of its clear interval, and a cited plane is never
   removed.
 - An image is removed only when a curator approves a proposal that listed it, or withdraws its plane
-  from an open project. A withdrawal takes one plane, and never a marked feature's only sharp one.
-- A mark or a report in a closed project gives the proposal a new number.
+  from an open project. A withdrawal takes one plane, and never one that a feature names or a marked
+  feature's only sharp one.
+- A feature names only a plane in which it's sharp, and only its author or a curator changes a mark.
+- A mark, a correction or a report in a closed project gives the proposal a new number.
 - Only its team can change a project, and it always has a curator.
 
 **Only tested:**
@@ -180,14 +205,18 @@ only tested, on each write to a project that isn't an upload (src/main.tests).
   that tries every set of planes.
 - Passing a specimen's features to the proved functions, and turning its intervals, best plane and
   frames into replies. src/review.tests compares those with a plain model, at each stage.
-- That a slide answers as if its withdrawn planes had never been uploaded, and the order of a
-  withdrawal's refusals.
+- Which features are listed as doubts, their order and their pages. src/lifecycle.tests compares
+  those with its model after each step.
+- That a slide answers as if its withdrawn planes had never been uploaded.
+- The order of the refusals for a mark, a correction or a withdrawal, and that a correction which
+  changes nothing still renumbers the proposal.
+- That marks which were saved before features had depths open as they were (test/upgrade.py).
 - Preferring sharper planes among equally few.
 - Reading the join key from the setting and the request, refusing a wrong one, limiting guesses, and
   keeping it out of logs, files and replies.
 - That no status, count or refusal tells an outsider of a team's work (src/main.tests).
-- Races between reads, marks, reports, withdrawals and approval, and surviving crashes and disk
-  faults.
+- Races between reads, marks, corrections, reports, withdrawals and approval, and surviving crashes
+  and disk faults.
 - That uploads give way first when memory fills, and leave room to mark, report, close and approve.
 - Getting a full disk's room back, and that what's stored for a retry is about its request's size.
 
