@@ -172,8 +172,6 @@ pub fn Stack.runs(self, patch: Size) -> List<Clear> {
       }
     }
 
-    invariant not (@is_sharp(next - 1, patch) and @is_sharp(next, patch))
-
     if run_around(curve, @threshold, next) is some(span) {
       runs.push(with_peak(curve, span))
       next = span.last

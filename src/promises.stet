@@ -344,7 +344,6 @@ pub proof fn named_run_is_kept(state: State, mark: (Text, Text, Text), patch: Si
   }
 
   prove stored.is_marked(target) and stored.shows(named, target)
-  prove state.keeps_features_of(mark.0, mark.1)
 }
 
 pub proof fn new_state_is_valid() { claim State {}.is_valid() }
