@@ -1,16 +1,26 @@
 # Notes
 
 ## Open questions about the spec
-None.
+1. **May a higher threshold take away a marked feature's clear interval?** The ticket on thresholds
+   has no refusal for that, but an approval could then remove every plane of the feature. So rules 1
+   and 14 are kept, and such a threshold gets 409 `not_sharp`. There are two cases:
+   - The feature names a depth, and wouldn't be sharp there (rule 14). It wouldn't even be a doubt.
+   - It names none, is sharp in some plane now, and would be sharp in none (rule 1). If "was sharp"
+     should go by the new threshold alone, this case could be accepted, and would be a doubt.
+
+   The cost is that one faint feature holds its slide's threshold down until its mark is corrected
+   or withdrawn. That can also stop a curator from undoing a lowering that made the feature sharp.
 
 ## Rules that must always hold
 1. A feature that I marked, and that was sharp in some plane, is still sharp in a plane that's kept.
    Only its clear interval counts, since another sharp run is often another grain. A withdrawn plane
-   counts as never uploaded, so withdrawing one may shrink, join or move clear intervals.
+   counts as never uploaded, so withdrawing one may shrink, join or move clear intervals. A new
+   threshold may shrink or widen one, but never takes it away.
 2. A plane that a report cites is never removed.
 3. No image is removed until a curator approves, and then only those that the proposal listed. The
    one exception is a plane that a curator withdraws from an open project.
-4. A proposal that doesn't know about my mark, my correction or my report can't be approved.
+4. A proposal that doesn't know about my mark, my correction or my report can't be approved. Nor
+   can one that was made before a threshold changed.
 5. A proposal keeps no more planes than it has to.
 6. What the service said that it saved is still there after a crash.
 7. Only a project's team can see it or change it.
@@ -26,6 +36,7 @@ None.
 14. If my feature names a depth, a plane of the run around that depth is kept, whatever is uploaded,
     withdrawn or approved afterwards. That run is its clear interval.
 15. Only I or a curator can correct my mark.
+16. Only a curator changes a threshold, and never after approval.
 
 ## Other rules
 - A project always has a curator, so the last one can't be removed or demoted.
@@ -44,18 +55,19 @@ None.
 - Correcting or withdrawing marks between two pages of doubts skips and repeats no other doubt. A
   `from` that isn't a cursor, or is another project's, gets the first page.
 - A report can't be edited or withdrawn.
-- Every mark, correction, withdrawn mark or report in a closed project gives the proposal a new
-  number, even if it keeps the same planes.
+- Every mark, correction, withdrawn mark, report or threshold that a closed project accepts gives the
+  proposal a new number, even if it keeps the same planes.
+- A threshold that's retried under its idempotency key isn't set again, and gets the first reply.
 - A close or an approval that's retried under its idempotency key isn't done again. It gets what
   `GET P/proposal` gives now, which is 404 if the project has been reopened.
 - The 507 at half of the memory is for a new plane in an open project, and comes before any check of
   its form. Memory is measured, so near that point a plane may be accepted after one was refused.
 - Once half of the memory is used, a reply of over 2,000 bytes isn't kept for a retry, which then
   gets 409 `already_done`.
-- When the disk or the memory is full, marks and reports get 507 too. A curator can still change a
-  member's role or remove them, withdraw a plane, and close, reopen or approve a small project. With
-  no free disk at all, an approval can remove about 1,000 images, and a larger one needs some room
-  first.
+- When the disk or the memory is full, marks and reports get 507 too, and on a full disk so does a
+  threshold. A curator can still change a member's role or remove them, withdraw a plane, and close,
+  reopen or approve a small project. With no free disk at all, an approval can remove about 1,000
+  images, and a larger one needs some room first.
 - Approval works while marks and corrections get 507, and one that's refused protects nothing.
 - There's no quota for an account.
 - The scores of a plane that an approval removed stay, and an archived project's stay in memory.
