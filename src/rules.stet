@@ -77,6 +77,7 @@ fn guard_project(before: State, after: State, reader: private_rows.Reader, edit 
 
   may_withdraw = role == :curator and earlier.stage is :open and later.stage is :open
   guard_withdrawals(before, after, reader, may_withdraw, edit tx)
+  guard_thresholds(before, after, reader, role, edit tx)
 }
 
 fn is_sharp_as_named(
@@ -162,18 +163,45 @@ fn guard_withdrawals(
   tx.guard_rule("a marked feature's only sharp plane isn't withdrawn", stays_sharp)
 }
 
+fn guard_thresholds(
+  before: State,
+  after: State,
+  reader: private_rows.Reader,
+  role: Role?,
+  edit tx: Tx,
+) {
+  var changed = List<Text>()
+  only_thresholds = after.slides.all_changes(before.slides, ((_, slide), old_row, new_row) => {
+    earlier = old_row?.read(reader) else return true
+    later = new_row?.read(reader) else return false
+    if later.threshold != earlier.threshold { changed.push(slide) }
+    later == Slide { ..earlier, threshold: later.threshold }
+  })
+
+  tx.guard_rule("a slide stays, and only its threshold changes", only_thresholds)
+  tx.guard_rule("only a curator can change a threshold", changed.is_empty() or role == :curator)
+
+  stays_sharp = changed.all(slide => {
+    sharp_features(after, reader, slide).has_all(sharp_features(before, reader, slide))
+  })
+
+  tx.guard_rule("a new threshold takes away no feature's clear interval", stays_sharp)
+}
+
 // Where a feature is marked.
 data Spot { column: Int, row: Int, depth: Int? }
 
-// Each marked feature that's sharp in some plane of the slide.
+// Each marked feature that's sharp in the plane that it names, or in any plane if it names none.
 fn sharp_features(state: State, reader: private_rows.Reader, slide: Str) -> Set<Spot> {
   project = reader.owner
   grid = state.slides.get((project, slide))?.read(reader) else panic("a plane is on a slide")
   var blurred = marked_spots(state, reader, slide), sharp = Set<Spot>()
   for plane in state.scores.all().under((project, slide)) {
     scores = plane.value().read(reader) else panic("a project owns the rows under its id")
+    depth = plane.key().2
     blurred.retain(spot => {
-      is_sharp = scores[spot.row * grid.columns + spot.column] >= grid.threshold
+      is_sharp = (spot.depth is none or spot.depth == depth)
+        and scores[spot.row * grid.columns + spot.column] >= grid.threshold
       if is_sharp { sharp.add(spot) }
       not is_sharp
     })
@@ -234,7 +262,6 @@ fn features_stay_sharp(state: State, reader: private_rows.Reader, slide: Str) ->
 
 // What was recorded stays as it is, since the choice of planes rests on it.
 fn guard_records(before: State, after: State, edit tx: Tx) {
-  tx.guard_rule("a slide never changes", after.slides.all_old_rows(before.slides, _ => false))
   tx.guard_rule("a report never changes", after.reports.all_old_rows(before.reports, _ => false))
 
   planes_are_whole = after.scores.all_changes(before.scores, (key, earlier, later) => {

@@ -35,19 +35,19 @@ fn State.plan_removal(edit self, remove: List<Int>) {
   @plans.put(("p", "s"), Private("p", Plan { keep, remove, features: 0, never_sharp: 0 }))
 }
 
+const sample_slide = Slide { name: "1", columns: 1, rows: 1, threshold: 50 }
+
+fn State.set_threshold(edit self, threshold: u16) {
+  @slides.put(("p", "s"), Private("p", Slide { ..sample_slide, threshold }))
+}
+
 // Project p, which Ann curates and Bo works on. Of its slide's planes, only the first is sharp.
 fn sample() -> State {
   var state = State {}
   state.set_stage(:open, 0)
   state.seat("ann", :curator)
   state.seat("bo", :specialist)
-  state.slides.put(("p", "s"), Private("p", Slide {
-    name: "1",
-    columns: 1,
-    rows: 1,
-    threshold: 50,
-  }))
-
+  state.set_threshold(50)
   for depth, score in [90, 10, 10] { state.add_plane(depth, u16(score)) }
   state
 }
@@ -74,7 +74,7 @@ test "the rules on a team" {
 
 test "what was recorded never changes" {
   expect broken(sample(), "ann", state => state.slides.remove(("p", "s")))
-    == "a slide never changes"
+    == "a slide stays, and only its threshold changes"
 
   whole = "a plane's scores come and go with its image, and never change"
   expect broken(sample(), "ann", state => state.add_plane(3, 5)) == ""
@@ -254,4 +254,46 @@ test "a withdrawal can't take a plane that a feature names" {
   expect broken(state, "ann", after => after.withdraw_plane(0)) == ""
   expect broken(state, "ann", after => after.withdraw_plane(-1))
     == "a plane that a feature names isn't withdrawn"
+}
+
+test "only a curator changes a threshold, and nothing else of a slide changes" {
+  expect broken(sample(), "ann", state => state.set_threshold(60)) == ""
+  expect broken(sample(), "bo", state => state.set_threshold(60))
+    == "only a curator can change a threshold"
+
+  other = each(
+    Slide { ..sample_slide, name: "2" },
+    Slide { ..sample_slide, columns: 2 },
+    Slide { ..sample_slide, rows: 2, threshold: 60 },
+  )
+  expect broken(sample(), "ann", state => state.slides.put(("p", "s"), Private("p", other)))
+    == "a slide stays, and only its threshold changes"
+}
+
+test "a threshold doesn't change under a proposal's number, or after approval" {
+  var state = proposing([2])
+  expect broken(state, "ann", after => after.set_threshold(60))
+    == "a change to a closed project makes a new proposal"
+
+  state.approve_removing(2)
+  expect broken(state, "ann", after => after.set_threshold(60))
+    == "an archived project's work is fixed"
+}
+
+test "a new threshold can't take away a feature's clear interval" {
+  lost = "a new threshold takes away no feature's clear interval"
+  var state = sample()
+  state.add_mark("m", "bo")
+  expect broken(state, "ann", after => after.set_threshold(90)) == ""
+  expect broken(state, "ann", after => after.set_threshold(91)) == lost
+
+  var never_sharp = copy state
+  never_sharp.set_threshold(91)
+  expect broken(never_sharp, "ann", after => after.set_threshold(92)) == ""
+
+  // The sharper plane next to it doesn't stand in for the one that's named.
+  state.add_plane(-1, 60)
+  state.add_mark("n", "bo", depth: -1)
+  expect broken(state, "ann", after => after.set_threshold(60)) == ""
+  expect broken(state, "ann", after => after.set_threshold(61)) == lost
 }
