@@ -68,6 +68,10 @@ pub fn withdraw_plane(client: TestClient, slide: Str, depth: Int) -> Reply {
   client.delete("{slide}/planes/{depth}")
 }
 
+pub fn put_threshold(client: TestClient, slide: Str, threshold: Int) -> Reply {
+  client.put("{slide}/threshold", json.object().put("threshold", threshold).finish())
+}
+
 data Spot is json.Json { name: Text, column: Int, row: Int, depth: Int? }
 
 // Marks a specimen that has a feature in each of these columns.
@@ -110,6 +114,11 @@ pub fn Lab.close(self) -> Reply { @curator.post("{@path}/close", "") }
 pub fn Lab.reopen(self) -> Reply { @curator.post("{@path}/reopen", "") }
 
 pub fn Lab.proposal(self) -> Reply { @specialist.get("{@path}/proposal") }
+
+// The proposal's number, and what it keeps of the first slide.
+pub fn summary(proposal: Reply) -> Text {
+  "{proposal.int_at("number")} {proposal.json_at("slides.0.keep")}"
+}
 
 pub fn Lab.approve(self, number: Int) -> Reply {
   @curator.post("{@path}/approve", json.object().put("proposal", number).finish())

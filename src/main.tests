@@ -146,6 +146,7 @@ fn sample_bodies(slide: Str) -> List<Text> {
     `{"taxon":"a","features":[{"name":"a","column":0,"row":0}]}`,
     `{"title":"a","cites":[{"slide":"SLIDE","depth":0}]}`.replace("SLIDE", lab.id_of(slide)),
     `{"depth":100}`,
+    `{"threshold":60}`,
     `{"proposal":1}`,
     `{"proposal":2}`,
   ]

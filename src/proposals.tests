@@ -1,7 +1,7 @@
 import tasks
 import server/scenarios { becomes_true, count_files_containing }
 import ./lab {
-  cite, correct, is_refused, mark, new_lab, picture, put_plane, two_grains, with_server,
+  cite, correct, is_refused, mark, new_lab, picture, put_plane, summary, two_grains, with_server,
 }
 
 // The first two patches are both sharp at 100, the third only at 300, and the last nowhere.
@@ -43,10 +43,6 @@ test "a mark, a withdrawal and a report each recalculate the proposal" with scen
     _ = bo.delete("{slide}/specimens/{id}")
     expect summary(team.proposal()) == "4 [0,200]"
   })
-}
-
-fn summary(proposal: scenarios.Reply) -> Text {
-  "{proposal.int_at("number")} {proposal.json_at("slides.0.keep")}"
 }
 
 test "a report recalculates every slide that it cites" with scenarios {

@@ -1,17 +1,21 @@
 // The routes for slides.
+import error
 import json { Json }
 import server/http { Created, Reply, Request, Response, SignedIn }
 import server/private_rows { Private }
 import server/verbs { Verbs }
-import ./access
+import ./access { Viewer }
+import ./focus { Stack }
 import ./paging { Page, Wanted }
+import ./plans
 import ./quotas
-import ./state { database, GridSize, Name, Slide }
+import ./state { database, GridSize, Name, Slide, State }
 
 pub fn add_routes(edit router: http.Router<Text>) {
   router.write("POST /projects/:project/slides", create)
   router.read("GET /projects/:project/slides", list)
   router.read("GET /projects/:project/slides/:slide", show)
+  router.write("PUT /projects/:project/slides/:slide/threshold", correct)
 }
 
 data NewSlide is Json { name: Name, columns: GridSize, rows: GridSize, threshold: u16 }
@@ -50,4 +54,56 @@ fn show(caller: SignedIn<Text>, request: Request, project: Str, slide: Str) -> S
     request,
     state => view(slide, access.viewer_for(state, caller, project).slide(state, slide)),
   )
+}
+
+data Correction is Json { threshold: u16 }
+
+fn correct(
+  caller: SignedIn<Text>,
+  request: Request,
+  project: Str,
+  slide: Str,
+  correction: Correction,
+) -> Response {
+  database.write(request, caller, (state, tx) => {
+    viewer = access.writer_for(state, tx, project)
+    set_threshold(edit state, viewer, project, slide, correction.threshold)
+    plans.recalculate(edit state, viewer, project, [slide])
+    http.json_of(200, view(slide, viewer.slide(state, slide)))
+  })
+}
+
+fn set_threshold(edit state: State, viewer: Viewer, project: Str, slide: Str, threshold: u16) {
+  proved require viewer.is_for(project)
+
+  viewer.check_curator()
+  viewer.project(state).check_stage([:open, :closed])
+  grid = viewer.slide(state, slide)
+  check_features_stay_sharp(state, viewer, project, slide, threshold)
+  state.slides.put((project, slide), Private(project, Slide { ..grid, threshold }))
+}
+
+// Fails with 409 if this threshold would take away a marked feature's clear interval, since an
+// approval could then remove every plane that shows it.
+fn check_features_stay_sharp(
+  state: State,
+  viewer: Viewer,
+  project: Str,
+  slide: Str,
+  threshold: u16,
+) {
+  proved require viewer.is_for(project)
+
+  now = viewer.stack(state, slide)
+  later = Stack { ..now, threshold }
+  for target in plans.marked_targets(state, viewer, project, slide) {
+    if later.clear(target) is none and now.clear(target) is not none {
+      columns = viewer.slide(state, slide).columns
+      (column, row) = (target.patch % columns, target.patch / columns)
+      fail error.conflict(
+        "A marked feature at column {column}, row {row} would no longer be sharp.",
+        code: "not_sharp",
+      )
+    }
+  }
 }
