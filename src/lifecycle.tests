@@ -16,7 +16,8 @@ const depths = [-700, -1, 0, 40, 41, 5000]
 type Level = Int where 0 <= it < 6
 type Patch = Int where 0 <= it < patch_count
 
-// A score, counted from its slide's threshold. Ties are common, and so are several sharp runs.
+// A score, counted from its slide's first threshold. Ties are common, and so are several sharp
+// runs.
 table Focus | margin: Int {
   blurred   | -2
   nearly    | -1
@@ -24,6 +25,9 @@ table Focus | margin: Int {
   sharp     | 1
   sharpest  | 2
 }
+
+// A threshold, counted in the same way. Every score reaches the lowest, and none the highest.
+type Bar = Int where -2 <= it <= 3
 
 type Scores = [Focus; patch_count]
 type Patches = List<Patch> where 1 <= it.size <= 3
@@ -37,6 +41,7 @@ type Step =
   | correct(Sample, Int, Int, Level?)
   | withdraw(Sample, Int)
   | withdraw_plane(Sample, Level)
+  | set_threshold(Sample, Bar)
   | cite(Cites)
   | close
   | reopen
@@ -51,6 +56,7 @@ data Mark { id: Text, features: List<Feature> }
 
 data ModelSlide {
   path: Text,
+  bar: Bar = 0,
   planes: Map<Int, Scores> = Map(),
   marks: List<Mark> = [],
   cited: Set<Int> = Set(),
@@ -63,6 +69,10 @@ fn ModelSlide.kept(self) -> List<Int> { @depths().filter(depth => not @removed.h
 
 fn ModelSlide.features(self) -> List<Feature> { @marks.flat_map(mark => mark.features) }
 
+fn ModelSlide.is_sharp(self, depth: Int, patch: Patch) -> Bool {
+  @planes[depth][patch].margin >= @bar
+}
+
 fn ModelSlide.peak_among(self, among: [Int], patch: Patch) -> Int? {
   among.max_by(depth => (@planes[depth][patch].margin, -depth))
 }
@@ -72,7 +82,7 @@ fn ModelSlide.run_at(self, seen: Int, patch: Patch) -> List<Int> {
   all = @depths()
   all.filter(depth => {
     between = all.filter(other => min(depth, seen) <= other <= max(depth, seen))
-    between.all(other => @planes[other][patch].margin >= 0)
+    between.all(other => @is_sharp(other, patch))
   })
 }
 
@@ -89,8 +99,7 @@ fn ModelSlide.intervals(self) -> List<List<Int>> {
 // Whether a marked feature names this depth, or is sharp at it and at no other.
 fn ModelSlide.needs(self, depth: Int) -> Bool {
   @features().any(feature => {
-    feature.depth == depth
-      or @depths().filter(other => @planes[other][feature.patch].margin >= 0) == [depth]
+    feature.depth == depth or @depths().filter(other => @is_sharp(other, feature.patch)) == [depth]
   })
 }
 
@@ -198,12 +207,12 @@ fn Model.upload(edit self, sample: Sample, depth: Int, scores: Scores) {
 
 // Expects the first refusal that applies to a mark or a correction, and otherwise this status.
 fn Model.accepts(self, reply: Reply, sample: Sample, features: [Feature], status: Int) -> Bool {
-  planes = @slides[Int(sample)].planes
+  slide = @slides[Int(sample)]
   if @stage is :archived {
     expect is_refused(reply, 409, "project_archived")
-  } else if features.any(it => it.depth is some(depth) and not planes.has(depth)) {
+  } else if features.any(it => it.depth is some(depth) and not slide.planes.has(depth)) {
     expect is_refused(reply, 409, "no_such_plane")
-  } else if features.any(it => it.depth is some(depth) and planes[depth][it.patch].margin < 0) {
+  } else if features.any(it => it.depth is some(depth) and not slide.is_sharp(depth, it.patch)) {
     expect is_refused(reply, 409, "not_sharp")
   } else {
     expect reply.status() == status
@@ -269,6 +278,25 @@ fn Model.withdraw_plane(edit self, sample: Sample, depth: Int) {
   }
 }
 
+fn Model.set_threshold(edit self, sample: Sample, bar: Bar) {
+  edit slide = @slides[Int(sample)]
+  changed = ModelSlide { ..slide, bar }
+  loses_a_feature = slide.features().any(feature => {
+    changed.clear_depths(feature).is_empty() and not slide.clear_depths(feature).is_empty()
+  })
+
+  reply = lab.put_threshold(@team.curator, slide.path, sample.threshold + bar)
+  if @stage is :archived {
+    expect is_refused(reply, 409, "project_archived")
+  } else if loses_a_feature {
+    expect is_refused(reply, 409, "not_sharp")
+  } else {
+    expect reply.status() == 200 and reply.body == @team.specialist.get(slide.path).body
+    slide.bar = bar
+    @renumber()
+  }
+}
+
 fn Model.cite(edit self, cites: Cites) {
   planes = cites.map(((sample, level)) => (@slides[Int(sample)].path, depths[level]))
   are_kept = cites.all(((sample, level)) => @slides[Int(sample)].kept().has(depths[level]))
@@ -307,6 +335,7 @@ fn Model.take_step(edit self, step: Step) {
       @correct(sample, mark, feature, level.map(it => depths[it]))
     :withdraw(sample, choice) => @withdraw(sample, choice)
     :withdraw_plane(sample, level) => @withdraw_plane(sample, depths[level])
+    :set_threshold(sample, bar) => @set_threshold(sample, bar)
     :cite(cites) => @cite(cites)
     :close => @close()
     :reopen => if is_accepted(@team.reopen(), @stage is :closed, 204) { @stage = :open }
@@ -334,7 +363,9 @@ fn Model.check_doubts(self) {
 }
 
 fn Model.check(self) {
-  for slide in @slides {
+  for sample in Sample.all {
+    slide = @slides[Int(sample)]
+    expect @team.specialist.get(slide.path).int_at("threshold") == sample.threshold + slide.bar
     expect @team.kept(slide.path) == slide.kept()
     listed = @team.specialist.get("{slide.path}/specimens")
     expect json.decode<SentSpecimens>(listed.body).items == slide.specimens()
