@@ -1,3 +1,4 @@
+import tasks
 import server/scenarios { kill, start }
 import ./lab {
   Lab, cite, is_refused, mark, mark_at, new_lab, picture, put_threshold, summary, two_grains,
@@ -216,5 +217,98 @@ test "a threshold can't leave a sharp feature sharp nowhere, until its mark is w
     for threshold in [65_535, 0] {
       expect put_threshold(ann, slide, threshold).int_at("threshold") == threshold
     }
+  })
+}
+
+test "later corrections and withdrawals go by the new threshold" with scenarios {
+  with_server(() => {
+    team = new_lab()
+    (ann, slide) = (team.curator, team.add_stack([[60, 90]]))
+    specimen = add_specimen(team, slide, [(0, none)])
+    expect put_threshold(ann, slide, 70).status() == 200
+    expect is_refused(lab.correct(ann, specimen, 0, 0), 409, "not_sharp")
+    expect is_refused(lab.withdraw_plane(ann, slide, 100), 409, "plane_needed")
+
+    expect put_threshold(ann, slide, 60).status() == 200
+    expect lab.correct(ann, specimen, 0, 0).status() == 200
+    expect lab.withdraw_plane(ann, slide, 100).status() == 204
+  })
+}
+
+test "a threshold that's retried under its key isn't set again" with scenarios {
+  with_server(() => {
+    team = new_lab()
+    (ann, (slide, _)) = (team.curator, add_soft_middle(team))
+    _ = team.close()
+    keyed = ann.with_header("idempotency-key", "k")
+    first = put_threshold(keyed, slide, 70)
+    expect put_threshold(ann, slide, 60).status() == 200
+
+    expect put_threshold(keyed, slide, 70).body == first.body
+    expect ann.get(slide).int_at("threshold") == 60 and summary(team.proposal()) == "3 [100]"
+  })
+}
+
+test "a threshold that races an approval either stops it or is refused" with scenarios {
+  set_time_limit(2m)
+  with_server(() => {
+    team = new_lab()
+    (ann, (slide, _)) = (team.curator, add_soft_middle(team))
+    _ = team.close()
+    statuses = simulate(
+      only: [],
+      () => tasks.all(() => put_threshold(ann, slide, 70).status(), () => team.approve(1).status()),
+    )
+
+    expect (statuses, ann.get(slide).int_at("threshold"), team.kept(slide).size) is (
+      (200, 409),
+      70,
+      3,
+    ) | ((409, 200), 50, 1)
+  })
+}
+
+test "a threshold that races a mark or a withdrawal can't leave a feature blurred" with scenarios {
+  set_time_limit(2m)
+  with_server(() => {
+    team = new_lab()
+    (ann, slide) = (team.curator, team.add_stack([[60, 90]]))
+    _ = add_specimen(team, slide, [(0, none)])
+    statuses = simulate(
+      only: [],
+      () => tasks.all(
+        () => put_threshold(ann, slide, 70).status(),
+        () => mark_at(team.specialist, slide, [(0, 0)]).status(),
+        () => lab.withdraw_plane(ann, slide, 100).status(),
+      ),
+    )
+
+    expect statuses is (200, 409, 409) | (409, 201, 204)
+  })
+}
+
+test "whatever fails, an acknowledged threshold is kept, and the proposal knows of it"
+    with scenarios {
+  set_time_limit(5m)
+  with_server(() => {
+    team = new_lab()
+    (ann, (slide, _)) = (team.curator, add_soft_middle(team))
+    _ = team.close()
+    reply = simulate(() => put_threshold(ann, slide, 70))
+
+    is_saved = ann.get(slide).int_at("threshold") == 70
+    expect is_saved or reply.end is not :status(200)
+    expect summary(team.proposal()) == if is_saved { "2 [0,200]" } else { "1 [100]" }
+  })
+}
+
+test "on a full disk, a threshold is refused and changes nothing" with scenarios {
+  with_server(() => {
+    team = new_lab()
+    (ann, (slide, _)) = (team.curator, add_soft_middle(team))
+    _ = team.close()
+    lab.fill_disk()
+    expect put_threshold(ann, slide, 70).status() == 507
+    expect ann.get(slide).int_at("threshold") == 50 and summary(team.proposal()) == "1 [100]"
   })
 }
