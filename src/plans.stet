@@ -9,7 +9,7 @@ import ./fewest
 import ./focus { Span, Stack, Target }
 import ./state { Plan, State }
 
-// For the routes that may recalculate the plans of a whole project.
+// For the routes that may recalculate a whole project's plans, or go over a slide several times.
 pub const slow = http.Options { cpu: 10s }
 
 // Each feature that's marked on the slide.

@@ -15,7 +15,9 @@ pub fn add_routes(edit router: http.Router<Text>) {
   router.write("POST /projects/:project/slides", create)
   router.read("GET /projects/:project/slides", list)
   router.read("GET /projects/:project/slides/:slide", show)
-  router.write("PUT /projects/:project/slides/:slide/threshold", correct)
+  router.with(plans.slow, group => {
+    group.write("PUT /projects/:project/slides/:slide/threshold", correct)
+  })
 }
 
 data NewSlide is Json { name: Name, columns: GridSize, rows: GridSize, threshold: u16 }

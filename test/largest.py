@@ -83,7 +83,11 @@ def check_most_runs():
     timed("withdraw a blurred plane", "DELETE", f"{slide}/planes/{PLANES - 1}", None, 204)
     timed("close with depths", "POST", f"{project}/close")
     timed("correct with depths", "PUT", f"{slide}/specimens/{ids[0]}/features/0", {"depth": 2})
-    approved = timed("approve with depths", "POST", f"{project}/approve", {"proposal": 2})
+    timed("threshold that blurs them", "PUT", f"{slide}/threshold", {"threshold": THRESHOLD + 1}, 409)
+    timed("threshold that joins every run", "PUT", f"{slide}/threshold", {"threshold": 0})
+    assert call("GET", f"{project}/proposal")["keeps"] == 1
+    timed("threshold that splits them", "PUT", f"{slide}/threshold", {"threshold": THRESHOLD})
+    approved = timed("approve with depths", "POST", f"{project}/approve", {"proposal": 4})
     assert approved["slides"][0]["keep"] == sharp
 
 
@@ -116,6 +120,11 @@ try:
     row, column = spots[-1][-1]
     seen = {"depth": focus[row][column][0]}
     timed("correct", "PUT", f"{slide}/specimens/{marked['id']}/features/{FEATURES - 1}", seen)
+
+    # The faintest patches peak at 2,000 over the first threshold.
+    timed("threshold too high", "PUT", f"{slide}/threshold", {"threshold": THRESHOLD + 2001}, 409)
+    for threshold in [THRESHOLD + 2000, 0, THRESHOLD]:
+        timed(f"threshold {threshold}", "PUT", f"{slide}/threshold", {"threshold": threshold})
 
     call("POST", f"{project}/approve", {"proposal": first["number"]}, 409)
     proposal = timed("proposal", "GET", f"{project}/proposal")
