@@ -90,6 +90,32 @@ pub spec fn Evidence.is_sharp_as_named(self, feature: Feature) -> Bool {
   }
 }
 
+// Whether the feature is sharp in the plane that it names, or in any plane if it names none.
+pub spec fn Evidence.is_ever_sharp(self, target: Target) -> Bool {
+  opaque
+  any depth: Int {
+    @is_sharp(depth, target.patch) and (target.depth is none or target.depth == depth)
+  }
+}
+
+// The same slide, with another threshold.
+pub spec fn Evidence.with_threshold(self, threshold: u16) -> Evidence {
+  Evidence {
+    ..self,
+    grid: if @grid is some(grid) { some(Slide { ..grid, threshold }) } else { none },
+  }
+}
+
+// Whether each marked feature that's ever sharp would still be, with this threshold.
+pub spec fn Evidence.allows_threshold(self, threshold: u16) -> Bool {
+  opaque
+  every target: Target {
+    if @is_marked(target) and @is_ever_sharp(target) {
+      @with_threshold(threshold).is_ever_sharp(target)
+    }
+  }
+}
+
 pub spec fn Evidence.is_marked(self, target: Target) -> Bool {
   opaque
   any id: Text { @has_feature(id, target) }
@@ -208,4 +234,9 @@ pub proof fn same_answers(a: Evidence, b: Evidence, plan: Plan) {
   claim b.is_answer(plan)
 
   same_features(a, b)
+}
+
+pub proof fn sharpness_agrees(slide: Evidence, stack: Stack, target: Target) {
+  require slide.has_stack(stack)
+  claim stack.is_ever_sharp(target) == slide.is_ever_sharp(target)
 }

@@ -34,11 +34,17 @@ spec fn is_withdrawn(before: State, after: State, plane: PlaneKey) -> Bool {
   before.scores.row(plane) is not none and after.scores.row(plane) is none
 }
 
-// A slide and a report never change. Nor do a plane's scores or its image, for as long as they
-// stay.
+// A report never changes, and nor does a slide, apart from its threshold. Nor do a plane's scores
+// or its image, for as long as they stay.
 spec fn keeps_records(before: State, after: State) -> Bool {
   slides = every key: (Text, Text) {
-    before.slides.row(key) is none or identical(after.slides.row(key), before.slides.row(key))
+    if before.slides.row(key) is some(earlier) {
+      after.slides.row(key) is some(later)
+        and later.owner == earlier.owner
+        and inside(some(earlier)) is some(was)
+        and inside(some(later)) is some(now)
+        and now == Slide { ..was, threshold: now.threshold }
+    }
   }
 
   reports = every key: (Text, Text) {
@@ -97,6 +103,26 @@ spec fn withdraws_no_evidence(before: State, after: State) -> Bool {
   }
 }
 
+// Only a curator changes a threshold, and it leaves every marked feature sharp that was. No other
+// slide changes with it, and nor does any plane, mark or report.
+spec fn corrects_one_threshold(before: State, after: State, user: Str) -> Bool {
+  every key: (Text, Text) {
+    if before.slides.row(key) is not none
+        and not identical(after.slides.row(key), before.slides.row(key)) {
+      before.role_of(key.0, user) == :curator
+        and inside(after.slides.row(key)) is some(slide)
+        and Evidence.of(before, key.0, key.1).allows_threshold(slide.threshold)
+        and after.slides.differs_only_at(before.slides, key)
+        and identical(after, State {
+          ..before,
+          slides: after.slides,
+          projects: after.projects,
+          plans: after.plans,
+        })
+    }
+  }
+}
+
 // Whether the project has the same slides, scores, marks and plans in both.
 spec fn same_work(before: State, after: State, project: Str) -> Bool {
   every slide: Text {
@@ -125,7 +151,8 @@ spec fn same_reports(before: State, after: State, project: Str) -> Bool {
 }
 
 // A number never goes back, and it goes up unless its project stays closed with nothing changed.
-// So no number stands for two proposals, or for one that a mark or a report has overtaken.
+// So no number stands for two proposals, or for one that a mark, a report or a threshold has
+// overtaken.
 spec fn renumbers(before: State, after: State) -> Bool {
   every project: Text {
     before.number_of(project) <= after.number_of(project)
@@ -344,6 +371,27 @@ pub proof fn named_run_is_kept(state: State, mark: (Text, Text, Text), patch: Si
   }
 
   prove stored.is_marked(target) and stored.shows(named, target)
+}
+
+// The harm to any specialist: their feature was sharp, and some change has left it sharp nowhere,
+// so that no proposal has to keep a plane for it.
+pub proof fn sharp_feature_stays_sharp(
+  before: State,
+  after: State,
+  user: Text,
+  project: Text,
+  slide: Text,
+  target: Target,
+) {
+  spec was = Evidence.of(before, project, slide)
+
+  require keeps_records(before, after),
+    withdraws_one_plane(before, after, user),
+    withdraws_no_evidence(before, after),
+    corrects_one_threshold(before, after, user)
+  require was.is_marked(target), was.is_ever_sharp(target)
+
+  claim Evidence.of(after, project, slide).is_ever_sharp(target)
 }
 
 pub proof fn new_state_is_valid() { claim State {}.is_valid() }

@@ -5,11 +5,12 @@ import server/http { Created, Reply, Request, Response, SignedIn }
 import server/private_rows { Private }
 import server/verbs { Verbs }
 import ./access { Viewer }
-import ./focus { Stack }
+import ./evidence { Evidence }
+import ./focus { Stack, Target }
 import ./paging { Page, Wanted }
 import ./plans
 import ./quotas
-import ./state { database, GridSize, Name, Slide, State }
+import ./state { database, GridSize, inside, Name, Slide, State }
 
 pub fn add_routes(edit router: http.Router<Text>) {
   router.write("POST /projects/:project/slides", create)
@@ -67,6 +68,8 @@ fn correct(
   slide: Str,
   correction: Correction,
 ) -> Response {
+  claim before set_threshold(_, _, _, _, threshold) { threshold == correction.threshold }
+
   database.write(request, caller, (state, tx) => {
     viewer = access.writer_for(state, tx, project)
     set_threshold(edit state, viewer, project, slide, correction.threshold)
@@ -77,6 +80,20 @@ fn correct(
 
 fn set_threshold(edit state: State, viewer: Viewer, project: Str, slide: Str, threshold: u16) {
   proved require viewer.is_for(project)
+  spec stored = Evidence.of(old state, project, slide)
+  claim succeeds
+    == (viewer.is_curator()
+      and (old state).stage_of(project) != :archived
+      and stored.grid is not none
+      and stored.allows_threshold(threshold))
+  claim if succeeds and stored.grid is some(grid) {
+    state.slides.row((project, slide))?.owner == project
+      and inside(state.slides.row((project, slide))) == Slide { ..grid, threshold }
+  }
+
+  claim state.slides.differs_only_at((old state).slides, (project, slide))
+  claim identical(state, State { ..old state, slides: state.slides })
+  claim if fails { identical(state, old state) }
 
   viewer.check_curator()
   viewer.project(state).check_stage([:open, :closed])
@@ -95,10 +112,26 @@ fn check_features_stay_sharp(
   threshold: u16,
 ) {
   proved require viewer.is_for(project)
+  spec stored = Evidence.of(state, project, slide)
+  claim succeeds == (stored.grid is not none and stored.allows_threshold(threshold))
 
   now = viewer.stack(state, slide)
   later = Stack { ..now, threshold }
-  for target in plans.marked_targets(state, viewer, project, slide) {
+  prove stored.with_threshold(threshold).has_stack(later)
+  prove every target: Target {
+    now.is_ever_sharp(target) == stored.is_ever_sharp(target)
+      and later.is_ever_sharp(target) == stored.with_threshold(threshold).is_ever_sharp(target)
+  } by {
+    evidence.sharpness_agrees(stored, now, target)
+    evidence.sharpness_agrees(stored.with_threshold(threshold), later, target)
+  }
+
+  targets = plans.marked_targets(state, viewer, project, slide)
+  for done, target in targets {
+    invariant every seen in targets[..done] {
+      if now.is_ever_sharp(seen) { later.is_ever_sharp(seen) }
+    }
+
     if later.clear(target) is none and now.clear(target) is not none {
       columns = viewer.slide(state, slide).columns
       (column, row) = (target.patch % columns, target.patch / columns)

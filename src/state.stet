@@ -183,6 +183,7 @@ pub State is saved_state.Stored {
       proved require removes_as_approved(before, after)
       proved require withdraws_one_plane(before, after, tx.user_id)
       proved require withdraws_no_evidence(before, after)
+      proved require corrects_one_threshold(before, after, tx.user_id)
       proved require renumbers(before, after)
       proved require archives_for_good(before, after)
       proved require adds_whole_rows(before, after)
@@ -194,7 +195,7 @@ pub State is saved_state.Stored {
 
       // This follows from the lines above, so the prover calls it empty. It's what carries them
       // from one change to a whole history.
-      proof stays_valid(before, after)
+      proof stays_valid(before, after, tx.user_id)
       proved require if before.is_valid() { after.is_valid() }
     }
   }

@@ -55,9 +55,12 @@ proof fn features_stay(before: State, after: State, project: Text, slide: Text) 
   }
 }
 
-// A mark names only sharp planes when it's saved, and none of them is then withdrawn or changed.
-proof fn named_planes_stay(before: State, after: State, mark: (Text, Text, Text)) {
+// A mark names only sharp planes when it's saved, and none of them is then withdrawn, changed or
+// blurred by a new threshold.
+proof fn named_planes_stay(before: State, after: State, user: Text, mark: (Text, Text, Text)) {
   require keeps_records(before, after),
+    withdraws_one_plane(before, after, user),
+    corrects_one_threshold(before, after, user),
     withdraws_no_evidence(before, after),
     names_sharp_planes(before, after)
   require before.is_well_named(mark)
@@ -66,19 +69,25 @@ proof fn named_planes_stay(before: State, after: State, mark: (Text, Text, Text)
   was = Evidence.of(before, mark.0, mark.1)
   if inside(before.specimens.row(mark)) is some(specimen) and was.grid is some(grid) {
     prove every feature in specimen.features {
-      if feature.depth is some(depth) { was.is_needed(depth) }
+      if feature.depth is some(depth) {
+        was.is_needed(depth) and Evidence.of(after, mark.0, mark.1).is_sharp_as_named(feature)
+      }
     } by {
       target = Target { patch: feature.row * grid.columns + feature.column, depth: feature.depth }
       prove was.has_feature(mark.2, target) and was.is_marked(target)
+      prove was.is_ever_sharp(target)
+      sharp_feature_stays_sharp(before, after, user, mark.0, mark.1, target)
     }
   }
 }
 
-proof fn stays_valid(before: State, after: State) {
+proof fn stays_valid(before: State, after: State, user: Text) {
   claim if before.is_valid()
       and keeps_records(before, after)
       and removes_as_approved(before, after)
+      and withdraws_one_plane(before, after, user)
       and withdraws_no_evidence(before, after)
+      and corrects_one_threshold(before, after, user)
       and archives_for_good(before, after)
       and adds_whole_rows(before, after)
       and names_sharp_planes(before, after)
@@ -88,7 +97,7 @@ proof fn stays_valid(before: State, after: State) {
     stays_up_to_date(before, after)
     cited_planes_stay(before, after)  // The prover can do without this, but it says why.
     prove every mark: (Text, Text, Text) { after.is_well_named(mark) } by {
-      named_planes_stay(before, after, mark)
+      named_planes_stay(before, after, user, mark)
     }
 
     prove every project: Text {
