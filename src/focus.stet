@@ -165,7 +165,11 @@ pub fn Stack.runs(self, patch: Size) -> List<Clear> {
   var runs = List<Clear>(), next: Size = 0
   while next < @planes.size {
     invariant every run in runs { @is_run_with_peak(run, patch) and run.span.last < next }
+
+    // The runs so far are in order.
     invariant every i in 1..runs.size { runs[i - 1].span.last < runs[i].span.first }
+
+    // They cover each sharp plane that has been passed.
     invariant every at in 0..next {
       if @is_sharp(at, patch) {
         any run in runs { run.span.first <= at <= run.span.last }

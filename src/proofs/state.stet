@@ -74,8 +74,6 @@ proof fn named_planes_stay(before: State, after: State, user: Text, mark: (Text,
       }
     } by {
       target = Target { patch: feature.row * grid.columns + feature.column, depth: feature.depth }
-      prove was.has_feature(mark.2, target) and was.is_marked(target)
-      prove was.is_ever_sharp(target)
       sharp_feature_stays_sharp(before, after, user, mark.0, mark.1, target)
     }
   }
