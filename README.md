@@ -58,6 +58,10 @@ api $project/approve --json '{"proposal":1}'
   clear intervals may shrink, join or move, and its depth can take a new plane. That gets 409
   `plane_cited` if a report cites it, or `plane_needed` if a marked feature names it or is
   sharp in it alone.
+- A curator can **correct a slide's threshold** until the project is archived. The slide then
+  answers as if it had always had that threshold. That gets 409 `not_sharp` if a marked feature would
+  lose its clear interval, by being blurred in the plane that it names, or in every plane. The
+  message gives that feature's patch. Correct or withdraw its mark first, or choose a lower threshold.
 - A specimen's **best plane** is the kept plane that shows the most of its features. Ties go to the
   highest total score of all its features, and then to the lowest depth.
 - A **sequence** has the best plane and a kept plane that shows each feature that has a clear
@@ -74,10 +78,11 @@ which is meant. Doubts don't stop an approval, and nothing can be corrected afte
 
 **A depth picks a run, and not a plane.** Grains with no blurred plane between them share a run, so
 a depth can't tell them apart, and they aren't listed as a doubt. A proposal may remove the named
-plane if it keeps another of that run. Only a citation keeps one exact plane.
+plane if it keeps another of that run. Only a citation keeps one exact plane. A lower threshold
+can join two grains' runs in this way, and a higher one can split a run and make new doubts.
 
 A project is `open`, then `closed`, and `archived` once its proposal is approved. A closed project
-keeps its slides and planes as they are, but each mark, correction, withdrawn mark or report
+takes no more slides or planes, but each mark, correction, withdrawn mark, report or threshold
 recalculates its proposal under a new number. Only the latest number can be approved. An archived
 project takes only reports.
 
@@ -94,6 +99,7 @@ a bearer token that `POST /logout` ends. `GET /healthz` needs none. Below, P is
 | `PUT P/team/:name`, `DELETE P/team/:name` | A curator gives a member a `{role}`, `specialist` or `curator`, or removes them |
 | `POST P/slides` | Adds a slide from `{name, columns, rows, threshold}` |
 | `GET P/slides`, `GET S` | Shows slides |
+| `PUT S/threshold` | A curator corrects the slide's `{threshold}`, from 0 to 65535 |
 | `PUT S/planes/:depth` | Uploads a form with `image` (PNG, JPEG or TIFF) and `scores` (a JSON list of rows, as a text field) |
 | `DELETE S/planes/:depth` | A curator withdraws a plane, with its image and scores, for good |
 | `GET S/planes` | Lists the planes that are kept, and whether each is cited |
@@ -112,8 +118,8 @@ a bearer token that `POST /logout` ends. `GET /healthz` needs none. Below, P is
 | `POST P/approve` | A curator approves `{proposal: number}`, which removes images for good |
 
 Projects, slides, specimens, doubts and reports are listed in pages of `{items, next}`. Pass `next`
-as `?from=`, and up to 200 as `?limit=`. An error is `{error, message}`. To retry a POST or a
-correction safely, send an `idempotency-key` header.
+as `?from=`, and up to 200 as `?limit=`. An error is `{error, message}`. To retry a POST, a
+correction or a threshold safely, send an `idempotency-key` header.
 
 A slide may have 100 by 100 patches, 256 planes, and 2,000 specimens of 16 features. A report may
 cite 500 planes, and an upload may be 64 MiB. src/quotas.stet has the limits for a project, such as
@@ -153,8 +159,13 @@ And in each change:
   and no other row changes. It's never a cited plane, one that a feature names, or the only one in
   which a marked feature is sharp.
 - A proposal's number never goes back. It goes up on closing, and with any change to the slides,
-  scores, marks, reports or plans of a project that stays closed.
-- A slide and a report never change. A plane's scores and image are never replaced.
+  thresholds, scores, marks, reports or plans of a project that stays closed.
+- A report never changes, and nor does a slide's name or grid. A plane's scores and image are never
+  replaced.
+- Only a curator changes a threshold, and never after approval. No other slide changes with it, and
+  nor does any plane, mark or report.
+- A marked feature that's sharp in the plane that it names, or in some plane if it names none, still
+  is afterwards. No threshold or withdrawn plane takes that away.
 - Only its team changes a project. Only a curator closes, reopens or approves it, changes its team,
   or corrects or withdraws someone else's mark.
 - A mark isn't lost along the way. A change that edits or removes one leaves every other mark, and
@@ -168,6 +179,9 @@ And in each change:
 - The function that corrects a feature does so if, and only if, its author or a curator asks, the
   project isn't archived, the feature exists, and the specimen would be sharp at each depth that it
   names. It changes that one depth and nothing else.
+- The function that sets a threshold does so if, and only if, a curator asks, the project isn't
+  archived, the slide exists, and its marked features would stay sharp as above. The route passes it
+  the threshold that was sent, and it saves just that.
 - A proposal is shown with its stored number, and with each slide's stored `keep` and `remove`.
 - Only `POST /join` calls the library's sign-up, and only after the join key has been checked. The
   comparison in that check accepts just the key's exact text, or anything if there's no key.
@@ -196,7 +210,9 @@ only tested, on each write to a project that isn't an upload (src/main.tests).
   from an open project. A withdrawal takes one plane, and never one that a feature names or a marked
   feature's only sharp one.
 - A feature names only a plane in which it's sharp, and only its author or a curator changes a mark.
-- A mark, a correction or a report in a closed project gives the proposal a new number.
+- Only a curator changes a threshold, and it takes away no marked feature's clear interval.
+- A mark, a correction, a report or a new threshold in a closed project gives the proposal a new
+  number.
 - Only its team can change a project, and it always has a curator.
 
 **Only tested:**
@@ -207,16 +223,17 @@ only tested, on each write to a project that isn't an upload (src/main.tests).
   frames into replies. src/review.tests compares those with a plain model, at each stage.
 - Which features are listed as doubts, their order and their pages. src/lifecycle.tests compares
   those with its model after each step.
-- That a slide answers as if its withdrawn planes had never been uploaded.
-- The order of the refusals for a mark, a correction or a withdrawal, and that a correction which
-  changes nothing still renumbers the proposal.
+- That a slide answers as if its withdrawn planes had never been uploaded, and as if it had always
+  had its present threshold.
+- The order of the refusals for a mark, a correction, a withdrawal or a threshold, and that a
+  correction or a threshold which changes nothing still renumbers the proposal.
 - That marks which were saved before features had depths open as they were (test/upgrade.py).
 - Preferring sharper planes among equally few.
 - Reading the join key from the setting and the request, refusing a wrong one, limiting guesses, and
   keeping it out of logs, files and replies.
 - That no status, count or refusal tells an outsider of a team's work (src/main.tests).
-- Races between reads, marks, corrections, reports, withdrawals and approval, and surviving crashes
-  and disk faults.
+- Races between reads, marks, corrections, reports, withdrawals, thresholds and approval, and
+  surviving crashes and disk faults.
 - That uploads give way first when memory fills, and leave room to mark, report, close and approve.
 - Getting a full disk's room back, and that what's stored for a retry is about its request's size.
 

@@ -70,8 +70,9 @@ fn plan_for(state: State, viewer: Viewer, project: Str, slide: Str) -> Plan {
   plan
 }
 
-// Call this in any change to these slides' marks or citations. If the project is closed, it makes
-// a new proposal, so that the one a curator may be reading can no longer be approved.
+// Call this in any change to these slides' marks, citations or thresholds. If the project is
+// closed, it makes a new proposal, so that the one a curator may be reading can no longer be
+// approved.
 pub fn recalculate(edit state: State, viewer: Viewer, project: Str, slides: [Text]) {
   proved require viewer.is_for(project)
   claim identical(state, State { ..old state, projects: state.projects, plans: state.plans })
