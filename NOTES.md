@@ -55,8 +55,8 @@
 - Correcting or withdrawing marks between two pages of doubts skips and repeats no other doubt. A
   `from` that isn't a cursor, or is another project's, gets the first page.
 - A report can't be edited or withdrawn.
-- Every mark, correction, withdrawn mark, report or threshold that a closed project accepts gives the
-  proposal a new number, even if it keeps the same planes.
+- Every mark, correction, withdrawn mark, report or threshold that a closed project accepts gives
+  the proposal a new number, even if it keeps the same planes.
 - A threshold that's retried under its idempotency key isn't set again, and gets the first reply.
 - A close or an approval that's retried under its idempotency key isn't done again. It gets what
   `GET P/proposal` gives now, which is 404 if the project has been reopened.

@@ -59,9 +59,10 @@ api $project/approve --json '{"proposal":1}'
   `plane_cited` if a report cites it, or `plane_needed` if a marked feature names it or is
   sharp in it alone.
 - A curator can **correct a slide's threshold** until the project is archived. The slide then
-  answers as if it had always had that threshold. That gets 409 `not_sharp` if a marked feature would
-  lose its clear interval, by being blurred in the plane that it names, or in every plane. The
-  message gives that feature's patch. Correct or withdraw its mark first, or choose a lower threshold.
+  answers as if it had always had that threshold. That gets 409 `not_sharp` if a marked feature
+  would lose its clear interval, by being blurred in the plane that it names, or in every plane. The
+  message gives that feature's patch. Correct or withdraw its mark first, or choose a lower
+  threshold.
 - A specimen's **best plane** is the kept plane that shows the most of its features. Ties go to the
   highest total score of all its features, and then to the lowest depth.
 - A **sequence** has the best plane and a kept plane that shows each feature that has a clear
