@@ -148,29 +148,29 @@ theirs were saved before you approve.
 src/evidence.stet). After any history of changes:
 - A marked feature that has a clear interval has a kept plane in it, and each cited plane is kept.
 - A feature that names a depth is sharp in the plane there, and a plane of that run is kept.
-- Each slide of a closed project has a plan that's right for the scores, marks and reports that are
-  stored now. It keeps each cited plane and a plane from each clear interval, no smaller set does
+- A closed project's proposal is right for its present thresholds, scores, marks and reports. On
+  each slide it keeps every cited plane and a plane from every clear interval, no smaller set does
   that, and it lists all the others for removal.
 
 And in each change:
-- Unless its plane is withdrawn, an image is removed only as a closed project is archived. All that
-  the proposal listed are then removed, and no others. That's final, and its slides, scores, marks
-  and plans then stay fixed.
+- An image is removed only by withdrawing its plane, or by approving a closed project. An approval
+  removes all that the proposal listed, and no others. That's final, and the project's slides,
+  scores, marks and proposal then stay fixed.
 - Only a curator withdraws a plane, and only from an open project. That plane's image and scores go,
-  and no other row changes. It's never a cited plane, one that a feature names, or the only one in
+  and nothing else changes. It's never a cited plane, one that a feature names, or the only one in
   which a marked feature is sharp.
-- A proposal's number never goes back. It goes up on closing, and with any change to the slides,
-  thresholds, scores, marks, reports or plans of a project that stays closed.
+- A proposal's number never goes back. It goes up on closing, and whenever a closed project's
+  slides, thresholds, scores, marks, reports or proposed planes change.
 - A report never changes, and nor does a slide's name or grid. A plane's scores and image are never
   replaced.
 - Only a curator changes a threshold, and never after approval. No other slide changes with it, and
   nor does any plane, mark or report.
-- A marked feature that's sharp in the plane that it names, or in some plane if it names none, still
-  is afterwards. No threshold or withdrawn plane takes that away.
+- No new threshold or withdrawn plane leaves a marked feature without a clear interval, if it had
+  one. The interval may shrink, widen or move.
 - Only its team changes a project. Only a curator closes, reopens or approves it, changes its team,
   or corrects or withdraws someone else's mark.
-- A mark isn't lost along the way. A change that edits or removes one leaves every other mark, and
-  the project's stage, team, slides, scores and reports, as they were.
+- Marks are corrected or withdrawn one at a time, and never along with a change to the project's
+  stage, team, slides, planes or reports. So removing a member, say, can't lose their marks.
 
 **Proved of single functions:**
 - The function that carries out an approval accepts it if, and only if, a curator gave the latest
@@ -181,27 +181,39 @@ And in each change:
   project isn't archived, the feature exists, and the specimen would be sharp at each depth that it
   names. It changes that one depth and nothing else.
 - The function that sets a threshold does so if, and only if, a curator asks, the project isn't
-  archived, the slide exists, and its marked features would stay sharp as above. The route passes it
-  the threshold that was sent, and it saves just that.
+  archived, the slide exists, and no marked feature would lose its clear interval. The route passes
+  it the threshold that was sent, and it saves just that.
 - A proposal is shown with its stored number, and with each slide's stored `keep` and `remove`.
-- Only `POST /join` calls the library's sign-up, and only after the join key has been checked. The
-  comparison in that check accepts just the key's exact text, or anything if there's no key.
-- A handler can only open a project's rows for someone on its team.
-- A slide's stack is loaded with all of its stored planes, in order of depth.
+- Only `POST /join` signs anyone up, and it runs the join key's check first. The comparison there
+  matches just the key's exact text, or anything if there's no key. That a wrong key is then refused
+  is only tested.
+- A route can read the contents of a project's records only for someone on its team. That it doesn't
+  tell an outsider which records exist, or how many, is only tested.
+- A slide is loaded with all of its stored planes, in order of depth.
 - Runs, peaks, clear intervals, best planes and the features that a frame shows are as defined
   above, whichever planes have been removed (src/focus.stet).
-- A sequence has only kept planes, in the stack's order and none twice. It has the best plane, and a
+- A sequence has only kept planes, in order of depth and none twice. It has the best plane, and a
   frame inside each clear interval of which a plane is kept. If there's any such interval, every
   frame lies inside one (src/sequence.stet).
 - A sequence is shorter than was asked only if it has every kept plane that shows a feature, and
-  longer only if it can't do with fewer. Each spare frame is at least as far in depth from every
-  other frame as any such plane that was left out is from its nearest frame.
+  longer only if it can't do with fewer. Any extra frames are spread out by depth. No kept plane
+  that shows a feature is farther from the sequence than an extra frame is from its neighbours.
 
-**Where the proofs stop.** They're about calls that return, and assume that the store's library
-works. To them, a plane is kept if its image has a row, and deleting the file is the library's job.
-A history starts from an empty store, so rows that an earlier build wrote aren't examined. Nothing
-proves that a route which is added later asks for a proposal's number before it archives. That's
-only tested, on each write to a project that isn't an upload (src/main.tests).
+**Where the proofs stop.**
+- **"Sharp" and "clear interval" go by the slide's threshold and planes as they are now,** and not
+  as they were when the mark was made. After a lower threshold or a withdrawal, the plane that's
+  kept may be another grain's, or one that used to count as blurred, even if the mark names a depth.
+  To be sure of one plane, cite it in a report.
+- **"Kept" means that the service has the image on record, and not that its file can be read.** An
+  approval doesn't open the files. If one that it keeps is lost or damaged, it still removes the
+  others. So fetch the planes in `keep` before you approve.
+- Scores and marks are taken as they were saved. That a route saves what was sent, and refuses what
+  doesn't fit the slide's grid, is only tested.
+- The proofs don't say that a request finishes, and they trust Stet's library to sign people in,
+  save changes and delete files. They start from an empty store, so they don't cover data that an
+  earlier build saved.
+- A route that's added later could approve without asking for the proposal's number. That none does
+  is only tested, on each write to a project that isn't an upload (src/main.tests).
 
 **Checked at run time,** on every change and apart from the code that makes proposals
 (src/rules.stet). These also cover an earlier build's rows. A change that breaks one isn't saved:
