@@ -184,9 +184,9 @@ And in each change:
   archived, the slide exists, and no marked feature would lose its clear interval. The route passes
   it the threshold that was sent, and it saves just that.
 - A proposal is shown with its stored number, and with each slide's stored `keep` and `remove`.
-- Only `POST /join` signs anyone up, and it runs the join key's check first. The comparison there
-  matches just the key's exact text, or anything if there's no key. That a wrong key is then refused
-  is only tested.
+- Only `POST /join` calls the library's sign-up, and it runs the join key's check first. The
+  comparison there matches just the key's exact text, or anything if there's no key. That a wrong
+  key is then refused is only tested.
 - A route can read the contents of a project's records only for someone on its team. That it doesn't
   tell an outsider which records exist, or how many, is only tested.
 - A slide is loaded with all of its stored planes, in order of depth.
