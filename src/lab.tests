@@ -152,3 +152,35 @@ pub fn Lab.add_long_named_slides(self) {
 pub fn fill_disk() {
   scenarios.main_host().edit_disk(disk => { disk.free_bytes = 0 })
 }
+
+// The ways in which a failing disk or a partial restore can spoil an image's file.
+pub type Damage = cut_short | emptied | altered | deleted
+
+// The path of the stored file that has this image.
+pub fn file_of(image: [u8]) -> Text {
+  paths = scenarios.main_host().edit_disk(disk => {
+    disk.files.keys().filter(path => disk.files[path].starts_with(image))
+  })
+
+  [path] = paths else panic("just one file has the image")
+  path
+}
+
+pub fn spoil(image: [u8], damage: Damage) {
+  path = file_of(image)
+  var bytes = scenarios.read_file_bytes(path) else panic("it was just found")
+  match damage {
+    :cut_short => bytes.truncate(image.size - 1)
+    :emptied => bytes.clear()
+    :altered => bytes[image.size - 1] ^= 0x80
+    :deleted => return scenarios.remove_file(path)
+  }
+
+  scenarios.write_file(path, bytes)
+}
+
+// Whether the plane's image can be fetched, and is `picture(depth)`.
+pub fn Lab.can_see(self, slide: Str, depth: Int) -> Bool {
+  reply = @specialist.get("{slide}/planes/{depth}/image")
+  reply.end is :status(200) and reply.bytes() == picture(depth)
+}

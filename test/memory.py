@@ -6,13 +6,12 @@ That's tried with small and large planes, and with a store that was already too 
 It needs PROGRAM and PORT, and an empty folder to run in. With --thorough it tries more sizes, and
 the approval of a project that has all the planes it may, which takes over a minute.
 """
-import contextlib
 import itertools
 import json
 import sys
 from concurrent.futures import ThreadPoolExecutor
 
-from service import PNG, Member, start
+from service import PNG, Member, serving
 
 PLANES_PER_SLIDE = 256
 is_thorough = "--thorough" in sys.argv
@@ -70,23 +69,13 @@ def finish_work(member, slide):
     close_and_approve(member, slide)
 
 
-@contextlib.contextmanager
-def serving(memory, data):
-    server = start(STET_MEMORY=memory, DATA=data)
-    try:
-        yield
-    finally:
-        server.kill()
-        server.wait()
-
-
 def add_small_slide(member):
     slide = add_slide(member, add_project(member), 1)
     assert [member.upload(slide, depth, scores(1), PNG) for depth in [0, 500]] == [201, 201]
     return slide
 
 
-with serving("512M", "largest-planes"):
+with serving(STET_MEMORY="512M", DATA="largest-planes"):
     ann, hog = Member("ann"), Member("hog")
     small = add_small_slide(ann)
     accepted, full = fill(hog, 100, slides_per_project=78)
@@ -102,7 +91,7 @@ with serving("512M", "largest-planes"):
 
 # A tiny plane's memory is nearly all overhead, and a middling one's is rounded up the most.
 for side in [1, 12, 23, 33, 46, 65, 91] if is_thorough else [1, 65]:
-    with serving("64M", f"side-{side}"):
+    with serving(STET_MEMORY="64M", DATA=f"side-{side}"):
         ann, hog = Member("ann"), Member("hog")
         small = add_small_slide(ann)
         accepted, full = fill(hog, side, slides_per_project=4)
@@ -117,12 +106,12 @@ for side in [1, 12, 23, 33, 46, 65, 91] if is_thorough else [1, 65]:
         close_and_approve(hog, full)
 
 # With a lower limit, the same store is well past the point when it opens.
-with serving("128M", "past"):
+with serving(STET_MEMORY="128M", DATA="past"):
     ann, hog = Member("ann"), Member("hog")
     small = add_small_slide(ann)
     _, full = fill(hog, 100, slides_per_project=78)
 
-with serving("84M", "past"):
+with serving(STET_MEMORY="84M", DATA="past"):
     assert ann.upload(small, 1000, scores(1), PNG) == 507
     assert ann.upload(small, 0, scores(1), PNG) == 200
     finish_work(ann, small)
@@ -135,7 +124,7 @@ with serving("84M", "past"):
 
 # The least memory that README.md asks for leaves room to approve removing a project's 20,000 planes.
 if is_thorough:
-    with serving("256M", "largest-project"):
+    with serving(STET_MEMORY="256M", DATA="largest-project"):
         ann, hog = Member("ann"), Member("hog")
         project = add_project(ann)
         for _ in range(80):

@@ -1,4 +1,5 @@
 """What the scripts share: starting the built server, and calling it."""
+import contextlib
 import http.client
 import json
 import os
@@ -32,6 +33,16 @@ def start(**settings):
     )
     assert server.stdout.readline(), "the server didn't start"
     return server
+
+
+@contextlib.contextmanager
+def serving(**settings):
+    server = start(**settings)
+    try:
+        yield
+    finally:
+        server.kill()
+        server.wait()
 
 
 class Member:
