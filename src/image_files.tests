@@ -1,4 +1,5 @@
 // Approvals and uploads, when images' files have been lost or damaged.
+import json
 import server/scenarios { kill, start }
 import ./lab {
   Damage, Lab, id_of, is_refused, mark, new_lab, picture, put_form, put_plane, spoil, summary,
@@ -55,5 +56,88 @@ test "a lost image that isn't kept stops nothing, and a kept one can be mended a
 
     expect is_refused(put_plane(ann, slide, 0, [90, 10]), 409, "project_archived")
     expect ann.get("{slide}/planes/0/image").status() == 410
+  })
+}
+
+// One of two slides' planes. Each has its own depth, which is 100 times this.
+type Level = Int where 0 <= it < 6
+type Score = Int where 48 <= it <= 52
+
+// `mix_up` exchanges two planes' files, so that each is whole but is the wrong image.
+type Mishap = spoil(Level, Damage) | mix_up(Level, Level) | upload_again(Level)
+type Mishaps = List<Mishap> where it.size <= 4
+
+// Two slides of three planes, and the planes whose files aren't as they were uploaded.
+data Shelf { team: Lab, slides: List<Text>, scores: [Score; 6], lost: Set<Int>, removed: Set<Int> }
+
+fn Shelf.upload(self, level: Int) -> Int {
+  put_plane(@team.specialist, @slides[level / 3], level * 100, [@scores[level]]).status()
+}
+
+fn Shelf.is_whole(self, level: Int) -> Bool { not @lost.has(level) and not @removed.has(level) }
+
+fn Shelf.suffer(edit self, mishaps: Mishaps) {
+  for mishap in mishaps {
+    match mishap {
+      :spoil(level, damage) => if @is_whole(level) {
+        spoil(picture(level * 100), damage)
+        @lost.add(level)
+      }
+      :mix_up(level, other) => if level != other and @is_whole(level) and @is_whole(other) {
+        lab.swap_files(picture(level * 100), picture(other * 100))
+        @lost.extend([Int(level), Int(other)])
+      }
+      :upload_again(level) => {
+        expect @upload(level) == if @removed.has(level) { 409 } else { 200 }
+        _ = @lost.swap_remove(level)
+      }
+    }
+  }
+
+  for level in 0..6 {
+    slide = @slides[level / 3]
+    expect @team.can_see(slide, level * 100) == @is_whole(level)
+    expect @team.kept(slide).has(level * 100) == not @removed.has(level)
+    scores = @team.specialist.get("{slide}/planes/{level * 100}/scores")
+    expect scores.json_at("scores") == "[[{@scores[level]}]]"
+  }
+}
+
+test "whatever befalls the files, an approval goes through just if all that it keeps can be read" (
+  scores: [Score; 6],
+  cited: Level,
+  while_open: Mishaps,
+  while_closed: Mishaps,
+  once_archived: Mishaps,
+) with scenarios {
+  set_time_limit(2m)
+  with_server(() => {
+    team = new_lab()
+    slides = [0, 1].map(_ => team.add_slide(columns: 1))
+    var shelf = Shelf { team, slides, scores, lost: Set(), removed: Set() }
+    for level in 0..6 { expect shelf.upload(level) == 201 }
+    for slide in slides { _ = mark(team.specialist, slide, [0]) }
+    _ = lab.cite(team.specialist, slides[cited / 3], [cited * 100])
+
+    shelf.suffer(while_open)
+    proposal = team.close()
+    shelf.suffer(while_closed)
+
+    kept = [0, 1].flat_map(i => json.decode<List<Int>>(proposal.json_at("slides.{i}.keep")))
+    loop {
+      lost = kept.map(depth => depth / 100).filter(level => shelf.lost.has(level))
+      if lost.is_empty() { break }
+      refused = team.approve(1)
+      expect is_refused(refused, 409, "image_lost") and team.proposal().body == proposal.body
+      named = lost.first_where(level => {
+        refused.contains("depth {level * 100} of slide {id_of(slides[level / 3])}")
+      })
+
+      shelf.suffer([:upload_again(Level(named else panic("the message names a lost plane")))])
+    }
+
+    expect team.approve(1).status() == 200
+    shelf.removed = Set.of([0, 1, 2, 3, 4, 5].filter(level => not kept.has(level * 100)))
+    shelf.suffer(once_archived)
   })
 }

@@ -156,27 +156,29 @@ pub fn fill_disk() {
 // The ways in which a failing disk or a partial restore can spoil an image's file.
 pub type Damage = cut_short | emptied | altered | deleted
 
-// The path of the stored file that has this image.
-pub fn file_of(image: [u8]) -> Text {
-  paths = scenarios.main_host().edit_disk(disk => {
-    disk.files.keys().filter(path => disk.files[path].starts_with(image))
+// The path and the contents of each stored file that has this image.
+fn files_of(image: [u8]) -> List<(Text, List<u8>)> {
+  scenarios.main_host().edit_disk(disk => {
+    disk.files.map((path, bytes) => (path, bytes)).filter(((_, bytes)) => bytes.starts_with(image))
   })
-
-  [path] = paths else panic("just one file has the image")
-  path
 }
 
 pub fn spoil(image: [u8], damage: Damage) {
-  path = file_of(image)
-  var bytes = scenarios.read_file_bytes(path) else panic("it was just found")
-  match damage {
-    :cut_short => bytes.truncate(image.size - 1)
-    :emptied => bytes.clear()
-    :altered => bytes[image.size - 1] ^= 0x80
-    :deleted => return scenarios.remove_file(path)
+  for (path, bytes) in files_of(image) {
+    last = image.size - 1
+    match damage {
+      :cut_short => scenarios.write_file(path, bytes[..last])
+      :emptied => scenarios.write_file(path, [])
+      :altered => scenarios.write_file(path, concat([bytes[..last], "?", bytes[last + 1..]]))
+      :deleted => scenarios.remove_file(path)
+    }
   }
+}
 
-  scenarios.write_file(path, bytes)
+pub fn swap_files(one: [u8], other: [u8]) {
+  (ones, others) = (files_of(one), files_of(other))
+  for (path, _) in ones { scenarios.write_file(path, others[0].1) }
+  for (path, _) in others { scenarios.write_file(path, ones[0].1) }
 }
 
 // Whether the plane's image can be fetched, and is `picture(depth)`.

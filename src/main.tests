@@ -224,3 +224,20 @@ test "no route removes an image unless it's sent the latest proposal's number, o
     reply
   }))
 }
+
+test "no route archives a project, or removes its other images, while the one it keeps is lost"
+    with scenarios {
+  set_time_limit(2m)
+  with_server(() => try_every_write(attempt => {
+    Attempt { team, slide, .. } = attempt
+    lab.spoil(picture(100), :deleted)
+    reply = attempt.send_as(team.curator)
+    expect team.curator.get(team.path).text_at("stage") != "archived"
+    expect attempt.path == "{slide}/planes/0"
+      or team.curator.get("{slide}/planes/0/image").status() == 200
+    if not lab.is_refused(reply, 409, "image_lost") { return reply }
+
+    expect lab.put_plane(team.curator, slide, 100, [90]).status() == 200
+    attempt.send_as(team.curator)
+  }))
+}
