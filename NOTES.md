@@ -37,13 +37,19 @@
     withdrawn or approved afterwards. That run is its clear interval.
 15. Only I or a curator can correct my mark.
 16. Only a curator changes a threshold, and never after approval.
+17. An approval removes nothing unless every image that it keeps could be read when it checked.
+18. Uploading a plane again never changes its scores, or what its image was when first uploaded.
 
 ## Other rules
 - A project always has a curator, so the last one can't be removed or demoted.
 - An unmarked slide, or a feature that's sharp nowhere, keeps no plane of its own.
 - A specimen can't be marked after approval, since its sharp planes may be gone.
 - A fossil that's larger than a patch is marked by several features, and each of them is kept sharp.
-- An upload never replaces a plane. Sending the same one again gets 200.
+- Any member of the team may mend a lost image by uploading it again. On a full disk that gets 507,
+  like any upload.
+- Any error in reading a kept image gets `image_lost`, even one that would pass. If nobody has that
+  image any more, the project can't be approved while its proposal keeps that plane.
+- Only an approval reads the images that stay. Withdrawing a plane and citing one go by the records.
 - Nothing remembers a withdrawn plane. So an upload that's sent again afterwards adds it back, and a
   withdrawal that's sent again without its idempotency key takes any new plane at that depth.
 - Of planes that are equally sharp, the one with the lowest depth is a run's or a feature's peak.

@@ -82,10 +82,17 @@ a depth can't tell them apart, and they aren't listed as a doubt. A proposal may
 plane if it keeps another of that run. Only a citation keeps one exact plane. A lower threshold
 can join two grains' runs in this way, and a higher one can split a run and make new doubts.
 
+**An approval first reads every image that it would keep.** If one can't be read whole, as it was
+uploaded, it gets 409 `image_lost` and changes nothing. The message gives that plane's slide and
+depth, and the other refusals come first. **Upload the same image and scores again to mend it,**
+which works at any stage, gets 200 and changes nothing else. A different image or different scores
+get 409 `depth_taken`. Other requests go on during the check, which takes over a second for each
+GB that's kept. So give a large approval time. It goes on even if its client hangs up.
+
 A project is `open`, then `closed`, and `archived` once its proposal is approved. A closed project
 takes no more slides or planes, but each mark, correction, withdrawn mark, report or threshold
 recalculates its proposal under a new number. Only the latest number can be approved. An archived
-project takes only reports.
+project takes only reports, and uploads that mend its images.
 
 ## Routes
 `POST /join` takes `{name, password, key}` and `POST /login` takes `{name, password}`. Each returns
@@ -161,8 +168,8 @@ And in each change:
   which a marked feature is sharp.
 - A proposal's number never goes back. It goes up on closing, and whenever a closed project's
   slides, thresholds, scores, marks, reports or proposed planes change.
-- A report never changes, and nor does a slide's name or grid. A plane's scores and image are never
-  replaced.
+- A report never changes, and nor does a slide's name or grid. A plane's scores are never replaced,
+  and its image only by one with the same SHA-256 and format. A removed image never comes back.
 - Only a curator changes a threshold, and never after approval. No other slide changes with it, and
   nor does any plane, mark or report.
 - No new threshold or withdrawn plane leaves a marked feature without a clear interval, if it had
@@ -174,7 +181,10 @@ And in each change:
 
 **Proved of single functions:**
 - The function that carries out an approval accepts it if, and only if, a curator gave the latest
-  number of a closed project. The route passes it the number that was sent.
+  number of a closed project, and the checks before it found nothing wrong. The route passes it the
+  number that was sent.
+- Those checks pass only if, for each image that the proposal of that number leaves, the hash that
+  was taken from its file is the one that was recorded at its upload.
 - The function that withdraws a plane does so if, and only if, a curator asks, the project is open,
   and the plane exists, isn't cited or named, and isn't a marked feature's only sharp one.
 - The function that corrects a feature does so if, and only if, its author or a curator asks, the
@@ -204,16 +214,17 @@ And in each change:
   as they were when the mark was made. After a lower threshold or a withdrawal, the plane that's
   kept may be another grain's, or one that used to count as blurred, even if the mark names a depth.
   To be sure of one plane, cite it in a report.
-- **"Kept" means that the service has the image on record, and not that its file can be read.** An
-  approval doesn't open the files. If one that it keeps is lost or damaged, it still removes the
-  others. So fetch the planes in `keep` before you approve.
+- **"Kept" means that the service has the image on record, and not that its file can be read.** Only
+  an approval reads the files, and one may be lost after it has looked. A withdrawal doesn't, so
+  fetch a feature's other planes before you withdraw a good one.
 - Scores and marks are taken as they were saved. That a route saves what was sent, and refuses what
   doesn't fit the slide's grid, is only tested.
 - The proofs don't say that a request finishes, and they trust Stet's library to sign people in,
   save changes and delete files. They start from an empty store, so they don't cover data that an
   earlier build saved.
-- A route that's added later could approve without asking for the proposal's number. That none does
-  is only tested, on each write to a project that isn't an upload (src/main.tests).
+- A route that's added later could approve without asking for the proposal's number, or without
+  reading the images. That none does is only tested, on each write to a project that isn't an upload
+  (src/main.tests).
 
 **Checked at run time,** on every change and apart from the code that makes proposals
 (src/rules.stet). These also cover an earlier build's rows. A change that breaks one isn't saved:
@@ -222,6 +233,7 @@ And in each change:
 - An image is removed only when a curator approves a proposal that listed it, or withdraws its plane
   from an open project. A withdrawal takes one plane, and never one that a feature names or a marked
   feature's only sharp one.
+- A plane's scores never change, and its image is replaced only by the same picture.
 - A feature names only a plane in which it's sharp, and only its author or a curator changes a mark.
 - Only a curator changes a threshold, and it takes away no marked feature's clear interval.
 - A mark, a correction, a report or a new threshold in a closed project gives the proposal a new
@@ -241,6 +253,8 @@ And in each change:
 - The order of the refusals for a mark, a correction, a withdrawal or a threshold, and that a
   correction or a threshold which changes nothing still renumbers the proposal.
 - That marks which were saved before features had depths open as they were (test/upgrade.py).
+- Reading and hashing an image's file, that others don't wait for it, and mending it by an upload
+  (src/image_files.tests and test/lost_images.py).
 - Preferring sharper planes among equally few.
 - Reading the join key from the setting and the request, refusing a wrong one, limiting guesses, and
   keeping it out of logs, files and replies.

@@ -1,5 +1,6 @@
 // Approvals and uploads, when images' files have been lost or damaged.
 import json
+import tasks
 import server/scenarios { kill, start }
 import ./lab {
   Damage, Lab, id_of, is_refused, mark, new_lab, picture, put_form, put_plane, spoil, summary,
@@ -139,5 +140,107 @@ test "whatever befalls the files, an approval goes through just if all that it k
     expect team.approve(1).status() == 200
     shelf.removed = Set.of([0, 1, 2, 3, 4, 5].filter(level => not kept.has(level * 100)))
     shelf.suffer(once_archived)
+  })
+}
+
+test "uploading a plane again saves nothing unless its file is lost" with scenarios {
+  with_server(() => {
+    team = new_lab()
+    (ann, slide) = (team.curator, add_shared_middle(team))
+    (rows, listed) = (scenarios.stored_rows("images"), ann.get("{slide}/planes").body)
+    expect put_plane(ann, slide, 100, [60, 60]).status() == 200
+    expect rows.size == 3 and scenarios.stored_rows("images") == rows
+
+    spoil(picture(100), :altered)
+    expect put_plane(ann, slide, 100, [60, 60]).status() == 200
+    expect team.can_see(slide, 100) and ann.get("{slide}/planes").body == listed
+  })
+}
+
+test "an approval's retry gets the proposal, even if an image has been lost since" with scenarios {
+  with_server(() => {
+    team = new_lab()
+    _ = add_shared_middle(team)
+    _ = team.close()
+    approval = team.curator.with_header("idempotency-key", "k")
+      .new_request("POST", "{team.path}/approve", `{"proposal":1}`)
+    first = approval.send()
+    spoil(picture(100), :deleted)
+    expect first.status() == 200 and approval.send().body == first.body
+    expect is_refused(team.approve(1), 409, "project_archived")
+  })
+}
+
+test "while an approval waits for an image, others work on, and a mark overtakes it"
+    with scenarios {
+  with_server(() => {
+    team = new_lab()
+    slide = add_shared_middle(team)
+    _ = team.close()
+    scenarios.set_disk_fault(:stalled(lab.files_of(picture(100))[0].0))
+    (approval, _) = tasks.all(
+      () => team.approve(1),
+      () => {
+        _ = tasks.sleep(1s)
+        expect team.can_see(slide, 0) and mark(team.specialist, slide, [0]).status() == 201
+        scenarios.set_disk_fault(:ok)
+      },
+    )
+
+    expect is_refused(approval, 409, "stale_proposal") and team.kept(slide) == [0, 100, 200]
+  })
+}
+
+test "an approval of a number that's only reached while it runs isn't let through unchecked"
+    with scenarios {
+  set_time_limit(2m)
+  with_server(() => {
+    team = new_lab()
+    slide = add_shared_middle(team)
+    _ = team.close()
+    spoil(picture(200), :deleted)
+    (approval, report) = simulate(
+      only: [],
+      () => tasks.all(() => team.approve(2), () => lab.cite(team.specialist, slide, [200])),
+    )
+
+    expect approval.status() == 409 and report.status() == 201
+    expect team.kept(slide) == [0, 100, 200]
+  })
+}
+
+test "uploads that race to mend a plane both succeed, and an approval goes by either moment"
+    with scenarios {
+  set_time_limit(2m)
+  with_server(() => {
+    team = new_lab()
+    slide = add_shared_middle(team)
+    _ = team.close()
+    spoil(picture(100), :cut_short)
+    (uploads, approval) = simulate(
+      only: [],
+      () => tasks.all(
+        () => tasks.map_index(2, _ => put_plane(team.specialist, slide, 100, [60, 60]).status()),
+        () => team.approve(1),
+      ),
+    )
+
+    expect uploads == [200, 200] and team.can_see(slide, 100)
+    expect approval.status() == 200 or is_refused(approval, 409, "image_lost")
+    expect team.kept(slide) == if approval.status() == 200 { [100] } else { [0, 100, 200] }
+  })
+}
+
+test "whatever fails, an acknowledged upload has mended its plane, and no other is harmed"
+    with scenarios {
+  set_time_limit(5m)
+  with_server(() => {
+    team = new_lab()
+    slide = add_shared_middle(team)
+    spoil(picture(100), :cut_short)
+    reply = simulate(() => put_plane(team.specialist, slide, 100, [60, 60]))
+
+    expect team.can_see(slide, 100) or reply.end is not :status(200)
+    expect team.can_see(slide, 0) and team.kept(slide) == [0, 100, 200]
   })
 }

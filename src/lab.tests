@@ -157,7 +157,7 @@ pub fn fill_disk() {
 pub type Damage = cut_short | emptied | altered | deleted
 
 // The path and the contents of each stored file that has this image.
-fn files_of(image: [u8]) -> List<(Text, List<u8>)> {
+pub fn files_of(image: [u8]) -> List<(Text, List<u8>)> {
   scenarios.main_host().edit_disk(disk => {
     disk.files.map((path, bytes) => (path, bytes)).filter(((_, bytes)) => bytes.starts_with(image))
   })

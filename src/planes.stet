@@ -11,6 +11,7 @@ import server/verbs { Verbs }
 import ./access { Viewer }
 import ./evidence { Evidence }
 import ./focus { Target }
+import ./image_files
 import ./image_format
 import ./plans
 import ./quotas
@@ -66,10 +67,14 @@ fn upload(
   body: http.Later<http.Body>,
   sent: http.Later<multipart.Form>,
 ) -> Response {
-  (grid, is_new) = database.read(request, state => {
+  (grid, is_new, stored) = database.read(request, state => {
     viewer = access.viewer_for(state, caller, project)
     is_open = viewer.project(state).stage is :open
-    (viewer.slide(state, slide), is_open and not state.scores.has((project, slide, depth)))
+    (
+      viewer.slide(state, slide),
+      is_open and not state.scores.has((project, slide, depth)),
+      state.images.get((project, slide, depth)).map(row => viewer.open(row)),
+    )
   })
 
   // This comes before the form is parsed, which takes memory too.
@@ -79,6 +84,8 @@ fn upload(
   content = error.check_field("image", form.file("image"), "is needed, as a file").content
   format = image_format.recognize(content)
     else fail error.new(415, "The image has to be a PNG, a JPEG or a TIFF.", code: "bad_type")
+
+  lost = if stored is some(image) and not image_files.is_readable(image) { stored } else { none }
 
   by = rules.caller(caller)
   attachments.create_many(
@@ -92,13 +99,14 @@ fn upload(
       key = (copy project, copy slide, Int(depth))
       image = Image { file: files[0], format }
 
-      // A client whose reply was lost may send the same plane again.
+      // A client may send the same plane again, if its reply or the stored file was lost.
       if state.scores.get(key) is some(earlier) and state.images.has(key) {
-        is_same = viewer.open(earlier) == scores
-          and viewer.image(state, slide, depth).file.sha256 == image.file.sha256
-        if not is_same {
+        first = viewer.image(state, slide, depth)
+        if viewer.open(earlier) != scores or not first.is_same_picture(image) {
           fail error.conflict("The slide has another plane at that depth.", code: "depth_taken")
         }
+
+        if lost == first { state.images.put(key, Private(project, image)) }
 
         return http.json_of(200, view(state, key, image))
       }

@@ -35,7 +35,7 @@ spec fn is_withdrawn(before: State, after: State, plane: PlaneKey) -> Bool {
 }
 
 // A report never changes, and nor does a slide, apart from its threshold. Nor do a plane's scores
-// or its image, for as long as they stay.
+// or its image, for as long as they stay, though the same image may be given a new file.
 spec fn keeps_records(before: State, after: State) -> Bool {
   slides = every key: (Text, Text) {
     if before.slides.row(key) is some(earlier) {
@@ -59,7 +59,11 @@ spec fn keeps_records(before: State, after: State) -> Bool {
 
   images = every key: PlaneKey {
     if after.is_kept(key) and (before.is_kept(key) or before.scores.row(key) is not none) {
-      identical(after.images.row(key), before.images.row(key))
+      after.images.row(key)?.owner == before.images.row(key)?.owner
+        and inside(before.images.row(key)) is some(was)
+        and inside(after.images.row(key)) is some(now)
+        and now.file.sha256 == was.file.sha256
+        and now.format == was.format
     }
   }
 
@@ -250,7 +254,8 @@ spec fn keeps_outsiders_out(before: State, after: State, user: Str) -> Bool {
         and same_reports(before, after, project)
         and every slide: Text {
           every depth: Int {
-            after.is_kept((project, slide, depth)) == before.is_kept((project, slide, depth))
+            key = (project, slide, depth)
+            identical(after.images.row(key), before.images.row(key))
           }
         }
     }

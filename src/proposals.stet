@@ -7,6 +7,7 @@ import server/saved_state { Tx }
 import server/store
 import server/verbs { Verbs }
 import ./access { Viewer }
+import ./image_files
 import ./plans
 import ./state { database, Image, inside, Plan, PlaneKey, Stage, State }
 
@@ -15,6 +16,10 @@ pub fn add_routes(edit router: http.Router<Text>) {
   router.with(plans.slow, group => {
     group.write("POST /projects/:project/close", close)
     group.write("POST /projects/:project/reopen", reopen)
+  })
+
+  // An approval may have all of a project's 256 GiB of images to read.
+  router.with(http.Options { ..plans.slow, time_limit: 24h }, group => {
     group.write("POST /projects/:project/approve", approve)
   })
 }
@@ -151,11 +156,19 @@ fn reopen(caller: SignedIn<Text>, request: Request, project: Str) -> Response {
 data Approval is Json { proposal: Int }
 
 fn approve(caller: SignedIn<Text>, request: Request, project: Str, approval: Approval) -> Response {
-  claim before archive(_, _, _, number) { number == approval.proposal }
+  claim before archive(_, _, archived, number, refusal) {
+    number == approval.proposal
+      and (refusal is not none or check_kept_images(project: archived, number: number) returned _)
+  }
+
+  // Other writes would wait for this if it were in the change. Its refusal is left to the change,
+  // which first answers a retry, and refuses a proposal that has been overtaken meanwhile.
+  var refusal: error.Error? = none
+  check_kept_images(caller, request, project, approval.proposal) catch e { refusal = e }
 
   database.write(request, caller, (state, tx) => {
     viewer = access.writer_for(state, tx, project)
-    archive(edit state, viewer, project, approval.proposal)
+    archive(edit state, viewer, project, approval.proposal, refusal)
     tx.allow_when_full()  // This is how a full disk gets its room back.
     respond(view(state, viewer, project), edit tx)
   }) catch error.Error { code: "already_done", .. } {
@@ -163,20 +176,91 @@ fn approve(caller: SignedIn<Text>, request: Request, project: Str, approval: App
   }
 }
 
+// Fails unless a curator gave the latest number of a closed project.
+fn check_approval(state: State, viewer: Viewer, project: Str, number: Int) {
+  proved require viewer.is_for(project)
+  claim succeeds
+    == (viewer.is_curator()
+      and state.stage_of(project) == :closed
+      and number == state.number_of(project))
+
+  viewer.check_curator()
+  current = viewer.project(state)
+  current.check_stage([:closed])
+  if number != current.proposal {
+    fail error.conflict("That isn't the latest proposal. Review it again.", code: "stale_proposal")
+  }
+}
+
+data Kept { slide: Text, depth: Int, image: Image }
+
+// Each image that an approval would leave.
+fn kept_images(state: State, viewer: Viewer, project: Str) -> List<Kept> {
+  proved require viewer.is_for(project)
+  claim every plane: PlaneKey {
+    if plane.0 == project and state.is_kept(plane) and not state.is_listed(plane) {
+      any kept in result { inside(state.images.row(plane)) == kept.image }
+    }
+  }
+
+  state.images.keys_in(:under(project)).filter_map(key => {
+    (_, slide, depth) = key
+    plan = viewer.open(state.plans.get((project, slide)) else panic("each slide has a plan"))
+    if plan.remove.has(depth) { return none }
+    image = viewer.open(state.images.get(key) else panic("its key was just listed"))
+    Kept { slide, depth, image }
+  })
+}
+
+// Fails unless this proposal can be approved, and each image that it keeps can be read. A number
+// always stands for the same images, so this says enough of any later approval of that number.
+fn check_kept_images(caller: SignedIn<Text>, request: Request, project: Str, number: Int) {
+  claim if succeeds {
+    any kept_images(_, _, listed) returned found {
+      listed == project and check_readable(found) returned _
+    }
+  }
+
+  images = database.read(request, state => {
+    viewer = access.viewer_for(state, caller, project)
+    check_approval(state, viewer, project, number)
+    kept_images(state, viewer, project)
+  })
+
+  check_readable(images)
+}
+
+fn check_readable(images: [Kept]) {
+  claim if succeeds {
+    every kept in images { image_files.is_readable(kept.image) returned true }
+  }
+
+  for kept in images {
+    if image_files.is_readable(kept.image) { continue }
+
+    // A slide's id is the server's own text.
+    message = error.any_text(
+      "The image at depth {kept.depth} of slide {kept.slide} can't be read. Upload it again."
+    )
+    fail error.conflict(message, code: "image_lost")
+  }
+}
+
 // The number is checked in the same change that removes the images, so no mark can come between.
-fn archive(edit state: State, viewer: Viewer, project: Str, number: Int) {
+// `refusal` is what was found wrong before the change.
+fn archive(edit state: State, viewer: Viewer, project: Str, number: Int, refusal: error.Error?) {
   proved require viewer.is_for(project)
   claim succeeds
     == (viewer.is_curator()
       and (old state).stage_of(project) == :closed
-      and number == (old state).number_of(project))
+      and number == (old state).number_of(project)
+      and refusal is none)
   claim if succeeds { state.stage_of(project) == :archived }
 
-  move_stage(edit state, viewer, project, from: :closed, to: :archived)
-  if number != viewer.project(state).proposal {
-    fail error.conflict("That isn't the latest proposal. Review it again.", code: "stale_proposal")
-  }
+  check_approval(state, viewer, project, number)
+  if refusal is some(e) { fail e }
 
+  move_stage(edit state, viewer, project, from: :closed, to: :archived)
   remove_listed(edit state, viewer, project)
 }
 

@@ -270,10 +270,15 @@ fn guard_records(before: State, after: State, edit tx: Tx) {
 
   tx.guard_rule("a plane's scores come and go with its image, and never change", planes_are_whole)
 
-  none_replaced = after.images.all_changes(
-    before.images,
-    (key, _, image) => image is none or not before.scores.has(key),
-  )
+  // A lost file may be replaced, but only by the same picture. A removed image never comes back.
+  none_replaced = after.images.all_changes(before.images, (key, old_row, new_row) => {
+    if new_row is none or not before.scores.has(key) { return true }
+    reader = private_rows.read_as(key.0)
+    old_row?.read(reader) is some(earlier)
+      and new_row?.read(reader) is some(later)
+      and later.is_same_picture(earlier)
+  })
+
   tx.guard_rule("an image never changes", none_replaced)
 
   cited_stay = after.images.all_changes(

@@ -71,6 +71,11 @@ pub type PlaneKey = (Text, Text, Int)
 
 pub data Image { file: attachments.File, format: ImageFormat }
 
+// Whether the two were uploaded with the same bytes, whichever files they're stored in.
+pub fn Image.is_same_picture(self, other: Image) -> Bool {
+  @file.sha256 == other.file.sha256 and @format == other.format
+}
+
 pub type GridIndex = Int where 0 <= it < 100
 
 // A part of a specimen that has to stay sharp, the patch that it lies in, and the plane in which it

@@ -5,10 +5,14 @@ fn State.seat(edit self, member: Str, role: Role) {
   @team.put(("p", member), Private("p", Seat { name: member, role }))
 }
 
-fn State.add_plane(edit self, depth: Int, score: u16) {
-  image = Image { file: attachments.fake_file("{depth} {score}"), format: :png }
-  @scores.put(("p", "s", depth), Private<List<u16>>("p", [score]))
+fn State.store_image(edit self, depth: Int, contents: Str, format: ImageFormat) {
+  image = Image { file: attachments.fake_file(contents), format }
   @images.put(("p", "s", depth), Private("p", image))
+}
+
+fn State.add_plane(edit self, depth: Int, score: u16) {
+  @scores.put(("p", "s", depth), Private<List<u16>>("p", [score]))
+  @store_image(depth, "{depth} {score}", :png)
 }
 
 fn State.add_mark(edit self, id: Str, marked_by: Str, depth: Int? = none) {
@@ -88,6 +92,21 @@ test "what was recorded never changes" {
 
   other = Private("p", Image { file: attachments.fake_file("other"), format: :png })
   expect broken(sample(), "ann", state => state.images.put(("p", "s", 0), other))
+    == "an image never changes"
+}
+
+test "an image's file is replaced only by the same picture, and never after its removal" {
+  var archived = proposing([2])
+  archived.approve_removing(2)
+  for before in [sample(), proposing([2]), copy archived] {
+    expect broken(before, "bo", state => state.store_image(0, "0 90", :png)) == ""
+    expect broken(before, "bo", state => state.store_image(0, "0 91", :png))
+      == "an image never changes"
+    expect broken(before, "bo", state => state.store_image(0, "0 90", :jpeg))
+      == "an image never changes"
+  }
+
+  expect broken(archived, "bo", state => state.store_image(2, "2 10", :png))
     == "an image never changes"
 }
 
