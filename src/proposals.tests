@@ -404,3 +404,31 @@ test "on a full disk, a correction is refused and changes nothing" with scenario
     expect summary(team.proposal()) == "1 [300]"
   })
 }
+
+test "of equally few planes, a proposal doesn't keep a soft one in place of a fossil's best"
+    with scenarios {
+  with_server(() => {
+    team = new_lab()
+    stack: List<List<Int>> = [[99, 50, 10], [10, 50, 99], [10, 10, 99]]
+    slide =
+      team.add_stack(if each(false, true) { stack.map(curve => curve.reversed()) } else { stack })
+    ids = [0, 1, 2].map(column => mark(team.curator, slide, [column]).text_at("id"))
+    expect summary(team.close()) == "1 [0,200]"
+
+    expect team.approve(1).status() == 200
+    for column, id in ids {
+      best = team.curator.get("{slide}/specimens/{id}").int_at("best_depth")
+      expect team.curator.get("{slide}/planes/{best}/scores").int_at("scores.0.{column}") == 99
+    }
+  })
+}
+
+test "a feature that a cited plane shows still has a say in which others are kept" with scenarios {
+  with_server(() => {
+    team = new_lab()
+    slide = team.add_stack([[50, 90, 10], [10, 70, 80]])
+    for column in [0, 1] { _ = mark(team.curator, slide, [column]) }
+    _ = cite(team.curator, slide, [0])
+    expect summary(team.close()) == "1 [0,100]"
+  })
+}
