@@ -125,6 +125,30 @@ pub spec fn is_enough(chosen: [Size], stack: Stack, targets: [Target], pinned: [
   }
 }
 
+// The feature's highest score in a chosen plane that's kept and shows it, or 0 if none does.
+spec fn best_score(chosen: [Size], stack: Stack, target: Target) -> Int {
+  claim result >= 0 and every at in chosen {
+    if stack.is_kept(at) and stack.shows(at, target) { stack.score(at, target.patch) <= result }
+  }
+
+  claim result == 0 or any at in chosen {
+    stack.is_kept(at) and stack.shows(at, target) and stack.score(at, target.patch) == result
+  }
+
+  at = chosen.last() else return 0
+  own = if stack.is_kept(at) and stack.shows(at, target) {
+    stack.score(at, target.patch)
+  } else {
+    0
+  }
+
+  max(own, best_score(chosen[..chosen.size - 1], stack, target))
+}
+
+spec fn total(chosen: [Size], stack: Stack, targets: [Target]) -> Int {
+  targets.sum(target => best_score(chosen, stack, target))
+}
+
 // Returns the fewest kept planes that show these features and include `pinned`.
 pub fn planes(stack: Stack, targets: [Target], pinned: [Size]) -> List<Size> {
   require pinned.all(at => stack.planes[at].is_kept)
@@ -132,6 +156,16 @@ pub fn planes(stack: Stack, targets: [Target], pinned: [Size]) -> List<Size> {
   claim is_enough(result, stack, targets, pinned)
   claim every other: [Size] {
     if is_enough(other, stack, targets, pinned) { result.size <= other.size }
+  }
+
+  // No swap of one plane for another leaves enough of them, and raises the total.
+  claim every i in 0..result.size {
+    every at: Size {
+      swapped = result.with_item_at(i, at)
+      if stack.is_kept(at) and is_enough(swapped, stack, targets, pinned) {
+        total(swapped, stack, targets) <= total(result, stack, targets)
+      }
+    }
   }
 
   claim every at in result {

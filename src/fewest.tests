@@ -61,3 +61,45 @@ test "no smaller set of planes would do" (curves: List<[Score; 6]>, pins: List<I
   kept = keep(curves.map(curve => curve.map(score => u16(score))), pinned)
   expect enough.has(kept) and enough.all(subset => subset.size >= kept.size)
 }
+
+type Level = Int where 0 <= it < 12
+type Spread = Int where 0 <= it < 8
+
+// A feature's peak, how many planes are sharp on each side, and its scores above the threshold.
+data Hill { peak: Level, before: Spread, after: Spread, margins: [Score; 12] }
+
+fn Hill.is_clear(self, at: Int) -> Bool { @peak - @before <= at <= @peak + @after }
+
+fn Hill.curve(self) -> List<u16> {
+  List.filled_by(12, at => if @is_clear(at) { 50 + @margins[at] } else { u16(0) })
+}
+
+// Returns none unless the planes have each pinned one, and one from each clear interval.
+fn total_of(kept: [Size], hills: [Hill], pinned: [Size]) -> Int? {
+  if not pinned.all(at => kept.has(at)) { return none }
+  var sum = 0
+  for hill in hills {
+    sum += try kept.filter(at => hill.is_clear(at)).map(at => hill.curve()[at]).max()
+  }
+
+  sum
+}
+
+test "no swap of one plane for another raises the total, and the features' order doesn't matter" (
+  hills: List<Hill>,
+  pins: List<Level>,
+) {
+  if hills.is_empty() { return }
+  pinned = pins.first_items(2).map(pin => Size(pin))
+  kept = keep(hills.map(hill => hill.curve()), pinned)
+  expect keep(hills.reversed().map(hill => hill.curve()), pinned) == kept
+
+  reached = total_of(kept, hills, pinned) else panic("the kept planes are enough")
+  for i in 0..kept.size {
+    for at in 0..12 {
+      var swapped = copy kept
+      swapped[i] = at
+      if total_of(swapped, hills, pinned) is some(other) { expect other <= reached }
+    }
+  }
+}

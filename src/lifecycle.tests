@@ -151,6 +151,15 @@ fn ModelSlide.choices(self) -> List<List<Int>> {
   })
 }
 
+// The sum of each marked feature's highest score among the chosen planes of its clear interval.
+// Every choice shows the same features, so their margins compare as their scores do.
+fn ModelSlide.total(self, chosen: [Int]) -> Int {
+  @features().sum(feature => {
+    shown = @clear_depths(feature).filter(depth => chosen.has(depth))
+    shown.map(depth => @planes[depth][feature.patch].margin).max() else 0
+  })
+}
+
 data SentPlan { slide: Text, keep: List<Int>, remove: List<Int>, features: Int, never_sharp: Int }
 data SentProposal is Json { number: Int, keeps: Int, removes: Int, slides: List<SentPlan> }
 
@@ -158,6 +167,11 @@ fn ModelSlide.check_plan(self, plan: SentPlan) {
   choices = @choices()
   expect plan.slide == id_of(@path)
   expect choices.has(plan.keep) and choices.all(choice => choice.size >= plan.keep.size)
+  swaps = choices.filter(choice => {
+    choice.size == plan.keep.size and choice.count(depth => not plan.keep.has(depth)) == 1
+  })
+
+  expect swaps.all(choice => @total(choice) <= @total(plan.keep))
   expect plan.remove == @depths().filter(depth => not plan.keep.has(depth))
   expect plan.features == @intervals().size
   expect plan.never_sharp == @intervals().count(clear => clear.is_empty())
