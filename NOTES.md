@@ -21,7 +21,7 @@
    one exception is a plane that a curator withdraws from an open project.
 4. A proposal that doesn't know about my mark, my correction or my report can't be approved. Nor
    can one that was made before a threshold changed.
-5. A proposal keeps no more planes than it has to.
+5. A proposal keeps no more planes than it has to, and no single swap raises a slide's total.
 6. What the service said that it saved is still there after a crash.
 7. Only a project's team can see it or change it.
 8. Before and after removal, my specimen's sequence has a frame inside each clear interval that the
@@ -60,6 +60,7 @@
   is now, which is 404 if the mark has been withdrawn.
 - Correcting or withdrawing marks between two pages of doubts skips and repeats no other doubt. A
   `from` that isn't a cursor, or is another project's, gets the first page.
+- A feature counts toward a slide's total once for each time that it's marked.
 - A report can't be edited or withdrawn.
 - Every mark, correction, withdrawn mark, report or threshold that a closed project accepts gives
   the proposal a new number, even if it keeps the same planes.

@@ -71,6 +71,11 @@ api $project/approve --json '{"proposal":1}'
 - A **proposal** keeps each cited plane and a plane from each clear interval, and as few as can do
   that. **A slide with no marks or citations keeps nothing,** so look at each slide's `features` and
   `never_sharp` counts before you approve.
+- A slide's **total** is the sum, over its marked features, of each one's highest score in a kept
+  plane of its clear interval. Among equally few planes, a proposal takes a set in which no swap of
+  one plane for another raises the total. **That isn't always the highest possible total,** which
+  may take several swaps at once. The same data always gives the same set. A plan that an earlier
+  build stored stays until it's recalculated, which reopening and closing does for every slide.
 
 **Curators: read the doubts before you approve.** A **doubt** is a feature that names no depth, and
 whose patch has several runs or none. With several, the sharpest run is taken for the fossil even if
@@ -131,8 +136,9 @@ correction or a threshold safely, send an `idempotency-key` header.
 
 A slide may have 100 by 100 patches, 256 planes, and 2,000 specimens of 16 features. A report may
 cite 500 planes, and an upload may be 64 MiB. src/quotas.stet has the limits for a project, such as
-20,000 planes. Closing a project that's at its limits takes about 2 s, during which other writes
-wait. So does a report on all of its slides once it's closed. A page of its doubts may take 1 s.
+20,000 planes. Closing a project that's at its limits takes about 2 s, or 6 s with the hardest
+scores that were tried, and other writes wait meanwhile. So does a report on all of its slides once
+it's closed. A change is stopped after 30 s, and saves nothing. A page of doubts may take 1 s.
 
 ## Memory
 Images are on disk, and everything else is in memory, including an archived project's scores. The
@@ -193,6 +199,8 @@ And in each change:
 - The function that sets a threshold does so if, and only if, a curator asks, the project isn't
   archived, the slide exists, and no marked feature would lose its clear interval. The route passes
   it the threshold that was sent, and it saves just that.
+- The function that chooses a slide's planes leaves no swap that raises the total of the features
+  that it's given (src/fewest.stet). That it's given each marked feature just once is only tested.
 - A proposal is shown with its stored number, and with each slide's stored `keep` and `remove`.
 - Only `POST /join` calls the library's sign-up, and it runs the join key's check first. The
   comparison there matches just the key's exact text, or anything if there's no key. That a wrong
@@ -255,7 +263,8 @@ And in each change:
 - That marks which were saved before features had depths open as they were (test/upgrade.py).
 - Reading and hashing an image's file, that others don't wait for it, and mending it by an upload
   (src/image_files.tests and test/lost_images.py).
-- Preferring sharper planes among equally few.
+- That no swap raises the total of a proposal as it's stored and shown, and that the order of the
+  marks doesn't change it.
 - Reading the join key from the setting and the request, refusing a wrong one, limiting guesses, and
   keeping it out of logs, files and replies.
 - That no status, count or refusal tells an outsider of a team's work (src/main.tests).

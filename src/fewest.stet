@@ -1,4 +1,6 @@
 // Finds the fewest planes that keep a set of features clear.
+part proofs/fewest, swaps
+
 import ./focus { Span, Stack, Target }
 
 spec fn hits(picks: [Size], span: Span) -> Bool {
@@ -98,6 +100,42 @@ fn need_of(stack: Stack, target: Target) -> Need? {
   Need { target, span: Span { first, last: first + last_kept } }
 }
 
+// A Need for each feature that a kept plane shows.
+fn needs_of(stack: Stack, targets: [Target]) -> List<Need> {
+  claim every need in result {
+    targets.has(need.target) and is_need(stack, need) and stack.can_show(need.target)
+  }
+
+  claim every target in targets {
+    if stack.can_show(target) {
+      any need in result { need.target == target }
+    }
+  }
+
+  claim every target in targets {
+    if stack.planes.all(plane => plane.is_kept) and stack.is_ever_sharp(target) {
+      stack.can_show(target)
+    }
+  }
+
+  claim have_same_totals(result, stack, targets)
+
+  var needs = List<Need>()
+  for done, target in targets {
+    invariant have_same_totals(needs, stack, targets[..done])
+
+    if need_of(stack, target) is some(need) {
+      prove every chosen: [Size] {
+        if are_kept(chosen, stack) { need.top(chosen, stack) == best_score(chosen, stack, target) }
+      }
+
+      needs.push(need)
+    }
+  }
+
+  needs
+}
+
 // For each kept plane, the total score of the features that are clear in it. A removed plane has
 // less merit than any of them, and each span ends on a kept one, so it's never picked.
 fn merits(stack: Stack, needs: [Need]) -> List<Int> {
@@ -149,7 +187,8 @@ spec fn total(chosen: [Size], stack: Stack, targets: [Target]) -> Int {
   targets.sum(target => best_score(chosen, stack, target))
 }
 
-// Returns the fewest kept planes that show these features and include `pinned`.
+// Returns the fewest kept planes that show these features and include `pinned`. A feature counts
+// toward the total each time that it's listed.
 pub fn planes(stack: Stack, targets: [Target], pinned: [Size]) -> List<Size> {
   require pinned.all(at => stack.planes[at].is_kept)
   claim is_rising(result) and every at in result { stack.is_kept(at) }
@@ -180,22 +219,38 @@ pub fn planes(stack: Stack, targets: [Target], pinned: [Size]) -> List<Size> {
     }
   }
 
-  // A feature that a pinned plane serves has no say in the choice of the others.
-  needs = targets
-    .filter_map(target => need_of(stack, target))
-    .filter(need => not pinned.any(at => need.span.has(at)))
+  // A feature that a pinned plane serves needs no other, though it may be sharper in one.
+  all_needs = needs_of(stack, targets)
+  needs = all_needs.filter(need => not pinned.any(at => need.span.has(at)))
   spans = needs.map(need => need.span) + pinned.map(at => Span { first: at, last: at })
-  prove every need in needs {
-    targets.has(need.target) and is_need(stack, need) and stack.can_show(need.target)
-  }
-
-  picks = pierce(spans, merits(stack, needs))
+  picks = sharpen(stack, all_needs, spans, pierce(spans, merits(stack, needs)))
   prove every at in pinned { picks.has(at) }
   prove every need in needs { hits(picks, need.span) }
 
   prove every span in spans {
     (any need in needs { need.span == span })
       or (span.first == span.last and pinned.has(span.first))
+  }
+
+  prove every other: [Size] {
+    if is_enough(other, stack, targets, pinned) { hits_all(other, spans) }
+  }
+
+  prove every at in picks {
+    any span in spans { span.has(at) }
+  } by {
+    has_own_span(picks, spans, picks.find(at) else 0)
+  }
+
+  prove every i in 0..picks.size {
+    every at: Size {
+      swapped = picks.with_item_at(i, at)
+      if stack.is_kept(at) and hits_all(swapped, spans) {
+        total(swapped, stack, targets) <= total(picks, stack, targets)
+      }
+    }
+  } by {
+    swap_gains_nothing(picks, i, at, stack, targets, all_needs, spans)
   }
 
   picks

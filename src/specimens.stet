@@ -15,11 +15,14 @@ import ./sequence
 import ./state { database, Feature, Features, inside, Name, Slide, Specimen, State }
 
 pub fn add_routes(edit router: http.Router<Text>) {
-  router.write("POST /projects/:project/slides/:slide/specimens", create)
+  router.with(plans.slow, group => {
+    group.write("POST /projects/:project/slides/:slide/specimens", create)
+    group.write("DELETE /projects/:project/slides/:slide/specimens/:id", withdraw)
+    group.write("PUT /projects/:project/slides/:slide/specimens/:id/features/:position", correct)
+  })
+
   router.read("GET /projects/:project/slides/:slide/specimens", list)
   router.read("GET /projects/:project/slides/:slide/specimens/:id", show)
-  router.write("DELETE /projects/:project/slides/:slide/specimens/:id", withdraw)
-  router.write("PUT /projects/:project/slides/:slide/specimens/:id/features/:position", correct)
   router.stream("GET /projects/:project/slides/:slide/specimens/:id/best", show_best)
   router.read("GET /projects/:project/slides/:slide/specimens/:id/sequence", show_sequence)
 }

@@ -8,6 +8,7 @@ import json
 import random
 import sys
 import time
+from collections import Counter
 from concurrent.futures import ThreadPoolExecutor
 
 from service import PNG, Member, start
@@ -45,7 +46,7 @@ def specimen(number):
     return {"taxon": "Globigerina", "features": features}
 
 
-def add_slide(project, planes, specimens):
+def add_slide(project, planes, specimens, scores=scores):
     grid = {"name": "slide", "columns": SIDE, "rows": SIDE, "threshold": THRESHOLD}
     slide = f"{project}/slides/{call('POST', f'{project}/slides', grid, 201)['id']}"
     with ThreadPoolExecutor(8) as pool:
@@ -89,6 +90,39 @@ def check_most_runs():
     timed("threshold that splits them", "PUT", f"{slide}/threshold", {"threshold": THRESHOLD})
     approved = timed("approve with depths", "POST", f"{project}/approve", {"proposal": 4})
     assert approved["slides"][0]["keep"] == sharp
+
+
+def check_most_swaps():
+    """One of each two planes must be kept, and the other patches are sharp throughout, at random."""
+    pairs = PLANES // 2
+    forcing = sorted({row * SIDE + column for features in spots for row, column in features})[:pairs]
+    curves = [[rng.randrange(THRESHOLD, 1 << 16) for _ in range(PLANES)] for _ in range(SIDE * SIDE)]
+    for pair, patch in enumerate(forcing):
+        curves[patch] = [value if d // 2 == pair else 0 for d, value in enumerate(curves[patch])]
+    rows = [curves[row * SIDE:][:SIDE] for row in range(SIDE)]
+    noisy = [json.dumps([[curve[d] for curve in row] for row in rows]) for d in range(PLANES)]
+
+    project = "/projects/" + call("POST", "/projects", {"name": "Well 9"}, 201)["id"]
+    slide = add_slide(project, PLANES, SPECIMENS - 1, noisy)
+    if "--whole-project" in sys.argv:
+        for _ in range(24):
+            add_slide(project, PLANES, SPECIMENS, noisy)
+
+    timed("close with swaps", "POST", f"{project}/close")
+    timed("mark with swaps", "POST", f"{slide}/specimens", specimen(SPECIMENS - 1), 201)
+    kept = call("GET", f"{project}/proposal")["slides"][0]["keep"]
+    assert [depth // 2 for depth in kept] == list(range(pairs))
+
+    # What the total would gain if each kept plane gave way to the other of its pair.
+    gains = dict.fromkeys(kept, 0)
+    marked = Counter(row * SIDE + column for features in spots for row, column in features)
+    for patch, count in marked.items():
+        curve = curves[patch]
+        second, best = sorted(curve[depth] for depth in kept)[-2:]
+        for depth in kept:
+            rest = second if curve[depth] == best else best
+            gains[depth] += count * (max(rest, curve[depth ^ 1]) - best)
+    assert max(gains.values()) <= 0
 
 
 server = start()
@@ -157,6 +191,7 @@ try:
     call("GET", f"{slide}/planes/{proposal['slides'][0]['remove'][0]}/image", status=410)
 
     check_most_runs()
+    check_most_swaps()
 
     server.terminate()
     assert server.wait(30) == 0, "the server didn't stop cleanly"
