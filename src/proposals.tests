@@ -1,3 +1,4 @@
+import runtime
 import tasks
 import server/scenarios { becomes_true, count_files_containing }
 import ./lab {
@@ -430,5 +431,32 @@ test "a feature that a cited plane shows still has a say in which others are kep
     for column in [0, 1] { _ = mark(team.curator, slide, [column]) }
     _ = cite(team.curator, slide, [0])
     expect summary(team.close()) == "1 [0,100]"
+  })
+}
+
+test "while memory is too full for a mark, an approval is refused after its other refusals"
+    with scenarios {
+  with_server(() => {
+    team = new_lab()
+    (ann, outsider, slide) = (team.curator, lab.sign_up("cy"), team.add_stack([[55, 10, 95]]))
+    specimen = "{slide}/specimens/{mark(ann, slide, [0]).text_at("id")}"
+    _ = team.close()
+
+    runtime.simulate_memory_shortage(true)
+    expect is_refused(lab.mark_at(ann, slide, [(0, 0)]), 507, "memory")
+    expect is_refused(team.approve(1), 507, "memory")
+    expect is_refused(team.approve(2), 409, "stale_proposal")
+    expect team.specialist.post("{team.path}/approve", `{"proposal":1}`).status() == 403
+    expect outsider.post("{team.path}/approve", `{"proposal":1}`).status() == 404
+    expect [0, 100, 200].all(depth => team.can_see(slide, depth))
+
+    runtime.simulate_memory_shortage(false)
+    expect correct(ann, specimen, 0, 0).status() == 200 and summary(team.proposal()) == "2 [0]"
+    approval = ann.with_header("idempotency-key", "k")
+      .new_request("POST", "{team.path}/approve", `{"proposal":2}`)
+    expect approval.send().status() == 200
+
+    runtime.simulate_memory_shortage(true)
+    expect approval.send().status() == 200
   })
 }

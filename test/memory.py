@@ -2,6 +2,7 @@
 """One account uploads planes to the built server until it's refused, and another team works on.
 
 That's tried with small and large planes, and with a store that was already too full when it opened.
+Then it fills the memory with marks, which stops approvals too.
 
 It needs PROGRAM and PORT, and an empty folder to run in. With --thorough it tries more sizes, and
 the approval of a project that has all the planes it may, which takes over a minute.
@@ -14,6 +15,7 @@ from concurrent.futures import ThreadPoolExecutor
 from service import PNG, Member, serving
 
 PLANES_PER_SLIDE = 256
+SPECIMEN = {"taxon": "Globigerina", "features": [{"name": "spine", "row": 0, "column": 0}]}
 is_thorough = "--thorough" in sys.argv
 
 
@@ -61,9 +63,8 @@ def close_and_approve(member, slide):
 
 def finish_work(member, slide):
     """Marks 1,000 specimens, files a report, closes and approves. None of that may be refused."""
-    specimen = {"taxon": "Globigerina", "features": [{"name": "spine", "row": 0, "column": 0}]}
     with ThreadPoolExecutor(8) as pool:
-        list(pool.map(lambda _: member.call("POST", f"{slide}/specimens", specimen, 201), range(1000)))
+        list(pool.map(lambda _: member.call("POST", f"{slide}/specimens", SPECIMEN, 201), range(1000)))
     report = {"title": "Zones", "cites": [{"slide": slide.split("/")[-1], "depth": 0}]}
     member.call("POST", f"{project_of(slide)}/reports", report, 201)
     close_and_approve(member, slide)
@@ -73,6 +74,17 @@ def add_small_slide(member):
     slide = add_slide(member, add_project(member), 1)
     assert [member.upload(slide, depth, scores(1), PNG) for depth in [0, 500]] == [201, 201]
     return slide
+
+
+def mark_until_refused(member):
+    feature = {"name": "a" * 400, "row": 0, "column": 0}
+    specimen = {"taxon": "a" * 400, "features": [feature] * 16}
+    statuses = set()
+    while 507 not in statuses:
+        path = f"{add_slide(member, add_project(member), 1)}/specimens"
+        with ThreadPoolExecutor(8) as pool:
+            statuses = set(pool.map(lambda _: member.send("POST", path, specimen)[0], range(500)))
+        assert statuses <= {201, 507}, statuses
 
 
 with serving(STET_MEMORY="512M", DATA="largest-planes"):
@@ -121,6 +133,27 @@ with serving(STET_MEMORY="84M", DATA="past"):
         for depth in range(PLANES_PER_SLIDE):
             hog.call("DELETE", f"{project_of(full)}/slides/{slide['id']}/planes/{depth}", status=204)
     assert hog.upload(full, 0, scores(100), PNG) == 201
+
+# A curator who can't correct a mark can't approve either, until there's more memory.
+with serving(STET_MEMORY="256M", DATA="marks"):
+    ann, hog = Member("ann"), Member("hog")
+    project = add_project(ann)
+    slide = add_slide(ann, project, 1)
+    for depth, score in [(0, 55), (100, 10), (200, 95)]:
+        assert ann.upload(slide, depth, f"[[{score}]]", PNG + bytes([depth])) == 201
+    marked = ann.call("POST", f"{slide}/specimens", SPECIMEN, 201)["id"]
+    ann.call("POST", f"{project}/close")
+    mark_until_refused(hog)
+    assert ann.call("POST", f"{project}/approve", {"proposal": 1}, 507)["error"] == "memory"
+
+with serving(STET_MEMORY="2G", DATA="marks"):
+    assert ann.call("GET", project)["stage"] == "closed"
+    for depth in [0, 100, 200]:
+        assert ann.call("GET", f"{slide}/planes/{depth}/image") == PNG + bytes([depth])
+    ann.call("PUT", f"{slide}/specimens/{marked}/features/0", {"depth": 0})
+    proposal = ann.call("GET", f"{project}/proposal")
+    assert (proposal["number"], proposal["slides"][0]["keep"]) == (2, [0])
+    ann.call("POST", f"{project}/approve", {"proposal": 2})
 
 # The least memory that README.md asks for leaves room to approve removing a project's 20,000 planes.
 if is_thorough:
