@@ -1,4 +1,5 @@
 // Tests that find every route by themselves.
+import runtime
 import tasks
 import server/access_test { Customer }
 import server/request_search
@@ -239,5 +240,19 @@ test "no route archives a project, or removes its other images, while the one it
 
     expect lab.put_plane(team.curator, slide, 100, [90]).status() == 200
     attempt.send_as(team.curator)
+  }))
+}
+
+test "no route archives a project while memory is too full for a mark" with scenarios {
+  set_time_limit(2m)
+  with_server(() => try_every_write(attempt => {
+    Attempt { team, slide, .. } = attempt
+    runtime.simulate_memory_shortage(true)
+    expect mark(team.specialist, slide, [0]).status() == 507
+    reply = attempt.send_as(team.curator)
+    expect team.curator.get(team.path).text_at("stage") != "archived"
+
+    runtime.simulate_memory_shortage(false)
+    if reply.status() == 507 { attempt.send_as(team.curator) } else { reply }
   }))
 }

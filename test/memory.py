@@ -10,6 +10,7 @@ the approval of a project that has all the planes it may, which takes over a min
 import itertools
 import json
 import sys
+import uuid
 from concurrent.futures import ThreadPoolExecutor
 
 from service import PNG, Member, serving
@@ -76,14 +77,19 @@ def add_small_slide(member):
     return slide
 
 
-def mark_until_refused(member):
+def mark_until_refused(member, has_keys=False):
+    """The store refuses a member who has many idempotency keys sooner than it does others."""
     feature = {"name": "a" * 400, "row": 0, "column": 0}
     specimen = {"taxon": "a" * 400, "features": [feature] * 16}
+
+    def mark(_):
+        return member.send("POST", path, specimen, key=uuid.uuid4().hex if has_keys else None)[0]
+
     statuses = set()
     while 507 not in statuses:
         path = f"{add_slide(member, add_project(member), 1)}/specimens"
         with ThreadPoolExecutor(8) as pool:
-            statuses = set(pool.map(lambda _: member.send("POST", path, specimen)[0], range(500)))
+            statuses = set(pool.map(mark, range(500)))
         assert statuses <= {201, 507}, statuses
 
 
@@ -154,6 +160,17 @@ with serving(STET_MEMORY="2G", DATA="marks"):
     proposal = ann.call("GET", f"{project}/proposal")
     assert (proposal["number"], proposal["slides"][0]["keep"]) == (2, [0])
     ann.call("POST", f"{project}/approve", {"proposal": 2})
+
+# Whatever fills the memory, and however marks are sent, they aren't refused before approvals are.
+for memory, has_planes, has_keys in itertools.product(["48M", "128M"], [False, True], [False, True]):
+    with serving(STET_MEMORY=memory, DATA=f"marks-{memory}-{has_planes}-{has_keys}"):
+        ann, hog = Member("ann"), Member("hog")
+        project = project_of(add_small_slide(ann))
+        ann.call("POST", f"{project}/close")
+        if has_planes:
+            fill(hog, 65, slides_per_project=4)
+        mark_until_refused(hog, has_keys)
+        assert ann.call("POST", f"{project}/approve", {"proposal": 1}, 507)["error"] == "memory"
 
 # The least memory that README.md asks for leaves room to approve removing a project's 20,000 planes.
 if is_thorough:

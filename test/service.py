@@ -52,10 +52,12 @@ class Member:
         self.token = ""
         self.token = self.call("POST", route, {"name": name, "password": "a long password"})["token"]
 
-    def send(self, method, path, body=None, content_type="application/json"):
+    def send(self, method, path, body=None, content_type="application/json", key=None):
         if isinstance(body, dict):
             body = json.dumps(body)
         headers = {"content-type": content_type}
+        if key:
+            headers["idempotency-key"] = key
         if self.token:
             headers["authorization"] = f"Bearer {self.token}"
         connection = connect()
