@@ -39,6 +39,7 @@
 16. Only a curator changes a threshold, and never after approval.
 17. An approval removes nothing unless every image that it keeps could be read when it checked.
 18. Uploading a plane again never changes its scores, or what its image was when first uploaded.
+19. While memory is too full for a mark, no approval goes through.
 
 ## Other rules
 - A project always has a curator, so the last one can't be removed or demoted.
@@ -72,10 +73,12 @@
 - Once half of the memory is used, a reply of over 2,000 bytes isn't kept for a retry, which then
   gets 409 `already_done`.
 - When the disk or the memory is full, marks and reports get 507 too, and on a full disk so does a
-  threshold. A curator can still change a member's role or remove them, withdraw a plane, and close,
-  reopen or approve a small project. With no free disk at all, an approval can remove about 1,000
-  images, and a larger one needs some room first.
-- Approval works while marks and corrections get 507, and one that's refused protects nothing.
+  threshold. A curator can still change a member's role or remove them, withdraw a plane, and close
+  or reopen a small project.
+- Approval works on a full disk, where marks and corrections get 507 and so protect nothing. With no
+  free disk at all, it can remove about 1,000 images, and a larger one needs some room first.
+- An approval's 507 for memory comes after its refusals for the caller, the stage and the number,
+  and before `image_lost`. A retry of one that was done still gets the proposal.
 - There's no quota for an account.
 - The scores of a plane that an approval removed stay, and an archived project's stay in memory.
 - A large close or report may make other writes wait.

@@ -145,15 +145,20 @@ Images are on disk, and everything else is in memory, including an archived proj
 limit is `STET_MEMORY`, as in `STET_MEMORY=2G`, or else the container's or the machine's memory.
 
 **A new plane gets 507 once the data, plus twice the upload's own size, comes to half of the
-limit.** Marks and reports go on until three quarters. Withdrawing planes gives their memory back.
+limit.** Marks and reports go on until three quarters, or 70% for a member who has 1,000 stored
+idempotency keys. Withdrawing planes gives their memory back.
+
+**An approval gets 507 `memory` once the data and the server's code come to 68% of the limit,** and
+changes nothing. That's just before a team could no longer mark or check its work. Uploads alone
+never take it there. Restart with a higher `STET_MEMORY`, or withdraw marks or planes.
 
 Allow 256 MiB, and for each plane another 2 KiB plus 7 bytes a patch. That's 1 GiB for 11,000 planes
 of 100 by 100, which in practice just fit in 512 MiB. Add four times your largest image, and twice
 what marks and reports take, which is about 500 bytes for 16 features with short names. While a
 flood of large uploads is arriving, a large close or approval may get 503, and can be sent again.
 
-**Curators: approval still works while marks, corrections and reports get 507, and one that's
-refused protects nothing.** If the disk or the memory has been full, ask your team whether all of
+**Curators: approval still works on a full disk, and a mark, correction or report that got 507
+protects nothing.** If the disk or the memory has been full, ask your team whether all of
 theirs were saved before you approve.
 
 ## How it's checked
@@ -190,7 +195,8 @@ And in each change:
   number of a closed project, and the checks before it found nothing wrong. The route passes it the
   number that was sent.
 - Those checks pass only if, for each image that the proposal of that number leaves, the hash that
-  was taken from its file is the one that was recorded at its upload.
+  was taken from its file is the one that was recorded at its upload, and the memory was checked
+  too. That this check refuses whenever a mark would be refused is only tested (test/memory.py).
 - The function that withdraws a plane does so if, and only if, a curator asks, the project is open,
   and the plane exists, isn't cited or named, and isn't a marked feature's only sharp one.
 - The function that corrects a feature does so if, and only if, its author or a curator asks, the
@@ -231,8 +237,8 @@ And in each change:
   save changes and delete files. They start from an empty store, so they don't cover data that an
   earlier build saved.
 - A route that's added later could approve without asking for the proposal's number, or without
-  reading the images. That none does is only tested, on each write to a project that isn't an upload
-  (src/main.tests).
+  checking the images or the memory. That none does is only tested, on each write to a project that
+  isn't an upload (src/main.tests).
 
 **Checked at run time,** on every change and apart from the code that makes proposals
 (src/rules.stet). These also cover an earlier build's rows. A change that breaks one isn't saved:
@@ -274,4 +280,5 @@ And in each change:
 - Getting a full disk's room back, and that what's stored for a retry is about its request's size.
 
 test/largest.py runs the largest slide through the built server, and slow/whole_project.sh the
-largest project. test/memory.py fills its memory with planes, and slow/memory.sh tries more sizes.
+largest project. test/memory.py fills its memory with planes and with marks, and slow/memory.sh tries
+more sizes.

@@ -1,5 +1,6 @@
 // Approvals and uploads, when images' files have been lost or damaged.
 import json
+import runtime
 import tasks
 import server/scenarios { kill, start }
 import ./lab {
@@ -188,6 +189,25 @@ test "while an approval waits for an image, others work on, and a mark overtakes
     )
 
     expect is_refused(approval, 409, "stale_proposal") and team.kept(slide) == [0, 100, 200]
+  })
+}
+
+test "an approval is refused if the memory fills while it waits for an image" with scenarios {
+  with_server(() => {
+    team = new_lab()
+    slide = add_shared_middle(team)
+    _ = team.close()
+    scenarios.set_disk_fault(:stalled(lab.files_of(picture(100))[0].0))
+    (approval, _) = tasks.all(
+      () => team.approve(1),
+      () => {
+        _ = tasks.sleep(1s)
+        runtime.simulate_memory_shortage(true)
+        scenarios.set_disk_fault(:ok)
+      },
+    )
+
+    expect is_refused(approval, 507, "memory") and team.kept(slide) == [0, 100, 200]
   })
 }
 

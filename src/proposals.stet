@@ -9,6 +9,7 @@ import server/verbs { Verbs }
 import ./access { Viewer }
 import ./image_files
 import ./plans
+import ./quotas
 import ./state { database, Image, inside, Plan, PlaneKey, Stage, State }
 
 pub fn add_routes(edit router: http.Router<Text>) {
@@ -158,13 +159,21 @@ data Approval is Json { proposal: Int }
 fn approve(caller: SignedIn<Text>, request: Request, project: Str, approval: Approval) -> Response {
   claim before archive(_, _, archived, number, refusal) {
     number == approval.proposal
-      and (refusal is not none or check_kept_images(project: archived, number: number) returned _)
+      and (refusal is not none
+        or (check_kept_images(project: archived, number: number) returned _
+          and quotas.check_memory_for_approval returned _))
   }
 
-  // Other writes would wait for this if it were in the change. Its refusal is left to the change,
-  // which first answers a retry, and refuses a proposal that has been overtaken meanwhile.
+  // A change can't read the disk or measure memory. But a refusal is left to it, since it first
+  // answers a retry, and refuses a proposal that has been overtaken meanwhile.
   var refusal: error.Error? = none
-  check_kept_images(caller, request, project, approval.proposal) catch e { refusal = e }
+  {
+    quotas.check_memory_for_approval()
+    check_kept_images(caller, request, project, approval.proposal)
+    quotas.check_memory_for_approval()  // It may have filled while the images were read.
+  } catch e {
+    refusal = e
+  }
 
   database.write(request, caller, (state, tx) => {
     viewer = access.writer_for(state, tx, project)

@@ -31,3 +31,15 @@ pub fn check_memory_for_plane(body_bytes: Size) {
     fail error.new(507, "The server has no memory for this plane.", code: "memory")
   }
 }
+
+// Fails with 507 once the server's data and code come to 68% of its memory limit, so that nothing
+// is removed while a team can't mark it. The store refuses marks from 75%, or from 70% if their
+// sender has many idempotency keys, and what's measured wavers a little.
+pub fn check_memory_for_approval() {
+  limit = runtime.read(:memory_limit) else return
+  data = runtime.read(:memory_long_lived) else return
+  code = runtime.read(:code_memory) else 0
+  if data + code >= limit / 100 * 68 {
+    fail error.new(507, "The server's memory is too full for an approval.", code: "memory")
+  }
+}

@@ -12,6 +12,7 @@ import json
 import sys
 import uuid
 from concurrent.futures import ThreadPoolExecutor
+from pathlib import Path
 
 from service import PNG, Member, serving
 
@@ -82,15 +83,18 @@ def mark_until_refused(member, has_keys=False):
     feature = {"name": "a" * 400, "row": 0, "column": 0}
     specimen = {"taxon": "a" * 400, "features": [feature] * 16}
 
-    def mark(_):
-        return member.send("POST", path, specimen, key=uuid.uuid4().hex if has_keys else None)[0]
+    def mark(slide):
+        key = uuid.uuid4().hex if has_keys else None
+        return member.send("POST", f"{slide}/specimens", specimen, key=key)[0]
 
-    statuses = set()
-    while 507 not in statuses:
-        path = f"{add_slide(member, add_project(member), 1)}/specimens"
+    project = add_project(member)
+    for slide in [add_slide(member, project, 1) for _ in range(100)]:
         with ThreadPoolExecutor(8) as pool:
-            statuses = set(pool.map(mark, range(500)))
+            statuses = set(pool.map(mark, [slide] * 500))
         assert statuses <= {201, 507}, statuses
+        if 507 in statuses:
+            return
+    raise AssertionError("the memory never filled")
 
 
 with serving(STET_MEMORY="512M", DATA="largest-planes"):
@@ -151,6 +155,13 @@ with serving(STET_MEMORY="256M", DATA="marks"):
     ann.call("POST", f"{project}/close")
     mark_until_refused(hog)
     assert ann.call("POST", f"{project}/approve", {"proposal": 1}, 507)["error"] == "memory"
+
+    # A lost image can still be mended.
+    for path in Path("marks/blobs").glob("[0-9a-f]*"):
+        if path.read_bytes().startswith(PNG + bytes([0])):
+            path.unlink()
+    ann.call("GET", f"{slide}/planes/0/image", status=503)
+    assert ann.upload(slide, 0, "[[55]]", PNG + bytes([0])) == 200
 
 with serving(STET_MEMORY="2G", DATA="marks"):
     assert ann.call("GET", project)["stage"] == "closed"
