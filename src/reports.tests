@@ -26,3 +26,21 @@ test "a report can only cite its own project's planes" with scenarios {
     expect ann.get("{team.path}/reports").int_at("items.size") == 0
   })
 }
+
+test "a curator can still cite a plane once a specialist has used up the reports" with scenarios {
+  set_time_limit(2m)
+  with_server(() => {
+    team = new_lab()
+    (ann, bo, slide) = (team.curator, team.specialist, team.add_stack([[90, 60, 10], [10, 60, 90]]))
+    for column in [0, 1] { _ = lab.mark(ann, slide, [column]) }
+    for _ in 0..1_000 { expect cite(bo, slide, [100]).status() == 201 }
+    expect is_refused(cite(bo, slide, [100]), 409, "over_quota")
+
+    expect cite(ann, slide, [0]).status() == 201
+    expect lab.summary(team.close()) == "1 [0,100]"
+    for _ in 0..99 { expect cite(ann, slide, [0]).status() == 201 }
+    for member in [ann, bo] {
+      expect is_refused(cite(member, slide, [0]), 409, "over_quota")
+    }
+  })
+}
