@@ -4,7 +4,7 @@ import json { Json }
 import server/http { Created, Reply, Request, Response, SignedIn }
 import server/private_rows { Private }
 import server/verbs { Verbs }
-import ./access
+import ./access { Viewer }
 import ./paging { Page, Wanted }
 import ./plans
 import ./quotas
@@ -29,11 +29,17 @@ fn slides_of(cites: [Citation]) -> List<Text> {
   Set.of(cites.map(cited => Text(cited.slide))).keys()
 }
 
+// A report can't be withdrawn, so the last of a project's are left for its curators.
+fn check_room_for_report(viewer: Viewer, used: Int) {
+  claim succeeds == (used < if viewer.is_curator() { 1_100 } else { 1_000 })
+
+  quotas.check_room(used, quotas.reports_per_project, "The project has too many reports.")
+}
+
 fn create(caller: SignedIn<Text>, request: Request, project: Str, new: NewReport) -> Response {
   database.write(request, caller, (state, tx) => {
     viewer = access.writer_for(state, tx, project)
-    used = state.reports.count_under(project)
-    quotas.check_room(used, quotas.reports_per_project, "The project has too many reports.")
+    check_room_for_report(viewer, used: state.reports.count_under(project))
     if not new.cites.all(cited => state.images.has((project, cited.slide, cited.depth))) {
       fail error.conflict("The project has no image of a cited plane.", code: "no_such_plane")
     }

@@ -62,6 +62,10 @@ fn guard_project(before: State, after: State, reader: private_rows.Reader, edit 
 
   tx.guard_rule("a report cites only planes that are kept", cited_exist)
 
+  filed = after.reports.count_under(project)
+  leaves_room = filed <= quotas.reports_per_project or filed == before.reports.count_under(project)
+  tx.guard_rule("a project's last reports are left for curators", leaves_room or role == :curator)
+
   earlier = before.projects.get(project)?.read(reader) else return
   later = after.projects.get(project)?.read(reader) else return
   tx.guard_rule(

@@ -11,6 +11,7 @@ import server/store
 import ./evidence { Evidence, has_every_image }
 import ./focus { Target }
 import ./image_format { ImageFormat }
+import ./quotas
 
 pub type Name = Text where 1 <= it.size <= 400 and not it.is_blank(), "needs 1 to 400 bytes of text"
 

@@ -25,9 +25,9 @@ fn State.add_mark(edit self, id: Str, marked_by: Str, depth: Int? = none) {
   @specimens.put(("p", "s", id), Private("p", specimen))
 }
 
-fn State.add_report(edit self, depth: Depth) {
+fn State.add_report(edit self, depth: Depth, id: Str = "r") {
   report = Report { title: "a", cites: [Citation { slide: "s", depth }], filed_by: "bo" }
-  @reports.put(("p", "r"), Private("p", report))
+  @reports.put(("p", id), Private("p", report))
 }
 
 fn State.set_stage(edit self, stage: Stage, proposal: Int) {
@@ -138,6 +138,20 @@ test "a report cites planes that are there, and stays as it was filed" {
   cited.add_report(1)
   expect broken(cited, "ann", state => state.add_report(2)) == "a report never changes"
   expect broken(cited, "ann", state => state.reports.remove(("p", "r"))) == "a report never changes"
+}
+
+test "only a curator files a report once a project has 1,000" {
+  var state = sample()
+  for id in 0..999 { state.add_report(1, "{id}") }
+  expect broken(state, "bo", after => after.add_report(1)) == ""
+
+  state.add_report(1, "999")
+  expect broken(state, "ann", after => after.add_report(1)) == ""
+  expect broken(state, "bo", after => after.add_report(1))
+    == "a project's last reports are left for curators"
+
+  state.add_report(1)
+  expect broken(state, "bo", after => after.add_mark("m", "bo")) == ""
 }
 
 test "the rules on a proposal" {
