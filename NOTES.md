@@ -40,6 +40,7 @@
 17. An approval removes nothing unless every image that it keeps could be read when it checked.
 18. Uploading a plane again never changes its scores, or what its image was when first uploaded.
 19. While memory is too full for a mark, no approval goes through.
+20. However many reports specialists file, a project has room for 100 from its curators.
 
 ## Other rules
 - A project always has a curator, so the last one can't be removed or demoted.
@@ -62,7 +63,8 @@
 - Correcting or withdrawing marks between two pages of doubts skips and repeats no other doubt. A
   `from` that isn't a cursor, or is another project's, gets the first page.
 - A feature counts toward a slide's total once for each time that it's marked.
-- A report can't be edited or withdrawn.
+- A report can't be edited or withdrawn. Its quota goes by all of the project's reports, whoever
+  filed them, and by the caller's present role.
 - Every mark, correction, withdrawn mark, report or threshold that a closed project accepts gives
   the proposal a new number, even if it keeps the same planes.
 - A threshold that's retried under its idempotency key isn't set again, and gets the first reply.

@@ -134,6 +134,9 @@ Projects, slides, specimens, doubts and reports are listed in pages of `{items, 
 as `?from=`, and up to 200 as `?limit=`. An error is `{error, message}`. To retry a POST, a
 correction or a threshold safely, send an `idempotency-key` header.
 
+A specialist's report gets 409 `over_quota` once a project has 1,000 reports, and a curator's once
+it has 1,100.
+
 A slide may have 100 by 100 patches, 256 planes, and 2,000 specimens of 16 features. A report may
 cite 500 planes, and an upload may be 64 MiB. src/quotas.stet has the limits for a project, such as
 20,000 planes. Closing a project that's at its limits takes about 2 s, or 6 s with the hardest
@@ -207,6 +210,8 @@ And in each change:
   it the threshold that was sent, and it saves just that.
 - The function that chooses a slide's planes leaves no swap that raises the total of the features
   that it's given (src/fewest.stet). That it's given each marked feature just once is only tested.
+- The check on a new report finds room if, and only if, it's told of fewer than 1,000, or 1,100 for
+  a curator.
 - A proposal is shown with its stored number, and with each slide's stored `keep` and `remove`.
 - Only `POST /join` calls the library's sign-up, and it runs the join key's check first. The
   comparison there matches just the key's exact text, or anything if there's no key. That a wrong
@@ -252,6 +257,7 @@ And in each change:
 - Only a curator changes a threshold, and it takes away no marked feature's clear interval.
 - A mark, a correction, a report or a new threshold in a closed project gives the proposal a new
   number.
+- Only a curator takes a project past 1,000 reports.
 - Only its team can change a project, and it always has a curator.
 
 **Only tested:**

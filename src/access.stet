@@ -5,6 +5,7 @@ import server/private_rows { Private, Reader }
 import server/saved_state
 import ./evidence { Evidence }
 import ./focus { Plane, Stack }
+import ./quotas
 import ./state { Image, Project, Role, Slide, Specimen, State }
 
 // Someone on a project's team. Any of them may read all of the project.
@@ -111,6 +112,11 @@ pub fn Viewer.check_curator(self) {
   if @role is not :curator {
     fail error.forbidden("Only a curator may do that.", code: "not_curator")
   }
+}
+
+// A report can't be withdrawn, so the last of a project's are left for its curators.
+pub fn Viewer.report_quota(self) -> Int {
+  quotas.reports_per_project + if @role is :curator { quotas.reports_left_for_curators } else { 0 }
 }
 
 pub fn Viewer.check_may_change(self, specimen: Specimen) {

@@ -11,6 +11,7 @@ pub const planes_per_project = 20_000
 pub const specimens_per_slide = 2_000
 pub const specimens_per_project = 50_000
 pub const reports_per_project = 1_000
+pub const reports_left_for_curators = 100
 pub const upload_bytes = 64 << 20
 pub const image_bytes_per_project = 256 << 30
 

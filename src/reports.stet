@@ -29,11 +29,10 @@ fn slides_of(cites: [Citation]) -> List<Text> {
   Set.of(cites.map(cited => Text(cited.slide))).keys()
 }
 
-// A report can't be withdrawn, so the last of a project's are left for its curators.
 fn check_room_for_report(viewer: Viewer, used: Int) {
   claim succeeds == (used < if viewer.is_curator() { 1_100 } else { 1_000 })
 
-  quotas.check_room(used, quotas.reports_per_project, "The project has too many reports.")
+  quotas.check_room(used, viewer.report_quota(), "The project has too many reports.")
 }
 
 fn create(caller: SignedIn<Text>, request: Request, project: Str, new: NewReport) -> Response {
