@@ -134,6 +134,14 @@ pub fn is_refused(reply: Reply, status: Int, code: Str) -> Bool {
   reply.status() == status and reply.text_at("error") == code
 }
 
+// Whether a threshold was refused, with the highest that would do and a feature that sets it.
+pub fn is_held_to(reply: Reply, highest: Int, specimen: Str, feature: Int, column: Int, row: Int = 0) -> Bool {
+  is_refused(reply, 409, "not_sharp")
+    and reply.contains("at most {highest},")
+    and reply.contains("feature {feature} of specimen {specimen}")
+    and reply.contains("column {column}, row {row} ")
+}
+
 // The bytes that the store holds in order to answer repeats of an idempotency key.
 pub fn bytes_held_for_repeats() -> Int {
   scenarios.stored_rows("kit_keys_used").sum(row => row.value.size)

@@ -312,3 +312,21 @@ test "on a full disk, a threshold is refused and changes nothing" with scenarios
     expect ann.get(slide).int_at("threshold") == 50 and summary(team.proposal()) == "1 [100]"
   })
 }
+
+test "a refused threshold gives the highest that would do, and the feature that sets it"
+    with scenarios {
+  with_server(() => {
+    team = new_lab()
+    (ann, slide) = (team.curator, team.add_stack([[90, 72, 10], [64, 80, 10], [20, 45, 30]]))
+    _ = add_specimen(team, slide, [(0, none)])
+    named = lab.id_of(add_specimen(team, slide, [(1, 0)]))
+    faint = lab.id_of(add_specimen(team, slide, [(2, none)]))
+
+    for threshold in [95, 65] {
+      expect lab.is_held_to(put_threshold(ann, slide, threshold), 64, named, feature: 0, column: 1)
+    }
+
+    for threshold in [64, 40] { expect put_threshold(ann, slide, threshold).status() == 200 }
+    expect lab.is_held_to(put_threshold(ann, slide, 50), 45, faint, feature: 0, column: 2)
+  })
+}
