@@ -292,18 +292,38 @@ fn Model.withdraw_plane(edit self, sample: Sample, depth: Int) {
   }
 }
 
+// Whether this threshold would take away the feature's clear interval.
+fn ModelSlide.loses(self, feature: Feature, bar: Bar) -> Bool {
+  changed = ModelSlide { ..self, bar }
+  changed.clear_depths(feature).is_empty() and not @clear_depths(feature).is_empty()
+}
+
+fn ModelSlide.refuses(self, bar: Bar) -> Bool { @features().any(feature => @loses(feature, bar)) }
+
+// The refusal has to give the threshold just below the first that's refused, and a feature for
+// which that one is.
+fn ModelSlide.check_refusal(self, reply: Reply, sample: Sample) {
+  bars = [-2, -1, 0, 1, 2, 3].map(bar => Bar(bar))
+  first = bars.first_where(bar => @refuses(bar)) else panic("one was just refused")
+  var is_explained = false
+  for mark in @marks {
+    for position, feature in mark.features {
+      (column, row) = (feature.patch % sample.columns, feature.patch / sample.columns)
+      is_named = lab.is_held_to(reply, sample.threshold + first - 1, mark.id, position, column, row)
+      if is_named and @loses(feature, first) { is_explained = true }
+    }
+  }
+
+  expect is_explained
+}
+
 fn Model.set_threshold(edit self, sample: Sample, bar: Bar) {
   edit slide = @slides[Int(sample)]
-  changed = ModelSlide { ..slide, bar }
-  loses_a_feature = slide.features().any(feature => {
-    changed.clear_depths(feature).is_empty() and not slide.clear_depths(feature).is_empty()
-  })
-
   reply = lab.put_threshold(@team.curator, slide.path, sample.threshold + bar)
   if @stage is :archived {
     expect is_refused(reply, 409, "project_archived")
-  } else if loses_a_feature {
-    expect is_refused(reply, 409, "not_sharp")
+  } else if slide.refuses(bar) {
+    slide.check_refusal(reply, sample)
   } else {
     expect reply.status() == 200 and reply.body == @team.specialist.get(slide.path).body
     slide.bar = bar
