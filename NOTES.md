@@ -1,15 +1,7 @@
 # Notes
 
 ## Open questions about the spec
-1. **May a higher threshold take away a marked feature's clear interval?** The ticket on thresholds
-   has no refusal for that, but an approval could then remove every plane of the feature. So rules 1
-   and 14 are kept, and such a threshold gets 409 `not_sharp`. There are two cases:
-   - The feature names a depth, and wouldn't be sharp there (rule 14). It wouldn't even be a doubt.
-   - It names none, is sharp in some plane now, and would be sharp in none (rule 1). If "was sharp"
-     should go by the new threshold alone, this case could be accepted, and would be a doubt.
-
-   The cost is that one faint feature holds its slide's threshold down until its mark is corrected
-   or withdrawn. That can also stop a curator from undoing a lowering that made the feature sharp.
+None.
 
 ## Rules that must always hold
 1. A feature that I marked, and that was sharp in some plane, is still sharp in a plane that's kept.
@@ -67,6 +59,7 @@
   filed them, and by the caller's present role.
 - Every mark, correction, withdrawn mark, report or threshold that a closed project accepts gives
   the proposal a new number, even if it keeps the same planes.
+- If several features set a slide's highest threshold, its refusal names the earliest marked.
 - A threshold that's retried under its idempotency key isn't set again, and gets the first reply.
 - A close or an approval that's retried under its idempotency key isn't done again. It gets what
   `GET P/proposal` gives now, which is 404 if the project has been reopened.

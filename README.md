@@ -14,6 +14,9 @@ It listens on `HOST` and `PORT` (127.0.0.1:8080), and keeps its data in the fold
 Anyone who can reach it may sign up, unless you set `JOIN_KEY` to a secret that isn't empty. Signing
 up then needs that exact text as `key`, or gets 403 `bad_key`. Existing members log in as before.
 
+**Any account can add you to a project of any name,** without asking, even one that's named like
+your own. So tell your projects apart by their ids, and look at `GET P/team` before you upload.
+
 This takes a slide from upload to removal. It needs curl, and any JPEG as plane.jpg.
 
 ```sh
@@ -61,8 +64,9 @@ api $project/approve --json '{"proposal":1}'
 - A curator can **correct a slide's threshold** until the project is archived. The slide then
   answers as if it had always had that threshold. That gets 409 `not_sharp` if a marked feature
   would lose its clear interval, by being blurred in the plane that it names, or in every plane. The
-  message gives that feature's patch. Correct or withdraw its mark first, or choose a lower
-  threshold.
+  message gives the highest threshold that would be accepted, and the specimen's id, the number and
+  the patch of a feature that sets it. To go higher, correct or withdraw that mark first. This can
+  also stop you from undoing a lowering that made a faint feature sharp.
 - A specimen's **best plane** is the kept plane that shows the most of its features. Ties go to the
   highest total score of all its features, and then to the lowest depth.
 - A **sequence** has the best plane and a kept plane that shows each feature that has a clear
@@ -86,6 +90,10 @@ which is meant. Doubts don't stop an approval, and nothing can be corrected afte
 a depth can't tell them apart, and they aren't listed as a doubt. A proposal may remove the named
 plane if it keeps another of that run. Only a citation keeps one exact plane. A lower threshold
 can join two grains' runs in this way, and a higher one can split a run and make new doubts.
+
+**A higher threshold can also hide a doubt.** If it blurs all of a faint fossil's run and leaves
+the debris, the patch has one run, nothing is listed, and approval keeps just the debris. So read
+the doubts and name their depths before you raise a threshold.
 
 **An approval first reads every image that it would keep.** If one can't be read whole, as it was
 uploaded, it gets 409 `image_lost` and changes nothing. The message gives that plane's slide and
@@ -208,6 +216,8 @@ And in each change:
 - The function that sets a threshold does so if, and only if, a curator asks, the project isn't
   archived, the slide exists, and no marked feature would lose its clear interval. The route passes
   it the threshold that was sent, and it saves just that.
+- The limit that it finds is the highest threshold that it accepts, and the feature that's found
+  with it is marked and would be blurred by any higher one. Wording the message is only tested.
 - The function that chooses a slide's planes leaves no swap that raises the total of the features
   that it's given (src/fewest.stet). That it's given each marked feature just once is only tested.
 - The check on a new report finds room if, and only if, it's told of fewer than 1,000, or 1,100 for

@@ -70,6 +70,7 @@ pub fn Viewer.specimen(self, state: State, slide: Str, id: Str) -> Specimen {
 // Every plane of the slide, including those whose images an approval has removed.
 pub fn Viewer.stack(self, state: State, slide: Str) -> Stack {
   spec project = @reader.owner
+  claim succeeds == (state.slides.row((project, slide)) is not none)
   claim if succeeds { Evidence.of(state, project, slide).has_stack(result) }
   claim if succeeds {
     every plane in result.planes {

@@ -125,6 +125,18 @@ pub fn Stack.clear(self, target: Target) -> Clear? {
   Clear { peak, span: try run_around(curve, @threshold, peak) }
 }
 
+// The highest threshold at which the feature has a clear interval, which is its anchor's score.
+pub fn Stack.anchor_score(self, target: Target) -> u16? {
+  claim every threshold: u16 {
+    Stack { ..self, threshold }.is_ever_sharp(target)
+      == (result is some(score) and threshold <= score)
+  }
+
+  depth = target.depth else return @curve(target.patch).max()
+  named = try @planes.find_where(plane => plane.depth == depth)
+  @planes[named].scores[target.patch]
+}
+
 // The patch's score in each plane. A copy is faster to search than the planes are.
 fn Stack.curve(self, patch: Size) -> List<u16> { @planes.map(plane => plane.scores[patch]) }
 

@@ -135,7 +135,14 @@ pub fn is_refused(reply: Reply, status: Int, code: Str) -> Bool {
 }
 
 // Whether a threshold was refused, with the highest that would do and a feature that sets it.
-pub fn is_held_to(reply: Reply, highest: Int, specimen: Str, feature: Int, column: Int, row: Int = 0) -> Bool {
+pub fn is_held_to(
+  reply: Reply,
+  highest: Int,
+  specimen: Str,
+  feature: Int,
+  column: Int,
+  row: Int = 0,
+) -> Bool {
   is_refused(reply, 409, "not_sharp")
     and reply.contains("at most {highest},")
     and reply.contains("feature {feature} of specimen {specimen}")

@@ -1,4 +1,6 @@
 // The routes for slides.
+part proofs/slides
+
 import error
 import json { Json }
 import server/http { Created, Reply, Request, Response, SignedIn }
@@ -10,7 +12,7 @@ import ./focus { Stack, Target }
 import ./paging { Page, Wanted }
 import ./plans
 import ./quotas
-import ./state { database, GridSize, inside, Name, Slide, State }
+import ./state { database, Feature, GridSize, inside, Name, Slide, State }
 
 pub fn add_routes(edit router: http.Router<Text>) {
   router.write("POST /projects/:project/slides", create)
@@ -98,47 +100,101 @@ fn set_threshold(edit state: State, viewer: Viewer, project: Str, slide: Str, th
   viewer.check_curator()
   viewer.project(state).check_stage([:open, :closed])
   grid = viewer.slide(state, slide)
-  check_features_stay_sharp(state, viewer, project, slide, threshold)
+  if ceiling_of(state, viewer, project, slide) is some(ceiling) and threshold > ceiling.threshold {
+    fail ceiling.refusal()
+  }
+
   state.slides.put((project, slide), Private(project, Slide { ..grid, threshold }))
 }
 
-// Fails with 409 if this threshold would take away a marked feature's clear interval, since an
-// approval could then remove every plane that shows it.
-fn check_features_stay_sharp(
-  state: State,
-  viewer: Viewer,
-  project: Str,
-  slide: Str,
-  threshold: u16,
-) {
+// The highest threshold that a slide may have, and a marked feature that any higher one would leave
+// without a clear interval. An approval could then remove every plane that shows it.
+data Ceiling { threshold: u16, specimen: Text, position: Size, feature: Feature }
+
+fn Ceiling.refusal(self) -> error.Error {
+  Feature { column, row, .. } = @feature
+  mark: LogLine = "feature {@position} of specimen {@specimen} at column {column}, row {row}"
+  message: LogLine = "The threshold may be at most {@threshold}, or {mark} would be blurred."
+
+  // The only text in it is a specimen's id, which is the server's own.
+  error.conflict(error.any_text(message), code: "not_sharp")
+}
+
+// Whether the feature is marked as the Ceiling says, and is sharp up to just that threshold.
+spec fn Ceiling.is_set_by_its_feature(self, stored: Evidence) -> Bool {
+  stored.grid is some(grid)
+    and inside(stored.specimens.row((stored.project, stored.slide, @specimen))) is some(mark)
+    and @position < mark.features.size
+    and mark.features[@position] == @feature
+    and stored.is_ever_sharp(grid.target_of(@feature))
+    and every threshold: u16 {
+      stored.with_threshold(threshold).is_ever_sharp(grid.target_of(@feature))
+        == (threshold <= @threshold)
+    }
+}
+
+// Returns none if no marked feature has a clear interval.
+fn ceiling_of(state: State, viewer: Viewer, project: Str, slide: Str) -> Ceiling? {
   proved require viewer.is_for(project)
   spec stored = Evidence.of(state, project, slide)
-  claim succeeds == (stored.grid is not none and stored.allows_threshold(threshold))
+  claim succeeds == (stored.grid is not none)
+  claim if succeeds {
+    every threshold: u16 {
+      stored.allows_threshold(threshold)
+        == if result is some(ceiling) { threshold <= ceiling.threshold }
+    }
+  }
 
-  now = viewer.stack(state, slide)
-  later = Stack { ..now, threshold }
-  prove stored.with_threshold(threshold).has_stack(later)
-  prove every target: Target {
-    now.is_ever_sharp(target) == stored.is_ever_sharp(target)
-      and later.is_ever_sharp(target) == stored.with_threshold(threshold).is_ever_sharp(target)
+  claim if succeeds and result is some(ceiling) { ceiling.is_set_by_its_feature(stored) }
+
+  (grid, stack) = (viewer.slide(state, slide), viewer.stack(state, slide))
+  prove every threshold: u16 {
+    every target: Target {
+      Stack { ..stack, threshold }.is_ever_sharp(target)
+        == stored.with_threshold(threshold).is_ever_sharp(target)
+    }
   } by {
-    evidence.sharpness_agrees(stored, now, target)
-    evidence.sharpness_agrees(stored.with_threshold(threshold), later, target)
+    evidence.sharpness_agrees(
+      stored.with_threshold(threshold),
+      Stack { ..stack, threshold },
+      target,
+    )
   }
 
-  targets = plans.marked_targets(state, viewer, project, slide)
-  for done, target in targets {
-    invariant every seen in targets[..done] {
-      if now.is_ever_sharp(seen) { later.is_ever_sharp(seen) }
+  prove every target: Target { stack.is_ever_sharp(target) == stored.is_ever_sharp(target) } by {
+    evidence.sharpness_agrees(stored, stack, target)
+  }
+
+  var lowest: Ceiling? = none
+  for row in state.specimens.all().under((project, slide)) {
+    invariant if lowest is some(ceiling) { ceiling.is_set_by_its_feature(stored) }
+    invariant every id: Text {
+      _rest.rows_left().has((project, slide, id)) or every target: Target {
+        if stored.has_feature(id, target) { protects(lowest, stored, target) }
+      }
     }
 
-    if later.clear(target) is none and now.clear(target) is not none {
-      columns = viewer.slide(state, slide).columns
-      (column, row) = (target.patch % columns, target.patch / columns)
-      fail error.conflict(
-        "A marked feature at column {column}, row {row} would no longer be sharp.",
-        code: "not_sharp",
-      )
+    spec before = lowest
+    features = viewer.open(row.value()).features
+    for position, feature in features {
+      invariant if lowest is some(ceiling) { ceiling.is_set_by_its_feature(stored) }
+      invariant if before is some(earlier) {
+        lowest is some(ceiling) and ceiling.threshold <= earlier.threshold
+      }
+
+      invariant every seen in features[..position] {
+        protects(lowest, stored, grid.target_of(seen))
+      }
+
+      score = stack.anchor_score(grid.target_of(feature)) else continue
+      if score < grid.threshold or (lowest is some(ceiling) and ceiling.threshold <= score) {
+        continue
+      }
+
+      lowest = Ceiling { threshold: score, specimen: row.key().2, position, feature }
     }
   }
+
+  proof is_the_limit(lowest, stored)
+  lowest
 }
