@@ -121,9 +121,7 @@ fn needs_of(stack: Stack, targets: [Target]) -> List<Need> {
   claim have_same_totals(result, stack, targets)
 
   var needs = List<Need>()
-  for done, target in targets {
-    invariant have_same_totals(needs, stack, targets[..done])
-
+  for target in targets {
     if need_of(stack, target) is some(need) {
       prove every chosen: [Size] {
         if are_kept(chosen, stack) { need.top(chosen, stack) == best_score(chosen, stack, target) }

@@ -8,12 +8,7 @@ fn Sharpest.among(picks: [Size], stack: Stack, need: Need) -> Sharpest {
   claim result.is_among(picks, stack, need)
 
   var sharpest = Sharpest { at: none, score: 0 }
-  for done, at in picks {
-    invariant sharpest.is_among(picks[..done], stack, need)
-
-    sharpest.see(at, stack, need)
-  }
-
+  for at in picks { sharpest.see(at, stack, need) }
   sharpest
 }
 
@@ -78,7 +73,6 @@ fn gains(
   others = picks[..i] + picks[i + 1..]
   var gain = List.filled(stack.planes.size, 0)
   for j, need in needs {
-    invariant gain.size == stack.planes.size
     invariant every at in room.first..=room.last {
       if at < gain.size { gain[at] == added(at, others, stack, needs[..j]) }
     }
@@ -92,7 +86,6 @@ fn gains(
       sharpest[j]
     }
 
-    prove rest.score == need.top(others, stack)
     spec before = gain
     for at in first..last + 1 {
       invariant gain.size == before.size and every k in 0..gain.size {
@@ -150,14 +143,12 @@ fn sharpen(stack: Stack, needs: [Need], spans: [Span], take picks: List<Size>) -
       and are_fewest(picks, spans)
       and every at in picks { stack.is_kept(at) }
     invariant are_sharpest(sharpest, picks, stack, needs)
-    invariant every i: Size { order.has(i) == (i < picks.size) }
 
     var has_moved = false
     for done, i in order {
       invariant is_rising(picks)
         and are_fewest(picks, spans)
         and every at in picks { stack.is_kept(at) }
-      invariant are_sharpest(sharpest, picks, stack, needs)
       invariant every k: Size { order.has(k) == (k < picks.size) }
       invariant has_moved or every k in order[..done] { is_settled(k, picks, stack, needs, spans) }
 
@@ -197,7 +188,6 @@ fn best_place(
 
   gain = gains(stack, needs, sharpest, picks, i, room)
   for at in room.first..room.last + 1 {
-    invariant room.has(best) and stack.is_kept(best)
     invariant every seen in room.first..at {
       if stack.is_kept(seen) { gain[seen] <= gain[best] }
     }

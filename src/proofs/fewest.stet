@@ -74,10 +74,7 @@ proof fn total_splits(picks: [Size], i: Size, stack: Stack, needs: [Need]) {
   claim needs.sum(need => need.top(picks, stack))
     == needs.sum(need => need.top(others, stack)) + added(picks[i], others, stack, needs)
 
-  if needs.last() is some(need) {
-    total_splits(picks, i, stack, needs[..needs.size - 1])
-    prove need.top(picks, stack) == max(need.top(others, stack), need.score(picks[i], stack))
-  }
+  if needs.size > 0 { total_splits(picks, i, stack, needs[..needs.size - 1]) }
 }
 
 proof fn swap_gains_nothing(
@@ -97,7 +94,6 @@ proof fn swap_gains_nothing(
     total(swapped, stack, targets) <= total(picks, stack, targets)
   }
 
-  prove swapped.without(i) == picks.without(i)
   total_splits(picks, i, stack, needs)
   total_splits(swapped, i, stack, needs)
 }

@@ -20,9 +20,4 @@ proof fn is_the_limit(lowest: Ceiling?, stored: Evidence) {
     stored.allows_threshold(threshold)
       == if lowest is some(ceiling) { threshold <= ceiling.threshold }
   }
-
-  if lowest is some(ceiling) and stored.grid is some(grid) {
-    prove stored.has_feature(ceiling.specimen, grid.target_of(ceiling.feature))
-    prove stored.is_marked(grid.target_of(ceiling.feature))
-  }
 }
