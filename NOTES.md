@@ -39,9 +39,9 @@ None.
 - An unmarked slide, or a feature that's sharp nowhere, keeps no plane of its own.
 - A specimen can't be marked after approval, since its sharp planes may be gone.
 - A fossil that's larger than a patch is marked by several features, and each of them is kept sharp.
-- Any member of the team may mend a lost image by uploading it again. On a full disk that gets 507,
-  like any upload.
-- Any error in reading a kept image gets `image_lost`, even one that would pass. If nobody has that
+- Any member of the team may send a kept plane again, which gets 200 whether or not its image was
+  lost. On a full disk that gets 507, like any upload.
+- Any error in reading a kept image gets `image_lost`, even a temporary one. If nobody has that
   image any more, the project can't be approved while its proposal keeps that plane.
 - Only an approval reads the images that stay. Withdrawing a plane and citing one go by the records.
 - Nothing remembers a withdrawn plane. So an upload that's sent again afterwards adds it back, and a

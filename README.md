@@ -149,7 +149,8 @@ A slide may have 100 by 100 patches, 256 planes, and 2,000 specimens of 16 featu
 cite 500 planes, and an upload may be 64 MiB. src/quotas.stet has the limits for a project, such as
 20,000 planes. Closing a project that's at its limits takes about 2 s, or 6 s with the hardest
 scores that were tried, and other writes wait meanwhile. So does a report on all of its slides once
-it's closed. A change is stopped after 30 s, and saves nothing. A page of doubts may take 1 s.
+it's closed. One that computes for 30 s is stopped, and saves nothing. A page of a project's doubts
+may take 1 s.
 
 ## Memory
 Images are on disk, and everything else is in memory, including an archived project's scores. The
@@ -160,8 +161,8 @@ limit.** Marks and reports go on until three quarters, or 70% for a member who h
 idempotency keys. Withdrawing planes gives their memory back.
 
 **An approval gets 507 `memory` once the data and the server's code come to 68% of the limit,** and
-changes nothing. That's just before a team could no longer mark or check its work. Uploads alone
-never take it there. Restart with a higher `STET_MEMORY`, or withdraw marks or planes.
+changes nothing. That's just before a team could no longer mark or check its work. Uploads stop
+well short of it. Restart with a higher `STET_MEMORY`, or withdraw marks or planes.
 
 Allow 256 MiB, and for each plane another 2 KiB plus 7 bytes a patch. That's 1 GiB for 11,000 planes
 of 100 by 100, which in practice just fit in 512 MiB. Add four times your largest image, and twice
@@ -169,8 +170,8 @@ what marks and reports take, which is about 500 bytes for 16 features with short
 flood of large uploads is arriving, a large close or approval may get 503, and can be sent again.
 
 **Curators: approval still works on a full disk, and a mark, correction or report that got 507
-protects nothing.** If the disk or the memory has been full, ask your team whether all of
-theirs were saved before you approve.
+protects nothing.** If the disk or the memory has been full, ask your team whether all of theirs
+were saved before you approve.
 
 ## How it's checked
 **Proved of every route,** including any that's added later (src/promises.stet and
@@ -191,7 +192,8 @@ And in each change:
 - A proposal's number never goes back. It goes up on closing, and whenever a closed project's
   slides, thresholds, scores, marks, reports or proposed planes change.
 - A report never changes, and nor does a slide's name or grid. A plane's scores are never replaced,
-  and its image only by one with the same SHA-256 and format. A removed image never comes back.
+  and its image only by one with the same SHA-256 and format. An image that an approval removed
+  never comes back.
 - Only a curator changes a threshold, and never after approval. No other slide changes with it, and
   nor does any plane, mark or report.
 - No new threshold or withdrawn plane leaves a marked feature without a clear interval, if it had
@@ -205,9 +207,9 @@ And in each change:
 - The function that carries out an approval accepts it if, and only if, a curator gave the latest
   number of a closed project, and the checks before it found nothing wrong. The route passes it the
   number that was sent.
-- Those checks pass only if, for each image that the proposal of that number leaves, the hash that
-  was taken from its file is the one that was recorded at its upload, and the memory was checked
-  too. That this check refuses whenever a mark would be refused is only tested (test/memory.py).
+- Those checks pass only if that number was the latest then too, and each image that the proposal
+  leaves gave the hash that was recorded at its upload. They include the check of memory. That it
+  refuses whenever a mark would be refused is only tested (test/memory.py).
 - The function that withdraws a plane does so if, and only if, a curator asks, the project is open,
   and the plane exists, isn't cited or named, and isn't a marked feature's only sharp one.
 - The function that corrects a feature does so if, and only if, its author or a curator asks, the
@@ -296,5 +298,5 @@ And in each change:
 - Getting a full disk's room back, and that what's stored for a retry is about its request's size.
 
 test/largest.py runs the largest slide through the built server, and slow/whole_project.sh the
-largest project. test/memory.py fills its memory with planes and with marks, and slow/memory.sh tries
-more sizes.
+largest project. test/memory.py fills its memory with planes and with marks, and slow/memory.sh
+tries more sizes.

@@ -222,8 +222,9 @@ fn kept_images(state: State, viewer: Viewer, project: Str) -> List<Kept> {
 }
 
 // Fails unless this proposal can be approved, and each image that it keeps can be read. A number
-// always stands for the same images, so this says enough of any later approval of that number.
+// always stands for the same images, so the change that approves it needn't look at them again.
 fn check_kept_images(caller: SignedIn<Text>, request: Request, project: Str, number: Int) {
+  claim if succeeds { check_approval(_, _, project, number) returned _ }
   claim if succeeds {
     any kept_images(_, _, listed) returned found {
       listed == project and check_readable(found) returned _
