@@ -147,7 +147,7 @@ it has 1,100.
 
 A slide may have 100 by 100 patches, 256 planes, and 2,000 specimens of 16 features. A report may
 cite 500 planes, and an upload may be 64 MiB. src/quotas.stet has the limits for a project, such as
-20,000 planes. Closing a project that's at its limits takes about 2 s, or 6 s with the hardest
+20,000 planes. Closing a project that's at its limits takes about 2 s, or 8 s with the hardest
 scores that were tried, and other writes wait meanwhile. So does a report on all of its slides once
 it's closed. One that computes for 30 s is stopped, and saves nothing. A page of a project's doubts
 may take 1 s.
