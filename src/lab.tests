@@ -54,16 +54,6 @@ pub fn Lab.add_stack(self, curves: List<List<Int>>) -> Text {
 // One patch's scores, for `add_stack`. It's sharp from 0 to 100, and sharper from 300 to 400.
 pub const two_grains: List<Int> = [50, 70, 10, 95, 55]
 
-// Adds a slide with planes at depths 0, 500, 1000 and so on. Each list is one plane's scores.
-pub fn Lab.add_planes(self, planes: List<List<Int>>) -> Text {
-  slide = @add_slide(columns: planes[0].size)
-  for at, scores in planes {
-    expect put_plane(@specialist, slide, at * 500, scores).status() == 201
-  }
-
-  slide
-}
-
 pub fn withdraw_plane(client: TestClient, slide: Str, depth: Int) -> Reply {
   client.delete("{slide}/planes/{depth}")
 }

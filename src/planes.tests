@@ -75,15 +75,7 @@ test "an image whose file is lost is an error, and doesn't pass for one that was
   with_server(() => {
     team = new_lab()
     slide = team.add_stack([[90]])
-    files = scenarios.main_host().edit_disk(disk => {
-      disk.files.filter_map((path, bytes) => if bytes.contains(picture(0)) {
-        some(path)
-      } else {
-        none
-      })
-    })
-
-    for path in files { scenarios.remove_file(path) }
+    lab.spoil(picture(0), :deleted)
     expect team.curator.get("{slide}/planes/0/image").status() == 503
   })
 }
@@ -92,13 +84,13 @@ test "a plane that was uploaded by mistake can be withdrawn, and its depth takes
     with scenarios {
   with_server(() => {
     team = new_lab()
-    (ann, slide) = (team.curator, team.add_planes([[80, 10], [99, 99], [10, 70]]))
+    (ann, slide) = (team.curator, team.add_stack([[80, 99, 10], [10, 99, 70]]))
     specimen = "{slide}/specimens/{mark(ann, slide, [0, 1]).text_at("id")}"
-    expect ann.get(specimen).int_at("best_depth") == 500
+    expect ann.get(specimen).int_at("best_depth") == 100
     cached = ann.with_header("if-none-match", ann.get("{specimen}/best").header("etag"))
 
-    expect withdraw_plane(ann, slide, 500).status() == 204
-    expect becomes_true(1m, () => count_files_containing("plane 500") == 0)
+    expect withdraw_plane(ann, slide, 100).status() == 204
+    expect becomes_true(1m, () => count_files_containing("plane 100") == 0)
     for is_restarted in [false, true] {
       if is_restarted {
         kill()
@@ -107,36 +99,36 @@ test "a plane that was uploaded by mistake can be withdrawn, and its depth takes
 
       shown = ann.get(specimen)
       expect shown.json_at("features.0.clear") == `{"from":0,"to":0,"peak":0}`
-      expect shown.json_at("features.1.clear") == `{"from":1000,"to":1000,"peak":1000}`
+      expect shown.json_at("features.1.clear") == `{"from":200,"to":200,"peak":200}`
       expect shown.int_at("best_depth") == 0
       sequence = ann.get("{specimen}/sequence")
       expect sequence.int_at("frames.size") == 2
-      expect [0, 1].map(i => sequence.int_at("frames.{i}.depth")) == [0, 1000]
+      expect [0, 1].map(i => sequence.int_at("frames.{i}.depth")) == [0, 200]
 
-      expect team.kept(slide) == [0, 1000]
+      expect team.kept(slide) == [0, 200]
       for part in ["image", "scores"] {
-        expect ann.get("{slide}/planes/500/{part}").status() == 404
+        expect ann.get("{slide}/planes/100/{part}").status() == 404
       }
 
-      expect withdraw_plane(ann, slide, 500).status() == 404
+      expect withdraw_plane(ann, slide, 100).status() == 404
     }
 
-    expect put_form(ann, "{slide}/planes/500", "[[60,60]]", picture(501)).status() == 201
-    expect ann.get(specimen).int_at("best_depth") == 500
-    expect cached.get("{specimen}/best").bytes() == picture(501)
+    expect put_form(ann, "{slide}/planes/100", "[[60,60]]", picture(101)).status() == 201
+    expect ann.get(specimen).int_at("best_depth") == 100
+    expect cached.get("{specimen}/best").bytes() == picture(101)
     proposal = team.close()
-    expect proposal.json_at("slides.0.keep") == "[500]"
-    expect proposal.json_at("slides.0.remove") == "[0,1000]"
+    expect proposal.json_at("slides.0.keep") == "[100]"
+    expect proposal.json_at("slides.0.remove") == "[0,200]"
   })
 }
 
-// What the service says of a slide with planes at 0 to 2000 and one specimen, apart from ids.
+// What the service says of a slide with planes at 0 to 400 and one specimen, apart from ids.
 fn answers(client: TestClient, slide: Str) -> List<Text> {
   shown = client.get("{slide}/specimens")
   specimen = "{slide}/specimens/{shown.text_at("items.0.id")}"
   var all = ["best_depth", "features"].map(field => shown.json_at("items.0.{field}"))
   var paths: List<Text> = ["{slide}/planes", "{specimen}/best", "{specimen}/sequence"]
-  for depth in 0..=2000 by 500 {
+  for depth in 0..=400 by 100 {
     for part in ["image", "scores"] { paths.push("{slide}/planes/{depth}/{part}") }
   }
 
@@ -152,26 +144,29 @@ type Score = Int where 48 <= it <= 52
 type Level = Int where 0 <= it < 5
 
 test "after any withdrawals, a slide is like one to which those planes were never uploaded" (
-  scores: [[Score; 2]; 5],
+  scores: [[Score; 5]; 2],
   levels: List<Level>,
 ) with scenarios {
   set_time_limit(2m)
   with_server(() => {
     team = new_lab()
-    planes = scores.map(plane => plane.map(score => Int(score)))
-    (ann, slide) = (team.curator, team.add_planes(planes))
+    curves = scores.map(curve => curve.map(score => Int(score)))
+    (ann, slide) = (team.curator, team.add_stack(curves))
     _ = mark(ann, slide, [0, 1])
 
     var left = [0, 1, 2, 3, 4].map(level => level)
     for level in levels.first_items(6) {
       if not left.has(level) { continue }
-      is_needed = [0, 1].any(column => left.filter(at => planes[at][column] >= 50) == [level])
-      expect withdraw_plane(ann, slide, level * 500).status() == if is_needed { 409 } else { 204 }
+      is_needed = curves.any(curve => left.filter(at => curve[at] >= 50) == [level])
+      expect withdraw_plane(ann, slide, level * 100).status() == if is_needed { 409 } else { 204 }
       if not is_needed { left.retain(at => at != level) }
     }
 
     twin = team.add_slide(columns: 2)
-    for at in left { _ = put_plane(ann, twin, at * 500, planes[at]) }
+    for at in left {
+      _ = put_plane(ann, twin, at * 100, curves.map(curve => curve[at]))
+    }
+
     _ = mark(ann, twin, [0, 1])
     expect answers(ann, slide) == answers(ann, twin)
 
@@ -185,7 +180,7 @@ test "after any withdrawals, a slide is like one to which those planes were neve
 test "a withdrawal that's retried under its key leaves a new plane at that depth" with scenarios {
   with_server(() => {
     team = new_lab()
-    (ann, slide) = (team.curator.with_header("idempotency-key", "k"), team.add_planes([[99]]))
+    (ann, slide) = (team.curator.with_header("idempotency-key", "k"), team.add_stack([[99]]))
     expect withdraw_plane(ann, slide, 0).status() == 204
     expect put_plane(team.specialist, slide, 0, [60]).status() == 201
     expect withdraw_plane(ann, slide, 0).status() == 204
@@ -196,23 +191,23 @@ test "a withdrawal that's retried under its key leaves a new plane at that depth
 test "withdrawing a blurred plane joins the runs on either side" with scenarios {
   with_server(() => {
     team = new_lab()
-    (ann, slide) = (team.curator, team.add_planes([[80], [0], [70]]))
+    (ann, slide) = (team.curator, team.add_stack([[80, 0, 70]]))
     specimen = "{slide}/specimens/{mark(ann, slide, [0]).text_at("id")}"
     expect ann.get(specimen).json_at("features.0.clear") == `{"from":0,"to":0,"peak":0}`
-    expect withdraw_plane(ann, slide, 500).status() == 204
-    expect ann.get(specimen).json_at("features.0.clear") == `{"from":0,"to":1000,"peak":0}`
+    expect withdraw_plane(ann, slide, 100).status() == 204
+    expect ann.get(specimen).json_at("features.0.clear") == `{"from":0,"to":200,"peak":0}`
   })
 }
 
 test "a feature's only sharp plane can't be withdrawn until its mark is" with scenarios {
   with_server(() => {
     team = new_lab()
-    (ann, slide) = (team.curator, team.add_planes([[10], [90]]))
+    (ann, slide) = (team.curator, team.add_stack([[10, 90]]))
     specimen = "{slide}/specimens/{mark(ann, slide, [0]).text_at("id")}"
-    expect is_refused(withdraw_plane(ann, slide, 500), 409, "plane_needed")
-    expect team.kept(slide) == [0, 500]
+    expect is_refused(withdraw_plane(ann, slide, 100), 409, "plane_needed")
+    expect team.kept(slide) == [0, 100]
     expect ann.delete(specimen).status() == 204
-    expect withdraw_plane(ann, slide, 500).status() == 204
+    expect withdraw_plane(ann, slide, 100).status() == 204
   })
 }
 
@@ -257,24 +252,24 @@ test "a mark that races the withdrawal of its plane either stops it or is refuse
 test "only a curator withdraws a plane, if it isn't cited and the project is open" with scenarios {
   with_server(() => {
     team = new_lab()
-    (ann, slide) = (team.curator, team.add_planes([[90], [60], [10]]))
+    (ann, slide) = (team.curator, team.add_stack([[90, 60, 10]]))
     _ = mark(ann, slide, [0])
-    _ = cite(ann, slide, [500])
-    expect is_refused(withdraw_plane(ann, slide, 500), 409, "plane_cited")
-    expect withdraw_plane(team.specialist, slide, 1000).status() == 403
-    expect withdraw_plane(lab.sign_up("cy"), slide, 1000).status() == 404
+    _ = cite(ann, slide, [100])
+    expect is_refused(withdraw_plane(ann, slide, 100), 409, "plane_cited")
+    expect withdraw_plane(team.specialist, slide, 200).status() == 403
+    expect withdraw_plane(lab.sign_up("cy"), slide, 200).status() == 404
 
     expect team.close().int_at("number") == 1
-    expect is_refused(withdraw_plane(ann, slide, 1000), 409, "project_closed")
+    expect is_refused(withdraw_plane(ann, slide, 200), 409, "project_closed")
     _ = team.reopen()
-    expect withdraw_plane(ann, slide, 1000).status() == 204
+    expect withdraw_plane(ann, slide, 200).status() == 204
 
     proposal = team.close()
     expect proposal.int_at("number") == 2
-    expect proposal.json_at("slides.0.keep") == "[500]"
+    expect proposal.json_at("slides.0.keep") == "[100]"
     expect proposal.json_at("slides.0.remove") == "[0]"
     expect team.approve(1).status() == 409 and team.approve(2).status() == 200
-    for depth in [0, 500] {
+    for depth in [0, 100] {
       expect is_refused(withdraw_plane(ann, slide, depth), 409, "project_archived")
     }
   })
@@ -283,7 +278,7 @@ test "only a curator withdraws a plane, if it isn't cited and the project is ope
 test "a withdrawal gets the first refusal that applies" with scenarios {
   with_server(() => {
     team = new_lab()
-    (ann, slide) = (team.curator, team.add_planes([[90]]))
+    (ann, slide) = (team.curator, team.add_stack([[90]]))
     _ = mark(ann, slide, [0])
     _ = mark_at(ann, slide, [(0, 0)])
     _ = cite(ann, slide, [0])
@@ -306,12 +301,12 @@ test "whatever fails, a withdrawal takes a plane's image and scores together, or
   set_time_limit(5m)
   with_server(() => {
     team = new_lab()
-    (ann, slide) = (team.curator, team.add_planes([[90], [60]]))
-    reply = simulate(() => withdraw_plane(ann, slide, 500))
+    (ann, slide) = (team.curator, team.add_stack([[90, 60]]))
+    reply = simulate(() => withdraw_plane(ann, slide, 100))
 
-    is_gone = ann.get("{slide}/planes/500/scores").status() == 404
+    is_gone = ann.get("{slide}/planes/100/scores").status() == 404
     expect is_gone or reply.end is not :status(204)
-    expect team.kept(slide) == if is_gone { [0] } else { [0, 500] }
+    expect team.kept(slide) == if is_gone { [0] } else { [0, 100] }
     for depth in team.kept(slide) {
       expect ann.get("{slide}/planes/{depth}/image").bytes() == picture(depth)
     }
@@ -323,14 +318,14 @@ test "of two withdrawals that race for a feature's last sharp planes, one is ref
   set_time_limit(2m)
   with_server(() => {
     team = new_lab()
-    (ann, slide) = (team.curator, team.add_planes([[90], [60]]))
+    (ann, slide) = (team.curator, team.add_stack([[90, 60]]))
     _ = mark(ann, slide, [0])
     statuses = simulate(
       only: [],
-      () => tasks.map_index(2, at => withdraw_plane(ann, slide, at * 500).status()),
+      () => tasks.map_index(2, at => withdraw_plane(ann, slide, at * 100).status()),
     )
 
-    expect (statuses, team.kept(slide)) is ([204, 409], [500]) | ([409, 204], [0])
+    expect (statuses, team.kept(slide)) is ([204, 409], [100]) | ([409, 204], [0])
   })
 }
 
@@ -339,7 +334,7 @@ test "a report or a close that races a withdrawal either stops it or goes withou
   set_time_limit(2m)
   with_server(() => {
     team = new_lab()
-    (ann, slide) = (team.curator, team.add_planes([[90]]))
+    (ann, slide) = (team.curator, team.add_stack([[90]]))
     (report, withdrawal, _) = simulate(
       only: [],
       () => tasks.all(
@@ -360,19 +355,19 @@ test "a best plane that's read during withdrawals is always one that was the bes
   set_time_limit(5m)
   with_server(() => {
     team = new_lab()
-    (ann, slide) = (team.curator, team.add_planes([[90], [80], [70], [60]]))
+    (ann, slide) = (team.curator, team.add_stack([[90, 80, 70, 60]]))
     best = "{slide}/specimens/{mark(ann, slide, [0]).text_at("id")}/best"
     (_, replies) = simulate(
       only: [],
       () => tasks.all(
-        () => tasks.map_index(3, at => withdraw_plane(ann, slide, at * 500).status()),
+        () => tasks.map_index(3, at => withdraw_plane(ann, slide, at * 100).status()),
         () => tasks.map_index(12, _ => team.specialist.get(best)),
       ),
     )
 
-    expect team.kept(slide) == [1500]
+    expect team.kept(slide) == [300]
     for reply in replies {
-      expect [0, 500, 1000, 1500].any(depth => reply.bytes() == picture(depth))
+      expect [0, 100, 200, 300].any(depth => reply.bytes() == picture(depth))
     }
   })
 }
@@ -380,13 +375,13 @@ test "a best plane that's read during withdrawals is always one that was the bes
 test "a plane can be withdrawn from a full disk, which gives its room back" with scenarios {
   with_server(() => {
     team = new_lab()
-    (ann, slide) = (team.curator, team.add_planes([[90]]))
-    mistake = concat([picture(500), "x".repeat(2_000_000)])
-    expect put_form(ann, "{slide}/planes/500", "[[99]]", mistake).status() == 201
+    (ann, slide) = (team.curator, team.add_stack([[90]]))
+    mistake = concat([picture(100), "x".repeat(2_000_000)])
+    expect put_form(ann, "{slide}/planes/100", "[[99]]", mistake).status() == 201
     lab.fill_disk()
     expect mark(ann, slide, [0]).status() == 507
 
-    expect withdraw_plane(ann, slide, 500).status() == 204
+    expect withdraw_plane(ann, slide, 100).status() == 204
     expect becomes_true(1m, () => mark(ann, slide, [0]).status() == 201)
   })
 }
@@ -395,18 +390,18 @@ test "when memory is short, a new plane is refused, but one can be sent again or
     with scenarios {
   with_server(() => {
     team = new_lab()
-    (ann, slide) = (team.curator, team.add_planes([[90], [60]]))
+    (ann, slide) = (team.curator, team.add_stack([[90, 60]]))
     outsider = lab.sign_up("cy")
     closed = lab.add_project(ann, team.specialist)
     closed_slide = closed.add_slide(columns: 1)
     _ = closed.close()
     runtime.simulate_memory_shortage(true)
 
-    expect is_refused(put_plane(ann, slide, 1000, [10]), 507, "memory")
-    expect put_plane(outsider, slide, 1000, [10]).status() == 404
+    expect is_refused(put_plane(ann, slide, 200, [10]), 507, "memory")
+    expect put_plane(outsider, slide, 200, [10]).status() == 404
     expect put_plane(ann, slide, 0, [90]).status() == 200
     expect is_refused(put_plane(ann, slide, 0, [91]), 409, "depth_taken")
-    expect withdraw_plane(ann, slide, 500).status() == 204
+    expect withdraw_plane(ann, slide, 100).status() == 204
     expect team.kept(slide) == [0]
     expect is_refused(put_plane(ann, closed_slide, 0, [10]), 409, "project_closed")
   })
