@@ -1,5 +1,7 @@
 import server/scenarios { Reply }
-import ./lab { correct, id_of, mark, mark_at, new_lab, two_grains, with_server }
+import ./lab {
+  add_specimen, add_specimen_at, correct, id_of, mark, mark_at, new_lab, two_grains, with_server,
+}
 
 const both_runs = `[{"from":0,"to":100,"peak":100},{"from":300,"to":400,"peak":300}]`
 
@@ -35,7 +37,7 @@ test "doubts follow corrections, and are the team's to read at any stage" with s
   with_server(() => {
     team = new_lab()
     (bo, slide, path) = (team.specialist, team.add_stack([two_grains]), "{team.path}/doubts")
-    specimen = "{slide}/specimens/{mark_at(bo, slide, [(0, 0)]).text_at("id")}"
+    specimen = add_specimen_at(bo, slide, [(0, 0)])
     expect bo.get(path).body == `{"items":[],"next":null}`
     expect lab.sign_up("cy").get(path).status() == 404
 
@@ -71,16 +73,17 @@ test "working through the doubts a page at a time misses none" with scenarios {
     team = new_lab()
     (ann, path) = (team.curator, "{team.path}/doubts?limit=2")
     (slide, _, bare) = (team.add_stack([two_grains]), team.add_slide(1), team.add_slide(1))
-    ids = [0, 1].map(_ => mark(ann, slide, [0, 0, 0]).text_at("id"))
+    specimens = [0, 1].map(_ => add_specimen(ann, slide, [0, 0, 0]))
+    ids = specimens.map(specimen => id_of(specimen))
     last = mark(ann, bare, [0]).text_at("id")
 
     first = ann.get(path)
     expect listed(first) == [(ids[0], 0), (ids[0], 1)]
-    for position in [0, 1] { _ = correct(ann, "{slide}/specimens/{ids[0]}", position, 0) }
+    for position in [0, 1] { _ = correct(ann, specimens[0], position, 0) }
     second = ann.get("{path}&from={first.text_at("next")}")
     expect listed(second) == [(ids[0], 2), (ids[1], 0)]
 
-    expect ann.delete("{slide}/specimens/{ids[1]}").status() == 204
+    expect ann.delete(specimens[1]).status() == 204
     third = ann.get("{path}&from={second.text_at("next")}")
     expect listed(third) == [(last, 0)] and third.json_at("next") == "null"
   })

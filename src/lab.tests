@@ -1,4 +1,5 @@
-// Helpers for the scenes, which run the real server on a simulated network, disk and clock.
+// Helpers for the scenes, which run the real server on a simulated network, disk and clock. A
+// `project`, a `slide` or a `specimen` here is its address, as in "/projects/p/slides/s".
 import json
 import multipart
 import server/scenarios { Reply, TestClient, anonymous, as_user }
@@ -76,7 +77,17 @@ pub fn mark_at(client: TestClient, slide: Str, spots: List<(Int, Int?)>) -> Repl
   client.post("{slide}/specimens", body.finish())
 }
 
-// `specimen` is the specimen's address.
+pub fn specimen_address(slide: Str, id: Str) -> Text { "{slide}/specimens/{id}" }
+
+// These two mark a specimen as `mark` and `mark_at` do, and return its address.
+pub fn add_specimen(client: TestClient, slide: Str, columns: List<Int>) -> Text {
+  specimen_address(slide, mark(client, slide, columns).text_at("id"))
+}
+
+pub fn add_specimen_at(client: TestClient, slide: Str, spots: List<(Int, Int?)>) -> Text {
+  specimen_address(slide, mark_at(client, slide, spots).text_at("id"))
+}
+
 pub fn correct(client: TestClient, specimen: Str, position: Int, depth: Int?) -> Reply {
   sent = if depth is some(named) { "{named}" } else { "null" }
   client.put("{specimen}/features/{position}", "\{\"depth\":{sent}}")
@@ -84,8 +95,8 @@ pub fn correct(client: TestClient, specimen: Str, position: Int, depth: Int?) ->
 
 data Cited is json.Json { slide: Text, depth: Int }
 
-// The id at the end of a slide's address.
-pub fn id_of(slide: Str) -> Text { slide.cut_last('/').1 else panic("it's a slide's address") }
+// The id at the end of an address, such as a slide's or a specimen's.
+pub fn id_of(address: Str) -> Text { address.cut_last('/').1 else panic("an address has a slash") }
 
 // Files a report that cites these planes, each given as its slide's address and its depth.
 pub fn report(client: TestClient, project: Str, planes: List<(Text, Int)>) -> Reply {
@@ -128,14 +139,14 @@ pub fn is_refused(reply: Reply, status: Int, code: Str) -> Bool {
 pub fn is_held_to(
   reply: Reply,
   highest: Int,
-  specimen: Str,
+  specimen_id: Str,
   feature: Int,
   column: Int,
   row: Int = 0,
 ) -> Bool {
   is_refused(reply, 409, "not_sharp")
     and reply.contains("at most {highest},")
-    and reply.contains("feature {feature} of specimen {specimen}")
+    and reply.contains("feature {feature} of specimen {specimen_id}")
     and reply.contains("column {column}, row {row} ")
 }
 

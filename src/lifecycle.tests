@@ -2,7 +2,9 @@
 // model. It goes by what was sent, and calls none of the server's code.
 import json { Json }
 import server/scenarios { Reply, kill, start }
-import ./lab { Lab, id_of, is_refused, new_lab, picture, put_form, report, with_server }
+import ./lab {
+  Lab, id_of, is_refused, new_lab, picture, put_form, report, specimen_address, with_server,
+}
 
 // The slides differ in their grids and their thresholds, so that one can't pass for another.
 table Sample | columns: Int | rows: Int | threshold: Int {
@@ -259,7 +261,7 @@ fn Model.correct(edit self, sample: Sample, mark_choice: Int, feature_choice: In
   Mark { id, features } = slide.marks[at]
   position = feature_choice.floor_mod(features.size)
   corrected = Feature { ..features[position], depth }
-  reply = lab.correct(@team.specialist, "{slide.path}/specimens/{id}", position, depth)
+  reply = lab.correct(@team.specialist, specimen_address(slide.path, id), position, depth)
   if not @accepts(reply, sample, [corrected], 200) { return }
   @slides[Int(sample)].marks[at].features[position] = corrected
   @renumber()
@@ -269,7 +271,7 @@ fn Model.withdraw(edit self, sample: Sample, choice: Int) {
   edit slide = @slides[Int(sample)]
   if slide.marks.is_empty() { return }
   at = choice.floor_mod(slide.marks.size)
-  reply = @team.specialist.delete("{slide.path}/specimens/{slide.marks[at].id}")
+  reply = @team.specialist.delete(specimen_address(slide.path, slide.marks[at].id))
   if not is_accepted(reply, @stage is not :archived, 204) { return }
   slide.marks.remove(at)
   @renumber()

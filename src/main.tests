@@ -5,7 +5,9 @@ import server/access_test { Customer }
 import server/request_search
 import server/scenarios { Reply, TestClient }
 import server/two_worlds
-import ./lab { Lab, cite, mark, new_lab, picture, put_form, sign_up, with_server }
+import ./lab {
+  Lab, add_specimen, cite, mark, new_lab, picture, put_form, sign_up, specimen_address, with_server,
+}
 
 // Gives the project a slide with a corrected mark, a cited plane and a spare one, and another slide
 // with a doubt. Then closes it.
@@ -16,7 +18,7 @@ fn fill_and_close(team: Lab, name: Str) {
     expect put_form(team.specialist, "{slide}/planes/{depth}", scores, image).status() == 201
   }
 
-  specimen = "{slide}/specimens/{mark(team.specialist, slide, [0]).text_at("id")}"
+  specimen = add_specimen(team.specialist, slide, [0])
   expect lab.correct(team.specialist, specimen, 0, 1).status() == 200
   expect mark(team.specialist, team.add_slide(columns: 1), [0]).status() == 201
   expect cite(team.specialist, slide, [1]).status() == 201
@@ -73,7 +75,7 @@ test "an outsider can't tell what a team has done" with scenarios {
     })
 
     _ = lab.withdraw_plane(bo, known, 0)
-    specimen = "{known}/specimens/{marked.text_at("id")}"
+    specimen = specimen_address(known, marked.text_at("id"))
     for position in [0, 1] {
       for depth in [none, some(0), some(50)] { _ = lab.correct(bo, specimen, position, depth) }
     }

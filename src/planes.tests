@@ -2,8 +2,8 @@ import runtime
 import tasks
 import server/scenarios { TestClient, becomes_true, count_files_containing, kill, start }
 import ./lab {
-  cite, is_refused, mark, mark_at, new_lab, picture, put_form, put_plane, two_grains, with_server,
-  withdraw_plane,
+  add_specimen, add_specimen_at, cite, is_refused, mark, mark_at, new_lab, picture, put_form,
+  put_plane, specimen_address, two_grains, with_server, withdraw_plane,
 }
 
 test "planes are served as they were sent, in order of depth" with scenarios {
@@ -85,7 +85,7 @@ test "a plane that was uploaded by mistake can be withdrawn, and its depth takes
   with_server(() => {
     team = new_lab()
     (ann, slide) = (team.curator, team.add_stack([[80, 99, 10], [10, 99, 70]]))
-    specimen = "{slide}/specimens/{mark(ann, slide, [0, 1]).text_at("id")}"
+    specimen = add_specimen(ann, slide, [0, 1])
     expect ann.get(specimen).int_at("best_depth") == 100
     cached = ann.with_header("if-none-match", ann.get("{specimen}/best").header("etag"))
 
@@ -125,7 +125,7 @@ test "a plane that was uploaded by mistake can be withdrawn, and its depth takes
 // What the service says of a slide with planes at 0 to 400 and one specimen, apart from ids.
 fn answers(client: TestClient, slide: Str) -> List<Text> {
   shown = client.get("{slide}/specimens")
-  specimen = "{slide}/specimens/{shown.text_at("items.0.id")}"
+  specimen = specimen_address(slide, shown.text_at("items.0.id"))
   var all = ["best_depth", "features"].map(field => shown.json_at("items.0.{field}"))
   var paths: List<Text> = ["{slide}/planes", "{specimen}/best", "{specimen}/sequence"]
   for depth in 0..=400 by 100 {
@@ -192,7 +192,7 @@ test "withdrawing a blurred plane joins the runs on either side" with scenarios 
   with_server(() => {
     team = new_lab()
     (ann, slide) = (team.curator, team.add_stack([[80, 0, 70]]))
-    specimen = "{slide}/specimens/{mark(ann, slide, [0]).text_at("id")}"
+    specimen = add_specimen(ann, slide, [0])
     expect ann.get(specimen).json_at("features.0.clear") == `{"from":0,"to":0,"peak":0}`
     expect withdraw_plane(ann, slide, 100).status() == 204
     expect ann.get(specimen).json_at("features.0.clear") == `{"from":0,"to":200,"peak":0}`
@@ -203,7 +203,7 @@ test "a feature's only sharp plane can't be withdrawn until its mark is" with sc
   with_server(() => {
     team = new_lab()
     (ann, slide) = (team.curator, team.add_stack([[10, 90]]))
-    specimen = "{slide}/specimens/{mark(ann, slide, [0]).text_at("id")}"
+    specimen = add_specimen(ann, slide, [0])
     expect is_refused(withdraw_plane(ann, slide, 100), 409, "plane_needed")
     expect team.kept(slide) == [0, 100]
     expect ann.delete(specimen).status() == 204
@@ -216,7 +216,7 @@ test "a plane that a feature names stays, and its run follows uploads and withdr
   with_server(() => {
     team = new_lab()
     (ann, slide) = (team.curator, team.add_stack([two_grains]))
-    specimen = "{slide}/specimens/{mark_at(ann, slide, [(0, 0)]).text_at("id")}"
+    specimen = add_specimen_at(ann, slide, [(0, 0)])
     expect is_refused(withdraw_plane(ann, slide, 0), 409, "plane_needed")
     expect withdraw_plane(ann, team.add_stack([two_grains]), 0).status() == 204
 
@@ -356,7 +356,7 @@ test "a best plane that's read during withdrawals is always one that was the bes
   with_server(() => {
     team = new_lab()
     (ann, slide) = (team.curator, team.add_stack([[90, 80, 70, 60]]))
-    best = "{slide}/specimens/{mark(ann, slide, [0]).text_at("id")}/best"
+    best = "{add_specimen(ann, slide, [0])}/best"
     (_, replies) = simulate(
       only: [],
       () => tasks.all(

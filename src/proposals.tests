@@ -2,7 +2,8 @@ import runtime
 import tasks
 import server/scenarios { becomes_true, count_files_containing }
 import ./lab {
-  cite, correct, is_refused, mark, new_lab, picture, put_plane, summary, two_grains, with_server,
+  add_specimen, cite, correct, is_refused, mark, new_lab, picture, put_plane, summary, two_grains,
+  with_server,
 }
 
 // The first two patches are both sharp at 100, the third only at 300, and the last nowhere.
@@ -37,11 +38,11 @@ test "a mark, a withdrawal and a report each recalculate the proposal" with scen
     _ = mark(bo, slide, [0])
     expect summary(team.close()) == "1 [0]"
 
-    id = mark(bo, slide, [1, 2]).text_at("id")
+    specimen = add_specimen(bo, slide, [1, 2])
     expect summary(team.proposal()) == "2 [100,300]"
     _ = cite(bo, slide, [200])
     expect summary(team.proposal()) == "3 [0,200,300]"
-    _ = bo.delete("{slide}/specimens/{id}")
+    _ = bo.delete(specimen)
     expect summary(team.proposal()) == "4 [0,200]"
   })
 }
@@ -87,8 +88,8 @@ test "approval removes the rest from the disk, and specimens are served from wha
   with_server(() => {
     team = new_lab()
     (ann, slide) = (team.curator, team.add_stack(curves))
-    ids = [0, 1].map(column => mark(ann, slide, [column]).text_at("id"))
-    specimen = "{slide}/specimens/{ids[0]}"
+    specimen = add_specimen(ann, slide, [0])
+    _ = mark(ann, slide, [1])
     _ = cite(ann, slide, [300])
     expect ann.get(specimen).int_at("best_depth") == 0
     expect is_refused(team.approve(0), 409, "project_open")
@@ -147,7 +148,7 @@ test "an archived project takes only reports, on the planes that it kept" with s
   with_server(() => {
     team = new_lab()
     (ann, slide) = (team.curator, team.add_stack([[90, 10]]))
-    specimen = "{slide}/specimens/{mark(ann, slide, [0]).text_at("id")}"
+    specimen = add_specimen(ann, slide, [0])
     _ = team.close()
     approved = team.approve(1)
 
@@ -317,8 +318,7 @@ test "a proposal that a correction has overtaken can't be approved" with scenari
     (ann, bo, slide) = (team.curator, team.specialist, team.add_stack([two_grains]))
     (other, outsider) = (lab.sign_up("cy"), lab.sign_up("di"))
     expect ann.put("{team.path}/team/cy", `{"role":"specialist"}`).status() == 200
-    id = mark(bo, slide, [0]).text_at("id")
-    specimen = "{slide}/specimens/{id}"
+    specimen = add_specimen(bo, slide, [0])
     expect summary(team.close()) == "1 [300]"
 
     expect correct(other, specimen, 0, 0).status() == 403
@@ -329,7 +329,7 @@ test "a proposal that a correction has overtaken can't be approved" with scenari
     expect summary(team.proposal()) == "1 [300]"
 
     corrected = correct(bo, specimen, 0, 0)
-    expect corrected.status() == 200 and corrected.text_at("id") == id
+    expect corrected.status() == 200 and corrected.text_at("id") == lab.id_of(specimen)
     expect summary(team.proposal()) == "2 [100]"
     expect is_refused(team.approve(1), 409, "stale_proposal")
 
@@ -345,7 +345,7 @@ test "a correction to the same depth makes a new proposal, unless it's a retry u
   with_server(() => {
     team = new_lab()
     (bo, slide) = (team.specialist, team.add_stack([two_grains]))
-    specimen = "{slide}/specimens/{mark(bo, slide, List.filled(16, 0)).text_at("id")}"
+    specimen = add_specimen(bo, slide, List.filled(16, 0))
     _ = team.close()
     keyed = bo.with_header("idempotency-key", "k")
     first = correct(keyed, specimen, 0, none)
@@ -366,7 +366,7 @@ test "a correction that races an approval either stops it or is refused" with sc
   with_server(() => {
     team = new_lab()
     (bo, slide) = (team.specialist, team.add_stack([two_grains]))
-    specimen = "{slide}/specimens/{mark(bo, slide, [0]).text_at("id")}"
+    specimen = add_specimen(bo, slide, [0])
     _ = team.close()
     statuses = simulate(
       only: [],
@@ -383,7 +383,7 @@ test "whatever fails, an acknowledged correction is kept, and the proposal knows
   with_server(() => {
     team = new_lab()
     (bo, slide) = (team.specialist, team.add_stack([[60, 10, 90]]))
-    specimen = "{slide}/specimens/{mark(bo, slide, [0]).text_at("id")}"
+    specimen = add_specimen(bo, slide, [0])
     _ = team.close()
     reply = simulate(() => correct(bo, specimen, 0, 0))
 
@@ -397,7 +397,7 @@ test "on a full disk, a correction is refused and changes nothing" with scenario
   with_server(() => {
     team = new_lab()
     (bo, slide) = (team.specialist, team.add_stack([two_grains]))
-    specimen = "{slide}/specimens/{mark(bo, slide, [0]).text_at("id")}"
+    specimen = add_specimen(bo, slide, [0])
     _ = team.close()
     lab.fill_disk()
     expect correct(bo, specimen, 0, 0).status() == 507
@@ -413,12 +413,12 @@ test "of equally few planes, a proposal doesn't keep a soft one in place of a fo
     stack: List<List<Int>> = [[99, 50, 10], [10, 50, 99], [10, 10, 99]]
     slide =
       team.add_stack(if each(false, true) { stack.map(curve => curve.reversed()) } else { stack })
-    ids = [0, 1, 2].map(column => mark(team.curator, slide, [column]).text_at("id"))
+    specimens = [0, 1, 2].map(column => add_specimen(team.curator, slide, [column]))
     expect summary(team.close()) == "1 [0,200]"
 
     expect team.approve(1).status() == 200
-    for column, id in ids {
-      best = team.curator.get("{slide}/specimens/{id}").int_at("best_depth")
+    for column, specimen in specimens {
+      best = team.curator.get(specimen).int_at("best_depth")
       expect team.curator.get("{slide}/planes/{best}/scores").int_at("scores.0.{column}") == 99
     }
   })
@@ -439,7 +439,7 @@ test "while memory is too full for a mark, an approval is refused after its othe
   with_server(() => {
     team = new_lab()
     (ann, outsider, slide) = (team.curator, lab.sign_up("cy"), team.add_stack([[55, 10, 95]]))
-    specimen = "{slide}/specimens/{mark(ann, slide, [0]).text_at("id")}"
+    specimen = add_specimen(ann, slide, [0])
     _ = team.close()
 
     runtime.simulate_memory_shortage(true)

@@ -2,7 +2,7 @@
 // specimen. It goes by what was sent, and calls none of the server's code.
 import json { Json }
 import server/scenarios { TestClient }
-import ./lab { cite, mark_at, new_lab, picture, with_server }
+import ./lab { add_specimen_at, cite, new_lab, picture, with_server }
 
 const plane_count = 7
 
@@ -115,10 +115,10 @@ test "at every stage, a specimen is shown by the kept planes of its own clear in
         (Int(column), depth)
       })
 
-      id = mark_at(bo, slide, spots).text_at("id")
+      path = add_specimen_at(bo, slide, spots)
       curves = spots.map(((column, _)) => all_curves[column])
       intervals = spots.map(((column, depth)) => clear_depths(all_curves[column], depth))
-      Marked { path: "{slide}/specimens/{id}", curves, intervals }
+      Marked { path, curves, intervals }
     })
 
     // Citations keep planes that no mark would, such as another grain's.

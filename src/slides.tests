@@ -1,8 +1,8 @@
 import tasks
 import server/scenarios { kill, start }
 import ./lab {
-  Lab, cite, is_refused, mark, mark_at, new_lab, picture, put_threshold, summary, two_grains,
-  with_server,
+  Lab, add_specimen, add_specimen_at, cite, is_refused, mark, mark_at, new_lab, picture,
+  put_threshold, summary, two_grains, with_server,
 }
 
 test "a slide is saved with its grid and its threshold" with scenarios {
@@ -30,16 +30,11 @@ test "a grid or a threshold that's out of range is refused" with scenarios {
   })
 }
 
-// Marks a specimen, and returns its address.
-fn add_specimen(team: Lab, slide: Str, spots: List<(Int, Int?)>) -> Text {
-  "{slide}/specimens/{mark_at(team.specialist, slide, spots).text_at("id")}"
-}
-
 // Adds a slide with one specimen, whose two features are both just sharp at 100, and each sharpest
 // at an end. Returns their addresses.
 fn add_soft_middle(team: Lab) -> (Text, Text) {
   slide = team.add_stack([[90, 60, 10], [10, 60, 90]])
-  (slide, add_specimen(team, slide, [(0, none), (1, none)]))
+  (slide, add_specimen(team.specialist, slide, [0, 1]))
 }
 
 test "a higher threshold is saved, and intervals, best planes and sequences go by it"
@@ -96,7 +91,7 @@ test "a lower threshold gives a faint feature a clear interval and a plane" with
   with_server(() => {
     team = new_lab()
     (ann, slide) = (team.curator, team.add_stack([[20, 45, 30]]))
-    specimen = add_specimen(team, slide, [(0, none)])
+    specimen = add_specimen(team.specialist, slide, [0])
     expect ann.get("{team.path}/doubts").json_at("items.0.runs") == "[]"
     first = team.close()
     expect summary(first) == "1 []" and first.int_at("slides.0.never_sharp") == 1
@@ -113,8 +108,8 @@ test "a threshold joins and splits runs, and later marks go by it" with scenario
   with_server(() => {
     team = new_lab()
     (ann, slide) = (team.curator, team.add_stack([two_grains]))
-    named = add_specimen(team, slide, [(0, 100)])
-    unnamed = add_specimen(team, slide, [(0, none)])
+    named = add_specimen_at(team.specialist, slide, [(0, 100)])
+    unnamed = add_specimen(team.specialist, slide, [0])
 
     expect put_threshold(ann, slide, 10).status() == 200
     for specimen in [named, unnamed] {
@@ -186,7 +181,7 @@ test "a threshold can't blur the plane that a feature names, until that's correc
   with_server(() => {
     team = new_lab()
     (ann, slide) = (team.curator, team.add_stack([[0, 0, 0, 0, 0], two_grains]))
-    specimen = add_specimen(team, slide, [(1, 400)])
+    specimen = add_specimen_at(team.specialist, slide, [(1, 400)])
     _ = team.close()
 
     // The rest of its run would still be sharp.
@@ -205,7 +200,7 @@ test "a threshold can't leave a sharp feature sharp nowhere, until its mark is w
   with_server(() => {
     team = new_lab()
     (ann, slide) = (team.curator, team.add_stack([[60, 90], [10, 49]]))
-    specimen = add_specimen(team, slide, [(0, none)])
+    specimen = add_specimen(team.specialist, slide, [0])
     expect mark(ann, slide, [1]).json_at("features.0.clear") == "null"
 
     expect is_refused(put_threshold(ann, slide, 91), 409, "not_sharp")
@@ -224,7 +219,7 @@ test "later corrections and withdrawals go by the new threshold" with scenarios 
   with_server(() => {
     team = new_lab()
     (ann, slide) = (team.curator, team.add_stack([[60, 90]]))
-    specimen = add_specimen(team, slide, [(0, none)])
+    specimen = add_specimen(team.specialist, slide, [0])
     expect put_threshold(ann, slide, 70).status() == 200
     expect is_refused(lab.correct(ann, specimen, 0, 0), 409, "not_sharp")
     expect is_refused(lab.withdraw_plane(ann, slide, 100), 409, "plane_needed")
@@ -273,7 +268,7 @@ test "a threshold that races a mark or a withdrawal can't leave a feature blurre
   with_server(() => {
     team = new_lab()
     (ann, slide) = (team.curator, team.add_stack([[60, 90]]))
-    _ = add_specimen(team, slide, [(0, none)])
+    _ = add_specimen(team.specialist, slide, [0])
     statuses = simulate(
       only: [],
       () => tasks.all(
@@ -318,9 +313,9 @@ test "a refused threshold gives the highest that would do, and the feature that 
   with_server(() => {
     team = new_lab()
     (ann, slide) = (team.curator, team.add_stack([[90, 72, 10], [64, 80, 10], [20, 45, 30]]))
-    _ = add_specimen(team, slide, [(0, none)])
-    named = lab.id_of(add_specimen(team, slide, [(1, 0)]))
-    faint = lab.id_of(add_specimen(team, slide, [(2, none)]))
+    _ = add_specimen(team.specialist, slide, [0])
+    named = lab.id_of(add_specimen_at(team.specialist, slide, [(1, 0)]))
+    faint = lab.id_of(add_specimen(team.specialist, slide, [2]))
 
     for threshold in [95, 65] {
       expect lab.is_held_to(put_threshold(ann, slide, threshold), 64, named, feature: 0, column: 1)

@@ -1,7 +1,8 @@
 import tasks
 import server/scenarios { TestClient, kill, start }
 import ./lab {
-  Lab, is_refused, mark, mark_at, new_lab, picture, put_plane, two_grains, with_server,
+  add_specimen, is_refused, mark, mark_at, new_lab, picture, put_plane, specimen_address,
+  two_grains, with_server,
 }
 
 test "a specimen shows where each feature is clear, and its best plane" with scenarios {
@@ -15,7 +16,8 @@ test "a specimen shows where each feature is clear, and its best plane" with sce
     expect marked.int_at("best_depth") == 300
 
     expect team.curator.get("{slide}/specimens").json_at("items.0") == marked.body
-    expect team.curator.get("{slide}/specimens/{marked.text_at("id")}/best").bytes() == picture(300)
+    specimen = specimen_address(slide, marked.text_at("id"))
+    expect team.curator.get("{specimen}/best").bytes() == picture(300)
   })
 }
 
@@ -23,7 +25,7 @@ test "a sequence links to its frames, and says what's sharp in each" with scenar
   with_server(() => {
     team = new_lab()
     (ann, slide) = (team.curator, team.add_stack([[60, 90, 70, 20, 0], [0, 10, 40, 55, 80]]))
-    path = "{slide}/specimens/{mark(ann, slide, [0, 1]).text_at("id")}/sequence"
+    path = "{add_specimen(ann, slide, [0, 1])}/sequence"
     expect ann.get(path).int_at("frames.size") == 5
     expect ann.get("{path}?frames=0").status() == 400
 
@@ -39,7 +41,7 @@ test "a mark may come before its planes, and follows each upload" with scenarios
   with_server(() => {
     team = new_lab()
     (ann, slide) = (team.curator, team.add_slide(columns: 1))
-    specimen = "{slide}/specimens/{mark(ann, slide, [0]).text_at("id")}"
+    specimen = add_specimen(ann, slide, [0])
     expect ann.get(specimen).json_at("best_depth") == "null"
     expect is_refused(ann.get("{specimen}/best"), 404, "no_planes")
 
@@ -81,8 +83,7 @@ test "a mark is withdrawn only by its author or a curator" with scenarios {
   with_server(() => {
     team = new_lab()
     (ann, bo, slide) = (team.curator, team.specialist, team.add_slide(columns: 1))
-    paths =
-      [ann, bo, bo].map(author => "{slide}/specimens/{mark(author, slide, [0]).text_at("id")}")
+    paths = [ann, bo, bo].map(author => add_specimen(author, slide, [0]))
     expect is_refused(bo.delete(paths[0]), 403, "not_yours")
     expect bo.delete(paths[1]).status() == 204 and ann.delete(paths[2]).status() == 204
     expect paths.map(path => ann.get(path).status()) == [200, 404, 404]
@@ -99,10 +100,6 @@ fn frames_of(client: TestClient, specimen: Str, query: Str = "") -> Text {
   frames.join(", ")
 }
 
-fn add_specimen(team: Lab, slide: Str, columns: List<Int>) -> Text {
-  "{slide}/specimens/{mark(team.specialist, slide, columns).text_at("id")}"
-}
-
 fn expect_best(client: TestClient, specimen: Str, depth: Int) {
   expect client.get(specimen).int_at("best_depth") == depth
   expect client.get("{specimen}/best").bytes() == picture(depth)
@@ -113,7 +110,7 @@ test "once its peak is removed, a specimen isn't shown by another grain's plane"
     team = new_lab()
     ann = team.curator
     slide = team.add_stack([[90, 60, 10, 70], [0, 90, 0, 0], [0, 0, 90, 0], [0, 0, 0, 90]])
-    specimens = [0, 1, 2, 3].map(column => add_specimen(team, slide, [column]))
+    specimens = [0, 1, 2, 3].map(column => add_specimen(team.specialist, slide, [column]))
     expect team.close().json_at("slides.0.keep") == "[100,200,300]"
     expect team.approve(1).status() == 200
     if each(false, true) {
@@ -131,7 +128,7 @@ test "removing the blur between two sharp runs doesn't join them" with scenarios
   with_server(() => {
     team = new_lab()
     slide = team.add_stack([[90, 10, 60], [90, 0, 0], [0, 0, 90]])
-    specimens = [0, 1, 2].map(column => add_specimen(team, slide, [column]))
+    specimens = [0, 1, 2].map(column => add_specimen(team.specialist, slide, [column]))
     expect team.close().json_at("slides.0.keep") == "[0,200]"
     expect team.approve(1).status() == 200
     expect frames_of(team.curator, specimens[0]) == "0 [0]"
@@ -142,7 +139,7 @@ test "a frame doesn't list a feature for another grain in its patch" with scenar
   with_server(() => {
     team = new_lab()
     (ann, slide) = (team.curator, team.add_stack([[90, 10, 55, 10], [10, 10, 60, 95]]))
-    specimen = add_specimen(team, slide, [0, 1])
+    specimen = add_specimen(team.specialist, slide, [0, 1])
     expect_best(ann, specimen, 200)
     expect frames_of(ann, specimen) == "0 [0], 200 [1], 300 [1]"
     expect frames_of(ann, specimen, "?frames=1") == "0 [0], 200 [1]"
@@ -153,7 +150,7 @@ test "another grain doesn't count as a feature that the best plane shows" with s
   with_server(() => {
     team = new_lab()
     (ann, slide) = (team.curator, team.add_stack([[90, 10, 55, 10], [10, 10, 60, 120]]))
-    specimen = add_specimen(team, slide, [0, 1])
+    specimen = add_specimen(team.specialist, slide, [0, 1])
     expect_best(ann, specimen, 300)
     expect frames_of(ann, specimen, "?frames=1") == "0 [0], 300 [1]"
   })
@@ -162,7 +159,7 @@ test "another grain doesn't count as a feature that the best plane shows" with s
 test "a specimen that's sharp nowhere is served by its first highest score" with scenarios {
   with_server(() => {
     team = new_lab()
-    specimen = add_specimen(team, team.add_stack([[10, 40, 40]]), [0])
+    specimen = add_specimen(team.specialist, team.add_stack([[10, 40, 40]]), [0])
     expect team.curator.get(specimen).json_at("features.0.clear") == "null"
     expect_best(team.curator, specimen, 100)
     expect frames_of(team.curator, specimen) == "100 []"
@@ -174,7 +171,7 @@ test "a specimen's best plane can be fetched while an approval removes it" with 
   with_server(() => {
     team = new_lab()
     slide = team.add_stack([[90, 60], [10, 90]])
-    specimens = [0, 1].map(column => add_specimen(team, slide, [column]))
+    specimens = [0, 1].map(column => add_specimen(team.specialist, slide, [column]))
     _ = team.close()
     (_, replies) = simulate(
       only: [],
@@ -197,7 +194,7 @@ test "a feature that names a depth is served and kept by that run, and not the s
     team = new_lab()
     (ann, slide) = (team.curator, team.add_stack([two_grains]))
     marked = mark_at(ann, slide, [(0, 0)])
-    specimen = "{slide}/specimens/{marked.text_at("id")}"
+    specimen = specimen_address(slide, marked.text_at("id"))
     expect marked.int_at("features.0.depth") == 0
     expect marked.json_at("features.0.clear") == `{"from":0,"to":100,"peak":100}`
     expect_best(ann, specimen, 100)
@@ -218,7 +215,7 @@ test "each feature of a specimen goes by its own depth, or by none" with scenari
     ann = team.curator
     slide = team.add_stack([[60, 70, 10, 95], [10, 60, 80, 55], [10, 10, 10, 10]])
     marked = mark_at(ann, slide, [(0, 0), (1, none), (2, none), (2, none)])
-    specimen = "{slide}/specimens/{marked.text_at("id")}"
+    specimen = specimen_address(slide, marked.text_at("id"))
     expect [0, 1].map(i => marked.json_at("features.{i}.depth")) == ["0", "null"]
     expect_best(ann, specimen, 100)
     expect frames_of(ann, specimen) == "0 [0], 100 [0,1], 200 [1], 300 [1]"
@@ -269,7 +266,7 @@ test "a correction changes one feature's depth, and leaves the mark its author's
     team = new_lab()
     (bo, slide) = (team.specialist, team.add_stack([two_grains]))
     marked = mark_at(bo, slide, [(0, 400), (0, none), (0, none)])
-    specimen = "{slide}/specimens/{marked.text_at("id")}"
+    specimen = specimen_address(slide, marked.text_at("id"))
 
     corrected = lab.correct(team.curator, specimen, 1, 0)
     expect corrected.status() == 200 and corrected.body == bo.get(specimen).body
@@ -288,14 +285,14 @@ test "a correction gets the first refusal that applies" with scenarios {
     team = new_lab()
     (ann, bo, slide) = (team.curator, team.specialist, team.add_stack([two_grains]))
     (outsider, marked) = (lab.sign_up("cy"), mark(ann, slide, [0]))
-    specimen = "{slide}/specimens/{marked.text_at("id")}"
+    specimen = specimen_address(slide, marked.text_at("id"))
     for client in [ann, bo, outsider] {
       for body in ["", `{}`, `{"depth":0.5}`, `{"depth":"0"}`] {
         expect client.put("{specimen}/features/1", body).status() == 400
       }
     }
 
-    expect lab.correct(bo, "{slide}/specimens/a", 0, 50).status() == 404
+    expect lab.correct(bo, specimen_address(slide, "a"), 0, 50).status() == 404
     for position in [-1, 1, 16] {
       expect lab.correct(ann, specimen, position, 50).status() == 404
     }
@@ -322,7 +319,7 @@ test "corrections of one specimen that are made at once are all kept" with scena
   set_time_limit(2m)
   with_server(() => {
     team = new_lab()
-    specimen = add_specimen(team, team.add_stack([two_grains]), [0, 0])
+    specimen = add_specimen(team.specialist, team.add_stack([two_grains]), [0, 0])
     _ = simulate(
       only: [],
       () => tasks.all(
