@@ -4,22 +4,15 @@ import runtime
 import tasks
 import server/scenarios { kill, start }
 import ./lab {
-  Damage, Lab, id_of, is_refused, mark, new_lab, picture, put_form, put_plane, spoil, summary,
-  with_server,
-}
-
-// Adds a slide with planes at 0, 100 and 200, whose two specimens are both sharp only at 100.
-fn add_shared_middle(team: Lab) -> Text {
-  slide = team.add_stack([[90, 60, 10], [10, 60, 90]])
-  for column in [0, 1] { _ = mark(team.curator, slide, [column]) }
-  slide
+  Damage, Lab, id_of, is_refused, mark, new_lab, picture, put_form, put_plane, shared_middle, spoil,
+  summary, with_server,
 }
 
 test "an approval that would keep a lost image is refused, until that plane is uploaded again"
     with scenarios {
   with_server(() => {
     team = new_lab()
-    (ann, slide) = (team.curator, add_shared_middle(team))
+    (ann, slide) = (team.curator, team.add_marked_stack(shared_middle))
     expect summary(team.close()) == "1 [100]"
     spoil(picture(100), each(Damage.all))
 
@@ -44,7 +37,7 @@ test "a lost image that isn't kept stops nothing, and a kept one can be mended a
     with scenarios {
   with_server(() => {
     team = new_lab()
-    (ann, slide) = (team.curator, add_shared_middle(team))
+    (ann, slide) = (team.curator, team.add_marked_stack(shared_middle))
     _ = team.close()
     spoil(picture(0), :deleted)
     expect team.approve(1).status() == 200
@@ -147,7 +140,7 @@ test "whatever befalls the files, an approval goes through just if all that it k
 test "uploading a plane again saves nothing unless its file is lost" with scenarios {
   with_server(() => {
     team = new_lab()
-    (ann, slide) = (team.curator, add_shared_middle(team))
+    (ann, slide) = (team.curator, team.add_marked_stack(shared_middle))
     (rows, listed) = (scenarios.stored_rows("images"), ann.get("{slide}/planes").body)
     expect put_plane(ann, slide, 100, [60, 60]).status() == 200
     expect rows.size == 3 and scenarios.stored_rows("images") == rows
@@ -161,7 +154,7 @@ test "uploading a plane again saves nothing unless its file is lost" with scenar
 test "an approval's retry gets the proposal, even if an image has been lost since" with scenarios {
   with_server(() => {
     team = new_lab()
-    _ = add_shared_middle(team)
+    _ = team.add_marked_stack(shared_middle)
     _ = team.close()
     approval = team.curator.with_header("idempotency-key", "k")
       .new_request("POST", "{team.path}/approve", `{"proposal":1}`)
@@ -176,7 +169,7 @@ test "while an approval waits for an image, others work on, and a mark overtakes
     with scenarios {
   with_server(() => {
     team = new_lab()
-    slide = add_shared_middle(team)
+    slide = team.add_marked_stack(shared_middle)
     _ = team.close()
     scenarios.set_disk_fault(:stalled(lab.files_of(picture(100))[0].0))
     (approval, _) = tasks.all(
@@ -195,7 +188,7 @@ test "while an approval waits for an image, others work on, and a mark overtakes
 test "an approval is refused if the memory fills while it waits for an image" with scenarios {
   with_server(() => {
     team = new_lab()
-    slide = add_shared_middle(team)
+    slide = team.add_marked_stack(shared_middle)
     _ = team.close()
     scenarios.set_disk_fault(:stalled(lab.files_of(picture(100))[0].0))
     (approval, _) = tasks.all(
@@ -216,7 +209,7 @@ test "an approval of a number that's only reached while it runs isn't let throug
   set_time_limit(2m)
   with_server(() => {
     team = new_lab()
-    slide = add_shared_middle(team)
+    slide = team.add_marked_stack(shared_middle)
     _ = team.close()
     spoil(picture(200), :deleted)
     (approval, report) = simulate(
@@ -234,7 +227,7 @@ test "uploads that race to mend a plane both succeed, and an approval goes by ei
   set_time_limit(2m)
   with_server(() => {
     team = new_lab()
-    slide = add_shared_middle(team)
+    slide = team.add_marked_stack(shared_middle)
     _ = team.close()
     spoil(picture(100), :cut_short)
     (uploads, approval) = simulate(
@@ -256,7 +249,7 @@ test "whatever fails, an acknowledged upload has mended its plane, and no other 
   set_time_limit(5m)
   with_server(() => {
     team = new_lab()
-    slide = add_shared_middle(team)
+    slide = team.add_marked_stack(shared_middle)
     spoil(picture(100), :cut_short)
     reply = simulate(() => put_plane(team.specialist, slide, 100, [60, 60]))
 

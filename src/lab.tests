@@ -23,10 +23,11 @@ pub fn add_project(take curator: TestClient, take specialist: TestClient) -> Lab
   Lab { curator, specialist, path }
 }
 
-// Adds a slide with one row of patches, which are sharp from a score of 50. Returns its address.
-pub fn Lab.add_slide(self, columns: Int) -> Text {
-  body = json.object().put("name", "{@curator.name}'s slide").put("columns", columns).put("rows", 1)
-  reply = @specialist.post("{@path}/slides", body.put("threshold", 50).finish())
+// Adds a slide that has no planes, and returns its address.
+pub fn Lab.add_slide(self, columns: Int, rows: Int = 1, threshold: Int = 50) -> Text {
+  grid = json.object().put("columns", columns).put("rows", rows)
+  body = grid.put("name", "{@curator.name}'s slide").put("threshold", threshold)
+  reply = @specialist.post("{@path}/slides", body.finish())
   "{@path}/slides/{reply.text_at("id")}"
 }
 
@@ -42,7 +43,8 @@ pub fn put_plane(client: TestClient, slide: Str, depth: Int, scores: List<Int>) 
   put_form(client, "{slide}/planes/{depth}", "[{json.encode(scores)}]", picture(depth))
 }
 
-// Adds a slide with planes at depths 0, 100, 200 and so on. Each list is one patch's scores.
+// Adds a slide of one row, with planes at depths 0, 100, 200 and so on. Each list is one patch's
+// scores, which are sharp from 50.
 pub fn Lab.add_stack(self, curves: List<List<Int>>) -> Text {
   slide = @add_slide(columns: curves.size)
   for at in 0..curves[0].size {
@@ -52,8 +54,18 @@ pub fn Lab.add_stack(self, curves: List<List<Int>>) -> Text {
   slide
 }
 
+// The same, with a specimen of one feature marked in each column.
+pub fn Lab.add_marked_stack(self, curves: List<List<Int>>) -> Text {
+  slide = @add_stack(curves)
+  for column in 0..curves.size { expect mark(@specialist, slide, [column]).status() == 201 }
+  slide
+}
+
 // One patch's scores, for `add_stack`. It's sharp from 0 to 100, and sharper from 300 to 400.
 pub const two_grains: List<Int> = [50, 70, 10, 95, 55]
+
+// Two patches' scores. Each is sharpest at its own end, and only at 100 are both sharp.
+pub const shared_middle: List<List<Int>> = [[90, 60, 10], [10, 60, 90]]
 
 pub fn withdraw_plane(client: TestClient, slide: Str, depth: Int) -> Reply {
   client.delete("{slide}/planes/{depth}")
@@ -63,18 +75,22 @@ pub fn put_threshold(client: TestClient, slide: Str, threshold: Int) -> Reply {
   client.put("{slide}/threshold", json.object().put("threshold", threshold).finish())
 }
 
-data Spot is json.Json { name: Text, column: Int, row: Int, depth: Int? }
+// A feature, as a mark sends it.
+pub data Spot is json.Json { name: Text = "spine", column: Int, row: Int, depth: Int? }
 
-// Marks a specimen that has a feature in each of these columns.
+pub fn mark_spots(client: TestClient, slide: Str, features: List<Spot>) -> Reply {
+  body = json.object().put("taxon", "{client.name}'s fossil").put("features", features)
+  client.post("{slide}/specimens", body.finish())
+}
+
+// Marks a specimen that has a feature in each of these columns of the first row.
 pub fn mark(client: TestClient, slide: Str, columns: List<Int>) -> Reply {
   mark_at(client, slide, columns.map<(Int, Int?)>(column => (column, none)))
 }
 
 // The same, with each feature given as its column and the depth that it names.
 pub fn mark_at(client: TestClient, slide: Str, spots: List<(Int, Int?)>) -> Reply {
-  features = spots.map(((column, depth)) => Spot { name: "spine", column, row: 0, depth })
-  body = json.object().put("taxon", "{client.name}'s fossil").put("features", features)
-  client.post("{slide}/specimens", body.finish())
+  mark_spots(client, slide, spots.map(((column, depth)) => Spot { column, row: 0, depth }))
 }
 
 pub fn specimen_address(slide: Str, id: Str) -> Text { "{slide}/specimens/{id}" }

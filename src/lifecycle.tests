@@ -3,7 +3,8 @@
 import json { Json }
 import server/scenarios { Reply, kill, start }
 import ./lab {
-  Lab, id_of, is_refused, new_lab, picture, put_form, report, specimen_address, with_server,
+  Lab, Spot, id_of, is_refused, mark_spots, new_lab, picture, put_form, report, specimen_address,
+  with_server,
 }
 
 // The slides differ in their grids and their thresholds, so that one can't pass for another.
@@ -189,11 +190,8 @@ type Model {
 }
 
 fn Model.new(take team: Lab) -> Model {
-  slides = Sample.all.map(sample => {
-    grid = json.object().put("columns", sample.columns).put("rows", sample.rows)
-    body = grid.put("name", sample.name).put("threshold", sample.threshold).finish()
-    id = team.specialist.post("{team.path}/slides", body).text_at("id")
-    ModelSlide { path: "{team.path}/slides/{id}" }
+  slides = Sample.all.map(sample => ModelSlide {
+    path: team.add_slide(sample.columns, sample.rows, sample.threshold),
   })
 
   Model { team, slides }
@@ -237,18 +235,14 @@ fn Model.accepts(self, reply: Reply, sample: Sample, features: [Feature], status
   reply.status() == status
 }
 
-data Spot is Json { name: Text, column: Int, row: Int, depth: Int? }
-
 fn Model.mark(edit self, sample: Sample, features: List<Feature>) {
   spots = features.map(feature => Spot {
-    name: "spine",
     column: feature.patch % sample.columns,
     row: feature.patch / sample.columns,
     depth: feature.depth,
   })
 
-  body = json.object().put("taxon", "a").put("features", spots).finish()
-  reply = @team.specialist.post("{@slides[Int(sample)].path}/specimens", body)
+  reply = mark_spots(@team.specialist, @slides[Int(sample)].path, spots)
   if not @accepts(reply, sample, features, 201) { return }
   @slides[Int(sample)].marks.push(Mark { id: reply.text_at("id"), features })
   @renumber()

@@ -427,8 +427,7 @@ test "of equally few planes, a proposal doesn't keep a soft one in place of a fo
 test "a feature that a cited plane shows still has a say in which others are kept" with scenarios {
   with_server(() => {
     team = new_lab()
-    slide = team.add_stack([[50, 90, 10], [10, 70, 80]])
-    for column in [0, 1] { _ = mark(team.curator, slide, [column]) }
+    slide = team.add_marked_stack([[50, 90, 10], [10, 70, 80]])
     _ = cite(team.curator, slide, [0])
     expect summary(team.close()) == "1 [0,100]"
   })

@@ -1,5 +1,5 @@
 import server/scenarios
-import ./lab { cite, is_refused, new_lab, with_server }
+import ./lab { cite, is_refused, new_lab, shared_middle, with_server }
 
 test "a report is saved, and its planes are shown as cited" with scenarios {
   with_server(() => {
@@ -31,8 +31,7 @@ test "a curator can still cite a plane once a specialist has used up the reports
   set_time_limit(2m)
   with_server(() => {
     team = new_lab()
-    (ann, bo, slide) = (team.curator, team.specialist, team.add_stack([[90, 60, 10], [10, 60, 90]]))
-    for column in [0, 1] { _ = lab.mark(ann, slide, [column]) }
+    (ann, bo, slide) = (team.curator, team.specialist, team.add_marked_stack(shared_middle))
     for _ in 0..1_000 { expect cite(bo, slide, [100]).status() == 201 }
     expect is_refused(cite(bo, slide, [100]), 409, "over_quota")
 

@@ -1,17 +1,17 @@
 import tasks
 import server/scenarios { kill, start }
 import ./lab {
-  Lab, add_specimen, add_specimen_at, cite, is_refused, mark, mark_at, new_lab, picture,
-  put_threshold, summary, two_grains, with_server,
+  add_specimen, add_specimen_at, cite, is_refused, mark, mark_at, new_lab, picture, put_threshold,
+  shared_middle, summary, two_grains, with_server,
 }
 
 test "a slide is saved with its grid and its threshold" with scenarios {
   with_server(() => {
     team = new_lab()
-    slide = team.curator.get(team.add_slide(columns: 3))
-    expect slide.int_at("columns") == 3 and slide.int_at("rows") == 1
-    expect slide.int_at("threshold") == 50
-    expect team.curator.get("{team.path}/slides").json_at("items.0") == slide.body
+    shown = team.curator.get(team.add_slide(columns: 3))
+    expect shown.int_at("columns") == 3 and shown.int_at("rows") == 1
+    expect shown.int_at("threshold") == 50
+    expect team.curator.get("{team.path}/slides").json_at("items.0") == shown.body
     expect team.curator.get("{team.path}/slides/unknown").status() == 404
   })
 }
@@ -30,18 +30,12 @@ test "a grid or a threshold that's out of range is refused" with scenarios {
   })
 }
 
-// Adds a slide with one specimen, whose two features are both just sharp at 100, and each sharpest
-// at an end. Returns their addresses.
-fn add_soft_middle(team: Lab) -> (Text, Text) {
-  slide = team.add_stack([[90, 60, 10], [10, 60, 90]])
-  (slide, add_specimen(team.specialist, slide, [0, 1]))
-}
-
 test "a higher threshold is saved, and intervals, best planes and sequences go by it"
     with scenarios {
   with_server(() => {
     team = new_lab()
-    (ann, (slide, specimen)) = (team.curator, add_soft_middle(team))
+    (ann, slide) = (team.curator, team.add_stack(shared_middle))
+    specimen = add_specimen(team.specialist, slide, [0, 1])
     expect ann.get(specimen).int_at("best_depth") == 100
 
     before = ann.get(slide)
@@ -70,7 +64,7 @@ test "a higher threshold is saved, and intervals, best planes and sequences go b
 test "each threshold makes a new proposal, until one is approved" with scenarios {
   with_server(() => {
     team = new_lab()
-    (ann, (slide, _)) = (team.curator, add_soft_middle(team))
+    (ann, slide) = (team.curator, team.add_marked_stack(shared_middle))
     expect summary(team.close()) == "1 [100]"
 
     expect put_threshold(ann, slide, 70).status() == 200
@@ -136,7 +130,7 @@ test "a threshold gets the first refusal that applies, which changes nothing" wi
   with_server(() => {
     team = new_lab()
     (ann, bo, outsider) = (team.curator, team.specialist, lab.sign_up("cy"))
-    (slide, unknown) = (add_soft_middle(team).0, "{team.path}/slides/unknown")
+    (slide, unknown) = (team.add_marked_stack(shared_middle), "{team.path}/slides/unknown")
     _ = team.close()
 
     values = ["null", "-1", "65536", "60.5", `"60"`]
@@ -164,7 +158,8 @@ test "a threshold gets the first refusal that applies, which changes nothing" wi
 test "a threshold leaves citations and other slides as they were" with scenarios {
   with_server(() => {
     team = new_lab()
-    (ann, first, second) = (team.curator, add_soft_middle(team).0, add_soft_middle(team).0)
+    (ann, first) = (team.curator, team.add_marked_stack(shared_middle))
+    second = team.add_marked_stack(shared_middle)
     expect cite(ann, first, [100]).status() == 201
     closed = team.close()
     expect summary(closed) == "1 [100]" and closed.json_at("slides.1.keep") == "[100]"
@@ -233,7 +228,7 @@ test "later corrections and withdrawals go by the new threshold" with scenarios 
 test "a threshold that's retried under its key isn't set again" with scenarios {
   with_server(() => {
     team = new_lab()
-    (ann, (slide, _)) = (team.curator, add_soft_middle(team))
+    (ann, slide) = (team.curator, team.add_marked_stack(shared_middle))
     _ = team.close()
     keyed = ann.with_header("idempotency-key", "k")
     first = put_threshold(keyed, slide, 70)
@@ -248,7 +243,7 @@ test "a threshold that races an approval either stops it or is refused" with sce
   set_time_limit(2m)
   with_server(() => {
     team = new_lab()
-    (ann, (slide, _)) = (team.curator, add_soft_middle(team))
+    (ann, slide) = (team.curator, team.add_marked_stack(shared_middle))
     _ = team.close()
     statuses = simulate(
       only: [],
@@ -287,7 +282,7 @@ test "whatever fails, an acknowledged threshold is kept, and the proposal knows 
   set_time_limit(5m)
   with_server(() => {
     team = new_lab()
-    (ann, (slide, _)) = (team.curator, add_soft_middle(team))
+    (ann, slide) = (team.curator, team.add_marked_stack(shared_middle))
     _ = team.close()
     reply = simulate(() => put_threshold(ann, slide, 70))
 
@@ -300,7 +295,7 @@ test "whatever fails, an acknowledged threshold is kept, and the proposal knows 
 test "on a full disk, a threshold is refused and changes nothing" with scenarios {
   with_server(() => {
     team = new_lab()
-    (ann, (slide, _)) = (team.curator, add_soft_middle(team))
+    (ann, slide) = (team.curator, team.add_marked_stack(shared_middle))
     _ = team.close()
     lab.fill_disk()
     expect put_threshold(ann, slide, 70).status() == 507

@@ -56,9 +56,7 @@ test "a mark may come before its planes, and follows each upload" with scenarios
 test "a feature's column and row find its patch in a grid that isn't square" with scenarios {
   with_server(() => {
     team = new_lab()
-    ann = team.curator
-    made = ann.post("{team.path}/slides", `{"name":"a","columns":3,"rows":2,"threshold":50}`)
-    slide = "{team.path}/slides/{made.text_at("id")}"
+    (ann, slide) = (team.curator, team.add_slide(columns: 3, rows: 2))
     _ = lab.put_form(ann, "{slide}/planes/1", "[[0,0,0],[0,99,0]]", picture(1))
     _ = lab.put_form(ann, "{slide}/planes/2", "[[99,99,99],[99,0,99]]", picture(2))
     marked =
