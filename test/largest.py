@@ -46,9 +46,8 @@ def specimen(number):
     return {"taxon": "Globigerina", "features": features}
 
 
-def add_slide(project, planes, specimens, scores=scores):
-    grid = {"name": "slide", "columns": SIDE, "rows": SIDE, "threshold": THRESHOLD}
-    slide = f"{project}/slides/{call('POST', f'{project}/slides', grid, 201)['id']}"
+def add_filled_slide(project, planes, specimens, scores=scores):
+    slide = ann.add_slide(project, SIDE, SIDE, THRESHOLD)
     with ThreadPoolExecutor(8) as pool:
         list(pool.map(lambda d: upload(slide, d, scores[d], PNG + bytes([d])), range(planes)))
         list(pool.map(lambda n: call("POST", f"{slide}/specimens", specimen(n), 201), range(specimens)))
@@ -57,9 +56,8 @@ def add_slide(project, planes, specimens, scores=scores):
 
 def check_most_runs():
     """Every other plane is blurred, and each feature of a full slide names a depth or is a doubt."""
-    project = "/projects/" + call("POST", "/projects", {"name": "Well 8"}, 201)["id"]
-    grid = {"name": "slide", "columns": SIDE, "rows": SIDE, "threshold": THRESHOLD}
-    slide = f"{project}/slides/{call('POST', f'{project}/slides', grid, 201)['id']}"
+    project = ann.add_project()
+    slide = ann.add_slide(project, SIDE, SIDE, THRESHOLD)
     striped = [json.dumps([[value] * SIDE] * SIDE) for value in [THRESHOLD, 0]]
     sharp = list(range(0, PLANES, 2))
 
@@ -102,11 +100,11 @@ def check_most_swaps():
     rows = [curves[row * SIDE:][:SIDE] for row in range(SIDE)]
     noisy = [json.dumps([[curve[d] for curve in row] for row in rows]) for d in range(PLANES)]
 
-    project = "/projects/" + call("POST", "/projects", {"name": "Well 9"}, 201)["id"]
-    slide = add_slide(project, PLANES, SPECIMENS - 1, noisy)
+    project = ann.add_project()
+    slide = add_filled_slide(project, PLANES, SPECIMENS - 1, noisy)
     if "--whole-project" in sys.argv:
         for _ in range(24):
-            add_slide(project, PLANES, SPECIMENS, noisy)
+            add_filled_slide(project, PLANES, SPECIMENS, noisy)
 
     timed("close with swaps", "POST", f"{project}/close")
     timed("mark with swaps", "POST", f"{slide}/specimens", specimen(SPECIMENS - 1), 201)
@@ -129,9 +127,9 @@ server = start()
 try:
     ann = Member("ann")
     call = ann.call
-    project = "/projects/" + call("POST", "/projects", {"name": "Well 7"}, 201)["id"]
+    project = ann.add_project()
 
-    slide = add_slide(project, PLANES - 1, SPECIMENS - 1)
+    slide = add_filled_slide(project, PLANES - 1, SPECIMENS - 1)
     largest = PNG + rng.randbytes((64 << 20) - 100_000)
     upload(slide, PLANES - 1, scores[-1], largest)
     upload(slide, PLANES, scores[0], PNG, 409)
@@ -139,7 +137,7 @@ try:
     upload(slide, PLANES - 1, scores[-1], largest)
     if "--whole-project" in sys.argv:
         for number in range(77):
-            add_slide(project, PLANES, SPECIMENS if number < 24 else 0)
+            add_filled_slide(project, PLANES, SPECIMENS if number < 24 else 0)
 
     first = timed("close", "POST", f"{project}/close")
     marked = timed("mark", "POST", f"{slide}/specimens", specimen(SPECIMENS - 1), 201)

@@ -17,9 +17,8 @@ def picture(depth):
 
 def add_closed_project():
     """Returns the project and its slide, whose proposal keeps just depth 100."""
-    project = "/projects/" + ann.call("POST", "/projects", {"name": "Well 7"}, 201)["id"]
-    grid = {"name": "slide", "columns": 2, "rows": 1, "threshold": 50}
-    slide = f"{project}/slides/{ann.call('POST', f'{project}/slides', grid, 201)['id']}"
+    project = ann.add_project()
+    slide = ann.add_slide(project, columns=2)
     for depth, scores in STACK.items():
         assert ann.upload(slide, depth, scores, picture(depth)) == 201
     for column in [0, 1]:

@@ -21,15 +21,6 @@ SPECIMEN = {"taxon": "Globigerina", "features": [{"name": "spine", "row": 0, "co
 is_thorough = "--thorough" in sys.argv
 
 
-def add_project(member):
-    return "/projects/" + member.call("POST", "/projects", {"name": "Well 7"}, 201)["id"]
-
-
-def add_slide(member, project, side):
-    grid = {"name": "slide", "columns": side, "rows": side, "threshold": 50}
-    return f"{project}/slides/{member.call('POST', f'{project}/slides', grid, 201)['id']}"
-
-
 def scores(side):
     return json.dumps([[60] * side] * side)
 
@@ -45,8 +36,8 @@ def fill(member, side, slides_per_project):
     accepted, slides = 0, []
     for number in itertools.count():
         if number % slides_per_project == 0:
-            project = add_project(member)
-        slides.append(add_slide(member, project, side))
+            project = member.add_project()
+        slides.append(member.add_slide(project, side, side))
         statuses = upload_planes(member, slides[-1], side, PLANES_PER_SLIDE)
         assert set(statuses) <= {201, 507}, set(statuses)
         accepted += statuses.count(201)
@@ -73,7 +64,7 @@ def finish_work(member, slide):
 
 
 def add_small_slide(member):
-    slide = add_slide(member, add_project(member), 1)
+    slide = member.add_slide(member.add_project())
     assert [member.upload(slide, depth, scores(1), PNG) for depth in [0, 500]] == [201, 201]
     return slide
 
@@ -87,8 +78,8 @@ def mark_until_refused(member, has_keys=False):
         key = uuid.uuid4().hex if has_keys else None
         return member.send("POST", f"{slide}/specimens", specimen, key=key)[0]
 
-    project = add_project(member)
-    for slide in [add_slide(member, project, 1) for _ in range(100)]:
+    project = member.add_project()
+    for slide in [member.add_slide(project) for _ in range(100)]:
         with ThreadPoolExecutor(8) as pool:
             statuses = set(pool.map(mark, [slide] * 500))
         assert statuses <= {201, 507}, statuses
@@ -105,7 +96,7 @@ with serving(STET_MEMORY="512M", DATA="largest-planes"):
     assert accepted >= 10_000
 
     # The largest image is refused like any other, and isn't stopped partway for lack of memory.
-    assert hog.upload(add_slide(hog, add_project(hog), 1), 0, scores(1), PNG + bytes(63 << 20)) == 507
+    assert hog.upload(hog.add_slide(hog.add_project()), 0, scores(1), PNG + bytes(63 << 20)) == 507
 
     finish_work(ann, small)
     hog.call("DELETE", f"{full}/planes/0", status=204)
@@ -147,8 +138,8 @@ with serving(STET_MEMORY="84M", DATA="past"):
 # A curator who can't correct a mark can't approve either, until there's more memory.
 with serving(STET_MEMORY="256M", DATA="marks"):
     ann, hog = Member("ann"), Member("hog")
-    project = add_project(ann)
-    slide = add_slide(ann, project, 1)
+    project = ann.add_project()
+    slide = ann.add_slide(project)
     for depth, score in [(0, 55), (100, 10), (200, 95)]:
         assert ann.upload(slide, depth, f"[[{score}]]", PNG + bytes([depth])) == 201
     marked = ann.call("POST", f"{slide}/specimens", SPECIMEN, 201)["id"]
@@ -187,9 +178,9 @@ for memory, has_planes, has_keys in itertools.product(["48M", "128M"], [False, T
 if is_thorough:
     with serving(STET_MEMORY="256M", DATA="largest-project"):
         ann, hog = Member("ann"), Member("hog")
-        project = add_project(ann)
+        project = ann.add_project()
         for _ in range(80):
-            slide = add_slide(ann, project, 1)
+            slide = ann.add_slide(project)
             assert set(upload_planes(ann, slide, 1, 250)) == {201}
         fill(hog, 100, slides_per_project=78)
         finish_work(ann, slide)

@@ -73,6 +73,15 @@ class Member:
         assert got == status, (method, path, got, str(content)[:300])
         return content
 
+    def add_project(self):
+        """Returns its address."""
+        return "/projects/" + self.call("POST", "/projects", {"name": "Well 7"}, 201)["id"]
+
+    def add_slide(self, project, columns=1, rows=1, threshold=50):
+        """Returns its address."""
+        body = {"name": "slide", "columns": columns, "rows": rows, "threshold": threshold}
+        return f"{project}/slides/" + self.call("POST", f"{project}/slides", body, 201)["id"]
+
     def upload(self, slide, depth, scores, image):
         """Returns the status."""
         body = b"".join([
