@@ -257,3 +257,34 @@ test "whatever fails, an acknowledged upload has mended its plane, and no other 
     expect team.can_see(slide, 0) and team.kept(slide) == [0, 100, 200]
   })
 }
+
+test "a plane whose file is lost can be withdrawn or cited, and only an approval notices"
+    with scenarios {
+  with_server(() => {
+    team = new_lab()
+    (ann, slide) = (team.curator, team.add_marked_stack(shared_middle))
+    for depth in [0, 200] { spoil(picture(depth), :deleted) }
+    expect lab.withdraw_plane(ann, slide, 200).status() == 204
+    expect lab.cite(ann, slide, [0]).status() == 201
+    expect summary(team.close()) == "1 [0,100]"
+
+    refused = team.approve(1)
+    expect is_refused(refused, 409, "image_lost") and refused.contains("depth 0 of slide")
+    expect put_plane(ann, slide, 0, [90, 10]).status() == 200
+    expect team.approve(1).status() == 200
+  })
+}
+
+test "an approval is refused for a full memory before it is for a lost image" with scenarios {
+  with_server(() => {
+    team = new_lab()
+    _ = team.add_marked_stack(shared_middle)
+    _ = team.close()
+    spoil(picture(100), :deleted)
+
+    runtime.simulate_memory_shortage(true)
+    expect is_refused(team.approve(1), 507, "memory")
+    runtime.simulate_memory_shortage(false)
+    expect is_refused(team.approve(1), 409, "image_lost")
+  })
+}

@@ -3,7 +3,7 @@ import tasks
 import server/scenarios { TestClient, becomes_true, count_files_containing, kill, start }
 import ./lab {
   add_specimen, add_specimen_at, cite, is_refused, mark, mark_at, new_lab, picture, put_form,
-  put_plane, specimen_address, two_grains, with_server, withdraw_plane,
+  put_plane, shared_middle, specimen_address, two_grains, with_server, withdraw_plane,
 }
 
 test "planes are served as they were sent, in order of depth" with scenarios {
@@ -404,5 +404,23 @@ test "when memory is short, a new plane is refused, but one can be sent again or
     expect withdraw_plane(ann, slide, 100).status() == 204
     expect team.kept(slide) == [0]
     expect is_refused(put_plane(ann, closed_slide, 0, [10]), 409, "project_closed")
+  })
+}
+
+test "an upload gets the first refusal that applies" with scenarios {
+  with_server(() => {
+    team = new_lab()
+    (ann, slide) = (team.curator, team.add_marked_stack(shared_middle))
+    _ = team.close()
+
+    path = "{slide}/planes/300"
+    png = concat([[0x89], "PNG\r\n", [0x1a], "\n"])
+    expect is_refused(put_form(ann, path, "[[60]]", "<svg/>"), 400, "wrong_grid")
+    expect is_refused(put_form(ann, path, "[[60,60]]", "<svg/>"), 415, "bad_type")
+    expect is_refused(put_form(ann, path, "[[60,60]]", png), 409, "project_closed")
+
+    expect team.approve(1).status() == 200
+    expect is_refused(put_plane(ann, slide, 100, [60, 61]), 409, "depth_taken")
+    expect is_refused(put_plane(ann, slide, 0, [60, 61]), 409, "project_archived")
   })
 }

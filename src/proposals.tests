@@ -459,3 +459,13 @@ test "while memory is too full for a mark, an approval is refused after its othe
     expect approval.send().status() == 200
   })
 }
+
+test "a feature counts toward the total each time that it's marked" with scenarios {
+  with_server(() => {
+    team = new_lab()
+    slide = team.add_marked_stack([[90, 60], [60, 80]])
+    expect summary(team.close()) == "1 [0]"  // Its total is 150, against 140.
+    _ = mark(team.curator, slide, [1])
+    expect summary(team.proposal()) == "2 [100]"  // Its total is 220, against 210.
+  })
+}

@@ -43,3 +43,20 @@ test "a curator can still cite a plane once a specialist has used up the reports
     }
   })
 }
+
+test "the quota goes by all of a project's reports, and by the caller's present role"
+    with scenarios {
+  set_time_limit(2m)
+  with_server(() => {
+    team = new_lab()
+    (ann, bo, slide) = (team.curator, team.specialist, team.add_stack(shared_middle))
+    for _ in 0..1_000 { expect cite(ann, slide, [100]).status() == 201 }
+    expect is_refused(cite(bo, slide, [100]), 409, "over_quota")
+
+    seat = "{team.path}/team/{bo.name}"
+    expect ann.put(seat, `{"role":"curator"}`).status() == 200
+    expect cite(bo, slide, [100]).status() == 201
+    expect ann.put(seat, `{"role":"specialist"}`).status() == 200
+    expect is_refused(cite(bo, slide, [100]), 409, "over_quota")
+  })
+}

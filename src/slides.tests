@@ -320,3 +320,17 @@ test "a refused threshold gives the highest that would do, and the feature that 
     expect lab.is_held_to(put_threshold(ann, slide, 50), 45, faint, feature: 0, column: 2)
   })
 }
+
+test "of features that set the same highest threshold, a refusal names the earliest marked"
+    with scenarios {
+  with_server(() => {
+    team = new_lab()
+    (ann, slide) = (team.curator, team.add_stack([[70], [70]]))
+    specimens = [1, 0].map(column => add_specimen(ann, slide, [column]))
+    ids = specimens.map(specimen => lab.id_of(specimen))
+    expect lab.is_held_to(put_threshold(ann, slide, 71), 70, ids[0], feature: 0, column: 1)
+
+    expect ann.delete(specimens[0]).status() == 204
+    expect lab.is_held_to(put_threshold(ann, slide, 71), 70, ids[1], feature: 0, column: 0)
+  })
+}

@@ -1,6 +1,6 @@
 import tasks
 import server/scenarios
-import ./lab { Lab, is_refused, new_lab, sign_up, with_server }
+import ./lab { Lab, add_specimen_at, is_refused, new_lab, sign_up, with_server }
 
 test "a project is hidden from all but its team" with scenarios {
   with_server(() => {
@@ -60,5 +60,23 @@ test "a full disk doesn't stop a curator from taking away someone's rights" with
     expect is_refused(specialist.post("{path}/close", ""), 403, "not_curator")
     expect curator.with_header("idempotency-key", "k").delete("{path}/team/ann2").status() == 204
     expect specialist.get(path).status() == 404
+  })
+}
+
+test "a mark outlasts its author's place on the team, and is theirs again if they return"
+    with scenarios {
+  with_server(() => {
+    team = new_lab()
+    (ann, bo, slide) = (team.curator, team.specialist, team.add_stack([[55, 10, 95]]))
+    specimen = add_specimen_at(bo, slide, [(0, 0)])
+    seat = "{team.path}/team/{bo.name}"
+
+    expect ann.delete(seat).status() == 204
+    expect lab.summary(team.close()) == "1 [0]"
+    expect lab.correct(bo, specimen, 0, 200).status() == 404
+
+    expect ann.put(seat, `{"role":"specialist"}`).status() == 200
+    expect lab.correct(bo, specimen, 0, 200).status() == 200
+    expect lab.summary(team.proposal()) == "2 [200]"
   })
 }
