@@ -37,7 +37,7 @@ fn doubts_from(
   slide = start.slide
   if state.specimens.count_under((project, slide)) == 0 { return [] }
 
-  (grid, stack) = (viewer.slide(state, slide), viewer.stack(state, slide))
+  (slide_record, stack) = (viewer.slide(state, slide), viewer.stack(state, slide))
   var doubts = List<Doubt>()
   for row in state.specimens.all().under((project, slide)).from((project, slide, start.specimen)) {
     specimen = row.key().2
@@ -45,7 +45,7 @@ fn doubts_from(
       is_earlier = specimen == start.specimen and position < start.feature
       if is_earlier or feature.depth is not none { continue }
 
-      runs = stack.runs(grid.patch_of(feature)).map(run => clear_view(stack, run))
+      runs = stack.runs(slide_record.patch_of(feature)).map(run => clear_view(stack, run))
       if runs.size != 1 {
         doubts.push(Doubt { slide, specimen, feature: position, runs })
       }

@@ -11,7 +11,7 @@ import ./state {
 pub data Evidence {
   project: Text,
   slide: Text,
-  grid: Slide?,
+  slide_record: Slide?,
   scores: store.Table<PlaneKey, Private<List<u16>>>,
   specimens: store.Table<(Text, Text, Text), Private<Specimen>>,
   reports: store.Table<(Text, Text), Private<Report>, store.InMemory, ReportIndexes>,
@@ -21,7 +21,7 @@ pub spec fn Evidence.of(state: State, project: Str, slide: Str) -> Evidence {
   Evidence {
     project,
     slide,
-    grid: inside(state.slides.row((project, slide))),
+    slide_record: inside(state.slides.row((project, slide))),
     scores: state.scores,
     specimens: state.specimens,
     reports: state.reports,
@@ -39,7 +39,7 @@ pub spec fn Evidence.score(self, depth: Int, patch: Size) -> Int {
 }
 
 pub spec fn Evidence.is_sharp(self, depth: Int, patch: Size) -> Bool {
-  @grid is some(grid) and @score(depth, patch) >= grid.threshold
+  @slide_record is some(slide_record) and @score(depth, patch) >= slide_record.threshold
 }
 
 // Of planes that are equally sharp, the one with the lowest depth is the peak.
@@ -76,17 +76,19 @@ pub spec fn Evidence.shows(self, depth: Int, target: Target) -> Bool {
 }
 
 pub spec fn Evidence.has_feature(self, id: Str, target: Target) -> Bool {
-  @grid is some(grid)
+  @slide_record is some(slide_record)
     and inside(@specimens.row((@project, @slide, id))) is some(specimen)
     and any feature in specimen.features {
-      feature.row * grid.columns + feature.column == target.patch and feature.depth == target.depth
+      feature.row * slide_record.columns + feature.column == target.patch
+        and feature.depth == target.depth
     }
 }
 
 // Whether the feature is sharp in a plane at the depth that it names, if it names one.
 pub spec fn Evidence.is_sharp_as_named(self, feature: Feature) -> Bool {
   if feature.depth is some(depth) {
-    @grid is some(grid) and @is_sharp(depth, feature.row * grid.columns + feature.column)
+    @slide_record is some(slide_record)
+      and @is_sharp(depth, feature.row * slide_record.columns + feature.column)
   }
 }
 
@@ -102,7 +104,11 @@ pub spec fn Evidence.is_ever_sharp(self, target: Target) -> Bool {
 pub spec fn Evidence.with_threshold(self, threshold: u16) -> Evidence {
   Evidence {
     ..self,
-    grid: if @grid is some(grid) { some(Slide { ..grid, threshold }) } else { none },
+    slide_record: if @slide_record is some(slide_record) {
+      some(Slide { ..slide_record, threshold })
+    } else {
+      none
+    },
   }
 }
 
@@ -164,8 +170,8 @@ pub spec fn Evidence.is_answer(self, plan: Plan) -> Bool {
 
 // Whether the stack has just this slide's planes, in order of depth.
 pub spec fn Evidence.has_stack(self, stack: Stack) -> Bool {
-  @grid is some(grid)
-    and stack.threshold == grid.threshold
+  @slide_record is some(slide_record)
+    and stack.threshold == slide_record.threshold
     and (every j in 0..stack.planes.size {
       every i in 0..j { stack.planes[i].depth < stack.planes[j].depth }
     })
@@ -199,7 +205,7 @@ pub spec fn Evidence.agrees_with(self, other: Evidence) -> Bool {
 pub spec fn Evidence.has_same_focus(self, other: Evidence) -> Bool {
   @project == other.project
     and @slide == other.slide
-    and @grid == other.grid
+    and @slide_record == other.slide_record
     and (every depth: Int {
       identical(@scores.row((@project, @slide, depth)), other.scores.row((@project, @slide, depth)))
     })
@@ -236,7 +242,7 @@ pub proof fn same_answers(a: Evidence, b: Evidence, plan: Plan) {
   same_features(a, b)
 }
 
-pub proof fn sharpness_agrees(slide: Evidence, stack: Stack, target: Target) {
-  require slide.has_stack(stack)
-  claim stack.is_ever_sharp(target) == slide.is_ever_sharp(target)
+pub proof fn sharpness_agrees(stored: Evidence, stack: Stack, target: Target) {
+  require stored.has_stack(stack)
+  claim stack.is_ever_sharp(target) == stored.is_ever_sharp(target)
 }

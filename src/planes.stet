@@ -37,14 +37,14 @@ fn view(state: State, key: PlaneKey, image: Image) -> PlaneView {
 }
 
 // Reads the scores, which are sent as a list of rows, into one list.
-fn scores_in(form: multipart.Form, slide: Slide) -> List<u16> {
+fn scores_in(form: multipart.Form, slide_record: Slide) -> List<u16> {
   text = error.check_field("scores", form.fields.get("scores"), "is needed, as a text field")
   rows = error.check_field(
     "scores",
     json.try_decode<List<List<u16>>>(text),
     "must be rows of whole numbers from 0 to 65535",
   )
-  fits = rows.size == slide.rows and rows.all(row => row.size == slide.columns)
+  fits = rows.size == slide_record.rows and rows.all(row => row.size == slide_record.columns)
   error.check(fits, "The scores don't match the slide's grid.", code: "wrong_grid")
   rows.flat_map(row => row)
 }
@@ -67,7 +67,7 @@ fn upload(
   body: http.Later<http.Body>,
   sent: http.Later<multipart.Form>,
 ) -> Response {
-  (grid, is_new, stored) = database.read(request, state => {
+  (slide_record, is_new, stored) = database.read(request, state => {
     viewer = access.viewer_for(state, caller, project)
     is_open = viewer.project(state).stage is :open
     (
@@ -80,7 +80,7 @@ fn upload(
   // This comes before the form is parsed, which takes memory too.
   if is_new { quotas.check_memory_for_plane(body.read().bytes.size) }
   form = sent.read()
-  scores = scores_in(form, grid)
+  scores = scores_in(form, slide_record)
   content = error.check_field("image", form.file("image"), "is needed, as a file").content
   format = image_format.recognize(content)
     else fail error.new(415, "The image has to be a PNG, a JPEG or a TIFF.", code: "bad_type")
@@ -143,7 +143,7 @@ fn remove_plane(edit state: State, viewer: Viewer, project: Str, slide: Str, dep
   claim succeeds
     == (viewer.is_curator()
       and (old state).stage_of(project) == :open
-      and stored.grid is not none
+      and stored.slide_record is not none
       and stored.has_plane(depth)
       and not stored.is_cited(depth)
       and not stored.is_needed(depth))
@@ -180,7 +180,7 @@ fn remove_plane(edit state: State, viewer: Viewer, project: Str, slide: Str, dep
 fn is_needed(state: State, viewer: Viewer, project: Str, slide: Str, depth: Int) -> Bool {
   proved require viewer.is_for(project)
   spec stored = Evidence.of(state, project, slide)
-  claim succeeds == (stored.grid is not none and stored.has_plane(depth))
+  claim succeeds == (stored.slide_record is not none and stored.has_plane(depth))
   claim if succeeds { result == stored.is_needed(depth) }
 
   threshold = viewer.slide(state, slide).threshold

@@ -16,12 +16,12 @@ pub const slow = http.Options { cpu: 30s }
 pub fn marked_targets(state: State, viewer: Viewer, project: Str, slide: Str) -> List<Target> {
   proved require viewer.is_for(project)
   spec stored = Evidence.of(state, project, slide)
-  claim succeeds == (stored.grid is not none)
+  claim succeeds == (stored.slide_record is not none)
   claim if succeeds {
     every target: Target { result.has(target) == stored.is_marked(target) }
   }
 
-  grid = viewer.slide(state, slide)
+  slide_record = viewer.slide(state, slide)
   var targets = List<Target>()
   for row in state.specimens.all().under((project, slide)) {
     invariant every target in targets { stored.is_marked(target) }
@@ -31,7 +31,7 @@ pub fn marked_targets(state: State, viewer: Viewer, project: Str, slide: Str) ->
       }
     }
 
-    found = grid.targets_of(viewer.open(row.value()))
+    found = slide_record.targets_of(viewer.open(row.value()))
     prove every target: Target { found.has(target) == stored.has_feature(row.key().2, target) }
     targets.append(found)
   }
@@ -42,7 +42,7 @@ pub fn marked_targets(state: State, viewer: Viewer, project: Str, slide: Str) ->
 fn plan_for(state: State, viewer: Viewer, project: Str, slide: Str) -> Plan {
   proved require viewer.is_for(project)
   spec stored = Evidence.of(state, project, slide)
-  claim if succeeds { stored.grid is not none }
+  claim if succeeds { stored.slide_record is not none }
   claim if succeeds and has_every_image(state, project, slide) { stored.is_answer(result) }
 
   stack = viewer.stack(state, slide)

@@ -114,8 +114,8 @@ spec fn corrects_one_threshold(before: State, after: State, user: Str) -> Bool {
     if before.slides.row(key) is not none
         and not identical(after.slides.row(key), before.slides.row(key)) {
       before.role_of(key.0, user) == :curator
-        and inside(after.slides.row(key)) is some(slide)
-        and Evidence.of(before, key.0, key.1).allows_threshold(slide.threshold)
+        and inside(after.slides.row(key)) is some(slide_record)
+        and Evidence.of(before, key.0, key.1).allows_threshold(slide_record.threshold)
         and after.slides.differs_only_at(before.slides, key)
         and identical(after, State {
           ..before,

@@ -91,9 +91,9 @@ fn is_sharp_as_named(
   feature: Feature,
 ) -> Bool {
   depth = feature.depth else return true
-  grid = state.slides.get((reader.owner, slide))?.read(reader) else return false
+  slide_record = state.slides.get((reader.owner, slide))?.read(reader) else return false
   scores = state.scores.get((reader.owner, slide, depth))?.read(reader) else return false
-  scores[feature.row * grid.columns + feature.column] >= grid.threshold
+  scores[feature.row * slide_record.columns + feature.column] >= slide_record.threshold
 }
 
 // A proposal's number stands for its plans, and for everything that they were worked out from.
@@ -198,14 +198,15 @@ data Spot { column: Int, row: Int, depth: Int? }
 // Each marked feature that's sharp in the plane that it names, or in any plane if it names none.
 fn sharp_features(state: State, reader: private_rows.Reader, slide: Str) -> Set<Spot> {
   project = reader.owner
-  grid = state.slides.get((project, slide))?.read(reader) else panic("a plane is on a slide")
+  slide_record =
+    state.slides.get((project, slide))?.read(reader) else panic("a plane is on a slide")
   var blurred = marked_spots(state, reader, slide), sharp = Set<Spot>()
   for plane in state.scores.all().under((project, slide)) {
     scores = plane.value().read(reader) else panic("a project owns the rows under its id")
     depth = plane.key().2
     blurred.retain(spot => {
       is_sharp = (spot.depth is none or spot.depth == depth)
-        and scores[spot.row * grid.columns + spot.column] >= grid.threshold
+        and scores[spot.row * slide_record.columns + spot.column] >= slide_record.threshold
       if is_sharp { sharp.add(spot) }
       not is_sharp
     })
@@ -250,14 +251,19 @@ fn Watch.see(edit self, depth: Int, score: u16, threshold: u16, is_kept: Bool) {
 // This goes by the stored scores alone, and shares no code with the proposal that it checks.
 fn features_stay_sharp(state: State, reader: private_rows.Reader, slide: Str) -> Bool {
   project = reader.owner
-  grid = state.slides.get((project, slide))?.read(reader) else return false
+  slide_record = state.slides.get((project, slide))?.read(reader) else return false
   spots = marked_spots(state, reader, slide)
   var watches = spots.map(spot => Watch { named: spot.depth })
   for plane in state.scores.all().under((project, slide)) {
     scores = plane.value().read(reader) else return false
     (depth, is_kept) = (plane.key().2, state.images.has(plane.key()))
     for i, spot in spots {
-      watches[i].see(depth, scores[spot.row * grid.columns + spot.column], grid.threshold, is_kept)
+      watches[i].see(
+        depth,
+        scores[spot.row * slide_record.columns + spot.column],
+        slide_record.threshold,
+        is_kept,
+      )
     }
   }
 

@@ -26,8 +26,8 @@ pub fn add_routes(edit router: http.Router<Text>) {
 data NewSlide is Json { name: Name, columns: GridSize, rows: GridSize, threshold: u16 }
 data SlideView is Json { id: Text, name: Text, columns: Int, rows: Int, threshold: u16 }
 
-fn view(id: Str, slide: Slide) -> SlideView {
-  Slide { name, columns, rows, threshold } = slide
+fn view(id: Str, slide_record: Slide) -> SlideView {
+  Slide { name, columns, rows, threshold } = slide_record
   SlideView { id, name, columns, rows, threshold }
 }
 
@@ -39,9 +39,9 @@ fn create(caller: SignedIn<Text>, request: Request, project: Str, new: NewSlide)
 
     id = tx.new_id()
     NewSlide { name, columns, rows, threshold } = new
-    slide = Slide { name, columns, rows, threshold }
-    state.slides.insert((project, id), Private(project, slide))
-    Created(view(id, slide)).respond()
+    slide_record = Slide { name, columns, rows, threshold }
+    state.slides.insert((project, id), Private(project, slide_record))
+    Created(view(id, slide_record)).respond()
   })
 }
 
@@ -86,11 +86,11 @@ fn set_threshold(edit state: State, viewer: Viewer, project: Str, slide: Str, th
   claim succeeds
     == (viewer.is_curator()
       and (old state).stage_of(project) != :archived
-      and stored.grid is not none
+      and stored.slide_record is not none
       and stored.allows_threshold(threshold))
-  claim if succeeds and stored.grid is some(grid) {
+  claim if succeeds and stored.slide_record is some(slide_record) {
     state.slides.row((project, slide))?.owner == project
-      and inside(state.slides.row((project, slide))) == Slide { ..grid, threshold }
+      and inside(state.slides.row((project, slide))) == Slide { ..slide_record, threshold }
   }
 
   claim state.slides.differs_only_at((old state).slides, (project, slide))
@@ -99,12 +99,12 @@ fn set_threshold(edit state: State, viewer: Viewer, project: Str, slide: Str, th
 
   viewer.check_curator()
   viewer.project(state).check_stage([:open, :closed])
-  grid = viewer.slide(state, slide)
+  slide_record = viewer.slide(state, slide)
   if ceiling_of(state, viewer, project, slide) is some(ceiling) and threshold > ceiling.threshold {
     fail ceiling.refusal()
   }
 
-  state.slides.put((project, slide), Private(project, Slide { ..grid, threshold }))
+  state.slides.put((project, slide), Private(project, Slide { ..slide_record, threshold }))
 }
 
 // The highest threshold that a slide may have, and a marked feature that any higher one would leave
@@ -122,13 +122,13 @@ fn Ceiling.refusal(self) -> error.Error {
 
 // Whether the feature is marked as the Ceiling says, and is sharp up to just that threshold.
 spec fn Ceiling.is_set_by_its_feature(self, stored: Evidence) -> Bool {
-  stored.grid is some(grid)
+  stored.slide_record is some(slide_record)
     and inside(stored.specimens.row((stored.project, stored.slide, @specimen))) is some(mark)
     and @position < mark.features.size
     and mark.features[@position] == @feature
-    and stored.is_ever_sharp(grid.target_of(@feature))
+    and stored.is_ever_sharp(slide_record.target_of(@feature))
     and every threshold: u16 {
-      stored.with_threshold(threshold).is_ever_sharp(grid.target_of(@feature))
+      stored.with_threshold(threshold).is_ever_sharp(slide_record.target_of(@feature))
         == (threshold <= @threshold)
     }
 }
@@ -137,7 +137,7 @@ spec fn Ceiling.is_set_by_its_feature(self, stored: Evidence) -> Bool {
 fn ceiling_of(state: State, viewer: Viewer, project: Str, slide: Str) -> Ceiling? {
   proved require viewer.is_for(project)
   spec stored = Evidence.of(state, project, slide)
-  claim succeeds == (stored.grid is not none)
+  claim succeeds == (stored.slide_record is not none)
   claim if succeeds {
     every threshold: u16 {
       stored.allows_threshold(threshold)
@@ -147,7 +147,7 @@ fn ceiling_of(state: State, viewer: Viewer, project: Str, slide: Str) -> Ceiling
 
   claim if succeeds and result is some(ceiling) { ceiling.is_set_by_its_feature(stored) }
 
-  (grid, stack) = (viewer.slide(state, slide), viewer.stack(state, slide))
+  (slide_record, stack) = (viewer.slide(state, slide), viewer.stack(state, slide))
   prove every threshold: u16 {
     every target: Target {
       Stack { ..stack, threshold }.is_ever_sharp(target)
@@ -183,11 +183,12 @@ fn ceiling_of(state: State, viewer: Viewer, project: Str, slide: Str) -> Ceiling
       }
 
       invariant every seen in features[..position] {
-        protects(lowest, stored, grid.target_of(seen))
+        protects(lowest, stored, slide_record.target_of(seen))
       }
 
-      score = stack.anchor_score(grid.target_of(feature)) else continue
-      if score < grid.threshold or (lowest is some(ceiling) and ceiling.threshold <= score) {
+      score = stack.anchor_score(slide_record.target_of(feature)) else continue
+      if score < slide_record.threshold
+          or (lowest is some(ceiling) and ceiling.threshold <= score) {
         continue
       }
 

@@ -42,14 +42,14 @@ pub fn clear_view(stack: Stack, clear: Clear) -> ClearView {
 }
 
 // A slide and its planes.
-data Loaded { slide: Slide, stack: Stack }
+data Loaded { slide_record: Slide, stack: Stack }
 
 fn load(state: State, viewer: Viewer, slide: Str) -> Loaded {
-  Loaded { slide: viewer.slide(state, slide), stack: viewer.stack(state, slide) }
+  Loaded { slide_record: viewer.slide(state, slide), stack: viewer.stack(state, slide) }
 }
 
 fn Loaded.feature_view(self, feature: Feature) -> FeatureView {
-  clear = @stack.clear(@slide.target_of(feature)).map(found => clear_view(@stack, found))
+  clear = @stack.clear(@slide_record.target_of(feature)).map(found => clear_view(@stack, found))
   Feature { name, column, row, depth } = feature
   FeatureView { name, column, row, depth, clear }
 }
@@ -58,7 +58,7 @@ fn Loaded.view(self, id: Str, specimen: Specimen) -> SpecimenView {
   SpecimenView {
     id,
     taxon: specimen.taxon,
-    best_depth: @stack.best(@slide.targets_of(specimen)).map(at => @stack.depth(at)),
+    best_depth: @stack.best(@slide_record.targets_of(specimen)).map(at => @stack.depth(at)),
     features: specimen.features.map(feature => @feature_view(feature)),
   }
 }
@@ -68,15 +68,16 @@ fn check_depths(state: State, viewer: Viewer, project: Str, slide: Str, features
   proved require viewer.is_for(project)
   spec stored = Evidence.of(state, project, slide)
   claim succeeds
-    == (stored.grid is not none and every feature in features { stored.is_sharp_as_named(feature) })
+    == (stored.slide_record is not none
+      and every feature in features { stored.is_sharp_as_named(feature) })
 
-  grid = viewer.slide(state, slide)
+  slide_record = viewer.slide(state, slide)
   var are_sharp = true
   for feature in features {
     depth = feature.depth else continue
     scores = state.scores.read((project, slide, depth), row => viewer.open(row))
       else fail error.conflict("A feature's depth has no plane.", code: "no_such_plane")
-    if scores[grid.patch_of(feature)] < grid.threshold { are_sharp = false }
+    if scores[slide_record.patch_of(feature)] < slide_record.threshold { are_sharp = false }
   }
 
   // A missing plane is the first refusal, even if it's a later feature's.
@@ -97,8 +98,10 @@ fn create(
   database.write(request, caller, (state, tx) => {
     viewer = access.writer_for(state, tx, project)
     viewer.project(state).check_stage([:open, :closed])
-    grid = viewer.slide(state, slide)
-    fits = new.features.all(feature => feature.column < grid.columns and feature.row < grid.rows)
+    slide_record = viewer.slide(state, slide)
+    fits = new.features.all(
+      feature => feature.column < slide_record.columns and feature.row < slide_record.rows
+    )
     error.check(fits, "A feature is outside the slide's grid.", code: "outside_grid")
 
     on_slide = state.specimens.count_under((project, slide))
@@ -221,7 +224,7 @@ fn set_depth(
     == (before is some(mark)
       and (viewer.is_curator() or viewer.is_member(mark.marked_by))
       and (old state).stage_of(project) != :archived
-      and stored.grid is not none
+      and stored.slide_record is not none
       and 0 <= position < mark.features.size
       and every i in 0..mark.features.size {
         stored.is_sharp_as_named(corrected(mark, i, position, depth))

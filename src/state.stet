@@ -62,6 +62,8 @@ pub type GridSize = Int where 1 <= it <= 100
 
 // All of a slide's planes are scored on the same grid of patches. A patch is sharp in a plane if
 // its score there is at least `threshold`.
+//
+// The code calls one of these a `slide_record`, since `slide` is always an id, as in the routes.
 pub data Slide { name: Name, columns: GridSize, rows: GridSize, threshold: u16 }
 
 // In nanometres, from any origin that the slide's planes share.

@@ -38,9 +38,9 @@ proof fn run_is_clear(stack: Stack, at: Size, anchor: Size, target: Target) {
   prove stack.is_interval(Span { first, last }, target)
 }
 
-proof fn anchors_agree(slide: Evidence, stack: Stack, anchor: Size, target: Target) {
-  require slide.has_stack(stack), anchor < stack.planes.size
-  claim stack.is_anchor(anchor, target) == slide.is_anchor(stack.planes[anchor].depth, target)
+proof fn anchors_agree(stored: Evidence, stack: Stack, anchor: Size, target: Target) {
+  require stored.has_stack(stack), anchor < stack.planes.size
+  claim stack.is_anchor(anchor, target) == stored.is_anchor(stack.planes[anchor].depth, target)
 }
 
 // The position of a plane in the stack.
@@ -52,21 +52,21 @@ spec fn position(stack: Stack, depth: Int) -> Size {
   stack.planes.find_where(plane => plane.depth == depth) else 0
 }
 
-proof fn intervals_agree(slide: Evidence, stack: Stack, at: Size, target: Target) {
-  require slide.has_stack(stack), at < stack.planes.size
-  claim stack.shows(at, target) == slide.shows(stack.planes[at].depth, target)
+proof fn intervals_agree(stored: Evidence, stack: Stack, at: Size, target: Target) {
+  require stored.has_stack(stack), at < stack.planes.size
+  claim stack.shows(at, target) == stored.shows(stack.planes[at].depth, target)
 
   depth = stack.planes[at].depth
   prove every anchor: Size {
     if stack.is_anchor(anchor, target) and is_sharp_between(stack, at, anchor, target.patch) {
-      slide.shows(depth, target)
+      stored.shows(depth, target)
     }
   } by {
-    anchors_agree(slide, stack, anchor, target)
+    anchors_agree(stored, stack, anchor, target)
   }
 
   prove every anchor: Int {
-    if slide.is_anchor(anchor, target) and slide.is_sharp_between(depth, anchor, target.patch) {
+    if stored.is_anchor(anchor, target) and stored.is_sharp_between(depth, anchor, target.patch) {
       stack.shows(at, target)
     }
   } by {
@@ -75,52 +75,52 @@ proof fn intervals_agree(slide: Evidence, stack: Stack, at: Size, target: Target
 }
 
 // The arguments for `fewest.planes` are all of the slide's planes, marks and citations.
-spec fn are_inputs(slide: Evidence, stack: Stack, targets: [Target], cited: [Size]) -> Bool {
-  slide.has_stack(stack)
+spec fn are_inputs(stored: Evidence, stack: Stack, targets: [Target], cited: [Size]) -> Bool {
+  stored.has_stack(stack)
     and (every plane in stack.planes { plane.is_kept })
-    and (every target: Target { targets.has(target) == slide.is_marked(target) })
+    and (every target: Target { targets.has(target) == stored.is_marked(target) })
     and every at: Size {
-      cited.has(at) == (at < stack.planes.size and slide.is_cited(stack.planes[at].depth))
+      cited.has(at) == (at < stack.planes.size and stored.is_cited(stack.planes[at].depth))
     }
 }
 
 proof fn depths_are_enough(
-  slide: Evidence,
+  stored: Evidence,
   stack: Stack,
   targets: [Target],
   cited: [Size],
   chosen: [Size],
   depths: [Int],
 ) {
-  require are_inputs(slide, stack, targets, cited), fewest.is_enough(chosen, stack, targets, cited)
+  require are_inputs(stored, stack, targets, cited), fewest.is_enough(chosen, stack, targets, cited)
   require every at in chosen {
     at < stack.planes.size and depths.has(stack.planes[at].depth)
   }
 
-  claim slide.is_enough(depths)
+  claim stored.is_enough(depths)
 
   prove every target: Target {
-    if slide.is_marked(target) and any depth: Int { slide.shows(depth, target) } {
-      any depth in depths { slide.shows(depth, target) }
+    if stored.is_marked(target) and any depth: Int { stored.shows(depth, target) } {
+      any depth in depths { stored.shows(depth, target) }
     }
   } by {
     prove every at in chosen {
-      stack.shows(at, target) == slide.shows(stack.planes[at].depth, target)
+      stack.shows(at, target) == stored.shows(stack.planes[at].depth, target)
     } by {
-      intervals_agree(slide, stack, at, target)
+      intervals_agree(stored, stack, at, target)
     }
   }
 }
 
 proof fn positions_are_enough(
-  slide: Evidence,
+  stored: Evidence,
   stack: Stack,
   targets: [Target],
   cited: [Size],
   chosen: [Size],
   depths: [Int],
 ) {
-  require are_inputs(slide, stack, targets, cited), slide.is_enough(depths)
+  require are_inputs(stored, stack, targets, cited), stored.is_enough(depths)
   require every depth in depths { chosen.has(position(stack, depth)) }
   claim fewest.is_enough(chosen, stack, targets, cited)
 
@@ -130,37 +130,37 @@ proof fn positions_are_enough(
     }
   } by {
     prove every at in 0..stack.planes.size {
-      stack.shows(at, target) == slide.shows(stack.planes[at].depth, target)
+      stack.shows(at, target) == stored.shows(stack.planes[at].depth, target)
     } by {
-      intervals_agree(slide, stack, at, target)
+      intervals_agree(stored, stack, at, target)
     }
 
-    prove slide.is_marked(target)
+    prove stored.is_marked(target)
   }
 }
 
 proof fn fewest_is_answer(
-  slide: Evidence,
+  stored: Evidence,
   stack: Stack,
   targets: [Target],
   cited: [Size],
   kept: [Size],
   plan: Plan,
 ) {
-  require are_inputs(slide, stack, targets, cited), fewest.is_enough(kept, stack, targets, cited)
+  require are_inputs(stored, stack, targets, cited), fewest.is_enough(kept, stack, targets, cited)
   require every other: [Size] {
     if fewest.is_enough(other, stack, targets, cited) { kept.size <= other.size }
   }
 
   require splits(plan, stack, kept)
-  claim slide.is_answer(plan)
+  claim stored.is_answer(plan)
 
-  depths_are_enough(slide, stack, targets, cited, kept, plan.keep)
+  depths_are_enough(stored, stack, targets, cited, kept, plan.keep)
   prove every other: [Int] {
-    if slide.is_enough(other) { plan.keep.size <= other.size }
+    if stored.is_enough(other) { plan.keep.size <= other.size }
   } by {
     positions = other.map(depth => position(stack, depth))
-    positions_are_enough(slide, stack, targets, cited, positions, other)
+    positions_are_enough(stored, stack, targets, cited, positions, other)
   }
 }
 

@@ -67,13 +67,18 @@ proof fn named_planes_stay(before: State, after: State, user: Text, mark: (Text,
   claim after.is_well_named(mark)
 
   was = Evidence.of(before, mark.0, mark.1)
-  if inside(before.specimens.row(mark)) is some(specimen) and was.grid is some(grid) {
+  if inside(before.specimens.row(mark)) is some(specimen)
+      and was.slide_record is some(slide_record) {
     prove every feature in specimen.features {
       if feature.depth is some(depth) {
         was.is_needed(depth) and Evidence.of(after, mark.0, mark.1).is_sharp_as_named(feature)
       }
     } by {
-      target = Target { patch: feature.row * grid.columns + feature.column, depth: feature.depth }
+      target = Target {
+        patch: feature.row * slide_record.columns + feature.column,
+        depth: feature.depth,
+      }
+
       sharp_feature_stays_sharp(before, after, user, mark.0, mark.1, target)
     }
   }
