@@ -117,7 +117,8 @@ pub fn Viewer.check_curator(self) {
 
 // A report can't be withdrawn, so the last of a project's are left for its curators.
 pub fn Viewer.report_quota(self) -> Int {
-  quotas.reports_per_project + if @role is :curator { quotas.reports_left_for_curators } else { 0 }
+  extra = if @role is :curator { quotas.reports_left_for_curators } else { 0 }
+  quotas.report_limit_for_specialists + extra
 }
 
 pub fn Viewer.check_may_change(self, specimen: Specimen) {

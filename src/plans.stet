@@ -10,7 +10,7 @@ import ./focus { Span, Stack, Target }
 import ./state { Plan, State }
 
 // For the routes that may recalculate plans, which goes over each slide several times.
-pub const slow = http.Options { cpu: 30s }
+pub const route_cpu_limit = http.Options { cpu: 30s }
 
 // Each feature that's marked on the slide.
 pub fn marked_targets(state: State, viewer: Viewer, project: Str, slide: Str) -> List<Target> {

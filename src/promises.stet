@@ -109,7 +109,7 @@ spec fn withdraws_no_evidence(before: State, after: State) -> Bool {
 
 // Only a curator changes a threshold, and it leaves every marked feature sharp that was. No other
 // slide changes with it, and nor does any plane, mark or report.
-spec fn corrects_one_threshold(before: State, after: State, user: Str) -> Bool {
+spec fn changes_one_threshold(before: State, after: State, user: Str) -> Bool {
   every key: (Text, Text) {
     if before.slides.row(key) is not none
         and not identical(after.slides.row(key), before.slides.row(key)) {
@@ -285,7 +285,7 @@ spec fn needs_a_curator(before: State, after: State, user: Str) -> Bool {
 
 // A mark that's gone protects nothing, and the promises above would all still hold. So none is lost
 // along the way: a change that edits or removes one leaves the rest of the project's work alone.
-spec fn withdraws_singly(before: State, after: State) -> Bool {
+spec fn changes_marks_singly(before: State, after: State) -> Bool {
   every mark: (Text, Text, Text) {
     if before.specimens.row(mark) is not none
         and not identical(after.specimens.row(mark), before.specimens.row(mark)) {
@@ -393,7 +393,7 @@ pub proof fn sharp_feature_stays_sharp(
   require keeps_records(before, after),
     withdraws_one_plane(before, after, user),
     withdraws_no_evidence(before, after),
-    corrects_one_threshold(before, after, user)
+    changes_one_threshold(before, after, user)
   require was.is_marked(target), was.is_ever_sharp(target)
 
   claim Evidence.of(after, project, slide).is_ever_sharp(target)

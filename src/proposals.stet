@@ -14,13 +14,13 @@ import ./state { database, Image, inside, Plan, PlaneKey, Stage, State }
 
 pub fn add_routes(edit router: http.Router<Text>) {
   router.read("GET /projects/:project/proposal", show)
-  router.with(plans.slow, group => {
+  router.with(plans.route_cpu_limit, group => {
     group.write("POST /projects/:project/close", close)
     group.write("POST /projects/:project/reopen", reopen)
   })
 
   // An approval may have all of a project's 256 GiB of images to read.
-  router.with(http.Options { ..plans.slow, time_limit: 24h }, group => {
+  router.with(http.Options { ..plans.route_cpu_limit, time_limit: 24h }, group => {
     group.write("POST /projects/:project/approve", approve)
   })
 }

@@ -10,10 +10,13 @@ pub const planes_per_slide = 256
 pub const planes_per_project = 20_000
 pub const specimens_per_slide = 2_000
 pub const specimens_per_project = 50_000
-pub const reports_per_project = 1_000
-pub const reports_left_for_curators = 100
 pub const upload_bytes = 64 << 20
 pub const image_bytes_per_project = 256 << 30
+
+// A specialist can't file a report once the project has this many, whoever filed them. Curators may
+// go on for some more.
+pub const report_limit_for_specialists = 1_000
+pub const reports_left_for_curators = 100
 
 // Fails with 409 if there's no room for one more.
 pub fn check_room(used: Int, limit: Int, take message: error.Sentence) {

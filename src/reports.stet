@@ -11,7 +11,10 @@ import ./quotas
 import ./state { Citation, Citations, database, Name, Report }
 
 pub fn add_routes(edit router: http.Router<Text>) {
-  router.with(plans.slow, group => group.write("POST /projects/:project/reports", create))
+  router.with(
+    plans.route_cpu_limit,
+    group => group.write("POST /projects/:project/reports", create),
+  )
   router.read("GET /projects/:project/reports", list)
   router.read("GET /projects/:project/reports/:id", show)
 }

@@ -63,7 +63,8 @@ fn guard_project(before: State, after: State, reader: private_rows.Reader, edit 
   tx.guard_rule("a report cites only planes that are kept", cited_exist)
 
   filed = after.reports.count_under(project)
-  leaves_room = filed <= quotas.reports_per_project or filed == before.reports.count_under(project)
+  leaves_room =
+    filed <= quotas.report_limit_for_specialists or filed == before.reports.count_under(project)
   tx.guard_rule("a project's last reports are left for curators", leaves_room or role == :curator)
 
   earlier = before.projects.get(project)?.read(reader) else return
@@ -280,8 +281,8 @@ fn guard_records(before: State, after: State, edit tx: Tx) {
 
   tx.guard_rule("a plane's scores come and go with its image, and never change", planes_are_whole)
 
-  // A lost file may be replaced, but only by the same picture. A removed image never comes back.
-  none_replaced = after.images.all_changes(before.images, (key, old_row, new_row) => {
+  // An upload may give a plane a new file in place of a lost one.
+  same_pictures = after.images.all_changes(before.images, (key, old_row, new_row) => {
     if new_row is none or not before.scores.has(key) { return true }
     reader = private_rows.read_as(key.0)
     old_row?.read(reader) is some(earlier)
@@ -289,7 +290,10 @@ fn guard_records(before: State, after: State, edit tx: Tx) {
       and later.is_same_picture(earlier)
   })
 
-  tx.guard_rule("an image never changes", none_replaced)
+  tx.guard_rule(
+    "an image is replaced only by the same picture, and never after its removal",
+    same_pictures,
+  )
 
   cited_stay = after.images.all_changes(
     before.images,

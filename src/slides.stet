@@ -18,8 +18,8 @@ pub fn add_routes(edit router: http.Router<Text>) {
   router.write("POST /projects/:project/slides", create)
   router.read("GET /projects/:project/slides", list)
   router.read("GET /projects/:project/slides/:slide", show)
-  router.with(plans.slow, group => {
-    group.write("PUT /projects/:project/slides/:slide/threshold", correct)
+  router.with(plans.route_cpu_limit, group => {
+    group.write("PUT /projects/:project/slides/:slide/threshold", change_threshold)
   })
 }
 
@@ -61,20 +61,20 @@ fn show(caller: SignedIn<Text>, request: Request, project: Str, slide: Str) -> S
   )
 }
 
-data Correction is Json { threshold: u16 }
+data NewThreshold is Json { threshold: u16 }
 
-fn correct(
+fn change_threshold(
   caller: SignedIn<Text>,
   request: Request,
   project: Str,
   slide: Str,
-  correction: Correction,
+  new: NewThreshold,
 ) -> Response {
-  claim before set_threshold(_, _, _, _, threshold) { threshold == correction.threshold }
+  claim before set_threshold(_, _, _, _, threshold) { threshold == new.threshold }
 
   database.write(request, caller, (state, tx) => {
     viewer = access.writer_for(state, tx, project)
-    set_threshold(edit state, viewer, project, slide, correction.threshold)
+    set_threshold(edit state, viewer, project, slide, new.threshold)
     plans.recalculate(edit state, viewer, project, [slide])
     http.json_of(200, view(slide, viewer.slide(state, slide)))
   })

@@ -15,7 +15,7 @@ import ./sequence
 import ./state { database, Feature, Features, inside, Name, Slide, Specimen, State }
 
 pub fn add_routes(edit router: http.Router<Text>) {
-  router.with(plans.slow, group => {
+  router.with(plans.route_cpu_limit, group => {
     group.write("POST /projects/:project/slides/:slide/specimens", create)
     group.write("DELETE /projects/:project/slides/:slide/specimens/:id", withdraw)
     group.write("PUT /projects/:project/slides/:slide/specimens/:id/features/:position", correct)

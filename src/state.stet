@@ -191,7 +191,7 @@ pub State is saved_state.Stored {
       proved require removes_as_approved(before, after)
       proved require withdraws_one_plane(before, after, tx.user_id)
       proved require withdraws_no_evidence(before, after)
-      proved require corrects_one_threshold(before, after, tx.user_id)
+      proved require changes_one_threshold(before, after, tx.user_id)
       proved require renumbers(before, after)
       proved require archives_for_good(before, after)
       proved require adds_whole_rows(before, after)
@@ -199,7 +199,7 @@ pub State is saved_state.Stored {
       proved require replans(before, after)
       proved require keeps_outsiders_out(before, after, tx.user_id)
       proved require needs_a_curator(before, after, tx.user_id)
-      proved require withdraws_singly(before, after)
+      proved require changes_marks_singly(before, after)
 
       // This follows from the lines above, so the prover calls it empty. It's what carries them
       // from one change to a whole history.

@@ -76,6 +76,9 @@ test "the rules on a team" {
     == "a project is never deleted"
 }
 
+const same_picture_only =
+  "an image is replaced only by the same picture, and never after its removal"
+
 test "what was recorded never changes" {
   expect broken(sample(), "ann", state => state.slides.remove(("p", "s")))
     == "a slide stays, and only its threshold changes"
@@ -92,7 +95,7 @@ test "what was recorded never changes" {
 
   other = Private("p", Image { file: attachments.fake_file("other"), format: :png })
   expect broken(sample(), "ann", state => state.images.put(("p", "s", 0), other))
-    == "an image never changes"
+    == same_picture_only
 }
 
 test "an image's file is replaced only by the same picture, and never after its removal" {
@@ -100,14 +103,11 @@ test "an image's file is replaced only by the same picture, and never after its 
   archived.approve_removing(2)
   for before in [sample(), proposing([2]), copy archived] {
     expect broken(before, "bo", state => state.store_image(0, "0 90", :png)) == ""
-    expect broken(before, "bo", state => state.store_image(0, "0 91", :png))
-      == "an image never changes"
-    expect broken(before, "bo", state => state.store_image(0, "0 90", :jpeg))
-      == "an image never changes"
+    expect broken(before, "bo", state => state.store_image(0, "0 91", :png)) == same_picture_only
+    expect broken(before, "bo", state => state.store_image(0, "0 90", :jpeg)) == same_picture_only
   }
 
-  expect broken(archived, "bo", state => state.store_image(2, "2 10", :png))
-    == "an image never changes"
+  expect broken(archived, "bo", state => state.store_image(2, "2 10", :png)) == same_picture_only
 }
 
 test "only its author or a curator can change a mark" {

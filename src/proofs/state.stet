@@ -60,7 +60,7 @@ proof fn features_stay(before: State, after: State, project: Text, slide: Text) 
 proof fn named_planes_stay(before: State, after: State, user: Text, mark: (Text, Text, Text)) {
   require keeps_records(before, after),
     withdraws_one_plane(before, after, user),
-    corrects_one_threshold(before, after, user),
+    changes_one_threshold(before, after, user),
     withdraws_no_evidence(before, after),
     names_sharp_planes(before, after)
   require before.is_well_named(mark)
@@ -90,7 +90,7 @@ proof fn stays_valid(before: State, after: State, user: Text) {
       and removes_as_approved(before, after)
       and withdraws_one_plane(before, after, user)
       and withdraws_no_evidence(before, after)
-      and corrects_one_threshold(before, after, user)
+      and changes_one_threshold(before, after, user)
       and archives_for_good(before, after)
       and adds_whole_rows(before, after)
       and names_sharp_planes(before, after)
