@@ -12,7 +12,7 @@ import ./access { Viewer }
 import ./evidence { Evidence }
 import ./focus { Target }
 import ./image_files
-import ./image_format
+import ./image_format { ImageFormat }
 import ./plans
 import ./quotas
 import ./state { database, Depth, Image, PlaneKey, Slide, State }
@@ -36,6 +36,68 @@ fn view(state: State, key: PlaneKey, image: Image) -> PlaneView {
   PlaneView { depth: key.2, bytes: file.blob.size, sha256: file.sha256, cited: state.is_cited(key) }
 }
 
+// The image and its scores come in one request and are saved in one change, so that no plane can
+// count as sharp while it has no image.
+fn upload(
+  caller: SignedIn<Text>,
+  request: Request,
+  project: Str,
+  slide: Str,
+  depth: Depth,
+  body: http.Later<http.Body>,
+  sent: http.Later<multipart.Form>,
+) -> Response {
+  key = (copy project, copy slide, Int(depth))
+  destination = database.read(
+    request,
+    state => Destination.of(state, access.viewer_for(state, caller, project), key),
+  )
+
+  // This comes before the form is parsed, which takes memory too.
+  if destination.takes_new_plane { quotas.check_memory_for_plane(body.read().bytes.size) }
+  form = sent.read()
+  scores = scores_in(form, destination.slide_record)
+  (content, format) = picture_in(form)
+  lost_image = destination.lost_image()
+
+  attachments.create_many(
+    rules.caller(caller),
+    project,
+    database.upload_folder(),
+    [content],
+    database,
+    (state, tx, files) => {
+      viewer = access.writer_for(state, tx, project)
+      image = Image { file: files[0], format }
+      if state.scores.has(key) and state.images.has(key) {
+        repeat_plane(edit state, viewer, key, scores, image, lost_image)
+        http.json_of(200, view(state, key, image))
+      } else {
+        add_plane(edit state, viewer, key, scores, image)
+        http.json_of(201, view(state, key, image))
+      }
+    },
+  )
+}
+
+// What an upload finds at its address before its change. Another request may come between the two,
+// so the change looks for itself whether the plane is new.
+data Destination { slide_record: Slide, takes_new_plane: Bool, image: Image? }
+
+fn Destination.of(state: State, viewer: Viewer, key: PlaneKey) -> Destination {
+  Destination {
+    slide_record: viewer.slide(state, key.1),
+    takes_new_plane: viewer.project(state).stage is :open and not state.scores.has(key),
+    image: state.images.get(key).map(row => viewer.open(row)),
+  }
+}
+
+// The image that's on record there, if its file can't be read. A change can't read the disk.
+fn Destination.lost_image(self) -> Image? {
+  image = try @image
+  if image_files.is_readable(image) { none } else { image }
+}
+
 // Reads the scores, which are sent as a list of rows, into one list.
 fn scores_in(form: multipart.Form, slide_record: Slide) -> List<u16> {
   text = error.check_field("scores", form.fields.get("scores"), "is needed, as a text field")
@@ -49,6 +111,21 @@ fn scores_in(form: multipart.Form, slide_record: Slide) -> List<u16> {
   rows.flat_map(row => row)
 }
 
+fn picture_in(form: multipart.Form) -> ([u8], ImageFormat) {
+  content = error.check_field("image", form.file("image"), "is needed, as a file").content
+  format = image_format.recognize(content)
+    else fail error.new(415, "The image has to be a PNG, a JPEG or a TIFF.", code: "bad_type")
+  (content, format)
+}
+
+fn add_plane(edit state: State, viewer: Viewer, key: PlaneKey, scores: List<u16>, image: Image) {
+  (project, slide, _) = key
+  viewer.project(state).check_stage([:open])
+  check_room_for_plane(state, project, slide)
+  state.scores.insert(key, Private(project, scores))
+  state.images.insert(key, Private(project, image))
+}
+
 fn check_room_for_plane(state: State, project: Str, slide: Str) {
   on_slide = state.scores.count_under((project, slide))
   quotas.check_room(on_slide, quotas.planes_per_slide, "The slide has too many planes.")
@@ -56,68 +133,26 @@ fn check_room_for_plane(state: State, project: Str, slide: Str) {
   quotas.check_room(in_project, quotas.planes_per_project, "The project has too many planes.")
 }
 
-// The image and its scores come in one request and are saved in one change, so that no plane can
-// count as sharp while it has no image.
-fn upload(
-  caller: SignedIn<Text>,
-  request: Request,
-  project: Str,
-  slide: Str,
-  depth: Depth,
-  body: http.Later<http.Body>,
-  sent: http.Later<multipart.Form>,
-) -> Response {
-  (slide_record, is_new, stored) = database.read(request, state => {
-    viewer = access.viewer_for(state, caller, project)
-    is_open = viewer.project(state).stage is :open
-    (
-      viewer.slide(state, slide),
-      is_open and not state.scores.has((project, slide, depth)),
-      state.images.get((project, slide, depth)).map(row => viewer.open(row)),
-    )
-  })
+// A client may send a kept plane again, if its reply or the stored file was lost. That saves
+// nothing unless it mends the file, and `create_many` deletes a new file that no row refers to.
+fn repeat_plane(
+  edit state: State,
+  viewer: Viewer,
+  key: PlaneKey,
+  scores: List<u16>,
+  image: Image,
+  lost_image: Image?,
+) {
+  (project, slide, depth) = key
+  stored_image = viewer.image(state, slide, depth)
+  stored_scores = viewer.open(state.scores.get(key) else panic("a kept plane has scores"))
+  if stored_scores != scores or not stored_image.is_same_picture(image) {
+    fail error.conflict("The slide has another plane at that depth.", code: "depth_taken")
+  }
 
-  // This comes before the form is parsed, which takes memory too.
-  if is_new { quotas.check_memory_for_plane(body.read().bytes.size) }
-  form = sent.read()
-  scores = scores_in(form, slide_record)
-  content = error.check_field("image", form.file("image"), "is needed, as a file").content
-  format = image_format.recognize(content)
-    else fail error.new(415, "The image has to be a PNG, a JPEG or a TIFF.", code: "bad_type")
-
-  lost = if stored is some(image) and not image_files.is_readable(image) { stored } else { none }
-
-  by = rules.caller(caller)
-  attachments.create_many(
-    by,
-    project,
-    database.upload_folder(),
-    [content],
-    database,
-    (state, tx, files) => {
-      viewer = access.writer_for(state, tx, project)
-      key = (copy project, copy slide, Int(depth))
-      image = Image { file: files[0], format }
-
-      // A client may send the same plane again, if its reply or the stored file was lost.
-      if state.scores.get(key) is some(earlier) and state.images.has(key) {
-        first = viewer.image(state, slide, depth)
-        if viewer.open(earlier) != scores or not first.is_same_picture(image) {
-          fail error.conflict("The slide has another plane at that depth.", code: "depth_taken")
-        }
-
-        if lost == first { state.images.put(key, Private(project, image)) }
-
-        return http.json_of(200, view(state, key, image))
-      }
-
-      viewer.project(state).check_stage([:open])
-      check_room_for_plane(state, project, slide)
-      state.scores.insert(key, Private(project, scores))
-      state.images.insert(key, Private(project, image))
-      http.json_of(201, view(state, key, image))
-    },
-  )
+  // Images are equal only if they're in the same file. So this asks whether the row still has the
+  // very file that couldn't be read, and not one that another upload has saved since.
+  if stored_image == lost_image { state.images.put(key, Private(project, image)) }
 }
 
 // The depth is any Int, so that one out of range is refused in the same order as any missing plane.
