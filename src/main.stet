@@ -14,6 +14,8 @@ import server/private_rows
 import server/saved_state
 import ./access
 import ./accounts
+import ./approval
+import ./closing
 import ./doubts
 import ./planes
 import ./projects
@@ -45,6 +47,8 @@ fn add_routes(edit router: http.Router<Text>) {
   doubts.add_routes(edit router)
   reports.add_routes(edit router)
   proposals.add_routes(edit router)
+  closing.add_routes(edit router)
+  approval.add_routes(edit router)
   router.health("/healthz", () => true)
 }
 

@@ -1,31 +1,18 @@
-// The routes that close a project, show which planes it would keep, and remove the rest.
+// The route that shows which planes a project would keep. plans.stet works that out, closing.stet
+// asks for it, and approval.stet carries it out.
 import error
 import json { Json }
 import server/http { Request, Response, SignedIn }
-import server/private_rows { Private }
 import server/saved_state { Tx }
-import server/store
 import server/verbs { Verbs }
 import ./access { Viewer }
-import ./image_files
-import ./plans
-import ./quotas
-import ./state { database, Image, inside, Plan, PlaneKey, Stage, State }
+import ./state { database, inside, Plan, Stage, State }
 
 pub fn add_routes(edit router: http.Router<Text>) {
   router.read("GET /projects/:project/proposal", show)
-  router.with(plans.route_cpu_limit, group => {
-    group.write("POST /projects/:project/close", close)
-    group.write("POST /projects/:project/reopen", reopen)
-  })
-
-  // An approval may have all of a project's 256 GiB of images to read.
-  router.with(http.Options { ..plans.route_cpu_limit, time_limit: 24h }, group => {
-    group.write("POST /projects/:project/approve", approve)
-  })
 }
 
-data PlanView {
+pub data PlanView {
   slide: Text,
   name: Text,
   keep: List<Int>,
@@ -34,7 +21,7 @@ data PlanView {
   never_sharp: Int,
 }
 
-data ProposalView is Json {
+pub data ProposalView is Json {
   number: Int,
   stage: Stage,
   keeps: Int,
@@ -49,7 +36,7 @@ spec fn is_as_stored(sent: PlanView, state: State, project: Str) -> Bool {
 }
 
 // What a curator reads is what an approval of its number would carry out.
-fn view(state: State, viewer: Viewer, project: Str) -> ProposalView {
+pub fn view(state: State, viewer: Viewer, project: Str) -> ProposalView {
   proved require viewer.is_for(project)
   claim if succeeds { result.number == state.number_of(project) }
   claim if succeeds {
@@ -89,7 +76,7 @@ fn view(state: State, viewer: Viewer, project: Str) -> ProposalView {
   }
 }
 
-fn show(caller: SignedIn<Text>, request: Request, project: Str) -> ProposalView {
+pub fn show(caller: SignedIn<Text>, request: Request, project: Str) -> ProposalView {
   database.read(request, state => {
     viewer = access.viewer_for(state, caller, project)
     if viewer.project(state).stage is :open {
@@ -102,216 +89,7 @@ fn show(caller: SignedIn<Text>, request: Request, project: Str) -> ProposalView 
 
 // A proposal can be thousands of times the size of the request that it answers, so it isn't stored
 // for a retry. That then fails with already_done, which the route answers with the latest proposal.
-fn respond(proposal: ProposalView, edit tx: Tx) -> Response {
+pub fn respond(proposal: ProposalView, edit tx: Tx) -> Response {
   tx.mark_response_secret()
   http.json_of(200, proposal)
-}
-
-fn move_stage(edit state: State, viewer: Viewer, project: Str, from: Stage, to: Stage) {
-  proved require viewer.is_for(project)
-  claim succeeds == (viewer.is_curator() and (old state).stage_of(project) == from)
-  claim identical(state, State { ..old state, projects: state.projects })
-  claim state.projects.differs_only_at((old state).projects, project)
-  claim every other: Text {
-    state.number_of(other) == (old state).number_of(other)
-      and state.stage_of(other)
-        == if succeeds and other == project { some(to) } else { (old state).stage_of(other) }
-  }
-
-  viewer.check_curator()
-  var row = viewer.project(state)
-  row.check_stage([from])
-  row.stage = to
-  state.projects.put(project, Private(project, row))
-}
-
-fn slides_of(state: State, project: Str) -> List<Text> {
-  claim every slide: Text {
-    result.has(slide) == (state.slides.row((project, slide)) is not none)
-  }
-
-  state.slides.keys_in(:under(project)).map(key => key.1)
-}
-
-fn close(caller: SignedIn<Text>, request: Request, project: Str) -> Response {
-  database.write(request, caller, (state, tx) => {
-    viewer = access.writer_for(state, tx, project)
-    move_stage(edit state, viewer, project, from: :open, to: :closed)
-    plans.recalculate(edit state, viewer, project, slides_of(state, project))
-    tx.allow_when_full()  // An open project can only give room back by way of a proposal.
-    respond(view(state, viewer, project), edit tx)
-  }) catch error.Error { code: "already_done", .. } {
-    http.json_of(200, show(caller, request, project))
-  }
-}
-
-fn reopen(caller: SignedIn<Text>, request: Request, project: Str) -> Response {
-  database.write(request, caller, (state, tx) => {
-    viewer = access.writer_for(state, tx, project)
-    move_stage(edit state, viewer, project, from: :closed, to: :open)
-    _ = state.plans.remove_range(:under(project))
-    http.empty(204)
-  })
-}
-
-data Approval is Json { proposal: Int }
-
-fn approve(caller: SignedIn<Text>, request: Request, project: Str, approval: Approval) -> Response {
-  claim before archive(_, _, archived, number, refusal) {
-    number == approval.proposal
-      and (refusal is not none
-        or (check_kept_images(project: archived, number: number) returned _
-          and quotas.check_memory_for_approval returned _))
-  }
-
-  // A change can't read the disk or measure memory. But a refusal is left to it, since it first
-  // answers a retry, and refuses a proposal that has been overtaken meanwhile.
-  var refusal: error.Error? = none
-  {
-    quotas.check_memory_for_approval()
-    check_kept_images(caller, request, project, approval.proposal)
-    quotas.check_memory_for_approval()  // It may have filled while the images were read.
-  } catch e {
-    refusal = e
-  }
-
-  database.write(request, caller, (state, tx) => {
-    viewer = access.writer_for(state, tx, project)
-    archive(edit state, viewer, project, approval.proposal, refusal)
-    tx.allow_when_full()  // This is how a full disk gets its room back.
-    respond(view(state, viewer, project), edit tx)
-  }) catch error.Error { code: "already_done", .. } {
-    http.json_of(200, show(caller, request, project))
-  }
-}
-
-// Fails unless a curator gave the latest number of a closed project.
-fn check_approval(state: State, viewer: Viewer, project: Str, number: Int) {
-  proved require viewer.is_for(project)
-  claim succeeds
-    == (viewer.is_curator()
-      and state.stage_of(project) == :closed
-      and number == state.number_of(project))
-
-  viewer.check_curator()
-  current = viewer.project(state)
-  current.check_stage([:closed])
-  if number != current.proposal {
-    fail error.conflict("That isn't the latest proposal. Review it again.", code: "stale_proposal")
-  }
-}
-
-data Kept { slide: Text, depth: Int, image: Image }
-
-// Each image that an approval would leave.
-fn kept_images(state: State, viewer: Viewer, project: Str) -> List<Kept> {
-  proved require viewer.is_for(project)
-  claim every plane: PlaneKey {
-    if plane.0 == project and state.is_kept(plane) and not state.is_listed(plane) {
-      any kept in result { inside(state.images.row(plane)) == kept.image }
-    }
-  }
-
-  state.images.keys_in(:under(project)).filter_map(key => {
-    (_, slide, depth) = key
-    plan = viewer.open(state.plans.get((project, slide)) else panic("each slide has a plan"))
-    if plan.remove.has(depth) { return none }
-    image = viewer.open(state.images.get(key) else panic("its key was just listed"))
-    Kept { slide, depth, image }
-  })
-}
-
-// Fails unless this proposal can be approved, and each image that it keeps can be read. A number
-// always stands for the same images, so the change that approves it needn't look at them again.
-fn check_kept_images(caller: SignedIn<Text>, request: Request, project: Str, number: Int) {
-  claim if succeeds { check_approval(_, _, project, number) returned _ }
-  claim if succeeds {
-    any kept_images(_, _, listed) returned found {
-      listed == project and check_readable(found) returned _
-    }
-  }
-
-  images = database.read(request, state => {
-    viewer = access.viewer_for(state, caller, project)
-    check_approval(state, viewer, project, number)
-    kept_images(state, viewer, project)
-  })
-
-  check_readable(images)
-}
-
-fn check_readable(images: [Kept]) {
-  claim if succeeds {
-    every kept in images { image_files.is_readable(kept.image) returned true }
-  }
-
-  for kept in images {
-    if image_files.is_readable(kept.image) { continue }
-
-    // A slide's id is the server's own text.
-    message = error.any_text(
-      "The image at depth {kept.depth} of slide {kept.slide} can't be read. Upload it again."
-    )
-    fail error.conflict(message, code: "image_lost")
-  }
-}
-
-// The number is checked in the same change that removes the images, so no mark can come between.
-// `refusal` is what was found wrong before the change.
-fn archive(edit state: State, viewer: Viewer, project: Str, number: Int, refusal: error.Error?) {
-  proved require viewer.is_for(project)
-  claim succeeds
-    == (viewer.is_curator()
-      and (old state).stage_of(project) == :closed
-      and number == (old state).number_of(project)
-      and refusal is none)
-  claim if succeeds { state.stage_of(project) == :archived }
-
-  check_approval(state, viewer, project, number)
-  if refusal is some(e) { fail e }
-
-  move_stage(edit state, viewer, project, from: :closed, to: :archived)
-  remove_listed(edit state, viewer, project)
-}
-
-fn remove_listed(edit state: State, viewer: Viewer, project: Str) {
-  claim identical(state, State { ..old state, images: state.images })
-  claim every plane: PlaneKey {
-    if plane.0 == project and state.is_listed(plane) {
-      not state.is_kept(plane)
-    } else {
-      identical(state.images.row(plane), (old state).images.row(plane))
-    }
-  }
-
-  slides = state.plans.keys_in(:under(project))
-  for done, key in slides {
-    invariant every plane: PlaneKey {
-      if slides[..done].has((plane.0, plane.1)) and state.is_listed(plane) {
-        not state.is_kept(plane)
-      } else {
-        identical(state.images.row(plane), (old state).images.row(plane))
-      }
-    }
-
-    plan = viewer.open(state.plans.get(key) else panic("its key was just listed"))
-    remove_images(edit state.images, project, key.1, plan.remove)
-  }
-}
-
-fn remove_images(
-  edit images: store.Table<PlaneKey, Private<Image>>,
-  project: Str,
-  slide: Str,
-  depths: [Int],
-) {
-  claim every plane: PlaneKey {
-    if plane.0 == project and plane.1 == slide and depths.has(plane.2) {
-      images.row(plane) is none
-    } else {
-      identical(images.row(plane), (old images).row(plane))
-    }
-  }
-
-  for depth in depths { images.remove((project, slide, depth)) }
 }
