@@ -1,4 +1,7 @@
 // The route that approves a proposal, which removes the images that it lists.
+//
+// A change can't read the disk or measure memory, so an approval has two parts. The prechecks run
+// first, and save nothing. `commit_approval` then runs inside the change that removes the images.
 import error
 import json { Json }
 import server/http { Request, Response, SignedIn }
@@ -23,27 +26,17 @@ pub fn add_routes(edit router: http.Router<Text>) {
 data Approval is Json { proposal: Int }
 
 fn approve(caller: SignedIn<Text>, request: Request, project: Str, approval: Approval) -> Response {
-  claim before archive(_, _, archived, number, refusal) {
+  claim before commit_approval(_, _, approved_project, number, refusal) {
     number == approval.proposal
       and (refusal is not none
-        or (check_kept_images(project: archived, number: number) returned _
+        or (precheck_images(project: approved_project, number: number) returned _
           and quotas.check_memory_for_approval returned _))
   }
 
-  // A change can't read the disk or measure memory. But a refusal is left to it, since it first
-  // answers a retry, and refuses a proposal that has been overtaken meanwhile.
-  var refusal: error.Error? = none
-  {
-    quotas.check_memory_for_approval()
-    check_kept_images(caller, request, project, approval.proposal)
-    quotas.check_memory_for_approval()  // It may have filled while the images were read.
-  } catch e {
-    refusal = e
-  }
-
+  refusal = precheck_refusal(caller, request, project, approval.proposal)
   database.write(request, caller, (state, tx) => {
     viewer = access.writer_for(state, tx, project)
-    archive(edit state, viewer, project, approval.proposal, refusal)
+    commit_approval(edit state, viewer, project, approval.proposal, refusal)
     tx.allow_when_full()  // This is how a full disk gets its room back.
     proposals.respond(proposals.view(state, viewer, project), edit tx)
   }) catch error.Error { code: "already_done", .. } {
@@ -51,8 +44,9 @@ fn approve(caller: SignedIn<Text>, request: Request, project: Str, approval: App
   }
 }
 
-// Fails unless a curator gave the latest number of a closed project.
-fn check_approval(state: State, viewer: Viewer, project: Str, number: Int) {
+// Fails unless a curator gave the latest number of a closed project. Both parts ask this, the
+// prechecks so that no file is read in vain, and the change because the answer may have changed.
+fn check_may_approve(state: State, viewer: Viewer, project: Str, number: Int) {
   proved require viewer.is_for(project)
   claim succeeds
     == (viewer.is_curator()
@@ -67,10 +61,49 @@ fn check_approval(state: State, viewer: Viewer, project: Str, number: Int) {
   }
 }
 
-data Kept { slide: Text, depth: Int, image: Image }
+// ## Before the change
+
+// Returns what the prechecks found wrong, if anything. The refusal is left to the change, since
+// that first answers a retry, and refuses a proposal that has been overtaken meanwhile.
+fn precheck_refusal(
+  caller: SignedIn<Text>,
+  request: Request,
+  project: Str,
+  number: Int,
+) -> error.Error? {
+  precheck(caller, request, project, number) catch e { return e }
+  none
+}
+
+fn precheck(caller: SignedIn<Text>, request: Request, project: Str, number: Int) {
+  quotas.check_memory_for_approval()
+  precheck_images(caller, request, project, number)
+  quotas.check_memory_for_approval()  // It may have filled while the images were read.
+}
+
+// Fails unless this proposal can be approved, and each image that it keeps can be read. A number
+// always stands for the same images, so the change that approves it needn't look at them again.
+fn precheck_images(caller: SignedIn<Text>, request: Request, project: Str, number: Int) {
+  claim if succeeds { check_may_approve(_, _, project, number) returned _ }
+  claim if succeeds {
+    any images_to_precheck(_, _, listed) returned found {
+      listed == project and precheck_files(found) returned _
+    }
+  }
+
+  images = database.read(request, state => {
+    viewer = access.viewer_for(state, caller, project)
+    check_may_approve(state, viewer, project, number)
+    images_to_precheck(state, viewer, project)
+  })
+
+  precheck_files(images)
+}
+
+data KeptImage { slide: Text, depth: Int, image: Image }
 
 // Each image that an approval would leave.
-fn kept_images(state: State, viewer: Viewer, project: Str) -> List<Kept> {
+fn images_to_precheck(state: State, viewer: Viewer, project: Str) -> List<KeptImage> {
   proved require viewer.is_for(project)
   claim every plane: PlaneKey {
     if plane.0 == project and state.is_kept(plane) and not state.is_listed(plane) {
@@ -83,30 +116,11 @@ fn kept_images(state: State, viewer: Viewer, project: Str) -> List<Kept> {
     plan = viewer.open(state.plans.get((project, slide)) else panic("each slide has a plan"))
     if plan.remove.has(depth) { return none }
     image = viewer.open(state.images.get(key) else panic("its key was just listed"))
-    Kept { slide, depth, image }
+    KeptImage { slide, depth, image }
   })
 }
 
-// Fails unless this proposal can be approved, and each image that it keeps can be read. A number
-// always stands for the same images, so the change that approves it needn't look at them again.
-fn check_kept_images(caller: SignedIn<Text>, request: Request, project: Str, number: Int) {
-  claim if succeeds { check_approval(_, _, project, number) returned _ }
-  claim if succeeds {
-    any kept_images(_, _, listed) returned found {
-      listed == project and check_readable(found) returned _
-    }
-  }
-
-  images = database.read(request, state => {
-    viewer = access.viewer_for(state, caller, project)
-    check_approval(state, viewer, project, number)
-    kept_images(state, viewer, project)
-  })
-
-  check_readable(images)
-}
-
-fn check_readable(images: [Kept]) {
+fn precheck_files(images: [KeptImage]) {
   claim if succeeds {
     every kept in images { image_files.is_readable(kept.image) returned true }
   }
@@ -122,9 +136,17 @@ fn check_readable(images: [Kept]) {
   }
 }
 
+// ## Inside the change
+
 // The number is checked in the same change that removes the images, so no mark can come between.
-// `refusal` is what was found wrong before the change.
-fn archive(edit state: State, viewer: Viewer, project: Str, number: Int, refusal: error.Error?) {
+// `refusal` is what the prechecks found wrong.
+fn commit_approval(
+  edit state: State,
+  viewer: Viewer,
+  project: Str,
+  number: Int,
+  refusal: error.Error?,
+) {
   proved require viewer.is_for(project)
   claim succeeds
     == (viewer.is_curator()
@@ -133,7 +155,7 @@ fn archive(edit state: State, viewer: Viewer, project: Str, number: Int, refusal
       and refusal is none)
   claim if succeeds { state.stage_of(project) == :archived }
 
-  check_approval(state, viewer, project, number)
+  check_may_approve(state, viewer, project, number)
   if refusal is some(e) { fail e }
 
   closing.move_stage(edit state, viewer, project, from: :closed, to: :archived)

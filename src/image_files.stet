@@ -8,7 +8,8 @@ import server/blobs
 import ./state { database, Image }
 
 // Whether the image can be read whole, as it was uploaded. A slow disk holds up only this request.
-// It fails if the request is stopped first, since that says nothing about the file.
+// It fails if the request is stopped first, since that says nothing about the file. A change can't
+// read the disk, so ask before it begins.
 pub fn is_readable(image: Image) -> Bool {
   claim if succeeds and result { hash_on_disk(_, image.file) returned some(image.file.sha256) }
 

@@ -92,7 +92,7 @@ fn Destination.of(state: State, viewer: Viewer, key: PlaneKey) -> Destination {
   }
 }
 
-// The image that's on record there, if its file can't be read. A change can't read the disk.
+// The image that's on record there, if its file can't be read.
 fn Destination.lost_image(self) -> Image? {
   image = try @image
   if image_files.is_readable(image) { none } else { image }
