@@ -8,38 +8,65 @@ fn guard_projects(before: State, after: State, edit tx: Tx) {
 
   // Each project that the change touches is checked once, with a Reader for just its rows.
   var touched = Set<Text>()
-  _ = projects.all_changes(before.projects, (project, _, _) => note(edit touched, project))
-  _ = team.all_changes(before.team, ((project, _), _, _) => note(edit touched, project))
-  _ = slides.all_changes(before.slides, ((project, _), _, _) => note(edit touched, project))
-  _ = scores.all_changes(before.scores, ((project, _, _), _, _) => note(edit touched, project))
-  _ = images.all_changes(before.images, ((project, _, _), _, _) => note(edit touched, project))
-  _ = specimens.all_changes(
-    before.specimens,
-    ((project, _, _), _, _) => note(edit touched, project),
-  )
-  _ = reports.all_changes(before.reports, ((project, _), _, _) => note(edit touched, project))
-  _ = plans.all_changes(before.plans, ((project, _), _, _) => note(edit touched, project))
+  for_each_change(before.projects, projects, (project, _) => touched.add(project))
+  for_each_change(before.team, team, (key, _) => touched.add(key.0))
+  for_each_change(before.slides, slides, (key, _) => touched.add(key.0))
+  for_each_change(before.scores, scores, (key, _) => touched.add(key.0))
+  for_each_change(before.images, images, (key, _) => touched.add(key.0))
+  for_each_change(before.specimens, specimens, (key, _) => touched.add(key.0))
+  for_each_change(before.reports, reports, (key, _) => touched.add(key.0))
+  for_each_change(before.plans, plans, (key, _) => touched.add(key.0))
   for project in touched {
     guard_project(before, after, private_rows.read_as(project), edit tx)
   }
 }
 
-fn note(edit touched: Set<Text>, project: Str) -> Bool {
-  touched.add(project)
-  true
+// Calls `visit` with each row that was added, edited or removed, which is none if it's gone. The
+// store has no loop that reads just a change's rows, so this gives `all_changes` a rule that always
+// holds.
+fn for_each_change<K: store.SavedKey, V: Copy + Owned + Equal, By: store.Indexes<K, V>>(
+  before: store.Table<K, V, store.InMemory, By>,
+  after: store.Table<K, V, store.InMemory, By>,
+  visit: fn(K, V?),
+) {
+  _ = after.all_changes(before, (key, _, row) => {
+    visit(key, row)
+    true
+  })
 }
 
+// The log names the first rule that a change breaks.
 fn guard_project(before: State, after: State, reader: private_rows.Reader, edit tx: Tx) {
   project = reader.owner
-  is_new = not before.projects.has(project)
   role = before.team.get((project, tx.user_id))?.read(reader)?.role
+  guard_team(before, after, project, role, edit tx)
+  guard_marks(before, after, reader, role, edit tx)
+  guard_reports(before, after, reader, role, edit tx)
 
+  // The rest compare the project with what it was. A new one has no past, and `guard_team` has
+  // refused to delete one.
+  if before.projects.get(project)?.read(reader) is some(earlier)
+      and after.projects.get(project)?.read(reader) is some(later) {
+    guard_stage(earlier, later, role, edit tx)
+    guard_proposal(before, after, project, earlier, later, edit tx)
+    guard_approval(before, after, reader, earlier, later, edit tx)
+    guard_withdrawals(before, after, reader, role, earlier, later, edit tx)
+    guard_thresholds(before, after, reader, role, edit tx)
+  }
+}
+
+fn guard_team(before: State, after: State, project: Str, role: Role?, edit tx: Tx) {
+  is_new = not before.projects.has(project)
   tx.guard_rule("only its team can change a project", is_new or role is not none)
   tx.guard_rule("a project is never deleted", after.projects.has(project))
   tx.guard_rule("a project has a curator", after.has_curator(project))
 
   same_team = after.team.all_changes(before.team, ((owner, _), _, _) => owner != project)
   tx.guard_rule("only a curator can change the team", is_new or same_team or role == :curator)
+}
+
+fn guard_marks(before: State, after: State, reader: private_rows.Reader, role: Role?, edit tx: Tx) {
+  project = reader.owner
 
   // A mark that's gone or corrected no longer protects its planes.
   own_marks = after.specimens.all_old_rows(
@@ -54,35 +81,6 @@ fn guard_project(before: State, after: State, reader: private_rows.Reader, edit 
   })
 
   tx.guard_rule("a feature names only a plane in which it's sharp", depths_are_sharp)
-
-  cited_exist = after.reports.all_changes(before.reports, (_, _, row) => {
-    report = row?.read(reader) else return true
-    report.cites.all(cited => after.images.has((project, cited.slide, cited.depth)))
-  })
-
-  tx.guard_rule("a report cites only planes that are kept", cited_exist)
-
-  filed = after.reports.count_under(project)
-  leaves_room =
-    filed <= quotas.report_limit_for_specialists or filed == before.reports.count_under(project)
-  tx.guard_rule("a project's last reports are left for curators", leaves_room or role == :curator)
-
-  earlier = before.projects.get(project)?.read(reader) else return
-  later = after.projects.get(project)?.read(reader) else return
-  tx.guard_rule(
-    "only a curator can change the stage",
-    later.stage == earlier.stage or role == :curator,
-  )
-  guard_proposal(before, after, project, earlier, later, edit tx)
-
-  is_approval = earlier.stage is :closed and later.stage is :archived
-  stays_archived = (later.stage is :archived) == (earlier.stage is :archived) or is_approval
-  tx.guard_rule("only a closed project can be archived, and that's final", stays_archived)
-  guard_removals(before, after, reader, is_approval, edit tx)
-
-  may_withdraw = role == :curator and earlier.stage is :open and later.stage is :open
-  guard_withdrawals(before, after, reader, may_withdraw, edit tx)
-  guard_thresholds(before, after, reader, role, edit tx)
 }
 
 fn is_sharp_as_named(
@@ -95,6 +93,32 @@ fn is_sharp_as_named(
   slide_record = state.slides.get((reader.owner, slide))?.read(reader) else return false
   scores = state.scores.get((reader.owner, slide, depth))?.read(reader) else return false
   scores[feature.row * slide_record.columns + feature.column] >= slide_record.threshold
+}
+
+fn guard_reports(
+  before: State,
+  after: State,
+  reader: private_rows.Reader,
+  role: Role?,
+  edit tx: Tx,
+) {
+  project = reader.owner
+  cited_exist = after.reports.all_changes(before.reports, (_, _, row) => {
+    report = row?.read(reader) else return true
+    report.cites.all(cited => after.images.has((project, cited.slide, cited.depth)))
+  })
+
+  tx.guard_rule("a report cites only planes that are kept", cited_exist)
+
+  filed = after.reports.count_under(project)
+  leaves_room =
+    filed <= quotas.report_limit_for_specialists or filed == before.reports.count_under(project)
+  tx.guard_rule("a project's last reports are left for curators", leaves_room or role == :curator)
+}
+
+fn guard_stage(earlier: Project, later: Project, role: Role?, edit tx: Tx) {
+  same_stage = later.stage == earlier.stage
+  tx.guard_rule("only a curator can change the stage", same_stage or role == :curator)
 }
 
 // A proposal's number stands for its plans, and for everything that they were worked out from.
@@ -119,13 +143,18 @@ fn guard_proposal(
   tx.guard_rule("a proposal's number never goes back", later.proposal >= earlier.proposal)
 }
 
-fn guard_removals(
+fn guard_approval(
   before: State,
   after: State,
   reader: private_rows.Reader,
-  is_approval: Bool,
+  earlier: Project,
+  later: Project,
   edit tx: Tx,
 ) {
+  is_approval = earlier.stage is :closed and later.stage is :archived
+  stays_archived = (later.stage is :archived) == (earlier.stage is :archived) or is_approval
+  tx.guard_rule("only a closed project can be archived, and that's final", stays_archived)
+
   as_approved = after.images.all_changes(before.images, ((project, slide, depth), _, image) => {
     is_withdrawn = not after.scores.has((project, slide, depth))
     if project != reader.owner or image is not none or is_withdrawn { return true }
@@ -135,11 +164,12 @@ fn guard_removals(
   })
 
   tx.guard_rule("an image is removed only as a curator approved", as_approved)
-  if not is_approval { return }
 
-  slides = after.slides.all().under(reader.owner)
-  stays_sharp = slides.keys().all(((_, slide)) => features_stay_sharp(after, reader, slide))
-  tx.guard_rule("a marked feature that was sharp stays sharp", stays_sharp)
+  if is_approval {
+    slides = after.slides.all().under(reader.owner)
+    stays_sharp = slides.keys().all(((_, slide)) => features_stay_sharp(after, reader, slide))
+    tx.guard_rule("a marked feature that was sharp stays sharp", stays_sharp)
+  }
 }
 
 // A plane is withdrawn when its scores go.
@@ -147,16 +177,18 @@ fn guard_withdrawals(
   before: State,
   after: State,
   reader: private_rows.Reader,
-  may_withdraw: Bool,
+  role: Role?,
+  earlier: Project,
+  later: Project,
   edit tx: Tx,
 ) {
   var withdrawn = List<PlaneKey>()
-  _ = after.scores.all_changes(before.scores, (key, _, scores) => {
+  for_each_change(before.scores, after.scores, (key, scores) => {
     if key.0 == reader.owner and scores is none { withdrawn.push(key) }
-    true
   })
 
   (_, slide, depth) = withdrawn.first() else return
+  may_withdraw = role == :curator and earlier.stage is :open and later.stage is :open
   tx.guard_rule("only a curator can withdraw a plane, from an open project", may_withdraw)
   tx.guard_rule("planes are withdrawn one at a time", withdrawn.size == 1)
 
