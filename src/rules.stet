@@ -92,7 +92,7 @@ fn is_sharp_as_named(
   depth = feature.depth else return true
   slide_record = state.slides.get((reader.owner, slide))?.read(reader) else return false
   scores = state.scores.get((reader.owner, slide, depth))?.read(reader) else return false
-  scores[feature.row * slide_record.columns + feature.column] >= slide_record.threshold
+  Spot.of(feature).score_in(scores, slide_record) >= slide_record.threshold
 }
 
 fn guard_reports(
@@ -167,8 +167,9 @@ fn guard_approval(
 
   if is_approval {
     slides = after.slides.all().under(reader.owner)
-    stays_sharp = slides.keys().all(((_, slide)) => features_stay_sharp(after, reader, slide))
-    tx.guard_rule("a marked feature that was sharp stays sharp", stays_sharp)
+    keeps_intervals =
+      slides.keys().all(((_, slide)) => keeps_a_plane_of_each_interval(after, reader, slide))
+    tx.guard_rule("a marked feature that was sharp stays sharp", keeps_intervals)
   }
 }
 
@@ -195,8 +196,8 @@ fn guard_withdrawals(
   is_named = marked_spots(after, reader, slide).any(spot => spot.depth == depth)
   tx.guard_rule("a plane that a feature names isn't withdrawn", not is_named)
 
-  sharp_after = sharp_features(after, reader, slide)
-  stays_sharp = sharp_after.has_all(sharp_features(before, reader, slide))
+  sharp_after = ever_sharp_spots(after, reader, slide)
+  stays_sharp = sharp_after.has_all(ever_sharp_spots(before, reader, slide))
   tx.guard_rule("a marked feature's only sharp plane isn't withdrawn", stays_sharp)
 }
 
@@ -219,7 +220,7 @@ fn guard_thresholds(
   tx.guard_rule("only a curator can change a threshold", changed.is_empty() or role == :curator)
 
   stays_sharp = changed.all(slide => {
-    sharp_features(after, reader, slide).has_all(sharp_features(before, reader, slide))
+    ever_sharp_spots(after, reader, slide).has_all(ever_sharp_spots(before, reader, slide))
   })
 
   tx.guard_rule("a new threshold takes away no feature's clear interval", stays_sharp)
@@ -228,8 +229,19 @@ fn guard_thresholds(
 // Where a feature is marked.
 data Spot { column: Int, row: Int, depth: Int? }
 
+fn Spot.of(feature: Feature) -> Spot {
+  Spot { column: feature.column, row: feature.row, depth: feature.depth }
+}
+
+// This doesn't call `Slide.patch_of`, since a slip there would then fool the routes and these rules
+// alike.
+fn Spot.score_in(self, scores: [u16], slide_record: Slide) -> u16 {
+  scores[@row * slide_record.columns + @column]
+}
+
 // Each marked feature that's sharp in the plane that it names, or in any plane if it names none.
-fn sharp_features(state: State, reader: private_rows.Reader, slide: Str) -> Set<Spot> {
+// It goes by scores alone, whether or not those planes are kept.
+fn ever_sharp_spots(state: State, reader: private_rows.Reader, slide: Str) -> Set<Spot> {
   project = reader.owner
   slide_record =
     state.slides.get((project, slide))?.read(reader) else panic("a plane is on a slide")
@@ -239,7 +251,7 @@ fn sharp_features(state: State, reader: private_rows.Reader, slide: Str) -> Set<
     depth = plane.key().2
     blurred.retain(spot => {
       is_sharp = (spot.depth is none or spot.depth == depth)
-        and scores[spot.row * slide_record.columns + spot.column] >= slide_record.threshold
+        and spot.score_in(scores, slide_record) >= slide_record.threshold
       if is_sharp { sharp.add(spot) }
       not is_sharp
     })
@@ -253,9 +265,7 @@ fn marked_spots(state: State, reader: private_rows.Reader, slide: Str) -> List<S
   var marked = Set<Spot>()
   for row in state.specimens.all().under((reader.owner, slide)) {
     specimen = row.value().read(reader) else panic("a project owns the rows under its id")
-    for feature in specimen.features {
-      marked.add(Spot { column: feature.column, row: feature.row, depth: feature.depth })
-    }
+    for feature in specimen.features { marked.add(Spot.of(feature)) }
   }
 
   marked.keys()
@@ -281,8 +291,9 @@ fn Watch.see(edit self, depth: Int, score: u16, threshold: u16, is_kept: Bool) {
   if @run_has_anchor { @is_lost = not @run_has_kept }
 }
 
-// This goes by the stored scores alone, and shares no code with the proposal that it checks.
-fn features_stay_sharp(state: State, reader: private_rows.Reader, slide: Str) -> Bool {
+// Whether each marked feature that has a clear interval has a kept plane in it. This goes by the
+// stored rows alone, and shares no code with the proposal that it checks.
+fn keeps_a_plane_of_each_interval(state: State, reader: private_rows.Reader, slide: Str) -> Bool {
   project = reader.owner
   slide_record = state.slides.get((project, slide))?.read(reader) else return false
   spots = marked_spots(state, reader, slide)
@@ -291,12 +302,8 @@ fn features_stay_sharp(state: State, reader: private_rows.Reader, slide: Str) ->
     scores = plane.value().read(reader) else return false
     (depth, is_kept) = (plane.key().2, state.images.has(plane.key()))
     for i, spot in spots {
-      watches[i].see(
-        depth,
-        scores[spot.row * slide_record.columns + spot.column],
-        slide_record.threshold,
-        is_kept,
-      )
+      score = spot.score_in(scores, slide_record)
+      watches[i].see(depth, score, slide_record.threshold, is_kept)
     }
   }
 
