@@ -1,4 +1,12 @@
-// Finds the fewest planes that keep a set of features clear.
+// Finds the fewest planes that keep a set of features clear. It takes two steps:
+//
+// 1. `starting_picks` settles how many planes are needed, and makes a first guess at sharp ones. It
+//    judges each plane by itself, so a feature counts in every pick that shows it.
+// 2. `sharpen`, in swaps.stet, then swaps one pick at a time while that raises the total, in which
+//    a feature counts only in its sharpest pick.
+//
+// Both prefer sharp planes, and the first isn't a leftover. The swaps stop at a set that no single
+// swap improves, and there may be several, so where they start can decide which planes are kept.
 part proofs/fewest, swaps
 
 import ./focus { Span, Stack, Target }
@@ -28,12 +36,13 @@ proof fn one_each(spans: [Span], picks: [Size], end: Int) {
   if spans.last() is some(span) { one_each(spans[..spans.size - 1], picks, span.first) }
 }
 
-// Returns the fewest planes that include one from every span. `merit` has a number for each plane.
+// Step 1. Returns the fewest planes that include one from every span, for the swaps to start from.
+// `merit` has a number for each plane.
 //
 // The span that ends first needs a plane, and every span that has begun by then can share it. Those
 // spans may have several planes in common. The usual choice is the last, where one of them is only
-// just sharp, so this takes the one with the most merit.
-fn pierce(spans: [Span], merit: [Int]) -> List<Size> {
+// just sharp, so this starts from the one with the most merit.
+fn starting_picks(spans: [Span], merit: [Int]) -> List<Size> {
   claim hits_all(result, spans)
   claim is_rising(result) and every at in result { at < merit.size }
 
@@ -49,23 +58,23 @@ fn pierce(spans: [Span], merit: [Int]) -> List<Size> {
   }
 
   var picks = List<Size>(), left = copy spans
-  spec var anchors: List<Span> = []
+  spec var witnesses: List<Span> = []
   loop {
-    // Each pick is made for one span, its anchor. No two anchors overlap, so fewer picks won't do.
-    invariant anchors.size == picks.size and are_apart(anchors) and is_rising(picks)
-    invariant every span in anchors { spans.has(span) }
+    // Each pick is made for one span, its witness. No two of those overlap, so fewer won't do.
+    invariant witnesses.size == picks.size and are_apart(witnesses) and is_rising(picks)
+    invariant every span in witnesses { spans.has(span) }
     invariant every span in left { spans.has(span) }
     invariant every span in spans { left.has(span) or hits(picks, span) }
-    invariant picks.size == 0 or picks[picks.size - 1] <= anchors[picks.size - 1].last
-    invariant picks.size == 0 or every span in left { anchors[picks.size - 1].last < span.first }
+    invariant picks.size == 0 or picks[picks.size - 1] <= witnesses[picks.size - 1].last
+    invariant picks.size == 0 or every span in left { witnesses[picks.size - 1].last < span.first }
 
-    anchor = left.min_by(span => span.last) else break
-    end = anchor.last
+    first_to_end = left.min_by(span => span.last) else break
+    end = first_to_end.last
     sharing = left.filter(span => span.first <= end)
-    start = (sharing.max_by(span => span.first) else panic("the anchor is among them")).first
+    start = (sharing.max_by(span => span.first) else panic("the first to end is among them")).first
     best = merit[start..end + 1].find_max_by(it => it) else panic("they have a plane in common")
     picks.push(start + best)
-    spec anchors += [anchor]
+    spec witnesses += [first_to_end]
     left.retain(span => span.first > end)
   }
 
@@ -73,7 +82,7 @@ fn pierce(spans: [Span], merit: [Int]) -> List<Size> {
   prove every other: [Size] {
     if hits_all(other, spans) { picks.size <= other.size }
   } by {
-    if hits_all(other, spans) { one_each(anchors, other, 1 << 57) }
+    if hits_all(other, spans) { one_each(witnesses, other, 1 << 57) }
   }
 
   picks
@@ -134,9 +143,10 @@ fn needs_of(stack: Stack, targets: [Target]) -> List<Need> {
   needs
 }
 
-// For each kept plane, the total score of the features that are clear in it. A removed plane has
-// less merit than any of them, and each span ends on a kept one, so it's never picked.
-fn merits(stack: Stack, needs: [Need]) -> List<Int> {
+// Step 1's measure, which for a kept plane is the sum of the scores of the features that are clear
+// in it. A removed plane has less merit than any of those, and each span ends on a kept one, so
+// it's never picked.
+fn starting_merits(stack: Stack, needs: [Need]) -> List<Int> {
   claim result.size == stack.planes.size
   claim every at in 0..result.size { (result[at] >= 0) == stack.is_kept(at) }
 
@@ -217,11 +227,13 @@ pub fn planes(stack: Stack, targets: [Target], pinned: [Size]) -> List<Size> {
     }
   }
 
-  // A feature that a pinned plane serves needs no other, though it may be sharper in one.
+  // A feature that a pinned plane serves needs no other, so step 1 leaves it out. It may still be
+  // sharper in another, so step 2 counts it.
   all_needs = needs_of(stack, targets)
   needs = all_needs.filter(need => not pinned.any(at => need.span.has(at)))
   spans = needs.map(need => need.span) + pinned.map(at => Span { first: at, last: at })
-  picks = sharpen(stack, all_needs, spans, pierce(spans, merits(stack, needs)))
+  start = starting_picks(spans, starting_merits(stack, needs))
+  picks = sharpen(stack, all_needs, spans, start)
   prove every at in pinned { picks.has(at) }
   prove every need in needs { hits(picks, need.span) }
 

@@ -16,6 +16,12 @@ test "where there's a choice, the sharpest plane is kept" {
   expect keep([[60, 70, 60, 0, 0], [0, 0, 45, 90, 60]]) == [1, 3]
 }
 
+// No single swap improves [1, 3] either, whose total is 190 against 210. The swaps would stop there
+// if they started from the last plane of each span.
+test "where the swaps start decides which planes are kept" {
+  expect keep([[90, 50, 10, 10], [10, 70, 50, 10], [10, 10, 70, 70]]) == [0, 2]
+}
+
 test "a pinned plane is kept, and serves the features that are clear in it" {
   expect keep([[50, 90, 70, 10]], pinned: [0]) == [0]
   expect keep([[50, 90, 70, 10]], pinned: [3, 3]) == [1, 3]

@@ -1,4 +1,5 @@
-// Swaps chosen planes for sharper ones, one at a time, until no swap raises the total.
+// Step 2 of fewest.stet, which swaps the starting picks for sharper planes, one at a time, until no
+// swap raises the total.
 part of fewest
 
 // The sharpest of some planes in a feature's clear interval. With none, `score` is 0.
